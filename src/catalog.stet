@@ -1,0 +1,37 @@
+// The products that a registry can ask for.
+import error
+import json { Json }
+import sql { Row }
+import server/db { Tx }
+import server/http { Created, Staff }
+import server/row_ids { Id }
+import server/verbs { Verbs }
+import ./access { Products }
+
+pub fn add_routes(edit router: http.Router<Text>) { router.change("POST /products", add_product) }
+
+type Sku = Text where 1 <= it.char_count() <= 64
+type Name = Text where 1 <= it.char_count() <= 200
+type Price = Int where 0 <= it <= 100_000_000
+
+// How much of the holding room one piece takes, in whatever unit the store measures its room.
+type ShelfSpace = Int where 1 <= it <= 1_000_000
+
+data NewProduct is Json { sku: Sku, name: Name, price_cents: Price, shelf_space: ShelfSpace = 1 }
+
+pub data Product is Json, Row {
+  id: Id<Products>,
+  sku: Text,
+  name: Text,
+  price_cents: Int,
+  shelf_space: Int,
+}
+
+fn add_product(staff: Staff<Text>, edit tx: Tx, new: NewProduct) -> Created<Product> {
+  added = tx.execute_one<Product>("""
+    insert into {access.products_for_staff(staff)} (sku, name, price_cents, shelf_space)
+    values ({new.sku}, {new.name}, {new.price_cents}, {new.shelf_space})
+    on conflict (sku) do nothing returning *
+    """)
+  Created(added else fail error.conflict("another product has that SKU", code: "sku_taken"))
+}

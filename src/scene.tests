@@ -1,0 +1,50 @@
+// Helpers for tests that run the real server beside an empty database, on a simulated network. The
+// clock starts on 2027-03-01, at 09:00 UTC.
+import json
+import keys { FakeKeys }
+import server/db { Schema }
+import server/scenarios { Reply, TestClient, anonymous, as_user }
+import server/test_db
+
+import ./database
+import ./main
+
+const admin_token: Str = "the admin's token for tests"
+
+// The test database accepts any client, so its password is empty.
+pub fn fake_keys() -> FakeKeys {
+  FakeKeys.with_keys([("DATABASE_URL", "".bytes), ("ADMIN_TOKEN", admin_token.bytes)])
+}
+
+pub fn with_server(scene: fn()) { test_db.run(main.main, database.Migrations.steps, scene) }
+
+fn with_token(name: Str, token: Str) -> TestClient {
+  as_user(name).with_header("authorization", "Bearer {token}")
+}
+
+pub fn staff() -> TestClient { with_token("admin", admin_token) }
+
+pub data Account { id: Int, client: TestClient }
+
+pub fn new_account(name: Str) -> Account {
+  id = staff()
+    .post("/accounts", json.object().put("name", name).put("role", "couple").finish())
+    .int_at("id")
+  Account {
+    id,
+    client: with_token(name, staff().post("/accounts/{id}/token", "").text_at("token")),
+  }
+}
+
+pub fn new_product(name: Str, price_cents: Int = 1000, shelf_space: Int = 1) -> Int {
+  body = json.object()
+    .put("sku", name)
+    .put("name", name)
+    .put("price_cents", price_cents)
+    .put("shelf_space", shelf_space)
+  staff().post("/products", body.finish()).int_at("id")
+}
+
+pub fn is_conflict(reply: Reply, code: Str) -> Bool {
+  reply.status() == 409 and reply.text_at("code") == code
+}
