@@ -1,13 +1,17 @@
 // Who is calling, and which rows they may reach. A statement takes each table from one of these
 // functions, so a handler can't forget whose rows it may reach.
 
+import error
 import json { Json }
 import keys
 import sql { Row }
+import time { Date }
 import server/auth
+import server/db { Tx }
 import server/http { MaybeStaff, SignedIn, Staff }
 import server/row_ids { Id }
 import server/tables
+import server/verbs
 
 // ## Callers
 
@@ -62,4 +66,48 @@ pub Products is row_ids.Table {
 
 pub fn products_for_staff(_: Staff<Text>) -> sql.Writable<Products, sql.Everyone> {
   Products.rows()
+}
+
+// ## Registries
+
+pub type Registries {}
+
+Registries is tables.Shared {
+  name = "registry"
+  fixed = ["couple_id"]
+}
+
+pub Registries is row_ids.Table {
+  Key = Int
+  fn column() -> row_ids.Column { Registries.whole().ids_in("id") }
+}
+
+pub data Registry is Json, Row {
+  id: Id<Registries>,
+  couple_id: Int,
+  names: Text,
+  address: Text,
+  wedding_on: Date,
+  deadline_on: Date,
+}
+
+pub fn registries_for_staff(_: Staff<Text>) -> sql.Writable<Registries, sql.Everyone> {
+  Registries.rows()
+}
+
+pub fn visible_registries(user: MaybeStaff<Text>) -> sql.Rows<Registries> {
+  if user.staff is not none { return Registries.rows().read_only() }
+  Registries.rows().where("couple_id = {user.caller.id}::int8").read_only()
+}
+
+data InRegistry { registry_id: Int }
+
+// Staff, or the couple whose registry is in the path. Another couple gets 404.
+pub check Party { pub registry: Registry }
+
+pub Party is verbs.Caller<Text> {
+  checks = ["staff or the registry's couple"]
+  fn admit(take by: MaybeStaff<Text>, given: InRegistry, edit tx: Tx) -> Party {
+    Party { registry: error.found(tx.find<Registry>(visible_registries(by), given.registry_id)) }
+  }
 }

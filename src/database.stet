@@ -34,5 +34,18 @@ pub Migrations is db.Schema {
           shelf_space bigint not null check (shelf_space > 0))
         """,
     ),
+    db.step(
+      "create_registry",
+      """
+        create table registry (
+          id bigserial primary key,
+          couple_id bigint not null references account,
+          names text not null,
+          address text not null,
+          wedding_on date not null,
+          deadline_on date not null check (deadline_on > wedding_on));
+        create index registry_by_couple on registry (couple_id, id)
+        """,
+    ),
   ]
 }

@@ -16,7 +16,9 @@ pub fn fake_keys() -> FakeKeys {
   FakeKeys.with_keys([("DATABASE_URL", "".bytes), ("ADMIN_TOKEN", admin_token.bytes)])
 }
 
-pub fn with_server(scene: fn()) { test_db.run(main.main, database.Migrations.steps, scene) }
+pub fn with_server(settings: [Str] = [], scene: fn()) {
+  test_db.run(main.main, database.Migrations.steps, settings: settings, scene)
+}
 
 fn with_token(name: Str, token: Str) -> TestClient {
   as_user(name).with_header("authorization", "Bearer {token}")
@@ -48,3 +50,19 @@ pub fn new_product(name: Str, price_cents: Int = 1000, shelf_space: Int = 1) -> 
 pub fn is_conflict(reply: Reply, code: Str) -> Bool {
   reply.status() == 409 and reply.text_at("code") == code
 }
+
+// A couple and their registry. The paths that its methods take go on from the registry's own.
+pub data Pair { client: TestClient, path: Text }
+
+pub fn new_couple(name: Str, wedding_on: Str = "2027-06-01") -> Pair {
+  account = new_account(name)
+  body = json.object()
+    .put("couple_id", account.id)
+    .put("names", name)
+    .put("address", "The house of {name}")
+    .put("wedding_on", wedding_on)
+  id = staff().post("/registries", body.finish()).int_at("id")
+  Pair { client: account.client, path: "/registries/{id}" }
+}
+
+pub fn Pair.get(self, path: Str) -> Reply { @client.get("{@path}{path}") }

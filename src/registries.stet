@@ -1,0 +1,54 @@
+// Staff open a registry for a couple, and set how long the store holds their goods.
+import error
+import json { Json }
+import time { Date }
+import server/db { Page, Tx }
+import server/http { Created, MaybeStaff, Staff }
+import server/owned
+import server/row
+import server/verbs { Verbs }
+import ./access { Party, Registry, Role }
+import ./calendar { Day }
+
+pub fn add_routes(edit router: http.Router<Text>) {
+  router.change("POST /registries", open_registry)
+  router.read("GET /registries", list_registries)
+  router.query("GET /registries/:registry_id", show_registry)
+}
+
+const usual_holding_days = 90
+
+type Names = Text where 1 <= it.char_count() <= 200
+type Address = Text where 1 <= it.char_count() <= 500
+
+data NewRegistry is Json {
+  couple_id: Int,
+  names: Names,
+  address: Address,
+  wedding_on: Day,
+  deadline_on: Day? = none,
+}
+
+fn open_registry(staff: Staff<Text>, edit tx: Tx, new: NewRegistry) -> Created<Registry> {
+  role =
+    tx.one<Role>("select role from {access.accounts_for_staff(staff)} where id = {new.couple_id}")
+  if role != some(:couple) { fail error.bad_request("couple_id isn't a couple's account") }
+
+  deadline_on: Date = new.deadline_on else calendar.days_after(new.wedding_on, usual_holding_days)
+  if deadline_on <= new.wedding_on or deadline_on <= calendar.today() {
+    fail error.bad_request("the holding deadline must be after the wedding, and after today")
+  }
+
+  Created(row.required(tx.execute_one<Registry>("""
+    insert into {access.registries_for_staff(staff)}
+      (couple_id, names, address, wedding_on, deadline_on)
+    values ({new.couple_id}, {new.names}, {new.address}, {new.wedding_on}, {deadline_on})
+    returning *
+    """)))
+}
+
+fn list_registries(user: MaybeStaff<Text>, paging: owned.Wanted<100>) -> Page<Registry> {
+  db.page<Registry>(access.visible_registries(user), "id", paging.page())
+}
+
+fn show_registry(party: Party, edit _tx: Tx) -> Registry { party.registry }

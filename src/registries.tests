@@ -1,0 +1,50 @@
+import json
+import keys { KeyChecks }
+import server/scenarios { Reply, hour, wait }
+import ./scene { new_account, new_couple, staff, with_server }
+
+with scenarios
+with Keys, KeyChecks = scene.fake_keys()
+
+fn open_with(couple_id: Int, wedding_on: Str, deadline_on: Str) -> Reply {
+  body = json.object()
+    .put("couple_id", couple_id)
+    .put("names", "Ann and Al")
+    .put("address", "1 Elm Row")
+    .put("wedding_on", wedding_on)
+    .put("deadline_on", deadline_on)
+  staff().post("/registries", body.finish())
+}
+
+test "goods are held for 90 days after the wedding, unless staff say otherwise" {
+  with_server(() => {
+    ann = new_couple("ann", wedding_on: "2027-06-01")
+    expect ann.get("").text_at("deadline_on") == "2027-08-30"
+
+    bo = new_account("bo")
+    expect open_with(bo.id, "2027-06-01", "2027-06-02").text_at("deadline_on") == "2027-06-02"
+    expect open_with(bo.id, "2027-06-01", "2027-06-01").status() == 400
+    expect open_with(bo.id, "2027-01-01", "2027-03-01").status() == 400
+    expect open_with(bo.id, "2027-06-01", "9999-12-31").status() == 400
+    expect open_with(1, "2027-06-01", "2027-07-01").status() == 400  // That account is staff.
+  })
+}
+
+test "staff see every registry, and a couple only their own" {
+  with_server(() => {
+    (ann, bo) = (new_couple("ann"), new_couple("bo"))
+    expect staff().get("/registries").int_at("items.size") == 2
+    expect ann.client.get("/registries").int_at("items.size") == 1
+    expect staff().get(ann.path).status() == 200
+    expect bo.client.get(ann.path).status() == 404
+  })
+}
+
+test "a day begins at the store's midnight" {
+  with_server(settings: ["STORE_TIME_ZONE=Pacific/Auckland"], () => {
+    ann = new_account("ann")
+    expect open_with(ann.id, "2027-02-01", "2027-03-02").status() == 201
+    wait(2h)  // It's now 11:00 UTC.
+    expect open_with(ann.id, "2027-02-01", "2027-03-02").status() == 400
+  })
+}
