@@ -64,6 +64,8 @@ pub Products is row_ids.Table {
   fn column() -> row_ids.Column { Products.whole().ids_in("id") }
 }
 
+pub fn products() -> sql.Rows<Products> { Products.rows().read_only() }
+
 pub fn products_for_staff(_: Staff<Text>) -> sql.Writable<Products, sql.Everyone> {
   Products.rows()
 }
@@ -110,4 +112,32 @@ pub Party is verbs.Caller<Text> {
   fn admit(take by: MaybeStaff<Text>, given: InRegistry, edit tx: Tx) -> Party {
     Party { registry: error.found(tx.find<Registry>(visible_registries(by), given.registry_id)) }
   }
+}
+
+// The couple whose registry is in the path. Staff can't make their choices for them.
+pub check Couple { pub party: Party }
+
+pub Couple is verbs.Caller<Text> {
+  checks = ["the registry's couple"]
+  fn admit(take by: MaybeStaff<Text>, given: InRegistry, edit tx: Tx) -> Couple {
+    if by.staff is not none { fail error.forbidden("only the couple can do that") }
+    Couple { party: Party.admit(by, given, edit tx) }
+  }
+}
+
+// ## One registry's rows
+
+pub type Items {}
+
+Items is tables.Shared {
+  name = "item"
+  fixed = ["registry_id", "product_id"]
+}
+
+pub fn items(party: Party) -> sql.Rows<Items> {
+  Items.rows().where("registry_id = {party.registry.id}").read_only()
+}
+
+pub fn items_for_couple(couple: Couple) -> sql.Writable<Items, sql.Everyone> {
+  Items.rows().where("registry_id = {couple.party.registry.id}")
 }

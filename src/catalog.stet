@@ -2,13 +2,17 @@
 import error
 import json { Json }
 import sql { Row }
-import server/db { Tx }
-import server/http { Created, Staff }
+import server/db { Page, Tx }
+import server/http { Created, SignedIn, Staff }
+import server/owned
 import server/row_ids { Id }
 import server/verbs { Verbs }
 import ./access { Products }
 
-pub fn add_routes(edit router: http.Router<Text>) { router.change("POST /products", add_product) }
+pub fn add_routes(edit router: http.Router<Text>) {
+  router.change("POST /products", add_product)
+  router.read("GET /products", list_products)
+}
 
 type Sku = Text where 1 <= it.char_count() <= 64
 type Name = Text where 1 <= it.char_count() <= 200
@@ -34,4 +38,8 @@ fn add_product(staff: Staff<Text>, edit tx: Tx, new: NewProduct) -> Created<Prod
     on conflict (sku) do nothing returning *
     """)
   Created(added else fail error.conflict("another product has that SKU", code: "sku_taken"))
+}
+
+fn list_products(_: SignedIn<Text>, paging: owned.Wanted<100>) -> Page<Product> {
+  db.page<Product>(access.products(), "id", paging.page())
 }

@@ -47,5 +47,18 @@ pub Migrations is db.Schema {
         create index registry_by_couple on registry (couple_id, id)
         """,
     ),
+    db.step(
+      "create_item",
+      """
+        create table item (
+          id bigserial primary key,
+          registry_id bigint not null references registry,
+          product_id bigint not null references product,
+          wanted bigint not null check (wanted >= 0),
+          set_size bigint not null check (set_size > 0),
+          unique (registry_id, product_id));
+        create index item_by_product on item (product_id)
+        """,
+    ),
   ]
 }

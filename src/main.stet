@@ -13,12 +13,14 @@ import ./accounts
 import ./calendar
 import ./catalog
 import ./database
+import ./items
 import ./registries
 
 fn add_routes(edit router: http.Router<Text>) {
   accounts.add_routes(edit router)
   catalog.add_routes(edit router)
   registries.add_routes(edit router)
+  items.add_routes(edit router)
   router.health("/healthz", () => true)
 }
 

@@ -66,3 +66,11 @@ pub fn new_couple(name: Str, wedding_on: Str = "2027-06-01") -> Pair {
 }
 
 pub fn Pair.get(self, path: Str) -> Reply { @client.get("{@path}{path}") }
+pub fn Pair.post(self, path: Str, body: Str = "") -> Reply { @client.post("{@path}{path}", body) }
+pub fn Pair.patch(self, path: Str, body: Str) -> Reply { @client.patch("{@path}{path}", body) }
+
+// Returns the new item's id.
+pub fn Pair.want(self, product_id: Int, wanted: Int, set_size: Int) -> Int {
+  body = json.object().put("product_id", product_id).put("wanted", wanted).put("set_size", set_size)
+  @post("/items", body.finish()).int_at("id")
+}

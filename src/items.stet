@@ -1,0 +1,74 @@
+// A registry's items. Each is a product that the couple want, with how many make a set.
+import error
+import json { Json }
+import sql { Row }
+import server/db { Tx }
+import server/http { Created }
+import server/row
+import server/verbs { Verbs }
+import ./access { Couple, Party }
+import ./catalog { Product }
+
+pub fn add_routes(edit router: http.Router<Text>) {
+  router.change("POST /registries/:registry_id/items", add_item)
+  router.change("PATCH /registries/:registry_id/items/:item_id", change_item)
+  router.query("GET /registries/:registry_id/items", list_items)
+}
+
+const max_items = 500
+
+type Wanted = Int where 0 <= it <= 1000
+type SetSize = Int where 1 <= it <= 100
+
+data NewItem is Json { product_id: Int, wanted: Wanted, set_size: SetSize }
+data Item is Json, Row { id: Int, product_id: Int, wanted: Wanted, set_size: SetSize }
+
+fn add_item(couple: Couple, edit tx: Tx, new: NewItem) -> Created<Item> {
+  if tx.find<Product>(access.products(), new.product_id) is none {
+    fail error.bad_request("product_id isn't in the catalog")
+  }
+
+  items = access.items_for_couple(couple)
+  if row.required(tx.one<Int>("select count(*) from {items}")) >= max_items {
+    fail error.conflict("a registry can have at most 500 items", code: "too_many_items")
+  }
+
+  added = tx.execute_one<Item>("""
+    insert into {items} (registry_id, product_id, wanted, set_size)
+    values ({couple.party.registry.id}, {new.product_id}, {new.wanted}, {new.set_size})
+    on conflict (registry_id, product_id) do nothing returning *
+    """)
+  Created(added else fail error.conflict("that product is already listed", code: "already_listed"))
+}
+
+data Choices is Json { wanted: Wanted, set_size: SetSize }
+
+fn change_item(couple: Couple, edit tx: Tx, item_id: Int, patch: http.Patch<Choices>) -> Item {
+  items = access.items_for_couple(couple)
+  item = error.found(tx.find<Item>(items, item_id))
+  choices = patch.applied_to(Choices { wanted: item.wanted, set_size: item.set_size })
+  changed = Item { ..item, wanted: choices.wanted, set_size: choices.set_size }
+  tx.save(items, item, changed)
+  changed
+}
+
+data ItemView is Json, Row {
+  id: Int,
+  product_id: Int,
+  name: Text,
+  price_cents: Int,
+  wanted: Int,
+  set_size: Int,
+}
+
+data ItemList is Json { items: List<ItemView> }
+
+fn list_items(party: Party, edit tx: Tx) -> ItemList {
+  ItemList {
+    items: tx.all<ItemView>("""
+      select item.id, product_id, name, price_cents, wanted, set_size
+      from {access.items(party)} join {access.products()} on product.id = product_id
+      order by item.id
+      """),
+  }
+}
