@@ -125,6 +125,17 @@ pub Couple is verbs.Caller<Text> {
   }
 }
 
+// Staff, at work on the registry that's in the path.
+pub check Clerk { pub party: Party }
+
+pub Clerk is verbs.Caller<Text> {
+  checks = ["staff"]
+  fn admit(take by: Staff<Text>, given: InRegistry, edit tx: Tx) -> Clerk {
+    registry = error.found(tx.find<Registry>(registries_for_staff(by), given.registry_id))
+    Clerk { party: Party { registry } }
+  }
+}
+
 // ## One registry's rows
 
 pub type Items {}
@@ -141,3 +152,26 @@ pub fn items(party: Party) -> sql.Rows<Items> {
 pub fn items_for_couple(couple: Couple) -> sql.Writable<Items, sql.Everyone> {
   Items.rows().where("registry_id = {couple.party.registry.id}")
 }
+
+pub type Gifts {}
+Gifts is tables.Shared { name = "gift" }
+
+pub fn gifts(party: Party) -> sql.Rows<Gifts> {
+  Gifts.rows().where("registry_id = {party.registry.id}").read_only()
+}
+
+pub fn gifts_for_clerk(clerk: Clerk) -> sql.Writable<Gifts, sql.Everyone> {
+  Gifts.rows().where("registry_id = {clerk.party.registry.id}")
+}
+
+pub type Pieces {}
+Pieces is tables.Shared { name = "piece" }
+
+pub fn pieces(party: Party) -> sql.Rows<Pieces> {
+  Pieces.rows().where("registry_id = {party.registry.id}").read_only()
+}
+
+// ## Everyone's rows
+// These take no caller, so package.stet says which modules may use each.
+
+pub fn every_piece() -> sql.Writable<Pieces, sql.Everyone> { Pieces.rows() }

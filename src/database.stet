@@ -1,5 +1,6 @@
 // The tables, and the rules that the database keeps about them.
 import server/db
+import server/db_rules
 import server/idempotency_sql
 
 pub type Migrations {}
@@ -58,6 +59,58 @@ pub Migrations is db.Schema {
           set_size bigint not null check (set_size > 0),
           unique (registry_id, product_id));
         create index item_by_product on item (product_id)
+        """,
+    ),
+    db.step(
+      "create_gift_and_piece",
+      """
+        create table gift (
+          id bigserial primary key,
+          registry_id bigint not null references registry,
+          item_id bigint not null references item,
+          quantity bigint not null check (quantity > 0),
+          giver text not null,
+          message text not null,
+          bought_at timestamptz not null default now(),
+          unique (registry_id, id));
+        create table piece (
+          id bigserial primary key,
+          registry_id bigint not null,
+          item_id bigint not null references item,
+          gift_id bigint not null,
+          price_cents bigint not null,
+          state text not null
+            check (state in ('on_order', 'held', 'delivered', 'exchanged', 'refunded')),
+          exchanged_from bigint unique references piece,
+          foreign key (registry_id, gift_id) references gift (registry_id, id));
+        create index piece_by_registry on piece (registry_id, id);
+        create index piece_by_item on piece (item_id, state);
+        create index piece_by_gift on piece (gift_id)
+        """,
+    ),
+    db_rules.on_update("gift_is_final", "gift", "false"),
+    db_rules.on_delete("piece_is_kept", "piece", "false"),
+    db_rules.on_insert(
+      "gift_has_its_pieces",
+      "gift",
+      """
+        new.quantity = (select count(*) from piece where gift_id = new.id and exchanged_from is null)
+        """,
+    ),
+    db_rules.on_update(
+      "piece_keeps_its_giver",
+      "piece",
+      """
+        (new.gift_id, new.item_id, new.price_cents, new.exchanged_from)
+          is not distinct from (old.gift_id, old.item_id, old.price_cents, old.exchanged_from)
+        """,
+    ),
+    db_rules.on_update(
+      "piece_moves_in_order",
+      "piece",
+      """
+        (old.state = 'on_order' and new.state in ('held', 'exchanged', 'refunded'))
+          or (old.state = 'held' and new.state in ('on_order', 'delivered', 'exchanged', 'refunded'))
         """,
     ),
   ]

@@ -8,6 +8,7 @@ import server/row
 import server/verbs { Verbs }
 import ./access { Couple, Party }
 import ./catalog { Product }
+import ./pieces
 
 pub fn add_routes(edit router: http.Router<Text>) {
   router.change("POST /registries/:registry_id/items", add_item)
@@ -47,6 +48,10 @@ fn change_item(couple: Couple, edit tx: Tx, item_id: Int, patch: http.Patch<Choi
   items = access.items_for_couple(couple)
   item = error.found(tx.find<Item>(items, item_id))
   choices = patch.applied_to(Choices { wanted: item.wanted, set_size: item.set_size })
+  if choices.wanted < pieces.count_bought(edit tx, couple.party, item_id) {
+    fail error.conflict("guests have already bought more than that", code: "already_bought")
+  }
+
   changed = Item { ..item, wanted: choices.wanted, set_size: choices.set_size }
   tx.save(items, item, changed)
   changed
@@ -59,6 +64,11 @@ data ItemView is Json, Row {
   price_cents: Int,
   wanted: Int,
   set_size: Int,
+  on_order: Int,
+  held: Int,
+  delivered: Int,
+  exchanged: Int,
+  refunded: Int,
 }
 
 data ItemList is Json { items: List<ItemView> }
@@ -66,8 +76,16 @@ data ItemList is Json { items: List<ItemView> }
 fn list_items(party: Party, edit tx: Tx) -> ItemList {
   ItemList {
     items: tx.all<ItemView>("""
-      select item.id, product_id, name, price_cents, wanted, set_size
-      from {access.items(party)} join {access.products()} on product.id = product_id
+      select item.id, product_id, name, product.price_cents, wanted, set_size,
+        count(*) filter (where state = 'on_order') as on_order,
+        count(*) filter (where state = 'held') as held,
+        count(*) filter (where state = 'delivered') as delivered,
+        count(*) filter (where state = 'exchanged') as exchanged,
+        count(*) filter (where state = 'refunded') as refunded
+      from {access.items(party)}
+        join {access.products()} on product.id = product_id
+        left join {access.pieces(party)} on item_id = item.id
+      group by item.id, product_id, name, product.price_cents, wanted, set_size
       order by item.id
       """),
   }

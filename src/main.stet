@@ -13,6 +13,7 @@ import ./accounts
 import ./calendar
 import ./catalog
 import ./database
+import ./gifts
 import ./items
 import ./registries
 
@@ -21,6 +22,7 @@ fn add_routes(edit router: http.Router<Text>) {
   catalog.add_routes(edit router)
   registries.add_routes(edit router)
   items.add_routes(edit router)
+  gifts.add_routes(edit router)
   router.health("/healthz", () => true)
 }
 

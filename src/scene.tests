@@ -74,3 +74,12 @@ pub fn Pair.want(self, product_id: Int, wanted: Int, set_size: Int) -> Int {
   body = json.object().put("product_id", product_id).put("wanted", wanted).put("set_size", set_size)
   @post("/items", body.finish()).int_at("id")
 }
+
+pub fn Pair.post_as_staff(self, path: Str, body: Str) -> Reply {
+  staff().post("{@path}{path}", body)
+}
+
+pub fn Pair.buy(self, item_id: Int, quantity: Int, giver: Str = "Aunt May") -> Reply {
+  body = json.object().put("item_id", item_id).put("quantity", quantity).put("giver", giver)
+  @post_as_staff("/gifts", body.finish())
+}

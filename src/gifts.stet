@@ -1,0 +1,73 @@
+// Staff record what guests buy, and the couple see who gave each piece.
+import json { Json }
+import sql { Row }
+import server/db { Page, Tx }
+import server/http { Created }
+import server/owned
+import server/row
+import server/verbs { Verbs }
+import ./access { Clerk, Party }
+import ./pieces { State }
+
+pub fn add_routes(edit router: http.Router<Text>) {
+  router.change("POST /registries/:registry_id/gifts", record_purchase)
+  router.query("GET /registries/:registry_id/gifts", list_gifts)
+  router.query("GET /registries/:registry_id/pieces", list_pieces)
+}
+
+type Quantity = Int where 1 <= it <= 1000
+type Giver = Text where it.char_count() <= 200 and not it.is_blank(), "must be 1 to 200 characters"
+type Message = Text where it.char_count() <= 1000
+
+data Purchase is Json { item_id: Int, quantity: Quantity, giver: Giver, message: Message = "" }
+data Recorded is Json, Row { id: Int }
+
+fn record_purchase(clerk: Clerk, edit tx: Tx, new: Purchase) -> Created<Recorded> {
+  opening = pieces.find_opening(edit tx, clerk.party, new.item_id, new.quantity)
+  gift = row.required(tx.execute_one<Recorded>("""
+    insert into {access.gifts_for_clerk(clerk)} (registry_id, item_id, quantity, giver, message)
+    values ({clerk.party.registry.id}, {new.item_id}, {new.quantity}, {new.giver}, {new.message})
+    returning id
+    """))
+  pieces.order(edit tx, opening, gift.id)
+  Created(gift)
+}
+
+data Gift is Json, Row {
+  id: Int,
+  item_id: Int,
+  quantity: Int,
+  giver: Text,
+  message: Text,
+  bought_at: Moment,
+}
+
+fn list_gifts(party: Party, edit tx: Tx, paging: owned.Wanted<100>) -> Page<Gift> {
+  tx.page<Gift>(access.gifts(party), "id", paging.page())
+}
+
+data Piece is Json, Row {
+  id: Int,
+  item_id: Int,
+  state: State,
+  gift_id: Int,
+  giver: Text,
+  price_cents: Int,
+}
+
+data Filter is http.Query { item_id: Int? = none, state: State? = none }
+
+fn list_pieces(
+  party: Party,
+  edit tx: Tx,
+  filter: Filter,
+  paging: owned.Wanted<1000>,
+) -> Page<Piece> {
+  var rows: sql.Rows<Piece> = """
+    select piece.*, giver
+    from {access.pieces(party)} join {access.gifts(party)} on gift.id = gift_id
+    """
+  if filter.item_id is some(item_id) { rows = rows.where("item_id = {item_id}") }
+  if filter.state is some(state) { rows = rows.where("state = {state}") }
+  tx.page<Piece>(rows, "id", paging.page())
+}

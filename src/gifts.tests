@@ -1,0 +1,46 @@
+import keys { KeyChecks }
+import tasks
+import server/scenarios
+import ./scene { is_conflict, new_couple, new_product, with_server }
+
+with scenarios
+with Keys, KeyChecks = scene.fake_keys()
+
+test "the couple see who gave each piece" {
+  with_server(() => {
+    ann = new_couple("ann")
+    plates = ann.want(new_product("plate"), 8, set_size: 4)
+    expect ann.buy(plates, 2, giver: "Aunt May").status() == 201
+    expect ann.buy(plates, 1, giver: "Uncle Ben").status() == 201
+    expect ann.buy(plates, 1, giver: " ").status() == 400
+
+    coming = ann.get("/pieces?state=on_order&item_id={plates}")
+    expect coming.int_at("items.size") == 3
+    expect coming.text_at("items.1.giver") == "Aunt May"
+    expect coming.text_at("items.2.giver") == "Uncle Ben"
+    expect ann.get("/pieces?state=held").int_at("items.size") == 0
+    expect ann.get("/gifts").int_at("items.0.quantity") == 2
+    expect ann.get("/items").int_at("items.0.on_order") == 3
+  })
+}
+
+test "only staff record a purchase, and only of the registry's own item" {
+  with_server(() => {
+    (ann, bo) = (new_couple("ann"), new_couple("bo"))
+    plates = ann.want(new_product("plate"), 8, set_size: 4)
+    expect ann.post("/gifts", `{"item_id":1,"quantity":1,"giver":"Us"}`).status() == 403
+    expect bo.buy(plates, 1).status() == 404
+  })
+}
+
+test "guests can't buy more than is wanted, even at two tills at once" {
+  with_server(() => {
+    ann = new_couple("ann")
+    plates = ann.want(new_product("plate"), 8, set_size: 4)
+    replies = tasks.map_index(3, _ => ann.buy(plates, 3))
+    expect replies.count(reply => reply.status() == 201) == 2
+    expect replies.count(reply => is_conflict(reply, "not_wanted")) == 1
+    expect is_conflict(ann.patch("/items/{plates}", `{"wanted":5}`), "already_bought")
+    expect ann.patch("/items/{plates}", `{"wanted":6}`).status() == 200
+  })
+}
