@@ -70,6 +70,13 @@ pub fn products_for_staff(_: Staff<Text>) -> sql.Writable<Products, sql.Everyone
   Products.rows()
 }
 
+pub type Arrivals {}
+Arrivals is tables.Shared { name = "arrival" }
+
+pub fn arrivals_for_staff(_: Staff<Text>) -> sql.Writable<Arrivals, sql.Everyone> {
+  Arrivals.rows()
+}
+
 // ## Registries
 
 pub type Registries {}
@@ -174,4 +181,9 @@ pub fn pieces(party: Party) -> sql.Rows<Pieces> {
 // ## Everyone's rows
 // These take no caller, so package.stet says which modules may use each.
 
-pub fn every_piece() -> sql.Writable<Pieces, sql.Everyone> { Pieces.rows() }
+pub fn all_registries() -> sql.Rows<Registries> { Registries.rows().read_only() }
+pub fn all_items() -> sql.Rows<Items> { Items.rows().read_only() }
+pub fn all_pieces() -> sql.Rows<Pieces> { Pieces.rows().read_only() }
+
+pub fn pieces_to_change() -> sql.Writable<Pieces, sql.Everyone> { Pieces.rows() }
+pub fn spares_to_change() -> sql.Writable<Products, sql.Everyone> { Products.rows() }

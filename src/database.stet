@@ -113,5 +113,17 @@ pub Migrations is db.Schema {
           or (old.state = 'held' and new.state in ('on_order', 'delivered', 'exchanged', 'refunded'))
         """,
     ),
+    db.step(
+      "create_arrival",
+      """
+        alter table product add spare bigint not null default 0 check (spare >= 0);
+        create table arrival (
+          id bigserial primary key,
+          product_id bigint not null references product,
+          quantity bigint not null check (quantity > 0),
+          arrived_at timestamptz not null default now());
+        create index arrival_by_product on arrival (product_id)
+        """,
+    ),
   ]
 }

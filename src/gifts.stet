@@ -7,7 +7,8 @@ import server/owned
 import server/row
 import server/verbs { Verbs }
 import ./access { Clerk, Party }
-import ./pieces { State }
+import ./pieces { Shelving, State }
+import ./sets
 
 pub fn add_routes(edit router: http.Router<Text>) {
   router.change("POST /registries/:registry_id/gifts", record_purchase)
@@ -15,22 +16,21 @@ pub fn add_routes(edit router: http.Router<Text>) {
   router.query("GET /registries/:registry_id/pieces", list_pieces)
 }
 
-type Quantity = Int where 1 <= it <= 1000
+type Quantity = Int where 1 <= it <= sets.max_wanted
 type Giver = Text where it.char_count() <= 200 and not it.is_blank(), "must be 1 to 200 characters"
 type Message = Text where it.char_count() <= 1000
 
 data Purchase is Json { item_id: Int, quantity: Quantity, giver: Giver, message: Message = "" }
-data Recorded is Json, Row { id: Int }
+data Recorded is Json { id: Int, shelving: Shelving }
 
 fn record_purchase(clerk: Clerk, edit tx: Tx, new: Purchase) -> Created<Recorded> {
   opening = pieces.find_opening(edit tx, clerk.party, new.item_id, new.quantity)
-  gift = row.required(tx.execute_one<Recorded>("""
+  id = row.required(tx.execute_one<Int>("""
     insert into {access.gifts_for_clerk(clerk)} (registry_id, item_id, quantity, giver, message)
     values ({clerk.party.registry.id}, {new.item_id}, {new.quantity}, {new.giver}, {new.message})
     returning id
     """))
-  pieces.order(edit tx, opening, gift.id)
-  Created(gift)
+  Created(Recorded { id, shelving: pieces.order(edit tx, opening, id) })
 }
 
 data Gift is Json, Row {

@@ -9,6 +9,7 @@ import server/verbs { Verbs }
 import ./access { Couple, Party }
 import ./catalog { Product }
 import ./pieces
+import ./sets { Count, SetSize }
 
 pub fn add_routes(edit router: http.Router<Text>) {
   router.change("POST /registries/:registry_id/items", add_item)
@@ -18,11 +19,8 @@ pub fn add_routes(edit router: http.Router<Text>) {
 
 const max_items = 500
 
-type Wanted = Int where 0 <= it <= 1000
-type SetSize = Int where 1 <= it <= 100
-
-data NewItem is Json { product_id: Int, wanted: Wanted, set_size: SetSize }
-data Item is Json, Row { id: Int, product_id: Int, wanted: Wanted, set_size: SetSize }
+data NewItem is Json { product_id: Int, wanted: Count, set_size: SetSize }
+data Item is Json, Row { id: Int, product_id: Int, wanted: Count, set_size: SetSize }
 
 fn add_item(couple: Couple, edit tx: Tx, new: NewItem) -> Created<Item> {
   if tx.find<Product>(access.products(), new.product_id) is none {
@@ -42,7 +40,7 @@ fn add_item(couple: Couple, edit tx: Tx, new: NewItem) -> Created<Item> {
   Created(added else fail error.conflict("that product is already listed", code: "already_listed"))
 }
 
-data Choices is Json { wanted: Wanted, set_size: SetSize }
+data Choices is Json { wanted: Count, set_size: SetSize }
 
 fn change_item(couple: Couple, edit tx: Tx, item_id: Int, patch: http.Patch<Choices>) -> Item {
   items = access.items_for_couple(couple)

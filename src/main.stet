@@ -16,6 +16,7 @@ import ./database
 import ./gifts
 import ./items
 import ./registries
+import ./stock
 
 fn add_routes(edit router: http.Router<Text>) {
   accounts.add_routes(edit router)
@@ -23,6 +24,7 @@ fn add_routes(edit router: http.Router<Text>) {
   registries.add_routes(edit router)
   items.add_routes(edit router)
   gifts.add_routes(edit router)
+  stock.add_routes(edit router)
   router.health("/healthz", () => true)
 }
 

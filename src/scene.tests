@@ -83,3 +83,12 @@ pub fn Pair.buy(self, item_id: Int, quantity: Int, giver: Str = "Aunt May") -> R
   body = json.object().put("item_id", item_id).put("quantity", quantity).put("giver", giver)
   @post_as_staff("/gifts", body.finish())
 }
+
+// Returns one of the counts of the registry's first item, such as "held".
+pub fn Pair.count(self, name: Str) -> Int { @get("/items").int_at("items.0.{name}") }
+
+pub fn arrive(product_id: Int, quantity: Int) -> Reply {
+  staff().post("/products/{product_id}/arrivals", json.object().put("quantity", quantity).finish())
+}
+
+pub fn stock_of(product_id: Int) -> Reply { staff().get("/products/{product_id}/stock") }
