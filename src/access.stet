@@ -77,6 +77,13 @@ pub fn arrivals_for_staff(_: Staff<Text>) -> sql.Writable<Arrivals, sql.Everyone
   Arrivals.rows()
 }
 
+pub type Breakages {}
+Breakages is tables.Shared { name = "breakage" }
+
+pub fn breakages_for_staff(_: Staff<Text>) -> sql.Writable<Breakages, sql.Everyone> {
+  Breakages.rows()
+}
+
 // ## Registries
 
 pub type Registries {}
@@ -133,13 +140,13 @@ pub Couple is verbs.Caller<Text> {
 }
 
 // Staff, at work on the registry that's in the path.
-pub check Clerk { pub party: Party }
+pub check Clerk { pub staff: Staff<Text>, pub party: Party }
 
 pub Clerk is verbs.Caller<Text> {
   checks = ["staff"]
   fn admit(take by: Staff<Text>, given: InRegistry, edit tx: Tx) -> Clerk {
     registry = error.found(tx.find<Registry>(registries_for_staff(by), given.registry_id))
-    Clerk { party: Party { registry } }
+    Clerk { staff: by, party: Party { registry } }
   }
 }
 
@@ -176,6 +183,10 @@ Pieces is tables.Shared { name = "piece" }
 
 pub fn pieces(party: Party) -> sql.Rows<Pieces> {
   Pieces.rows().where("registry_id = {party.registry.id}").read_only()
+}
+
+pub fn breakages(party: Party) -> sql.Rows<Breakages> {
+  Breakages.rows().where("piece_id in (select piece.id from {pieces(party)})").read_only()
 }
 
 // ## Everyone's rows

@@ -125,5 +125,17 @@ pub Migrations is db.Schema {
         create index arrival_by_product on arrival (product_id)
         """,
     ),
+    db.step(
+      "create_breakage",
+      """
+        create table breakage (
+          id bigserial primary key,
+          product_id bigint not null references product,
+          piece_id bigint references piece,  -- null for a spare
+          broken_at timestamptz not null default now());
+        create index breakage_by_product on breakage (product_id);
+        create index breakage_by_piece on breakage (piece_id)
+        """,
+    ),
   ]
 }

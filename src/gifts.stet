@@ -53,6 +53,7 @@ data Piece is Json, Row {
   gift_id: Int,
   giver: Text,
   price_cents: Int,
+  times_broken: Int,
 }
 
 data Filter is http.Query { item_id: Int? = none, state: State? = none }
@@ -64,7 +65,8 @@ fn list_pieces(
   paging: owned.Wanted<1000>,
 ) -> Page<Piece> {
   var rows: sql.Rows<Piece> = """
-    select piece.*, giver
+    select piece.*, giver,
+      (select count(*) from {access.breakages(party)} where piece_id = piece.id) as times_broken
     from {access.pieces(party)} join {access.gifts(party)} on gift.id = gift_id
     """
   if filter.item_id is some(item_id) { rows = rows.where("item_id = {item_id}") }

@@ -10,6 +10,7 @@ import server/db { Db, Tx }
 import server/http
 import ./access { Role }
 import ./accounts
+import ./amendments
 import ./calendar
 import ./catalog
 import ./database
@@ -25,6 +26,7 @@ fn add_routes(edit router: http.Router<Text>) {
   items.add_routes(edit router)
   gifts.add_routes(edit router)
   stock.add_routes(edit router)
+  amendments.add_routes(edit router)
   router.health("/healthz", () => true)
 }
 

@@ -4,8 +4,9 @@ import error
 import json { Json }
 import sql { Row }
 import server/db { Tx }
+import server/http { Staff }
 import server/row
-import ./access { Items, Party }
+import ./access { Clerk, Items, Party }
 import ./assignment
 import ./sets { Tally }
 
@@ -75,6 +76,46 @@ pub fn order(edit tx: Tx, opening: Opening, gift_id: Int) -> Shelving {
   share_out(edit tx, opening.product_id, added: 0)
 }
 
+// ## Pieces that staff pick out
+
+pub type PieceIds = List<Int> where 1 <= it.size <= 1000, "must list 1 to 1000 pieces"
+
+data Picked is Row { product_id: Int, state: State }
+
+fn pick(edit tx: Tx, party: Party, ids: PieceIds) -> List<Picked> {
+  if Set.of(ids).size != ids.size { fail error.bad_request("a piece is listed twice") }
+  picked = tx.all<Picked>("""
+    select product_id, state
+    from {access.pieces(party)} join {access.items(party)} on item.id = item_id
+    where piece.id = any({ids})
+    """)
+  if picked.size != ids.size { fail error.not_found("a piece isn't on this registry") }
+  picked
+}
+
+fn move(edit tx: Tx, ids: [Int], state: State) {
+  tx.execute("update {access.pieces_to_change()} set state = {state} where id = any({ids})")
+}
+
+// A broken piece goes back on order, as its own replacement. So it keeps its giver and its price,
+// and the couple aren't charged.
+pub fn replace_broken(edit tx: Tx, clerk: Clerk, ids: PieceIds) -> List<Shelving> {
+  broken = pick(edit tx, clerk.party, ids)
+  if broken.any(piece => piece.state != :held) {
+    fail error.conflict("only a piece that's held can be broken in the store", code: "not_held")
+  }
+
+  move(edit tx, ids, :on_order)
+  tx.execute("""
+    insert into {access.breakages_for_staff(clerk.staff)} (product_id, piece_id)
+    select product_id, piece.id
+    from {access.pieces(clerk.party)} join {access.items(clerk.party)} on item.id = item_id
+    where piece.id = any({ids})
+    """)
+  product_ids = Set.of(broken.map(piece => piece.product_id)).keys().sorted()
+  product_ids.map(product_id => share_out(edit tx, product_id, added: 0))
+}
+
 // ## Sharing out
 // A spare is a piece in the store that isn't held for anyone. Every change that adds spares or
 // orders ends by sharing them out, so that there are never both for one product.
@@ -85,8 +126,7 @@ pub data Assigned is Json { registry_id: Int, item_id: Int, quantity: Int }
 pub data Shelving is Json { product_id: Int, assigned: List<Assigned>, spare: Int }
 
 pub fn share_out(edit tx: Tx, product_id: Int, added: Size) -> Shelving {
-  spare = tx.one<Size>("select spare from {access.products()} where id = {product_id}")
-  supply = error.found(spare) + added
+  supply = count_spare(edit tx, product_id) + added
   if supply == 0 { return Shelving { product_id, assigned: [], spare: 0 } }
 
   waiting = find_waiting(edit tx, product_id)
@@ -103,7 +143,7 @@ pub fn share_out(edit tx: Tx, product_id: Int, added: Size) -> Shelving {
 
   hold_oldest(edit tx, assigned)
   left = supply - shares.sum()
-  tx.execute("update {access.spares_to_change()} set spare = {left} where id = {product_id}")
+  set_spare(edit tx, product_id, left)
   Shelving { product_id, assigned, spare: left }
 }
 
@@ -131,4 +171,27 @@ fn hold_oldest(edit tx: Tx, assigned: [Assigned]) {
         where coming.item_id = share.item_id and coming.state = 'on_order'
         order by coming.id limit share.quantity) oldest))
     """)
+}
+
+// Returns how many are still spare.
+pub fn break_spares(edit tx: Tx, staff: Staff<Text>, product_id: Int, quantity: Size) -> Int {
+  left = count_spare(edit tx, product_id) - quantity
+  if left < 0 {
+    fail error.conflict("there aren't that many spare", code: "not_spare")
+  }
+
+  set_spare(edit tx, product_id, left)
+  tx.execute("""
+    insert into {access.breakages_for_staff(staff)} (product_id)
+    select {product_id} from generate_series(1, {quantity})
+    """)
+  left
+}
+
+fn count_spare(edit tx: Tx, product_id: Int) -> Size {
+  error.found(tx.one<Size>("select spare from {access.products()} where id = {product_id}"))
+}
+
+fn set_spare(edit tx: Tx, product_id: Int, spare: Int) {
+  tx.execute("update {access.spares_to_change()} set spare = {spare} where id = {product_id}")
 }

@@ -92,3 +92,7 @@ pub fn arrive(product_id: Int, quantity: Int) -> Reply {
 }
 
 pub fn stock_of(product_id: Int) -> Reply { staff().get("/products/{product_id}/stock") }
+
+pub fn Pair.amend(self, kind: Str, piece_ids: List<Int>) -> Reply {
+  @post_as_staff("/{kind}", json.object().put("piece_ids", piece_ids).finish())
+}

@@ -10,6 +10,7 @@ import ./pieces { Shelving }
 
 pub fn add_routes(edit router: http.Router<Text>) {
   router.change("POST /products/:product_id/arrivals", record_arrival)
+  router.change("POST /products/:product_id/breakages", record_broken_spares)
   router.query("GET /products/:product_id/stock", show_stock)
 }
 
@@ -30,14 +31,34 @@ fn record_arrival(
   Created(shelving)
 }
 
-// `on_order` is what the supplier still has to send.
-data Stock is Json, Row { arrived: Int, spare: Int, on_order: Int, held: Int, delivered: Int }
+data Left is Json { spare: Int }
+
+fn record_broken_spares(
+  staff: Staff<Text>,
+  edit tx: Tx,
+  product_id: Int,
+  batch: Batch,
+) -> Created<Left> {
+  Created(Left { spare: pieces.break_spares(edit tx, staff, product_id, batch.quantity) })
+}
+
+// `on_order` is what the supplier still has to send. The other counts add up to `arrived`.
+data Stock is Json, Row {
+  arrived: Int,
+  spare: Int,
+  on_order: Int,
+  held: Int,
+  delivered: Int,
+  broken: Int,
+}
 
 fn show_stock(staff: Staff<Text>, edit tx: Tx, product_id: Int) -> Stock {
   error.found(tx.one<Stock>("""
     select spare, counted.*,
       (select coalesce(sum(quantity), 0)::int8 from {access.arrivals_for_staff(staff)}
-        where product_id = {product_id}) as arrived
+        where product_id = {product_id}) as arrived,
+      (select count(*) from {access.breakages_for_staff(staff)}
+        where product_id = {product_id}) as broken
     from {access.products()}, (
       select count(*) filter (where state = 'on_order') as on_order,
         count(*) filter (where state = 'held') as held,

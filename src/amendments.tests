@@ -1,0 +1,61 @@
+import keys { KeyChecks }
+import server/scenarios
+import ./scene { Pair, arrive, is_conflict, new_couple, new_product, staff, stock_of, with_server }
+
+with scenarios
+with Keys, KeyChecks = scene.fake_keys()
+
+const plate = 1
+
+// Ann has four plates from Aunt May. Pieces 1 and 2 are held, and 3 and 4 are on order.
+fn set_up_ann() -> Pair {
+  ann = new_couple("ann")
+  _ = ann.buy(ann.want(new_product("plate", price_cents: 1000), 4, set_size: 4), 4)
+  _ = arrive(plate, 2)
+  ann
+}
+
+test "a broken piece is ordered again, from the same giver" {
+  with_server(() => {
+    ann = set_up_ann()
+    expect ann.amend("breakages", [2]).status() == 201
+    expect ann.count("held") == 1 and ann.count("on_order") == 3
+
+    _ = arrive(plate, 1)
+    replaced = ann.get("/pieces")
+    expect replaced.text_at("items.1.state") == "held"
+    expect replaced.text_at("items.1.giver") == "Aunt May"
+    expect replaced.int_at("items.1.times_broken") == 1
+    expect stock_of(plate).int_at("broken") == 1
+  })
+}
+
+test "a spare replaces a broken piece at once" {
+  with_server(() => {
+    ann = set_up_ann()
+    _ = arrive(plate, 3)
+    expect ann.amend("breakages", [1]).int_at("shelving.0.assigned.0.quantity") == 1
+    expect ann.count("held") == 4 and stock_of(plate).int_at("spare") == 0
+  })
+}
+
+test "a breakage is refused whole unless each piece is held for that couple" {
+  with_server(() => {
+    ann = set_up_ann()
+    expect is_conflict(ann.amend("breakages", [1, 3]), "not_held")
+    expect ann.amend("breakages", [1, 1]).status() == 400
+    expect ann.amend("breakages", []).status() == 400
+    expect ann.amend("breakages", [1, 99]).status() == 404
+    expect new_couple("bo").amend("breakages", [1]).status() == 404
+    expect ann.count("held") == 2
+  })
+}
+
+test "a spare can be broken too" {
+  with_server(() => {
+    _ = arrive(new_product("plate"), 3)
+    expect staff().post("/products/1/breakages", `{"quantity":2}`).int_at("spare") == 1
+    expect is_conflict(staff().post("/products/1/breakages", `{"quantity":2}`), "not_spare")
+    expect stock_of(plate).int_at("broken") == 2
+  })
+}
