@@ -1,4 +1,5 @@
 import keys { KeyChecks }
+import tasks
 import server/scenarios
 import ./scene { Pair, arrive, is_conflict, new_couple, new_product, staff, stock_of, with_server }
 
@@ -26,7 +27,7 @@ test "a broken piece is ordered again, from the same giver" {
     expect replaced.text_at("items.1.state") == "held"
     expect replaced.text_at("items.1.giver") == "Aunt May"
     expect replaced.int_at("items.1.times_broken") == 1
-    expect stock_of(plate).int_at("broken") == 1
+    expect stock_of(plate).int_at("broken") == 1 and ann.credit() == 0
   })
 }
 
@@ -57,5 +58,58 @@ test "a spare can be broken too" {
     expect staff().post("/products/1/breakages", `{"quantity":2}`).int_at("spare") == 1
     expect is_conflict(staff().post("/products/1/breakages", `{"quantity":2}`), "not_spare")
     expect stock_of(plate).int_at("broken") == 2
+  })
+}
+
+test "an exchange keeps the giver, and the couple pay or get the difference" {
+  with_server(() => {
+    ann = set_up_ann()
+    bowls = ann.want(new_product("bowl", price_cents: 1500), 2, set_size: 2)
+    cups = ann.want(new_product("cup", price_cents: 200), 2, set_size: 2)
+    expect ann.exchange([2, 3], bowls).status() == 201
+    expect ann.credit() == -1000 and stock_of(plate).int_at("spare") == 0
+    expect ann.count("exchanged") == 2 and ann.count("held") == 2  // The freed plate is piece 4.
+
+    expect ann.exchange([5], cups).status() == 201
+    cup = ann.get("/pieces?item_id={cups}")
+    expect cup.text_at("items.0.giver") == "Aunt May" and cup.int_at("items.0.exchanged_from") == 5
+    expect ann.credit() == 300
+  })
+}
+
+test "an exchange is refused whole unless the couple want that many of another item" {
+  with_server(() => {
+    ann = set_up_ann()
+    bowl = new_product("bowl")
+    bowls = ann.want(bowl, 1, set_size: 1)
+    expect is_conflict(ann.exchange([1, 2], bowls), "not_wanted")
+    expect ann.exchange([1], 1).status() == 400
+    expect ann.exchange([1], new_couple("bo").want(bowl, 1, set_size: 1)).status() == 404
+    expect ann.count("held") == 2 and ann.credit() == 0
+  })
+}
+
+test "a refunded piece goes to a couple who are waiting for one" {
+  with_server(() => {
+    (ann, bo) = (set_up_ann(), new_couple("bo"))
+    _ = bo.buy(bo.want(plate, 1, set_size: 1), 1)
+    expect ann.amend("refunds", [1, 3]).status() == 201
+    expect bo.count("held") == 1 and ann.count("refunded") == 2 and ann.credit() == 2000
+    expect ann.get("/pieces?state=refunded").text_at("items.0.giver") == "Aunt May"
+  })
+}
+
+test "a piece that two tills refund and exchange at once is only settled once" {
+  with_server(() => {
+    ann = set_up_ann()
+    bowls = ann.want(new_product("bowl", price_cents: 0), 2, set_size: 2)
+    replies = tasks.map_index(2, i => if i == 0 {
+      ann.amend("refunds", [1])
+    } else {
+      ann.exchange([1], bowls)
+    })
+
+    expect replies.count(reply => is_conflict(reply, "settled")) == 1
+    expect ann.credit() == 1000
   })
 }

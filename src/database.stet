@@ -137,5 +137,21 @@ pub Migrations is db.Schema {
         create index breakage_by_piece on breakage (piece_id)
         """,
     ),
+    db_rules.on_update(
+      "exchange_gives_a_piece",
+      "piece",
+      """
+        new.state <> 'exchanged' or exists (select 1 from piece next where next.exchanged_from = new.id)
+        """,
+    ),
+    db_rules.on_insert(
+      "exchange_keeps_the_giver",
+      "piece",
+      """
+        new.exchanged_from is null or exists (
+          select 1 from piece earlier where earlier.id = new.exchanged_from
+            and earlier.state = 'exchanged' and earlier.gift_id = new.gift_id)
+        """,
+    ),
   ]
 }

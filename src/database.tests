@@ -27,6 +27,11 @@ test "the database won't lose a piece or its giver" {
     expect is_refused("update piece set state = 'delivered' where id = 1")
     expect is_refused("update piece set state = 'held', gift_id = 3 - gift_id")
     expect is_refused("update piece set state = 'held', price_cents = 0")
+    expect is_refused("update piece set state = 'exchanged' where id = 1")
+    expect is_refused("""
+      insert into piece (registry_id, item_id, gift_id, price_cents, state, exchanged_from)
+      values (1, 1, 2, 0, 'on_order', 1)
+      """)
     expect is_refused("update gift set giver = 'Nobody'")
     expect is_refused(
       "insert into gift (registry_id, item_id, quantity, giver, message) values (1, 1, 1, 'Jo', '')"

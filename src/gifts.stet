@@ -54,6 +54,7 @@ data Piece is Json, Row {
   giver: Text,
   price_cents: Int,
   times_broken: Int,
+  exchanged_from: Int?,
 }
 
 data Filter is http.Query { item_id: Int? = none, state: State? = none }

@@ -80,12 +80,12 @@ pub fn order(edit tx: Tx, opening: Opening, gift_id: Int) -> Shelving {
 
 pub type PieceIds = List<Int> where 1 <= it.size <= 1000, "must list 1 to 1000 pieces"
 
-data Picked is Row { product_id: Int, state: State }
+data Picked is Row { item_id: Int, product_id: Int, state: State }
 
 fn pick(edit tx: Tx, party: Party, ids: PieceIds) -> List<Picked> {
   if Set.of(ids).size != ids.size { fail error.bad_request("a piece is listed twice") }
   picked = tx.all<Picked>("""
-    select product_id, state
+    select item_id, product_id, state
     from {access.pieces(party)} join {access.items(party)} on item.id = item_id
     where piece.id = any({ids})
     """)
@@ -112,8 +112,49 @@ pub fn replace_broken(edit tx: Tx, clerk: Clerk, ids: PieceIds) -> List<Shelving
     from {access.pieces(clerk.party)} join {access.items(clerk.party)} on item.id = item_id
     where piece.id = any({ids})
     """)
-  product_ids = Set.of(broken.map(piece => piece.product_id)).keys().sorted()
-  product_ids.map(product_id => share_out(edit tx, product_id, added: 0))
+  products_of(broken).map(product_id => share_out(edit tx, product_id, added: 0))
+}
+
+// Swaps each piece for one of another item, which comes from the same gift.
+pub fn exchange(edit tx: Tx, clerk: Clerk, ids: PieceIds, item_id: Int) -> List<Shelving> {
+  picked = pick(edit tx, clerk.party, ids)
+  if picked.any(piece => piece.item_id == item_id) {
+    fail error.bad_request("a piece can't be exchanged for the same item")
+  }
+
+  var shelving = give_up(edit tx, ids, picked, :exchanged)
+  opening = find_opening(edit tx, clerk.party, item_id, ids.size)
+  tx.execute("""
+    insert into {access.pieces_to_change()}
+      (registry_id, item_id, gift_id, price_cents, state, exchanged_from)
+    select registry_id, {item_id}, gift_id, {opening.price_cents}, 'on_order', id
+    from {access.pieces(clerk.party)} where id = any({ids}) order by id
+    """)
+  shelving.push(share_out(edit tx, opening.product_id, added: 0))
+  shelving
+}
+
+pub fn refund(edit tx: Tx, clerk: Clerk, ids: PieceIds) -> List<Shelving> {
+  picked = pick(edit tx, clerk.party, ids)
+  give_up(edit tx, ids, picked, :refunded)
+}
+
+// The pieces that were held can go to another couple.
+fn give_up(edit tx: Tx, ids: [Int], picked: [Picked], outcome: State) -> List<Shelving> {
+  if picked.any(piece => piece.state is not :on_order | :held) {
+    fail error.conflict("a piece is already delivered, exchanged or refunded", code: "settled")
+  }
+
+  move(edit tx, ids, outcome)
+  freed = picked.filter(piece => piece.state == :held)
+  products_of(freed).map(product_id => {
+    share_out(edit tx, product_id, added: freed.count(piece => piece.product_id == product_id))
+  })
+}
+
+// Sorted, so that every transaction locks them in the same order.
+fn products_of(picked: [Picked]) -> List<Int> {
+  Set.of(picked.map(piece => piece.product_id)).keys().sorted()
 }
 
 // ## Sharing out

@@ -96,3 +96,10 @@ pub fn stock_of(product_id: Int) -> Reply { staff().get("/products/{product_id}/
 pub fn Pair.amend(self, kind: Str, piece_ids: List<Int>) -> Reply {
   @post_as_staff("/{kind}", json.object().put("piece_ids", piece_ids).finish())
 }
+
+pub fn Pair.exchange(self, piece_ids: List<Int>, item_id: Int) -> Reply {
+  body = json.object().put("piece_ids", piece_ids).put("item_id", item_id)
+  @post_as_staff("/exchanges", body.finish())
+}
+
+pub fn Pair.credit(self) -> Int { @get("/credit").int_at("credit_cents") }
