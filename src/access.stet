@@ -107,6 +107,9 @@ pub data Registry is Json, Row {
   deadline_on: Date,
 }
 
+// From the holding deadline on, all that's held is due to ship.
+pub fn Registry.is_due(self, today: Date) -> Bool { today >= @deadline_on }
+
 pub fn registries_for_staff(_: Staff<Text>) -> sql.Writable<Registries, sql.Everyone> {
   Registries.rows()
 }

@@ -153,5 +153,9 @@ pub Migrations is db.Schema {
             and earlier.state = 'exchanged' and earlier.gift_id = new.gift_id)
         """,
     ),
+    db.step(
+      "add_consent",
+      "alter table item add consent bigint check (consent between 1 and set_size - 1)",
+    ),
   ]
 }

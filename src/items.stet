@@ -7,20 +7,30 @@ import server/http { Created }
 import server/row
 import server/verbs { Verbs }
 import ./access { Couple, Party }
+import ./calendar
 import ./catalog { Product }
 import ./pieces
-import ./sets { Count, SetSize }
+import ./sets { Count, SetSize, Tally }
 
 pub fn add_routes(edit router: http.Router<Text>) {
   router.change("POST /registries/:registry_id/items", add_item)
   router.change("PATCH /registries/:registry_id/items/:item_id", change_item)
   router.query("GET /registries/:registry_id/items", list_items)
+  router.change("PUT /registries/:registry_id/items/:item_id/consent", give_consent)
+  router.change("DELETE /registries/:registry_id/items/:item_id/consent", withdraw_consent)
 }
 
 const max_items = 500
 
 data NewItem is Json { product_id: Int, wanted: Count, set_size: SetSize }
-data Item is Json, Row { id: Int, product_id: Int, wanted: Count, set_size: SetSize }
+
+data Item is Json, Row {
+  id: Int,
+  product_id: Int,
+  wanted: Count,
+  set_size: SetSize,
+  consent: SetSize?,
+}
 
 fn add_item(couple: Couple, edit tx: Tx, new: NewItem) -> Created<Item> {
   if tx.find<Product>(access.products(), new.product_id) is none {
@@ -50,41 +60,76 @@ fn change_item(couple: Couple, edit tx: Tx, item_id: Int, patch: http.Patch<Choi
     fail error.conflict("guests have already bought more than that", code: "already_bought")
   }
 
-  changed = Item { ..item, wanted: choices.wanted, set_size: choices.set_size }
+  // Six of eight isn't the same thing to agree to as six of twelve.
+  consent = if choices.set_size == item.set_size { item.consent } else { none }
+  changed = Item { ..item, wanted: choices.wanted, set_size: choices.set_size, consent }
   tx.save(items, item, changed)
   changed
 }
 
-data ItemView is Json, Row {
+// The couple will take an incomplete set, if it has at least this many pieces.
+data Consent is Json { at_least: SetSize }
+
+fn give_consent(couple: Couple, edit tx: Tx, item_id: Int, consent: Consent) -> Item {
+  items = access.items_for_couple(couple)
+  item = error.found(tx.find<Item>(items, item_id))
+  if consent.at_least >= item.set_size {
+    fail error.bad_request("at_least must be less than the set's size")
+  }
+
+  changed = Item { ..item, consent: consent.at_least }
+  tx.save(items, item, changed)
+  changed
+}
+
+fn withdraw_consent(couple: Couple, edit tx: Tx, item_id: Int) {
+  tx.must_change("update {access.items_for_couple(couple)} set consent = null where id = {item_id}")
+}
+
+data ItemView is Json {
   id: Int,
   product_id: Int,
   name: Text,
   price_cents: Int,
   wanted: Int,
-  set_size: Int,
-  on_order: Int,
-  held: Int,
-  delivered: Int,
+  set_size: SetSize,
+  consent: SetSize?,
+  on_order: Count,
+  held: Count,
+  delivered: Count,
   exchanged: Int,
   refunded: Int,
+  ready: Count = 0,  // how many of the held pieces would ship today
 }
+
+ItemView is Row { skip ready }
 
 data ItemList is Json { items: List<ItemView> }
 
 fn list_items(party: Party, edit tx: Tx) -> ItemList {
-  ItemList {
-    items: tx.all<ItemView>("""
-      select item.id, product_id, name, product.price_cents, wanted, set_size,
-        count(*) filter (where state = 'on_order') as on_order,
+  var items = tx.all<ItemView>("""
+    select item.*, name, price_cents, counted.*
+    from {access.items(party)} join {access.products()} on product.id = product_id, lateral (
+      select count(*) filter (where state = 'on_order') as on_order,
         count(*) filter (where state = 'held') as held,
         count(*) filter (where state = 'delivered') as delivered,
         count(*) filter (where state = 'exchanged') as exchanged,
         count(*) filter (where state = 'refunded') as refunded
-      from {access.items(party)}
-        join {access.products()} on product.id = product_id
-        left join {access.pieces(party)} on item_id = item.id
-      group by item.id, product_id, name, product.price_cents, wanted, set_size
-      order by item.id
-      """),
+      from {access.pieces(party)} where item_id = item.id) counted
+    order by item.id
+    """)
+
+  is_due = party.registry.is_due(calendar.today())
+  for edit item in items {
+    tally = Tally {
+      set_size: item.set_size,
+      on_order: item.on_order,
+      held: item.held,
+      delivered: item.delivered,
+    }
+
+    item.ready = sets.ready(tally, item.consent, is_due)
   }
+
+  ItemList { items }
 }

@@ -1,6 +1,6 @@
 import keys { KeyChecks }
 import server/scenarios
-import ./scene { is_conflict, new_couple, new_product, staff, with_server }
+import ./scene { arrive, is_conflict, new_couple, new_product, staff, with_server }
 
 with scenarios
 with Keys, KeyChecks = scene.fake_keys()
@@ -27,5 +27,24 @@ test "only the couple choose their set sizes" {
     expect staff().patch("{ann.path}/items/{item}", `{"set_size":1}`).status() == 403
     expect bo.patch("/items/{item}", `{"set_size":1}`).status() == 404
     expect staff().get("{ann.path}/items").int_at("items.0.set_size") == 4
+  })
+}
+
+test "only the couple consent to a short set, until they withdraw that or change its size" {
+  with_server(() => {
+    (ann, plate) = (new_couple("ann"), new_product("plate"))
+    item = ann.want(plate, 8, set_size: 8)
+    _ = ann.buy(item, 6)
+    _ = arrive(plate, 6)
+    consent_path = "{ann.path}/items/{item}/consent"
+    expect staff().put(consent_path, `{"at_least":1}`).status() == 403
+    expect ann.consent(item, 8).status() == 400 and ann.count("ready") == 0
+
+    expect ann.consent(item, 6).status() == 200 and ann.count("ready") == 6
+    expect ann.client.delete(consent_path).status() == 204 and ann.count("ready") == 0
+
+    _ = ann.consent(item, 6)
+    expect ann.patch("/items/{item}", `{"wanted":12}`).int_at("consent") == 6
+    expect ann.patch("/items/{item}", `{"set_size":12}`).status() == 200 and ann.count("ready") == 0
   })
 }

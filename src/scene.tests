@@ -103,3 +103,9 @@ pub fn Pair.exchange(self, piece_ids: List<Int>, item_id: Int) -> Reply {
 }
 
 pub fn Pair.credit(self) -> Int { @get("/credit").int_at("credit_cents") }
+
+pub fn Pair.put(self, path: Str, body: Str) -> Reply { @client.put("{@path}{path}", body) }
+
+pub fn Pair.consent(self, item_id: Int, at_least: Int) -> Reply {
+  @put("/items/{item_id}/consent", json.object().put("at_least", at_least).finish())
+}
