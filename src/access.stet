@@ -105,6 +105,7 @@ pub data Registry is Json, Row {
   address: Text,
   wedding_on: Date,
   deadline_on: Date,
+  home_days: List<Date>,
 }
 
 // From the holding deadline on, all that's held is due to ship.
@@ -155,6 +156,10 @@ pub Clerk is verbs.Caller<Text> {
 
 // ## One registry's rows
 
+pub fn registry_for_couple(couple: Couple) -> sql.Writable<Registries, sql.Everyone> {
+  Registries.rows().where("id = {couple.party.registry.id}")
+}
+
 pub type Items {}
 
 Items is tables.Shared {
@@ -192,6 +197,21 @@ pub fn breakages(party: Party) -> sql.Rows<Breakages> {
   Breakages.rows().where("piece_id in (select piece.id from {pieces(party)})").read_only()
 }
 
+pub type Deliveries {}
+
+Deliveries is tables.Shared {
+  name = "delivery"
+  fixed = ["registry_id", "reason", "made_on"]
+}
+
+pub fn deliveries(party: Party) -> sql.Rows<Deliveries> {
+  Deliveries.rows().where("registry_id = {party.registry.id}").read_only()
+}
+
+pub fn deliveries_for_staff(_: Staff<Text>) -> sql.Rows<Deliveries> {
+  Deliveries.rows().read_only()
+}
+
 // ## Everyone's rows
 // These take no caller, so package.stet says which modules may use each.
 
@@ -201,3 +221,4 @@ pub fn all_pieces() -> sql.Rows<Pieces> { Pieces.rows().read_only() }
 
 pub fn pieces_to_change() -> sql.Writable<Pieces, sql.Everyone> { Pieces.rows() }
 pub fn spares_to_change() -> sql.Writable<Products, sql.Everyone> { Products.rows() }
+pub fn deliveries_to_change() -> sql.Writable<Deliveries, sql.Everyone> { Deliveries.rows() }

@@ -157,5 +157,24 @@ pub Migrations is db.Schema {
       "add_consent",
       "alter table item add consent bigint check (consent between 1 and set_size - 1)",
     ),
+    db.step(
+      "create_delivery",
+      """
+        alter table registry add home_days date[] not null default array[]::date[];
+        create table delivery (
+          id bigserial primary key,
+          registry_id bigint not null references registry,
+          reason text not null,
+          status text not null,
+          day date not null,
+          made_on date not null,
+          closed_on date,
+          check ((closed_on is null) = (status in ('proposed', 'booked'))));
+        create unique index one_open_delivery on delivery (registry_id)
+          where status in ('proposed', 'booked');
+        create index delivery_by_registry on delivery (registry_id, id);
+        create index delivery_by_day on delivery (day, id)
+        """,
+    ),
   ]
 }

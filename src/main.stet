@@ -14,6 +14,7 @@ import ./amendments
 import ./calendar
 import ./catalog
 import ./database
+import ./deliveries
 import ./gifts
 import ./items
 import ./registries
@@ -27,6 +28,7 @@ fn add_routes(edit router: http.Router<Text>) {
   gifts.add_routes(edit router)
   stock.add_routes(edit router)
   amendments.add_routes(edit router)
+  deliveries.add_routes(edit router)
   router.health("/healthz", () => true)
 }
 

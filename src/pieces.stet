@@ -3,18 +3,25 @@
 import error
 import json { Json }
 import sql { Row }
+import time { Date }
 import server/db { Tx }
 import server/http { Staff }
 import server/row
 import ./access { Clerk, Items, Party }
 import ./assignment
-import ./sets { Tally }
+import ./sets { SetSize, Tally }
 
 pub type State = on_order | held | delivered | exchanged | refunded
 pub State is Json
 pub State is Row
 
-pub data ItemTally is Row { id: Int, registry_id: Int, product_id: Int, tally: Tally }
+pub data ItemTally is Row {
+  id: Int,
+  registry_id: Int,
+  product_id: Int,
+  tally: Tally,
+  consent: SetSize?,
+}
 
 pub fn tallies(items: sql.Rows<Items>) -> sql.Rows<ItemTally> {
   """
@@ -235,4 +242,19 @@ fn count_spare(edit tx: Tx, product_id: Int) -> Size {
 
 fn set_spare(edit tx: Tx, product_id: Int, spare: Int) {
   tx.execute("update {access.spares_to_change()} set spare = {spare} where id = {product_id}")
+}
+
+// ## Delivering
+
+pub data Parcel is Json, Row { item_id: Int, quantity: Int }
+
+// Returns what would ship today, in the order of the items' ids.
+pub fn packing_list(edit tx: Tx, party: Party, today: Date) -> List<Parcel> {
+  is_due = party.registry.is_due(today)
+  tx.all<ItemTally>("select * from {tallies(access.items(party))} counted order by id")
+    .map(item => Parcel {
+      item_id: item.id,
+      quantity: sets.ready(item.tally, item.consent, is_due),
+    })
+    .filter(parcel => parcel.quantity > 0)
 }

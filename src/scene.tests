@@ -109,3 +109,25 @@ pub fn Pair.put(self, path: Str, body: Str) -> Reply { @client.put("{@path}{path
 pub fn Pair.consent(self, item_id: Int, at_least: Int) -> Reply {
   @put("/items/{item_id}/consent", json.object().put("at_least", at_least).finish())
 }
+
+// Lists a product, and has that many bought and held. Returns the new item's id.
+pub fn Pair.hold(self, product_id: Int, quantity: Int, set_size: Int) -> Int {
+  item_id = @want(product_id, 100, set_size)
+  expect @buy(item_id, quantity).status() == 201 and arrive(product_id, quantity).status() == 201
+  item_id
+}
+
+pub fn Pair.be_home(self, days: List<Text>) -> Reply {
+  @put("/home-days", json.object().put("days", days).finish())
+}
+
+pub fn Pair.book(self, day: Str) -> Reply {
+  @post("/deliveries", json.object().put("day", day).finish())
+}
+
+// Returns the reason, the status and the day of the latest delivery, or "none".
+pub fn Pair.latest(self) -> Text {
+  listed = @get("/deliveries")
+  if listed.int_at("items.size") == 0 { return "none" }
+  "{listed.text_at("items.0.reason")} {listed.text_at("items.0.status")} {listed.text_at("items.0.day")}"
+}

@@ -1,0 +1,51 @@
+// Keeps the rows of deliveries, for the routes and for the planner. A registry has at most one
+// that's open, which means proposed or booked.
+import sql
+import time { Date }
+import server/db { Tx }
+import server/row
+import ./access { Deliveries, Registry }
+import ./schedule { Delivery, Reason, Status }
+
+fn open_ones() -> sql.Writable<Deliveries, sql.Everyone> {
+  access.deliveries_to_change().where("status in ('proposed', 'booked')")
+}
+
+pub fn find_open(edit tx: Tx, registry: Registry) -> Delivery? {
+  tx.one<Delivery>("select * from {open_ones()} where registry_id = {registry.id}")
+}
+
+pub fn add(edit tx: Tx, registry_id: Int, reason: Reason, day: Date, today: Date) -> Delivery {
+  status: Status = match reason {
+    :requested | :deadline => :booked
+    :all_arrived | :crowded => :proposed
+  }
+
+  row.required(tx.execute_one<Delivery>("""
+    insert into {access.deliveries_to_change()} (registry_id, reason, status, day, made_on)
+    values ({registry_id}, {reason}, {status}, {day}, {today}) returning *
+    """))
+}
+
+pub fn close(edit tx: Tx, delivery: Delivery, status: Status, today: Date) -> Delivery {
+  tx.must_change(
+    "update {open_ones()} set status = {status}, closed_on = {today} where id = {delivery.id}"
+  )
+  Delivery { ..delivery, status }
+}
+
+// Brings an open delivery up to date, and returns it if it's still open.
+pub fn review(edit tx: Tx, delivery: Delivery, registry: Registry, today: Date) -> Delivery? {
+  match schedule.review(delivery, registry, today) {
+    :keep => delivery
+    :close(status) => {
+      _ = close(edit tx, delivery, status, today)
+      none
+    }
+  }
+}
+
+// Like `review`, for whichever delivery the registry has open.
+pub fn review_open(edit tx: Tx, registry: Registry, today: Date) -> Delivery? {
+  review(edit tx, try find_open(edit tx, registry), registry, today)
+}

@@ -1,0 +1,86 @@
+// A couple say when they're home and arrange a delivery, and staff ship it.
+import error
+import json { Json }
+import time { Date }
+import server/db { Page, Tx }
+import server/http { Created, Staff }
+import server/owned
+import server/row
+import server/verbs { Verbs }
+import ./access { Couple, Party, Registry }
+import ./bookings
+import ./calendar { Day }
+import ./pieces
+import ./schedule { Delivery, Status }
+
+pub fn add_routes(edit router: http.Router<Text>) {
+  router.change("PUT /registries/:registry_id/home-days", set_home_days)
+  router.change("POST /registries/:registry_id/deliveries", request)
+  router.change("POST /registries/:registry_id/deliveries/:delivery_id/decline", decline)
+  router.query("GET /registries/:registry_id/deliveries", list_own)
+  router.read("GET /deliveries", list_all)
+}
+
+type Days = List<Day> where it.size <= 366, "can have at most 366 days"
+data HomeDays is Json { days: Days }
+
+fn set_home_days(couple: Couple, edit tx: Tx, home: HomeDays) -> Registry {
+  var home_days: List<Date> = home.days.map(day => day).sorted()
+  home_days.dedup()
+  registry = Registry { ..couple.party.registry, home_days }
+  tx.save(access.registry_for_couple(couple), couple.party.registry, registry)
+  _ = bookings.review_open(edit tx, registry, calendar.today())
+  registry
+}
+
+const max_deliveries_a_day = 20
+
+data Request is Json { day: Day }
+
+// The new delivery takes the place of one that's open.
+fn request(couple: Couple, edit tx: Tx, wanted: Request) -> Created<Delivery> {
+  (registry, today) = (couple.party.registry, calendar.today())
+  if wanted.day < today { fail error.bad_request("that day has passed") }
+  if not registry.home_days.has(wanted.day) {
+    fail error.conflict("that isn't one of your days at home", code: "not_home")
+  }
+
+  if pieces.packing_list(edit tx, couple.party, today).is_empty() {
+    fail error.conflict("no set is ready to ship", code: "nothing_ready")
+  }
+
+  made_today = row.required(
+    tx.one<Int>("select count(*) from {access.deliveries(couple.party)} where made_on = {today}")
+  )
+  if made_today >= max_deliveries_a_day {
+    fail error.new(429, "you've rearranged your delivery too often today", code: "too_many_changes")
+  }
+
+  if bookings.review_open(edit tx, registry, today) is some(earlier) {
+    _ = bookings.close(edit tx, earlier, :withdrawn, today)
+  }
+
+  Created(bookings.add(edit tx, registry.id.value, :requested, wanted.day, today))
+}
+
+fn decline(couple: Couple, edit tx: Tx, delivery_id: Int) -> Delivery {
+  delivery = error.found(tx.find<Delivery>(access.deliveries(couple.party), delivery_id))
+  if not delivery.is_open() {
+    fail error.conflict("that delivery isn't open", code: "not_open")
+  }
+
+  bookings.close(edit tx, delivery, :declined, calendar.today())
+}
+
+fn list_own(party: Party, edit tx: Tx, paging: owned.Wanted<100>) -> Page<Delivery> {
+  tx.page<Delivery>(access.deliveries(party), "id desc", paging.page())
+}
+
+data Filter is http.Query { status: Status? = none, day: Day? = none }
+
+fn list_all(staff: Staff<Text>, filter: Filter, paging: owned.Wanted<100>) -> Page<Delivery> {
+  var rows = access.deliveries_for_staff(staff)
+  if filter.status is some(status) { rows = rows.where("status = {status}") }
+  if filter.day is some(day) { rows = rows.where("day = {day}") }
+  db.page<Delivery>(rows, "id desc", paging.page())
+}
