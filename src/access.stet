@@ -175,6 +175,10 @@ pub fn items_for_couple(couple: Couple) -> sql.Writable<Items, sql.Everyone> {
   Items.rows().where("registry_id = {couple.party.registry.id}")
 }
 
+pub fn consents_to_clear(clerk: Clerk) -> sql.Writable<Items, sql.Everyone> {
+  Items.rows().where("registry_id = {clerk.party.registry.id} and consent is not null")
+}
+
 pub type Gifts {}
 Gifts is tables.Shared { name = "gift" }
 

@@ -176,5 +176,13 @@ pub Migrations is db.Schema {
         create index delivery_by_day on delivery (day, id)
         """,
     ),
+    db.step(
+      "add_piece_delivery",
+      """
+        alter table piece add delivery_id bigint references delivery,
+          add check ((delivery_id is not null) = (state = 'delivered'));
+        create index piece_by_delivery on piece (delivery_id) where delivery_id is not null
+        """,
+    ),
   ]
 }

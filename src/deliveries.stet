@@ -1,5 +1,6 @@
 // A couple say when they're home and arrange a delivery, and staff ship it.
 import error
+import format { Flat }
 import json { Json }
 import time { Date }
 import server/db { Page, Tx }
@@ -7,16 +8,18 @@ import server/http { Created, Staff }
 import server/owned
 import server/row
 import server/verbs { Verbs }
-import ./access { Couple, Party, Registry }
+import ./access { Clerk, Couple, Party, Registry }
 import ./bookings
 import ./calendar { Day }
-import ./pieces
+import ./pieces { Parcel }
 import ./schedule { Delivery, Status }
 
 pub fn add_routes(edit router: http.Router<Text>) {
   router.change("PUT /registries/:registry_id/home-days", set_home_days)
   router.change("POST /registries/:registry_id/deliveries", request)
   router.change("POST /registries/:registry_id/deliveries/:delivery_id/decline", decline)
+  router.change("POST /registries/:registry_id/deliveries/:delivery_id/ship", ship)
+  router.query("GET /registries/:registry_id/deliveries/:delivery_id", show)
   router.query("GET /registries/:registry_id/deliveries", list_own)
   router.read("GET /deliveries", list_all)
 }
@@ -64,12 +67,46 @@ fn request(couple: Couple, edit tx: Tx, wanted: Request) -> Created<Delivery> {
 }
 
 fn decline(couple: Couple, edit tx: Tx, delivery_id: Int) -> Delivery {
-  delivery = error.found(tx.find<Delivery>(access.deliveries(couple.party), delivery_id))
+  delivery = find(edit tx, couple.party, delivery_id)
   if not delivery.is_open() {
     fail error.conflict("that delivery isn't open", code: "not_open")
   }
 
   bookings.close(edit tx, delivery, :declined, calendar.today())
+}
+
+data Packed is Json { contents: List<Parcel> }
+
+fn ship(clerk: Clerk, edit tx: Tx, delivery_id: Int, packed: Packed) -> Delivery {
+  (delivery, today) = (find(edit tx, clerk.party, delivery_id), calendar.today())
+  if schedule.refusal(delivery, clerk.party.registry, today) is some(refusal) {
+    fail match refusal {
+      :not_booked => error.conflict("that delivery isn't booked", code: "not_booked")
+      :wrong_day => error.conflict("that delivery isn't for today", code: "wrong_day")
+      :not_home => error.conflict("the couple aren't home today", code: "not_home")
+    }
+  }
+
+  pieces.deliver(edit tx, clerk, delivery.id, packed.contents, today)
+  bookings.close(edit tx, delivery, :shipped, today)
+}
+
+data Detail is Json { delivery: Flat<Delivery>, contents: List<Parcel> }
+
+// An open delivery shows what it would take if it shipped now.
+fn show(party: Party, edit tx: Tx, delivery_id: Int) -> Detail {
+  delivery = find(edit tx, party, delivery_id)
+  contents = if delivery.is_open() {
+    pieces.packing_list(edit tx, party, calendar.today())
+  } else {
+    pieces.shipped_in(edit tx, party, delivery.id)
+  }
+
+  Detail { delivery: Flat(delivery), contents }
+}
+
+fn find(edit tx: Tx, party: Party, delivery_id: Int) -> Delivery {
+  error.found(tx.find<Delivery>(access.deliveries(party), delivery_id))
 }
 
 fn list_own(party: Party, edit tx: Tx, paging: owned.Wanted<100>) -> Page<Delivery> {

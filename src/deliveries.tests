@@ -1,7 +1,7 @@
 import keys { KeyChecks }
 import tasks
 import server/scenarios
-import ./scene { Pair, is_conflict, new_couple, new_product, staff, with_server }
+import ./scene { Pair, arrive, is_conflict, new_couple, new_product, staff, with_server }
 
 with scenarios
 with Keys, KeyChecks = scene.fake_keys()
@@ -59,5 +59,91 @@ test "a booking is withdrawn when the couple won't be home after all" {
     expect ann.latest() == "requested booked 2027-03-04"
     _ = ann.be_home(["2027-03-05"])
     expect ann.latest() == "requested withdrawn 2027-03-04"
+  })
+}
+
+test "a delivery takes the complete sets, on its day, once" {
+  with_server(() => {
+    ann = set_up_ann()
+    _ = ann.book("2027-03-04")
+    expect is_conflict(ann.ship(1), "wrong_day")
+    _ = ann.book("2027-03-01")
+    expect is_conflict(ann.ship(1), "not_booked")
+
+    contents = ann.contents(2)
+    replies = tasks.map_index(2, _ => ann.ship_packed(2, contents))
+    expect replies.count(reply => reply.status() == 200) == 1
+    expect ann.count("delivered") == 4 and ann.count("held") == 2
+    expect ann.contents(2) == `[{"item_id":1,"quantity":4}]`
+    expect is_conflict(ann.amend("refunds", [1]), "settled")
+    expect is_conflict(ann.amend("breakages", [1]), "not_held")
+  })
+}
+
+test "a breakage after the booking keeps that set back" {
+  with_server(() => {
+    ann = set_up_ann()
+    _ = ann.hold(new_product("glass"), 2, set_size: 2)
+    _ = ann.book("2027-03-01")
+    packed = ann.contents(1)
+    _ = ann.amend("breakages", [7])
+    expect is_conflict(ann.ship_packed(1, packed), "contents_changed")
+    expect ann.contents(1) == `[{"item_id":1,"quantity":4}]`
+
+    _ = ann.amend("breakages", [1, 2, 3])
+    expect is_conflict(ann.ship(1), "nothing_ready")
+  })
+}
+
+test "staff can't pack an incomplete set without consent" {
+  with_server(() => {
+    ann = set_up_ann()
+    _ = ann.book("2027-03-01")
+    expect is_conflict(ann.ship_packed(1, `[{"item_id":1,"quantity":6}]`), "contents_changed")
+    expect ann.count("delivered") == 0
+  })
+}
+
+test "consent is for one delivery, and the rest of the set follows together" {
+  with_server(() => {
+    ann = set_up_ann()
+    _ = ann.consent(1, 2)
+    _ = ann.book("2027-03-01")
+    expect ann.ship(1).status() == 200 and ann.count("delivered") == 6
+
+    _ = ann.buy(1, 2)
+    _ = arrive(1, 1)
+    expect ann.count("ready") == 0
+    _ = arrive(1, 1)
+    expect ann.count("ready") == 2
+  })
+}
+
+test "a shipment that races a breakage never takes the broken set" {
+  with_server(() => {
+    ann = set_up_ann()
+    _ = ann.book("2027-03-01")
+    packed = ann.contents(1)
+    replies = tasks.map_index(2, i => if i == 0 {
+      ann.ship_packed(1, packed)
+    } else {
+      ann.amend("breakages", [4, 5, 6])
+    })
+
+    expect replies.count(reply => reply.status() == 409) == 1
+    expect (ann.count("delivered"), ann.count("held")) is (4, 2) | (0, 3)
+  })
+}
+
+test "whatever fails, a shipment is saved whole or not at all" {
+  set_time_limit(5m)
+  with_server(() => {
+    ann = set_up_ann()
+    _ = ann.book("2027-03-01")
+    packed = ann.contents(1)
+    reply = simulate(() => ann.ship_packed(1, packed))
+    is_shipped = ann.latest() == "requested shipped 2027-03-01"
+    expect is_shipped or reply.end is not :status(200)
+    expect ann.count("delivered") == if is_shipped { 4 } else { 0 }
   })
 }

@@ -55,6 +55,7 @@ data Piece is Json, Row {
   price_cents: Int,
   times_broken: Int,
   exchanged_from: Int?,
+  delivery_id: Int?,
 }
 
 data Filter is http.Query { item_id: Int? = none, state: State? = none }

@@ -7,7 +7,7 @@ import time { Date }
 import server/db { Tx }
 import server/http { Staff }
 import server/row
-import ./access { Clerk, Items, Party }
+import ./access { Clerk, Items, Party, Pieces }
 import ./assignment
 import ./sets { SetSize, Tally }
 
@@ -31,6 +31,22 @@ pub fn tallies(items: sql.Rows<Items>) -> sql.Rows<ItemTally> {
         count(*) filter (where state = 'delivered') as delivered
       from {access.all_pieces()} where item_id = item.id) counted
     """
+}
+
+// Some pieces of one item.
+pub data Parcel is Json, Row { item_id: Int, quantity: Int }
+
+// Returns that many of each item's pieces in `state`, the earliest ordered first.
+fn oldest(parcels: [Parcel], state: State) -> sql.Writable<Pieces, sql.Everyone> {
+  (item_ids, quantities) = (parcels.map(each => each.item_id), parcels.map(each => each.quantity))
+  access.pieces_to_change().where("""
+    id = any(array(
+      select chosen.id
+      from unnest({item_ids}::int8[], {quantities}::int8[]) as parcel (item_id, quantity), lateral (
+        select other.id from {access.all_pieces()} other
+        where other.item_id = parcel.item_id and other.state = {state}
+        order by other.id limit parcel.quantity) chosen))
+    """)
 }
 
 // Returns how many of an item's pieces the couple have or are going to get.
@@ -189,7 +205,11 @@ pub fn share_out(edit tx: Tx, product_id: Int, added: Size) -> Shelving {
     })
   }
 
-  hold_oldest(edit tx, assigned)
+  arrived = oldest(
+    assigned.map(each => Parcel { item_id: each.item_id, quantity: each.quantity }),
+    :on_order,
+  )
+  tx.execute("update {arrived} set state = 'held'")
   left = supply - shares.sum()
   set_spare(edit tx, product_id, left)
   Shelving { product_id, assigned, spare: left }
@@ -206,18 +226,6 @@ fn find_waiting(edit tx: Tx, product_id: Int) -> List<ItemTally> {
     select waiting.* from {tallies(items)} waiting
       join {access.all_registries()} on registry.id = registry_id
     order by deadline_on, waiting.id
-    """)
-}
-
-fn hold_oldest(edit tx: Tx, assigned: [Assigned]) {
-  (item_ids, quantities) = (assigned.map(each => each.item_id), assigned.map(each => each.quantity))
-  tx.execute("""
-    update {access.pieces_to_change()} set state = 'held' where id = any(array(
-      select oldest.id
-      from unnest({item_ids}::int8[], {quantities}::int8[]) as share (item_id, quantity), lateral (
-        select coming.id from {access.all_pieces()} coming
-        where coming.item_id = share.item_id and coming.state = 'on_order'
-        order by coming.id limit share.quantity) oldest))
     """)
 }
 
@@ -246,8 +254,6 @@ fn set_spare(edit tx: Tx, product_id: Int, spare: Int) {
 
 // ## Delivering
 
-pub data Parcel is Json, Row { item_id: Int, quantity: Int }
-
 // Returns what would ship today, in the order of the items' ids.
 pub fn packing_list(edit tx: Tx, party: Party, today: Date) -> List<Parcel> {
   is_due = party.registry.is_due(today)
@@ -257,4 +263,30 @@ pub fn packing_list(edit tx: Tx, party: Party, today: Date) -> List<Parcel> {
       quantity: sets.ready(item.tally, item.consent, is_due),
     })
     .filter(parcel => parcel.quantity > 0)
+}
+
+// Ships what's ready, provided that it's just what staff have packed. Each item that ships uses up
+// its consent, so that the couple are asked again about its next set.
+pub fn deliver(edit tx: Tx, clerk: Clerk, delivery_id: Int, packed: [Parcel], today: Date) {
+  ready = packing_list(edit tx, clerk.party, today)
+  if ready.is_empty() {
+    fail error.conflict("no set is ready to ship", code: "nothing_ready")
+  }
+
+  if packed.sorted_by(parcel => parcel.item_id) != ready {
+    fail error.conflict("that isn't what's ready to ship now", code: "contents_changed")
+  }
+
+  tx.execute("update {oldest(ready, :held)} set state = 'delivered', delivery_id = {delivery_id}")
+  tx.execute("""
+    update {access.consents_to_clear(clerk)} set consent = null
+    where id = any({ready.map(parcel => parcel.item_id)})
+    """)
+}
+
+pub fn shipped_in(edit tx: Tx, party: Party, delivery_id: Int) -> List<Parcel> {
+  tx.all<Parcel>("""
+    select item_id, count(*) as quantity from {access.pieces(party)}
+    where delivery_id = {delivery_id} group by item_id order by item_id
+    """)
 }

@@ -131,3 +131,16 @@ pub fn Pair.latest(self) -> Text {
   if listed.int_at("items.size") == 0 { return "none" }
   "{listed.text_at("items.0.reason")} {listed.text_at("items.0.status")} {listed.text_at("items.0.day")}"
 }
+
+pub fn Pair.contents(self, delivery_id: Int) -> Text {
+  @get("/deliveries/{delivery_id}").json_at("contents")
+}
+
+pub fn Pair.ship_packed(self, delivery_id: Int, contents: Str) -> Reply {
+  @post_as_staff("/deliveries/{delivery_id}/ship", "\{\"contents\":{contents}}")
+}
+
+// Packs what the delivery shows, and ships that.
+pub fn Pair.ship(self, delivery_id: Int) -> Reply {
+  @ship_packed(delivery_id, @contents(delivery_id))
+}

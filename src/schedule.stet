@@ -43,3 +43,19 @@ pub fn review(delivery: Delivery, registry: Registry, today: Date) -> Verdict {
 
   if registry.home_days.has(delivery.day) { :keep } else { :close(:withdrawn) }
 }
+
+pub type Refusal = not_booked | wrong_day | not_home
+
+// Returns why a delivery can't ship today, or none if it can.
+pub fn refusal(delivery: Delivery, registry: Registry, today: Date) -> Refusal? {
+  // Before the deadline, nothing is sent to an empty house, or on a day that wasn't booked.
+  claim if result is none { delivery.status == :booked and delivery.day == today }
+  claim if result is none and today < registry.deadline_on { registry.home_days.has(today) }
+  claim if delivery.status == :booked and delivery.day == today and registry.home_days.has(today) {
+    result is none
+  }
+
+  if delivery.status != :booked { return :not_booked }
+  if delivery.day != today { return :wrong_day }
+  if registry.home_days.has(today) or registry.is_due(today) { none } else { :not_home }
+}
