@@ -1,6 +1,6 @@
 // Keeps the rows of deliveries, for the routes and for the planner. A registry has at most one
 // that's open, which means proposed or booked.
-import sql
+import sql { Row }
 import time { Date }
 import server/db { Tx }
 import server/row
@@ -11,7 +11,9 @@ fn open_ones() -> sql.Writable<Deliveries, sql.Everyone> {
   access.deliveries_to_change().where("status in ('proposed', 'booked')")
 }
 
-pub fn find_open(edit tx: Tx, registry: Registry) -> Delivery? {
+pub fn all_open() -> sql.Rows<Deliveries> { open_ones().read_only() }
+
+fn find_open(edit tx: Tx, registry: Registry) -> Delivery? {
   tx.one<Delivery>("select * from {open_ones()} where registry_id = {registry.id}")
 }
 
@@ -27,6 +29,11 @@ pub fn add(edit tx: Tx, registry_id: Int, reason: Reason, day: Date, today: Date
     """))
 }
 
+pub fn accept(edit tx: Tx, delivery: Delivery) -> Delivery {
+  tx.must_change("update {open_ones()} set status = 'booked' where id = {delivery.id}")
+  Delivery { ..delivery, status: :booked }
+}
+
 pub fn close(edit tx: Tx, delivery: Delivery, status: Status, today: Date) -> Delivery {
   tx.must_change(
     "update {open_ones()} set status = {status}, closed_on = {today} where id = {delivery.id}"
@@ -35,8 +42,14 @@ pub fn close(edit tx: Tx, delivery: Delivery, status: Status, today: Date) -> De
 }
 
 // Brings an open delivery up to date, and returns it if it's still open.
-pub fn review(edit tx: Tx, delivery: Delivery, registry: Registry, today: Date) -> Delivery? {
-  match schedule.review(delivery, registry, today) {
+pub fn review(
+  edit tx: Tx,
+  delivery: Delivery,
+  registry: Registry,
+  has_ready: Bool,
+  today: Date,
+) -> Delivery? {
+  match schedule.review(delivery, registry, has_ready, today) {
     :keep => delivery
     :close(status) => {
       _ = close(edit tx, delivery, status, today)
@@ -45,7 +58,20 @@ pub fn review(edit tx: Tx, delivery: Delivery, registry: Registry, today: Date) 
   }
 }
 
-// Like `review`, for whichever delivery the registry has open.
+// Like `review`, for whichever delivery the registry has open. It leaves it to the planner to
+// notice that nothing is ready.
 pub fn review_open(edit tx: Tx, registry: Registry, today: Date) -> Delivery? {
-  review(edit tx, try find_open(edit tx, registry), registry, today)
+  review(edit tx, try find_open(edit tx, registry), registry, has_ready: true, today)
+}
+
+data TurnedDown is Row { registry_id: Int, day: Date? }
+
+// Returns when each of these couples last declined a delivery, or let a proposal expire.
+pub fn last_turned_down(edit tx: Tx, registry_ids: [Int]) -> Map<Int, Date> {
+  rows = tx.all<TurnedDown>("""
+    select registry_id, max(closed_on) as day from {access.deliveries_to_change()}
+    where registry_id = any({registry_ids}) and status in ('declined', 'expired')
+    group by registry_id
+    """)
+  Map.of(rows, each => (each.registry_id, each.day else panic("a closed delivery has closed_on")))
 }

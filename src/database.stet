@@ -2,6 +2,7 @@
 import server/db
 import server/db_rules
 import server/idempotency_sql
+import server/jobs_sql
 
 pub type Migrations {}
 
@@ -183,6 +184,11 @@ pub Migrations is db.Schema {
           add check ((delivery_id is not null) = (state = 'delivered'));
         create index piece_by_delivery on piece (delivery_id) where delivery_id is not null
         """,
+    ),
+    jobs_sql.create_calls_table,
+    db.step(
+      "index_held_pieces",
+      "create index piece_held on piece (registry_id) where state = 'held'",
     ),
   ]
 }

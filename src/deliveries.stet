@@ -17,6 +17,7 @@ import ./schedule { Delivery, Status }
 pub fn add_routes(edit router: http.Router<Text>) {
   router.change("PUT /registries/:registry_id/home-days", set_home_days)
   router.change("POST /registries/:registry_id/deliveries", request)
+  router.change("POST /registries/:registry_id/deliveries/:delivery_id/accept", accept)
   router.change("POST /registries/:registry_id/deliveries/:delivery_id/decline", decline)
   router.change("POST /registries/:registry_id/deliveries/:delivery_id/ship", ship)
   router.query("GET /registries/:registry_id/deliveries/:delivery_id", show)
@@ -66,13 +67,25 @@ fn request(couple: Couple, edit tx: Tx, wanted: Request) -> Created<Delivery> {
   Created(bookings.add(edit tx, registry.id.value, :requested, wanted.day, today))
 }
 
+fn accept(couple: Couple, edit tx: Tx, delivery_id: Int) -> Delivery {
+  delivery = find_open(edit tx, couple.party, delivery_id, calendar.today())
+  bookings.accept(edit tx, delivery)
+}
+
 fn decline(couple: Couple, edit tx: Tx, delivery_id: Int) -> Delivery {
-  delivery = find(edit tx, couple.party, delivery_id)
-  if not delivery.is_open() {
+  today = calendar.today()
+  delivery = find_open(edit tx, couple.party, delivery_id, today)
+  bookings.close(edit tx, delivery, :declined, today)
+}
+
+// One whose day has passed counts as closed, even if the planner hasn't got to it yet.
+fn find_open(edit tx: Tx, party: Party, delivery_id: Int, today: Date) -> Delivery {
+  delivery = find(edit tx, party, delivery_id)
+  if not delivery.is_open() or delivery.day < today {
     fail error.conflict("that delivery isn't open", code: "not_open")
   }
 
-  bookings.close(edit tx, delivery, :declined, calendar.today())
+  delivery
 }
 
 data Packed is Json { contents: List<Parcel> }

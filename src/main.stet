@@ -17,6 +17,7 @@ import ./database
 import ./deliveries
 import ./gifts
 import ./items
+import ./planner
 import ./registries
 import ./stock
 
@@ -29,6 +30,7 @@ fn add_routes(edit router: http.Router<Text>) {
   stock.add_routes(edit router)
   amendments.add_routes(edit router)
   deliveries.add_routes(edit router)
+  planner.add_routes(edit router)
   router.health("/healthz", () => true)
 }
 

@@ -3,7 +3,7 @@
 import json
 import keys { FakeKeys }
 import server/db { Schema }
-import server/scenarios { Reply, TestClient, anonymous, as_user }
+import server/scenarios { Reply, TestClient, anonymous, as_user, kill, start, wait }
 import server/test_db
 
 import ./database
@@ -143,4 +143,14 @@ pub fn Pair.ship_packed(self, delivery_id: Int, contents: Str) -> Reply {
 // Packs what the delivery shows, and ships that.
 pub fn Pair.ship(self, delivery_id: Int) -> Reply {
   @ship_packed(delivery_id, @contents(delivery_id))
+}
+
+// Runs the planner, and returns how many deliveries it added.
+pub fn replan() -> Int { staff().post("/plan", "").int_at("deliveries.size") }
+
+// Time passes quickest while the server is off.
+pub fn skip_days(days: Int) {
+  kill()
+  wait(24h * days)
+  start([])
 }

@@ -4,6 +4,12 @@ import sql { Row }
 import time { Date }
 import ./access { Registry }
 
+// A proposal is for a day between tomorrow and this many days ahead.
+const proposal_days = 14
+
+// How long a couple are left alone after they decline a delivery, or don't answer.
+const quiet_days = 7
+
 pub type Reason = requested | all_arrived | crowded | deadline
 pub Reason is Json
 pub Reason is Row
@@ -36,11 +42,13 @@ pub fn Delivery.is_open(self) -> Bool { @status is :proposed | :booked }
 pub type Verdict = keep | close(Status)
 
 // Says what becomes of an open delivery, now that the registry or the date may have changed.
-pub fn review(delivery: Delivery, registry: Registry, today: Date) -> Verdict {
+pub fn review(delivery: Delivery, registry: Registry, has_ready: Bool, today: Date) -> Verdict {
   if delivery.day < today {
     return :close(if delivery.status == :proposed { :expired } else { :missed })
   }
 
+  // A booking stands while nothing is ready, since a replacement may still come in time.
+  if delivery.status == :proposed and not has_ready { return :close(:withdrawn) }
   if registry.home_days.has(delivery.day) { :keep } else { :close(:withdrawn) }
 }
 
@@ -58,4 +66,44 @@ pub fn refusal(delivery: Delivery, registry: Registry, today: Date) -> Refusal? 
   if delivery.status != :booked { return :not_booked }
   if delivery.day != today { return :wrong_day }
   if registry.home_days.has(today) or registry.is_due(today) { none } else { :not_home }
+}
+
+// ## Planning
+
+// What the planner knows about one registry.
+pub data Holding {
+  registry: Registry,
+  ready_space: Int,  // the shelf space of the pieces that would ship today
+  is_more_coming: Bool,
+  open: Delivery? = none,
+  turned_down_on: Date? = none,
+}
+
+// Returns the couple's first day at home that's after today, and at most `days` ahead.
+fn first_home_day(home_days: [Date], today: Date, days: Int) -> Date? {
+  home_days
+    .filter(day => 1 <= time.days_between(today, day) <= days)
+    .min_by(day => day.day_number())
+}
+
+// Returns the day to propose, or none if this couple shouldn't be asked now.
+pub fn day_to_propose(holding: Holding, today: Date) -> Date? {
+  claim if result is some(day) {
+    holding.registry.home_days.has(day) and 1 <= time.days_between(today, day) <= 14
+  }
+
+  claim if result is not none { holding.open is none and holding.ready_space > 0 }
+
+  if holding.open is not none or holding.ready_space <= 0 { return none }
+  if holding.turned_down_on is some(day) and time.days_between(day, today) < quiet_days {
+    return none
+  }
+
+  first_home_day(holding.registry.home_days, today, proposal_days)
+}
+
+// Returns the delivery that a registry calls for, however full the room is.
+pub fn next_delivery(holding: Holding, today: Date) -> (Reason, Date)? {
+  if holding.is_more_coming or today <= holding.registry.wedding_on { return none }
+  (:all_arrived, try day_to_propose(holding, today))
 }

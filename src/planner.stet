@@ -1,0 +1,105 @@
+// Looks over the holding room, and arranges the deliveries that are called for.
+import json { Json }
+import sql { Row }
+import time { Date }
+import server/db { Tx }
+import server/http { Staff }
+import server/jobs_sql
+import server/verbs { Verbs }
+import ./access { Registry }
+import ./bookings
+import ./calendar
+import ./pieces { ItemTally }
+import ./schedule { Delivery, Holding }
+import ./sets
+
+pub fn add_routes(edit router: http.Router<Text>) {
+  router.change("POST /plan", plan_now)
+  router.background(run)
+}
+
+// One copy of the server takes each turn.
+fn run() {
+  jobs_sql.every("plan deliveries", 5m, tx => { _ = plan(edit tx, calendar.today()) })
+}
+
+data Planned is Json { deliveries: List<Delivery> }
+
+fn plan_now(_: Staff<Text>, edit tx: Tx) -> Planned {
+  Planned { deliveries: plan(edit tx, calendar.today()) }
+}
+
+// Registries are read this many at a time, which bounds the memory that a full room takes.
+const batch_size = 100
+
+// Returns the deliveries that it adds.
+fn plan(edit tx: Tx, today: Date) -> List<Delivery> {
+  var added = List<Delivery>()
+  for ids in find_active(edit tx).chunks(batch_size) {
+    for holding in review_holdings(edit tx, ids, today) {
+      if schedule.next_delivery(holding, today) is some((reason, day)) {
+        added.push(bookings.add(edit tx, holding.registry.id.value, reason, day, today))
+      }
+    }
+  }
+
+  added
+}
+
+// Returns the registries that have a piece in the room, or an open delivery.
+fn find_active(edit tx: Tx) -> List<Int> {
+  tx.all<Int>("""
+    select registry_id from {access.all_pieces()} where state = 'held'
+    union select registry_id from {bookings.all_open()}
+    order by 1
+    """)
+}
+
+data Shelved is Row { item: ItemTally, shelf_space: Int }
+
+// Brings each registry's open delivery up to date, and returns where that leaves them.
+fn review_holdings(edit tx: Tx, ids: [Int], today: Date) -> List<Holding> {
+  registries =
+    tx.all<Registry>("select * from {access.all_registries()} where id = any({ids}) order by id")
+  items = tx.all<Shelved>("""
+    select counted.*, shelf_space
+    from {pieces.tallies(access.all_items().where("registry_id = any({ids})"))} counted
+      join {access.products()} on product.id = product_id
+    """)
+    .group_by(shelved => shelved.item.registry_id)
+  open = Map.of(
+    tx.all<Delivery>("select * from {bookings.all_open()} where registry_id = any({ids})"),
+    delivery => (delivery.registry_id, delivery),
+  )
+
+  var holdings = List<Holding>()
+  for registry in registries {
+    id = registry.id.value
+    var holding =
+      summarize(registry, items.get(id) else panic("an active registry has an item"), today)
+    if open.get(id) is some(delivery) {
+      holding.open = bookings.review(edit tx, delivery, registry, holding.ready_space > 0, today)
+    }
+
+    holdings.push(holding)
+  }
+
+  // This comes last, to count the proposals that have just expired.
+  turned_down = bookings.last_turned_down(edit tx, ids)
+  for edit holding in holdings {
+    holding.turned_down_on = turned_down.get(holding.registry.id.value)
+  }
+
+  holdings
+}
+
+fn summarize(registry: Registry, items: [Shelved], today: Date) -> Holding {
+  is_due = registry.is_due(today)
+  Holding {
+    registry,
+    ready_space: items.sum(
+      each => each.shelf_space * sets.ready(each.item.tally, each.item.consent, is_due)
+    ),
+    is_more_coming: items.any(each => each.item.tally.on_order > 0),
+  }
+}

@@ -1,0 +1,94 @@
+import keys { KeyChecks }
+import tasks
+import server/scenarios { becomes_true }
+import ./scene {
+  Pair, arrive, is_conflict, new_couple, new_product, replan, skip_days, with_server,
+}
+
+with scenarios
+with Keys, KeyChecks = scene.fake_keys()
+
+// Ann is married, and has one set of four plates and half of another. Her deadline is 2027-05-21.
+fn set_up_ann(home_days: List<Text>) -> Pair {
+  ann = new_couple("ann", wedding_on: "2027-02-20")
+  _ = ann.hold(new_product("plate"), 6, set_size: 4)
+  _ = ann.be_home(home_days)
+  ann
+}
+
+test "once everything has arrived, the next day at home is proposed, and ships if it's accepted" {
+  with_server(() => {
+    ann = set_up_ann(["2027-03-01", "2027-03-03", "2027-03-04"])
+    _ = ann.buy(1, 1)
+    expect replan() == 0
+    _ = arrive(1, 1)
+    expect becomes_true(6m, () => ann.latest() == "all_arrived proposed 2027-03-03")
+
+    skip_days(2)
+    expect is_conflict(ann.ship(1), "not_booked")
+    expect ann.post_as_staff("/deliveries/1/accept", "").status() == 403
+    expect ann.post("/deliveries/1/accept").text_at("status") == "booked"
+    expect ann.ship(1).status() == 200 and ann.count("delivered") == 4
+    expect replan() == 0
+  })
+}
+
+test "nothing is proposed before the wedding, or more than two weeks ahead" {
+  with_server(() => {
+    ann = set_up_ann(["2027-03-16"])
+    bo = new_couple("bo", wedding_on: "2027-03-02")
+    _ = bo.hold(1, 4, set_size: 4)
+    _ = bo.be_home(["2027-03-05"])
+    expect replan() == 0
+
+    skip_days(1)
+    _ = replan()
+    expect ann.latest() == "all_arrived proposed 2027-03-16" and bo.latest() == "none"
+  })
+}
+
+test "a couple who decline, or don't answer, are left alone for a week" {
+  with_server(() => {
+    ann = set_up_ann(["2027-03-02", "2027-03-09", "2027-03-20"])
+    _ = replan()
+    _ = ann.post("/deliveries/1/decline")
+    expect is_conflict(ann.post("/deliveries/1/accept"), "not_open")
+    skip_days(6)
+    expect replan() == 0 and ann.latest() == "all_arrived declined 2027-03-02"
+    skip_days(1)
+    _ = replan()
+    expect ann.latest() == "all_arrived proposed 2027-03-09"
+
+    skip_days(2)
+    expect is_conflict(ann.post("/deliveries/2/accept"), "not_open")
+    expect replan() == 0 and ann.latest() == "all_arrived expired 2027-03-09"
+  })
+}
+
+test "a delivery that the store misses is proposed again at once" {
+  with_server(() => {
+    ann = set_up_ann(["2027-03-01", "2027-03-03"])
+    _ = ann.book("2027-03-01")
+    skip_days(1)
+    _ = replan()
+    expect ann.get("/deliveries/1").text_at("status") == "missed"
+    expect ann.latest() == "all_arrived proposed 2027-03-03"
+  })
+}
+
+test "a proposal is withdrawn when its only set is broken" {
+  with_server(() => {
+    ann = set_up_ann(["2027-03-03"])
+    _ = replan()
+    _ = ann.amend("breakages", [1, 2, 3])
+    expect replan() == 0 and ann.latest() == "all_arrived withdrawn 2027-03-03"
+  })
+}
+
+test "planners that run at once make one proposal" {
+  with_server(() => {
+    ann = set_up_ann(["2027-03-03"])
+    _ = tasks.map_index(3, _ => replan())
+    expect ann.get("/deliveries").int_at("items.size") == 1
+  })
+}
