@@ -51,6 +51,10 @@ pub fn review(
 ) -> Delivery? {
   match schedule.review(delivery, registry, has_ready, today) {
     :keep => delivery
+    :move_to(day) => {
+      tx.must_change("update {open_ones()} set day = {day} where id = {delivery.id}")
+      Delivery { ..delivery, day }
+    }
     :close(status) => {
       _ = close(edit tx, delivery, status, today)
       none

@@ -190,5 +190,10 @@ pub Migrations is db.Schema {
       "index_held_pieces",
       "create index piece_held on piece (registry_id) where state = 'held'",
     ),
+    db_rules.on_update(
+      "deadline_is_never_earlier",
+      "registry",
+      "new.deadline_on >= old.deadline_on",
+    ),
   ]
 }

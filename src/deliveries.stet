@@ -44,6 +44,7 @@ data Request is Json { day: Day }
 // The new delivery takes the place of one that's open.
 fn request(couple: Couple, edit tx: Tx, wanted: Request) -> Created<Delivery> {
   (registry, today) = (couple.party.registry, calendar.today())
+  check_before_deadline(registry, today)
   if wanted.day < today { fail error.bad_request("that day has passed") }
   if not registry.home_days.has(wanted.day) {
     fail error.conflict("that isn't one of your days at home", code: "not_home")
@@ -75,7 +76,17 @@ fn accept(couple: Couple, edit tx: Tx, delivery_id: Int) -> Delivery {
 fn decline(couple: Couple, edit tx: Tx, delivery_id: Int) -> Delivery {
   today = calendar.today()
   delivery = find_open(edit tx, couple.party, delivery_id, today)
+  check_before_deadline(couple.party.registry, today)
   bookings.close(edit tx, delivery, :declined, today)
+}
+
+fn check_before_deadline(registry: Registry, today: Date) {
+  if registry.is_due(today) {
+    fail error.conflict(
+      "the holding deadline has come, so the delivery follows your days at home",
+      code: "past_deadline",
+    )
+  }
 }
 
 // One whose day has passed counts as closed, even if the planner hasn't got to it yet.

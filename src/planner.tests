@@ -2,7 +2,7 @@ import keys { KeyChecks }
 import tasks
 import server/scenarios { becomes_true }
 import ./scene {
-  Pair, arrive, is_conflict, new_couple, new_product, replan, skip_days, with_server,
+  Pair, arrive, is_conflict, new_couple, new_product, replan, skip_days, staff, with_server,
 }
 
 with scenarios
@@ -90,5 +90,66 @@ test "planners that run at once make one proposal" {
     ann = set_up_ann(["2027-03-03"])
     _ = tasks.map_index(3, _ => replan())
     expect ann.get("/deliveries").int_at("items.size") == 1
+  })
+}
+
+test "at the deadline everything held is booked, and ships after a week even if nobody is home" {
+  with_server(() => {
+    ann = set_up_ann([])
+    skip_days(80)
+    expect replan() == 0 and ann.count("ready") == 4
+    skip_days(1)
+    _ = replan()
+    expect ann.latest() == "deadline booked 2027-05-28"
+    expect is_conflict(ann.post("/deliveries/1/decline"), "past_deadline")
+
+    skip_days(7)
+    expect ann.ship(1).status() == 200 and ann.count("delivered") == 6
+  })
+}
+
+test "a delivery at the deadline follows the couple's days at home, but only within its week" {
+  with_server(() => {
+    ann = set_up_ann(["2027-05-24"])
+    _ = ann.buy(1, 1)
+    skip_days(81)
+    _ = replan()
+    expect ann.latest() == "deadline booked 2027-05-24"
+
+    skip_days(2)
+    _ = ann.be_home(["2027-05-29"])
+    expect ann.latest() == "deadline booked 2027-05-28"
+    expect is_conflict(ann.book("2027-05-29"), "past_deadline")
+    _ = ann.be_home(["2027-05-26"])
+    expect ann.latest() == "deadline booked 2027-05-26"
+  })
+}
+
+test "a booking stands at the deadline only if it's within the week" {
+  with_server(() => {
+    ann = set_up_ann(["2027-05-28"])
+    bo = new_couple("bo", wedding_on: "2027-02-20")
+    _ = bo.hold(1, 4, set_size: 4)
+    _ = bo.be_home(["2027-05-29"])
+    _ = ann.book("2027-05-28")
+    _ = bo.book("2027-05-29")
+
+    skip_days(81)
+    _ = replan()
+    expect ann.latest() == "requested booked 2027-05-28"
+    expect bo.latest() == "deadline booked 2027-05-28"
+  })
+}
+
+test "staff can put the deadline later, but not earlier" {
+  with_server(() => {
+    ann = set_up_ann([])
+    skip_days(81)
+    _ = replan()
+    expect ann.patch("", `{"deadline_on":"2027-07-01"}`).status() == 403
+    expect staff().patch(ann.path, `{"deadline_on":"2027-07-01"}`).status() == 200
+    expect ann.latest() == "deadline withdrawn 2027-05-28" and ann.count("ready") == 4
+    expect is_conflict(staff().patch(ann.path, `{"deadline_on":"2027-06-30"}`), "deadline_earlier")
+    expect staff().patch(ann.path, `{"wedding_on":"2027-07-01"}`).status() == 400
   })
 }

@@ -7,13 +7,15 @@ import server/http { Created, MaybeStaff, Staff }
 import server/owned
 import server/row
 import server/verbs { Verbs }
-import ./access { Party, Registry, Role }
+import ./access { Clerk, Party, Registry, Role }
+import ./bookings
 import ./calendar { Day }
 
 pub fn add_routes(edit router: http.Router<Text>) {
   router.change("POST /registries", open_registry)
   router.read("GET /registries", list_registries)
   router.query("GET /registries/:registry_id", show_registry)
+  router.change("PATCH /registries/:registry_id", change_registry)
 }
 
 const usual_holding_days = 90
@@ -39,6 +41,10 @@ fn open_registry(staff: Staff<Text>, edit tx: Tx, new: NewRegistry) -> Created<R
     fail error.bad_request("the holding deadline must be after the wedding, and after today")
   }
 
+  if Day.of(deadline_on) is none {
+    fail error.bad_request("the holding deadline is too far ahead")
+  }
+
   Created(row.required(tx.execute_one<Registry>("""
     insert into {access.registries_for_staff(staff)}
       (couple_id, names, address, wedding_on, deadline_on)
@@ -52,3 +58,29 @@ fn list_registries(user: MaybeStaff<Text>, paging: owned.Wanted<100>) -> Page<Re
 }
 
 fn show_registry(party: Party, edit _tx: Tx) -> Registry { party.registry }
+
+data Details is Json { names: Names, address: Address, wedding_on: Day, deadline_on: Day }
+
+fn change_registry(clerk: Clerk, edit tx: Tx, patch: http.Patch<Details>) -> Registry {
+  was = clerk.party.registry
+  Details { names, address, wedding_on, deadline_on } = patch.applied_to(Details {
+    names: was.names,
+    address: was.address,
+    wedding_on: was.wedding_on,
+    deadline_on: was.deadline_on,
+  })
+
+  // An earlier deadline would let staff ship an incomplete set without the couple's consent.
+  if deadline_on < was.deadline_on {
+    fail error.conflict("the holding deadline can only be put later", code: "deadline_earlier")
+  }
+
+  if deadline_on <= wedding_on {
+    fail error.bad_request("the holding deadline must be after the wedding")
+  }
+
+  registry = Registry { ..was, names, address, wedding_on, deadline_on }
+  tx.save(access.registries_for_staff(clerk.staff), was, registry)
+  _ = bookings.review_open(edit tx, registry, calendar.today())
+  registry
+}

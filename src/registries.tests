@@ -26,6 +26,8 @@ test "goods are held for 90 days after the wedding, unless staff say otherwise" 
     expect open_with(bo.id, "2027-06-01", "2027-06-01").status() == 400
     expect open_with(bo.id, "2027-01-01", "2027-03-01").status() == 400
     expect open_with(bo.id, "2027-06-01", "9999-12-31").status() == 400
+    late = `{"couple_id":2,"names":"Ann","address":"Here","wedding_on":"2999-12-31"}`
+    expect staff().post("/registries", late).status() == 400
     expect open_with(1, "2027-06-01", "2027-07-01").status() == 400  // That account is staff.
   })
 }

@@ -3,12 +3,16 @@ import json { Json }
 import sql { Row }
 import time { Date }
 import ./access { Registry }
+import ./calendar
 
 // A proposal is for a day between tomorrow and this many days ahead.
 const proposal_days = 14
 
 // How long a couple are left alone after they decline a delivery, or don't answer.
 const quiet_days = 7
+
+// How long a delivery at the holding deadline waits for the couple to be home.
+const grace_days = 7
 
 pub type Reason = requested | all_arrived | crowded | deadline
 pub Reason is Json
@@ -39,17 +43,43 @@ pub data Delivery is Json, Row {
 
 pub fn Delivery.is_open(self) -> Bool { @status is :proposed | :booked }
 
-pub type Verdict = keep | close(Status)
+pub type Verdict = keep | move_to(Date) | close(Status)
 
 // Says what becomes of an open delivery, now that the registry or the date may have changed.
 pub fn review(delivery: Delivery, registry: Registry, has_ready: Bool, today: Date) -> Verdict {
+  // Before the deadline, a delivery only stays open for a coming day when the couple are home.
+  claim if today < registry.deadline_on and result is not :close(_) {
+    result == :keep and delivery.day >= today and registry.home_days.has(delivery.day)
+  }
+
+  // Changing their days at home can't put off a delivery at the deadline by more than a week.
+  claim if result is :move_to(day) { time.days_between(delivery.made_on, day) <= 7 }
+
   if delivery.day < today {
     return :close(if delivery.status == :proposed { :expired } else { :missed })
   }
 
-  // A booking stands while nothing is ready, since a replacement may still come in time.
-  if delivery.status == :proposed and not has_ready { return :close(:withdrawn) }
-  if registry.home_days.has(delivery.day) { :keep } else { :close(:withdrawn) }
+  is_home = registry.home_days.has(delivery.day)
+  is_due = registry.is_due(today)
+  still_fits = if delivery.reason == :deadline {
+    is_due and has_ready
+  } else if delivery.status == :proposed {
+    is_home and has_ready and not is_due
+  } else {
+    // A booking stands while nothing is ready, since a replacement may still come in time.
+    is_home and (not is_due or time.days_between(today, delivery.day) <= grace_days)
+  }
+
+  if not still_fits { return :close(:withdrawn) }
+  if is_home { return :keep }
+  day = day_at_deadline(registry.home_days, delivery.made_on, today)
+  if day == delivery.day { :keep } else { :move_to(day) }
+}
+
+// Returns the couple's next day at home within the week's grace, or else the last day of that week.
+fn day_at_deadline(home_days: [Date], made_on: Date, today: Date) -> Date {
+  last = calendar.days_after(made_on, grace_days)
+  first_home_day(home_days, today, time.days_between(today, last)) else last
 }
 
 pub type Refusal = not_booked | wrong_day | not_home
@@ -104,6 +134,22 @@ pub fn day_to_propose(holding: Holding, today: Date) -> Date? {
 
 // Returns the delivery that a registry calls for, however full the room is.
 pub fn next_delivery(holding: Holding, today: Date) -> (Reason, Date)? {
+  // Whatever is held at the deadline has a delivery within a week, home or not.
+  claim if today >= holding.registry.deadline_on
+      and holding.ready_space > 0
+      and holding.open is none {
+    result is some((:deadline, day)) and 1 <= time.days_between(today, day) <= 7
+  }
+
+  // Only the deadline books a delivery without asking.
+  claim if result is some((reason, _)) and today < holding.registry.deadline_on {
+    reason == :all_arrived
+  }
+
+  if holding.registry.is_due(today) and holding.ready_space > 0 and holding.open is none {
+    return (:deadline, day_at_deadline(holding.registry.home_days, today, today))
+  }
+
   if holding.is_more_coming or today <= holding.registry.wedding_on { return none }
   (:all_arrived, try day_to_propose(holding, today))
 }
