@@ -9,5 +9,5 @@ limits src/main.stet
   only src/access may use server/tables
   only src/pieces may use src/access.pieces_to_change, src/access.spares_to_change, src/access.consents_to_clear
   only src/bookings may use src/access.deliveries_to_change
-  only src/pieces, src/planner, src/stock may use src/access.all_registries, src/access.all_items, src/access.all_pieces
+  only src/pieces, src/planner, src/room, src/stock may use src/access.all_registries, src/access.all_items, src/access.all_pieces
   nobody may use db.unchecked

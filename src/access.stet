@@ -54,7 +54,7 @@ pub fn accounts_for_staff(staff: Staff<Text>) -> sql.Writable<Accounts, sql.Ever
   Accounts.whole().for_staff(staff)
 }
 
-// ## The catalog
+// ## The store
 
 pub type Products {}
 Products is tables.Shared { name = "product" }
@@ -83,6 +83,13 @@ Breakages is tables.Shared { name = "breakage" }
 pub fn breakages_for_staff(_: Staff<Text>) -> sql.Writable<Breakages, sql.Everyone> {
   Breakages.rows()
 }
+
+// This table has one row.
+pub type Rooms {}
+Rooms is tables.Shared { name = "room" }
+
+pub fn room() -> sql.Rows<Rooms> { Rooms.rows().read_only() }
+pub fn room_for_staff(_: Staff<Text>) -> sql.Writable<Rooms, sql.Everyone> { Rooms.rows() }
 
 // ## Registries
 

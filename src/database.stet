@@ -195,5 +195,14 @@ pub Migrations is db.Schema {
       "registry",
       "new.deadline_on >= old.deadline_on",
     ),
+    db.step(
+      "create_room",
+      """
+        create table room (
+          is_the_room boolean primary key default true check (is_the_room),
+          capacity bigint not null check (capacity > 0));
+        insert into room (capacity) values (10000)
+        """,
+    ),
   ]
 }

@@ -19,6 +19,7 @@ import ./gifts
 import ./items
 import ./planner
 import ./registries
+import ./room
 import ./stock
 
 fn add_routes(edit router: http.Router<Text>) {
@@ -31,6 +32,7 @@ fn add_routes(edit router: http.Router<Text>) {
   amendments.add_routes(edit router)
   deliveries.add_routes(edit router)
   planner.add_routes(edit router)
+  room.add_routes(edit router)
   router.health("/healthz", () => true)
 }
 

@@ -10,6 +10,7 @@ import ./access { Registry }
 import ./bookings
 import ./calendar
 import ./pieces { ItemTally }
+import ./room { Candidate }
 import ./schedule { Delivery, Holding }
 import ./sets
 
@@ -34,13 +35,23 @@ const batch_size = 100
 
 // Returns the deliveries that it adds.
 fn plan(edit tx: Tx, today: Date) -> List<Delivery> {
-  var added = List<Delivery>()
+  var added = List<Delivery>(), candidates = List<Candidate>()
+  var excess = room.measure(edit tx).excess
   for ids in find_active(edit tx).chunks(batch_size) {
     for holding in review_holdings(edit tx, ids, today) {
+      registry_id = holding.registry.id.value
+      excess -= holding.space_leaving(today)
       if schedule.next_delivery(holding, today) is some((reason, day)) {
-        added.push(bookings.add(edit tx, holding.registry.id.value, reason, day, today))
+        added.push(bookings.add(edit tx, registry_id, reason, day, today))
+        excess -= holding.ready_space
+      } else if schedule.day_to_propose(holding, today) is some(day) {
+        candidates.push(Candidate { registry_id, day, space: holding.ready_space })
       }
     }
+  }
+
+  for chosen in room.choose_relief(candidates, excess) {
+    added.push(bookings.add(edit tx, chosen.registry_id, :crowded, chosen.day, today))
   }
 
   added

@@ -109,6 +109,12 @@ pub data Holding {
   turned_down_on: Date? = none,
 }
 
+// Returns the shelf space that the open delivery will free, if it's as soon as a proposal could be.
+pub fn Holding.space_leaving(self, today: Date) -> Int {
+  delivery = @open else return 0
+  if time.days_between(today, delivery.day) <= proposal_days { @ready_space } else { 0 }
+}
+
 // Returns the couple's first day at home that's after today, and at most `days` ahead.
 fn first_home_day(home_days: [Date], today: Date, days: Int) -> Date? {
   home_days
