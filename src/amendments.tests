@@ -113,3 +113,14 @@ test "a piece that two tills refund and exchange at once is only settled once" {
     expect ann.credit() == 1000
   })
 }
+
+test "a rise in the price changes neither a replacement nor a refund" {
+  with_server(() => {
+    ann = set_up_ann()
+    expect staff().patch("/products/1", `{"price_cents":5000}`).int_at("price_cents") == 5000
+    _ = ann.amend("breakages", [1])
+    expect ann.credit() == 0
+    _ = ann.amend("refunds", [1])
+    expect ann.credit() == 1000
+  })
+}

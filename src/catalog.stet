@@ -11,6 +11,7 @@ import ./access { Products }
 
 pub fn add_routes(edit router: http.Router<Text>) {
   router.change("POST /products", add_product)
+  router.change("PATCH /products/:product_id", change_product)
   router.read("GET /products", list_products)
 }
 
@@ -38,6 +39,28 @@ fn add_product(staff: Staff<Text>, edit tx: Tx, new: NewProduct) -> Created<Prod
     on conflict (sku) do nothing returning *
     """)
   Created(added else fail error.conflict("another product has that SKU", code: "sku_taken"))
+}
+
+data Details is Json { name: Name, price_cents: Price, shelf_space: ShelfSpace }
+
+// A piece that's already bought keeps the price that was paid for it.
+fn change_product(
+  staff: Staff<Text>,
+  edit tx: Tx,
+  product_id: Int,
+  patch: http.Patch<Details>,
+) -> Product {
+  products = access.products_for_staff(staff)
+  was = error.found(tx.find<Product>(products, product_id))
+  Details { name, price_cents, shelf_space } = patch.applied_to(Details {
+    name: was.name,
+    price_cents: was.price_cents,
+    shelf_space: was.shelf_space,
+  })
+
+  product = Product { ..was, name, price_cents, shelf_space }
+  tx.save(products, was, product)
+  product
 }
 
 fn list_products(_: SignedIn<Text>, paging: owned.Wanted<100>) -> Page<Product> {
