@@ -147,3 +147,14 @@ test "whatever fails, a shipment is saved whole or not at all" {
     expect ann.count("delivered") == if is_shipped { 4 } else { 0 }
   })
 }
+
+test "a couple can't reach another's delivery through their own registry" {
+  with_server(() => {
+    (ann, bo) = (set_up_ann(), new_couple("bo"))
+    _ = ann.book("2027-03-01")
+    expect bo.get("/deliveries/1").status() == 404
+      and bo.get("/deliveries").int_at("items.size") == 0
+    expect bo.post("/deliveries/1/decline").status() == 404
+    expect bo.ship_packed(1, ann.contents(1)).status() == 404
+  })
+}
