@@ -85,7 +85,7 @@ pub Migrations is db.Schema {
           exchanged_from bigint unique references piece,
           foreign key (registry_id, gift_id) references gift (registry_id, id));
         create index piece_by_registry on piece (registry_id, id);
-        create index piece_by_item on piece (item_id, state);
+        create index piece_by_item on piece (item_id, state, id);
         create index piece_by_gift on piece (gift_id)
         """,
     ),

@@ -22,6 +22,9 @@ pub fn add_routes(edit router: http.Router<Text>) {
 
 const max_items = 500
 
+// This many pieces can ship in one delivery, well within a request's time.
+const max_pieces = 20_000
+
 data NewItem is Json { product_id: Int, wanted: Count, set_size: SetSize }
 
 data Item is Json, Row {
@@ -42,12 +45,20 @@ fn add_item(couple: Couple, edit tx: Tx, new: NewItem) -> Created<Item> {
     fail error.conflict("a registry can have at most 500 items", code: "too_many_items")
   }
 
+  check_quota(edit tx, couple.party, more: new.wanted)
   added = tx.execute_one<Item>("""
     insert into {items} (registry_id, product_id, wanted, set_size)
     values ({couple.party.registry.id}, {new.product_id}, {new.wanted}, {new.set_size})
     on conflict (registry_id, product_id) do nothing returning *
     """)
   Created(added else fail error.conflict("that product is already listed", code: "already_listed"))
+}
+
+fn check_quota(edit tx: Tx, party: Party, more: Int) {
+  wanted = tx.one<Int>("select coalesce(sum(wanted), 0)::int8 from {access.items(party)}")
+  if row.required(wanted) + more > max_pieces {
+    fail error.conflict("a registry can want at most 20,000 pieces", code: "too_many_pieces")
+  }
 }
 
 data Choices is Json { wanted: Count, set_size: SetSize }
@@ -59,6 +70,8 @@ fn change_item(couple: Couple, edit tx: Tx, item_id: Int, patch: http.Patch<Choi
   if choices.wanted < pieces.count_bought(edit tx, couple.party, item_id) {
     fail error.conflict("guests have already bought more than that", code: "already_bought")
   }
+
+  check_quota(edit tx, couple.party, more: choices.wanted - item.wanted)
 
   // Six of eight isn't the same thing to agree to as six of twelve.
   consent = if choices.set_size == item.set_size { item.consent } else { none }

@@ -48,3 +48,20 @@ test "only the couple consent to a short set, until they withdraw that or change
     expect ann.patch("/items/{item}", `{"set_size":12}`).status() == 200 and ann.count("ready") == 0
   })
 }
+
+test "a registry can want 20,000 pieces, and no more" {
+  with_server(() => {
+    ann = new_couple("ann")
+    for number in 0..20 {
+      _ = ann.want(new_product("plate {number}"), 1000, set_size: 4)
+    }
+
+    cup = new_product("cup")
+    expect is_conflict(
+      ann.post("/items", `{"product_id":21,"wanted":1,"set_size":1}`),
+      "too_many_pieces",
+    )
+    cups = ann.want(cup, 0, set_size: 1)
+    expect is_conflict(ann.patch("/items/{cups}", `{"wanted":1}`), "too_many_pieces")
+  })
+}
