@@ -12,6 +12,7 @@ import server/http { MaybeStaff, SignedIn, Staff }
 import server/row_ids { Id }
 import server/tables
 import server/verbs
+import ./calendar { Day }
 
 // ## Callers
 
@@ -105,13 +106,16 @@ pub Registries is row_ids.Table {
   fn column() -> row_ids.Column { Registries.whole().ids_in("id") }
 }
 
+pub type Names = Text where 1 <= it.char_count() <= 200
+pub type Address = Text where 1 <= it.char_count() <= 500
+
 pub data Registry is Json, Row {
   id: Id<Registries>,
   couple_id: Int,
-  names: Text,
-  address: Text,
-  wedding_on: Date,
-  deadline_on: Date,
+  names: Names,
+  address: Address,
+  wedding_on: Day,
+  deadline_on: Day,
   home_days: List<Date>,
 }
 

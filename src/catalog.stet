@@ -15,21 +15,21 @@ pub fn add_routes(edit router: http.Router<Text>) {
   router.read("GET /products", list_products)
 }
 
-type Sku = Text where 1 <= it.char_count() <= 64
-type Name = Text where 1 <= it.char_count() <= 200
-type Price = Int where 0 <= it <= 100_000_000
+pub type Sku = Text where 1 <= it.char_count() <= 64
+pub type Name = Text where 1 <= it.char_count() <= 200
+pub type Price = Int where 0 <= it <= 100_000_000
 
 // How much of the holding room one piece takes, in whatever unit the store measures its room.
-type ShelfSpace = Int where 1 <= it <= 1_000_000
+pub type ShelfSpace = Int where 1 <= it <= 1_000_000
 
 data NewProduct is Json { sku: Sku, name: Name, price_cents: Price, shelf_space: ShelfSpace = 1 }
 
 pub data Product is Json, Row {
   id: Id<Products>,
-  sku: Text,
-  name: Text,
-  price_cents: Int,
-  shelf_space: Int,
+  sku: Sku,
+  name: Name,
+  price_cents: Price,
+  shelf_space: ShelfSpace,
 }
 
 fn add_product(staff: Staff<Text>, edit tx: Tx, new: NewProduct) -> Created<Product> {

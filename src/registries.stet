@@ -1,13 +1,12 @@
 // Staff open a registry for a couple, and set how long the store holds their goods.
 import error
 import json { Json }
-import time { Date }
 import server/db { Page, Tx }
 import server/http { Created, MaybeStaff, Staff }
 import server/owned
 import server/row
 import server/verbs { Verbs }
-import ./access { Clerk, Party, Registry, Role }
+import ./access { Address, Clerk, Names, Party, Registry, Role }
 import ./bookings
 import ./calendar { Day }
 
@@ -19,9 +18,6 @@ pub fn add_routes(edit router: http.Router<Text>) {
 }
 
 const usual_holding_days = 90
-
-type Names = Text where 1 <= it.char_count() <= 200
-type Address = Text where 1 <= it.char_count() <= 500
 
 data NewRegistry is Json {
   couple_id: Int,
@@ -36,13 +32,12 @@ fn open_registry(staff: Staff<Text>, edit tx: Tx, new: NewRegistry) -> Created<R
     tx.one<Role>("select role from {access.accounts_for_staff(staff)} where id = {new.couple_id}")
   if role != some(:couple) { fail error.bad_request("couple_id isn't a couple's account") }
 
-  deadline_on: Date = new.deadline_on else calendar.days_after(new.wedding_on, usual_holding_days)
+  usual = calendar.days_after(new.wedding_on, usual_holding_days)
+  deadline_on = new.deadline_on
+    else Day.of(usual)
+    else fail error.bad_request("the holding deadline is too far ahead")
   if deadline_on <= new.wedding_on or deadline_on <= calendar.today() {
     fail error.bad_request("the holding deadline must be after the wedding, and after today")
-  }
-
-  if Day.of(deadline_on) is none {
-    fail error.bad_request("the holding deadline is too far ahead")
   }
 
   Created(row.required(tx.execute_one<Registry>("""
