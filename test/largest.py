@@ -1,0 +1,28 @@
+#!/usr/bin/env python3
+# Takes the largest registry that the limits allow from its purchases to one delivery.
+from service import call, day, new_couple, new_product, server
+
+ITEMS, EACH = 500, 40
+
+with server():
+    path, token = new_couple("Ann and Al")
+    call("PUT", f"{path}/home-days", {"days": [day(n) for n in range(366)]}, token)
+    for number in range(ITEMS):
+        product = new_product(f"Product {number}")
+        wish = {"product_id": product, "wanted": EACH, "set_size": 10}
+        item = call("POST", f"{path}/items", wish, token)["id"]
+        call("POST", f"{path}/gifts", {"item_id": item, "quantity": EACH, "giver": "Aunt May"})
+        call("POST", f"/products/{product}/arrivals", {"quantity": 10_000})
+
+    spread = list(range(1, ITEMS * EACH, EACH // 2))
+    call("POST", f"{path}/breakages", {"piece_ids": spread})
+    call("POST", f"{path}/refunds", {"piece_ids": spread})
+    assert len(call("GET", f"{path}/items")["items"]) == ITEMS
+    assert len(call("GET", f"{path}/pieces?state=refunded")["items"]) == 1000
+    call("GET", f"{path}/credit")
+    call("POST", "/plan")
+
+    delivery = call("POST", f"{path}/deliveries", {"day": day(0)}, token)["id"]
+    contents = call("GET", f"{path}/deliveries/{delivery}")["contents"]
+    call("POST", f"{path}/deliveries/{delivery}/ship", {"contents": contents})
+    assert call("GET", "/room")["used"] == ITEMS * 8
