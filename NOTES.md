@@ -21,3 +21,40 @@ The brief is short, so these were decided without the owner.
    possible are finished. None sits spare while somebody waits.
 6. Before the holding deadline, a delivery only comes on a day when we're home and that we agreed to.
 7. No other couple can see or change our registry.
+
+## Other rules
+Pieces
+- A broken piece goes back on order under the same id, and its `times_broken` goes up.
+- Pieces that nobody is waiting for are spare. They go to the next purchase or replacement at once,
+  and don't count toward the room's use. A held piece that's exchanged or refunded becomes one.
+- Between sets that lack as many, the earlier deadline goes first. A set that guests haven't bought
+  all of comes after those that they have. Within an item, the piece that was ordered first does.
+- A held piece is never moved to another couple to finish their set.
+- An exchange is one for one, into another item that the couple still want that many of. The old
+  piece is credited at what was paid for it, and the new one is charged at today's price.
+- Guests can't buy more than is wanted, and a couple can't want fewer than are bought.
+
+Sets
+- Pieces that are already delivered count toward a set, so two more can finish a set of eight.
+- Consent ends when that item next ships, or when its set size changes.
+- Staff can't choose set sizes, consent or accept for a couple. They do issue the couple's token.
+
+Deliveries
+- A registry has one open delivery at a time. It takes whatever is ready when it ships.
+- "All arrived" means that the wedding day has passed and nothing is on order.
+- The room is crowded past 80% of its capacity, which starts at 10,000. Deliveries in the next two
+  weeks count as freeing space. An arrival is never refused for lack of room.
+- A proposal is for the couple's first day at home from tomorrow. After they decline a delivery or
+  let a proposal expire, they get no other proposal for a week.
+- A couple can book any of their days at home from today, if something is ready.
+- A delivery is withdrawn if its day is no longer a day at home. One that isn't shipped on its day is
+  missed, and is planned afresh.
+- From the deadline, a couple can't book or decline. A booking stands if it's within a week. Otherwise
+  the service books their first day at home in the coming week, or else its last day, and moves that
+  within the same week as their days change. Pieces that arrive later are sent in the same way.
+- Staff can put a deadline later, but never earlier.
+
+Limits
+- A registry has at most 500 items, 20,000 wanted pieces and 366 days at home. An item wants at most
+  1,000, in sets of at most 100. A couple can't book once 20 deliveries were made for them that day.
+- One request takes at most 10,000 arriving pieces, or 1,000 piece ids. Days are in 2000 to 2999.
