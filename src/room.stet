@@ -45,17 +45,31 @@ pub data Candidate { registry_id: Int, day: Date, space: Int }
 
 // Returns the largest candidates, and only as many as it takes to free `excess`.
 pub fn choose_relief(candidates: [Candidate], excess: Int) -> List<Candidate> {
-  claim every chosen in result { candidates.has(chosen) }
+  claim every chosen in result {
+    result.count(each => each == chosen) <= candidates.count(each => each == chosen)
+  }
+
   claim result.sum(each => each.space) >= excess or result.size == candidates.size
 
   // Nobody is asked once enough has been found.
   claim result.is_empty() or result[..result.size - 1].sum(each => each.space) < excess
 
+  ranked = candidates.sorted_by(each => (-each.space, each.day.day_number()))
   var chosen = List<Candidate>(), freed = 0
-  for candidate in candidates.sorted_by(each => (-each.space, each.day.day_number())) {
+  for at, candidate in ranked {
+    invariant chosen == ranked[..at]
+
     if freed >= excess { break }
     chosen.push(candidate)
     freed += candidate.space
+  }
+
+  prove ranked == chosen + ranked[chosen.size..]
+  prove every one in chosen {
+    chosen.count(each => each == one) <= candidates.count(each => each == one)
+  } by {
+    count_join(chosen, ranked[chosen.size..], each => each == one)
+    permutation_count_of(ranked, candidates, one)
   }
 
   chosen

@@ -147,6 +147,10 @@ pub fn next_delivery(holding: Holding, today: Date) -> (Reason, Date)? {
     result is some((:deadline, day)) and 1 <= time.days_between(today, day) <= 7
   }
 
+  claim if result is some((:all_arrived, day)) {
+    holding.registry.home_days.has(day) and 1 <= time.days_between(today, day) <= 14
+  }
+
   // Only the deadline books a delivery without asking.
   claim if result is some((reason, _)) and today < holding.registry.deadline_on {
     reason == :all_arrived
