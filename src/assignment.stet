@@ -44,7 +44,6 @@ pub fn assign(waiting: [Tally], supply: Size) -> List<Count> {
     // The other pieces on order can't make a set until guests buy more.
     for at, item in waiting {
       invariant is_possible(waiting, supply, shares) and shares.sum() + left == supply
-      invariant every i in 0..waiting.size { shares[i] >= whole[i] }
       invariant left == 0 or every i in 0..at { shares[i] == waiting[i].on_order }
 
       extra = min(left, item.on_order - shares[at])
@@ -68,17 +67,14 @@ fn finish_sets(waiting: [Tally], supply: Size) -> (List<Count>, Size, Size?) {
 
   var shares = List.filled(waiting.size, Count(0)), left = supply
   for gap in 1..max_set_size + 1 {
-    invariant is_possible(waiting, supply, shares) and shares.sum() + left == supply
+    // Every set that lacked fewer than `gap` is finished, if it was all bought, and no other is.
     invariant every i in 0..waiting.size { is_cut_at(waiting[i], shares[i], gap - 1, gap) }
 
     for at, item in waiting {
-      invariant is_possible(waiting, supply, shares) and shares.sum() + left == supply
       invariant every i in 0..waiting.size { is_cut_at(waiting[i], shares[i], gap, gap) }
-      invariant every i in 0..at { is_cut_at(waiting[i], shares[i], gap, gap + 1) }
 
       while item.lacking(shares[at]) == gap and shares[at] + gap <= item.on_order {
         invariant is_possible(waiting, supply, shares) and shares.sum() + left == supply
-        invariant every i in 0..waiting.size { is_cut_at(waiting[i], shares[i], gap, gap) }
         invariant every i in 0..at { is_cut_at(waiting[i], shares[i], gap, gap + 1) }
 
         if left < gap {
@@ -86,7 +82,6 @@ fn finish_sets(waiting: [Tally], supply: Size) -> (List<Count>, Size, Size?) {
           return (shares, left, at)
         }
 
-        proof one_more_set(item, shares[at], gap)
         shares[at] += gap
         left -= gap
       }
@@ -112,11 +107,6 @@ spec fn is_cut_at(item: Tally, share: Int, taken: Int, next: Int) -> Bool {
   is_cheap = item.set_size <= taken or share == lacks(item, 0) <= taken
   (share == 0 or (is_whole and is_cheap))
     and (lacks(item, share) >= next or share + lacks(item, share) > item.on_order)
-}
-
-proof fn one_more_set(item: Tally, share: Count, gap: Int) {
-  require is_cut_at(item, share, gap, gap), lacks(item, share) == gap
-  claim is_cut_at(item, share + gap, gap, gap)
 }
 
 // If a set is worth `gap` pieces, no other share is worth more to this item, less what it takes.
