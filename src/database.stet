@@ -204,5 +204,41 @@ pub Migrations is db.Schema {
         insert into room (capacity) values (10000)
         """,
     ),
+
+    // Every piece was bought, or taken in exchange, for an item of its own registry.
+    db.step("key_item_by_registry", "alter table item add unique (registry_id, id)"),
+    db.step(
+      "gift_is_for_own_item",
+      """
+        alter table gift add constraint gift_is_for_own_item
+          foreign key (registry_id, item_id) references item (registry_id, id)
+        """,
+    ),
+    db.step(
+      "piece_is_for_own_item",
+      """
+        alter table piece add constraint piece_is_for_own_item
+          foreign key (registry_id, item_id) references item (registry_id, id)
+        """,
+    ),
+    db_rules.always(
+      "gift_has_just_its_pieces",
+      "gift",
+      "quantity = (select count(*) from piece where gift_id = gift.id and exchanged_from is null)",
+    ),
+    db_rules.on_insert(
+      "piece_is_what_was_bought",
+      "piece",
+      """
+        new.exchanged_from is not null
+          or new.item_id = (select item_id from gift where id = new.gift_id)
+        """,
+    ),
+    db_rules.on_insert("piece_starts_on_order", "piece", "new.state = 'on_order'"),
+    db_rules.on_update(
+      "item_keeps_its_product",
+      "item",
+      "(new.registry_id, new.product_id) = (old.registry_id, old.product_id)",
+    ),
   ]
 }
