@@ -41,6 +41,14 @@ pub fn close(edit tx: Tx, delivery: Delivery, status: Status, today: Date) -> De
   Delivery { ..delivery, status }
 }
 
+pub fn ship(edit tx: Tx, delivery: Delivery, piece_count: Int, today: Date) -> Delivery {
+  tx.must_change("""
+    update {open_ones()} set status = 'shipped', closed_on = {today}, piece_count = {piece_count}
+    where id = {delivery.id}
+    """)
+  Delivery { ..delivery, status: :shipped }
+}
+
 // Brings an open delivery up to date, and returns it if it's still open.
 pub fn review(
   edit tx: Tx,

@@ -240,5 +240,31 @@ pub Migrations is db.Schema {
       "item",
       "(new.registry_id, new.product_id) = (old.registry_id, old.product_id)",
     ),
+
+    // A piece is delivered in one of its own registry's deliveries, as that ships. An older build
+    // wouldn't count the pieces, so it couldn't ship.
+    db.step(
+      "count_shipped_pieces",
+      """
+        alter table delivery add piece_count bigint not null default 0, add unique (registry_id, id);
+        update delivery set piece_count = (select count(*) from piece where delivery_id = delivery.id)
+          where status = 'shipped';
+        alter table delivery add constraint only_a_shipment_has_pieces
+          check ((piece_count > 0) = (status = 'shipped'))
+        """,
+    ).block_rollback(),
+    db.step(
+      "piece_is_in_own_delivery",
+      """
+        alter table piece add constraint piece_is_in_own_delivery
+          foreign key (registry_id, delivery_id) references delivery (registry_id, id)
+        """,
+    ),
+    db_rules.always(
+      "delivery_has_just_its_pieces",
+      "delivery",
+      "piece_count = (select count(*) from piece where delivery_id = delivery.id)",
+    ),
+    db_rules.on_update("closed_delivery_is_final", "delivery", "old.closed_on is null"),
   ]
 }

@@ -3,7 +3,7 @@ import keys { KeyChecks }
 import sql
 import server/scenarios
 import server/test_db
-import ./scene { new_couple, new_product, with_server }
+import ./scene { Pair, new_couple, new_product, with_server }
 
 with scenarios
 with Keys, KeyChecks = scene.fake_keys()
@@ -95,5 +95,54 @@ test "the database won't add a piece that nobody bought, or put one on another r
     ])
     expect_refused("item_keeps_its_product", ["update item set product_id = 2 where id = {bos}"])
     expect outcome([add_gift(cups), add_piece(gift_id: 9, cups)]) == "saved"
+  })
+}
+
+// Ann has pieces 1 to 8 held, in sets of four, and delivery 1 booked for today. Bo has pieces 9 to
+// 12, and delivery 2. Their deadline is 2027-08-30.
+fn set_up_bookings() -> (Pair, Pair) {
+  (ann, bo, plate) = (new_couple("ann"), new_couple("bo"), new_product("plate"))
+  for (couple, quantity) in [(ann, 8), (bo, 4)] {
+    _ = couple.hold(plate, quantity, set_size: 4)
+    _ = couple.be_home(["2027-03-01"])
+    expect couple.book("2027-03-01").status() == 201
+  }
+
+  (ann, bo)
+}
+
+// Puts Ann's first `count` held pieces in a delivery.
+fn deliver(count: Int, delivery_id: Int = 1) -> sql.Statement {
+  """
+    update piece set state = 'delivered', delivery_id = {delivery_id}
+    where id in (select id from piece where item_id = 1 and state = 'held' order by id limit {count})
+    """
+}
+
+fn ship(count: Int, delivery_id: Int = 1) -> sql.Statement {
+  """
+    update delivery set status = 'shipped', closed_on = day, piece_count = {count}
+    where id = {delivery_id}
+    """
+}
+
+test "the database only lets a piece go in its own registry's delivery, as that ships" {
+  with_server(() => {
+    _ = set_up_bookings()
+    expect_refused("delivery_has_just_its_pieces", [deliver(4)])
+    expect_refused("delivery_has_just_its_pieces", [ship(4)])
+    expect_refused("only_a_shipment_has_pieces", [ship(0)])
+    expect_refused("only_a_shipment_has_pieces", [
+      deliver(4),
+      "update delivery set piece_count = 4 where id = 1",
+    ])
+    expect_refused("piece_is_in_own_delivery", [
+      deliver(4, delivery_id: 2),
+      ship(4, delivery_id: 2),
+    ])
+
+    expect outcome([deliver(4), ship(4)]) == "saved"
+    expect_refused("delivery_has_just_its_pieces", [deliver(4)])
+    expect_refused("closed_delivery_is_final", [deliver(4), ship(8)])
   })
 }

@@ -111,8 +111,8 @@ fn ship(clerk: Clerk, edit tx: Tx, delivery_id: Int, packed: Packed) -> Delivery
     }
   }
 
-  pieces.deliver(edit tx, clerk, delivery.id, packed.contents, today)
-  bookings.close(edit tx, delivery, :shipped, today)
+  piece_count = pieces.deliver(edit tx, clerk, delivery.id, packed.contents, today)
+  bookings.ship(edit tx, delivery, piece_count, today)
 }
 
 data Detail is Json { delivery: Flat<Delivery>, contents: List<Parcel> }

@@ -266,8 +266,8 @@ pub fn packing_list(edit tx: Tx, party: Party, today: Date) -> List<Parcel> {
 }
 
 // Ships what's ready, provided that it's just what staff have packed. Each item that ships uses up
-// its consent, so that the couple are asked again about its next set.
-pub fn deliver(edit tx: Tx, clerk: Clerk, delivery_id: Int, packed: [Parcel], today: Date) {
+// its consent, so that the couple are asked again about its next set. Returns how many pieces ship.
+pub fn deliver(edit tx: Tx, clerk: Clerk, delivery_id: Int, packed: [Parcel], today: Date) -> Int {
   ready = packing_list(edit tx, clerk.party, today)
   if ready.is_empty() {
     fail error.conflict("no set is ready to ship", code: "nothing_ready")
@@ -282,6 +282,7 @@ pub fn deliver(edit tx: Tx, clerk: Clerk, delivery_id: Int, packed: [Parcel], to
     update {access.consents_to_clear(clerk)} set consent = null
     where id = any({ready.map(parcel => parcel.item_id)})
     """)
+  ready.sum(parcel => parcel.quantity)
 }
 
 pub fn shipped_in(edit tx: Tx, party: Party, delivery_id: Int) -> List<Parcel> {
