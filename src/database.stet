@@ -266,5 +266,50 @@ pub Migrations is db.Schema {
       "piece_count = (select count(*) from piece where delivery_id = delivery.id)",
     ),
     db_rules.on_update("closed_delivery_is_final", "delivery", "old.closed_on is null"),
+
+    // Before the deadline, a delivery only comes on a day at home that was booked.
+    db_rules.on_insert(
+      "proposal_starts_unbooked",
+      "delivery",
+      """
+        (new.reason in ('all_arrived', 'crowded') and new.status = 'proposed')
+          or (new.reason in ('requested', 'deadline') and new.status = 'booked')
+        """,
+    ),
+    db_rules.on_update(
+      "delivery_moves_in_order",
+      "delivery",
+      """
+        new.status in ('booked', 'declined', 'withdrawn')
+          or (old.status = 'proposed' and new.status = 'expired')
+          or (old.status = 'booked' and new.status in ('shipped', 'missed'))
+        """,
+    ),
+    db_rules.on_update(
+      "delivery_keeps_its_day",
+      "delivery",
+      """
+        (new.registry_id, new.reason, new.made_on) = (old.registry_id, old.reason, old.made_on)
+          and (new.day = old.day or (new.reason = 'deadline' and new.day <= new.made_on + 7))
+        """,
+    ),
+    // The database doesn't know the store's time zone, so it allows a day either way.
+    db_rules.on_update(
+      "delivery_ships_on_its_day",
+      "delivery",
+      """
+        new.status <> 'shipped'
+          or (new.closed_on = new.day and abs(new.day - (now() at time zone 'UTC')::date) <= 1)
+        """,
+    ),
+    db_rules.on_update(
+      "couple_expect_the_delivery",
+      "delivery",
+      """
+        new.status <> 'shipped' or exists (
+          select 1 from registry where id = new.registry_id
+            and (new.day >= deadline_on or (new.reason <> 'deadline' and new.day = any(home_days))))
+        """,
+    ),
   ]
 }

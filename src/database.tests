@@ -3,7 +3,7 @@ import keys { KeyChecks }
 import sql
 import server/scenarios
 import server/test_db
-import ./scene { Pair, new_couple, new_product, with_server }
+import ./scene { Pair, is_conflict, new_couple, new_product, staff, with_server }
 
 with scenarios
 with Keys, KeyChecks = scene.fake_keys()
@@ -144,5 +144,66 @@ test "the database only lets a piece go in its own registry's delivery, as that 
     expect outcome([deliver(4), ship(4)]) == "saved"
     expect_refused("delivery_has_just_its_pieces", [deliver(4)])
     expect_refused("closed_delivery_is_final", [deliver(4), ship(8)])
+  })
+}
+
+// Makes delivery 3 the one that Ann has open.
+fn reopen(reason: Str, status: Str, day: Str = "2027-03-01") -> List<sql.Statement> {
+  [
+    "update delivery set status = 'withdrawn', closed_on = made_on where id = 1",
+    """
+      insert into delivery (id, registry_id, reason, status, day, made_on)
+      values (3, 1, {reason}, {status}, {day}::text::date, '2027-03-01')
+      """,
+  ]
+}
+
+test "before the deadline, the database only lets a delivery ship on a booked day at home" {
+  with_server(() => {
+    _ = set_up_bookings()
+    shipment = [deliver(4, delivery_id: 3), ship(4, delivery_id: 3)]
+    for reason in ["all_arrived", "crowded"] {
+      expect_refused("proposal_starts_unbooked", reopen(reason, "booked"))
+      expect_refused("delivery_moves_in_order", reopen(reason, "proposed") + shipment)
+    }
+
+    expect_refused("couple_expect_the_delivery", reopen("deadline", "booked") + shipment)
+    expect_refused("couple_expect_the_delivery", [
+      "update registry set home_days = array[date '2027-03-02']",
+      deliver(4),
+      ship(4),
+    ])
+    expect_refused("delivery_keeps_its_day", ["update delivery set day = day + 1"])
+    expect_refused("delivery_keeps_its_day", ["update delivery set reason = 'deadline'"])
+    expect outcome(reopen("requested", "booked") + shipment) == "saved"
+  })
+}
+
+test "the database won't let a delivery pretend that the deadline has come, or run past its week" {
+  with_server(() => {
+    _ = set_up_bookings()
+    expect outcome(reopen("deadline", "booked", day: "2027-08-30")) == "saved"
+    expect_refused("delivery_ships_on_its_day", [
+      deliver(4, delivery_id: 3),
+      ship(4, delivery_id: 3),
+    ])
+    expect_refused("deadline_is_never_earlier", [
+      "update registry set deadline_on = deadline_on - 1",
+    ])
+    expect_refused("delivery_keeps_its_day", ["update delivery set day = made_on + 8 where id = 3"])
+    expect outcome(["update delivery set day = made_on + 7 where id = 3"]) == "saved"
+  })
+}
+
+test "the database lets a delivery ship when the store's day isn't the one in UTC" {
+  // It's 09:00 UTC, on 2027-03-01.
+  (zone, hours, today) =
+    each(("Pacific/Pago_Pago", 0, "2027-02-28"), ("Pacific/Kiritimati", 1, "2027-03-02"))
+  with_server(settings: ["STORE_TIME_ZONE={zone}"], () => {
+    scenarios.move_clock(1h * hours)
+    ann = new_couple("ann")
+    _ = ann.hold(new_product("plate"), 4, set_size: 4)
+    _ = ann.be_home([today])
+    expect ann.ship(ann.book(today).int_at("id")).status() == 200
   })
 }
