@@ -7,7 +7,7 @@ limits src/main.stet
 
   // One file says which rows a statement can reach. Plain SQL can reach any.
   only src/access may use server/tables
-  only src/pieces may use src/access.pieces_to_change, src/access.spares_to_change, src/access.consents_to_clear
+  only src/pieces may use src/access.pieces_to_change, src/access.spares_to_change, src/access.items_to_ship
   only src/bookings may use src/access.deliveries_to_change
   only src/pieces, src/planner, src/room, src/stock may use src/access.all_registries, src/access.all_items, src/access.all_pieces
   nobody may use db.unchecked

@@ -186,8 +186,8 @@ pub fn items_for_couple(couple: Couple) -> sql.Writable<Items, sql.Everyone> {
   Items.rows().where("registry_id = {couple.party.registry.id}")
 }
 
-pub fn consents_to_clear(clerk: Clerk) -> sql.Writable<Items, sql.Everyone> {
-  Items.rows().where("registry_id = {clerk.party.registry.id} and consent is not null")
+pub fn items_to_ship(clerk: Clerk) -> sql.Writable<Items, sql.Everyone> {
+  Items.rows().where("registry_id = {clerk.party.registry.id}")
 }
 
 pub type Gifts {}

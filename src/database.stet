@@ -311,5 +311,47 @@ pub Migrations is db.Schema {
             and (new.day >= deadline_on or (new.reason <> 'deadline' and new.day = any(home_days))))
         """,
     ),
+
+    // An incomplete set only ships with consent, or from the deadline. A shipment uses up the
+    // consent, so only the item's own update can show what it was. The count makes sure of one.
+    db.step(
+      "count_delivered_pieces",
+      """
+        alter table item add delivered_count bigint not null default 0;
+        update item set delivered_count = shipped.count
+          from (select item_id, count(*) from piece where state = 'delivered' group by item_id) shipped
+          where shipped.item_id = item.id
+        """,
+    ).block_rollback(),
+    // Going by `delivery_id`, and not `state`, spares an arrival from this check.
+    db_rules.always(
+      "item_counts_its_delivered",
+      "item",
+      """
+        delivered_count
+          = (select count(*) from piece where item_id = item.id and delivery_id is not null)
+        """,
+    ),
+    db_rules.on_update(
+      "short_set_needs_consent",
+      "item",
+      """
+        new.delivered_count = old.delivered_count
+          or new.delivered_count % old.set_size = 0
+          or new.delivered_count % old.set_size >= old.consent
+          or exists (
+            select 1 from registry join delivery on delivery.registry_id = registry.id
+            where registry.id = new.registry_id
+              and delivery.status = 'shipped' and delivery.day >= registry.deadline_on)
+        """,
+    ),
+    db_rules.on_update(
+      "consent_is_for_one_set",
+      "item",
+      """
+        new.consent is null
+          or (new.delivered_count, new.set_size) = (old.delivered_count, old.set_size)
+        """,
+    ),
   ]
 }

@@ -3,7 +3,7 @@ import keys { KeyChecks }
 import sql
 import server/scenarios
 import server/test_db
-import ./scene { Pair, is_conflict, new_couple, new_product, staff, with_server }
+import ./scene { Pair, new_couple, new_product, skip_days, with_server }
 
 with scenarios
 with Keys, KeyChecks = scene.fake_keys()
@@ -119,6 +119,10 @@ fn deliver(count: Int, delivery_id: Int = 1) -> sql.Statement {
     """
 }
 
+fn add_to_item(count: Int) -> sql.Statement {
+  "update item set delivered_count = delivered_count + {count}, consent = null where id = 1"
+}
+
 fn ship(count: Int, delivery_id: Int = 1) -> sql.Statement {
   """
     update delivery set status = 'shipped', closed_on = day, piece_count = {count}
@@ -126,24 +130,26 @@ fn ship(count: Int, delivery_id: Int = 1) -> sql.Statement {
     """
 }
 
+fn shipment(count: Int, delivery_id: Int = 1) -> List<sql.Statement> {
+  [deliver(count, delivery_id), add_to_item(count), ship(count, delivery_id)]
+}
+
 test "the database only lets a piece go in its own registry's delivery, as that ships" {
   with_server(() => {
     _ = set_up_bookings()
-    expect_refused("delivery_has_just_its_pieces", [deliver(4)])
+    expect_refused("delivery_has_just_its_pieces", [deliver(4), add_to_item(4)])
     expect_refused("delivery_has_just_its_pieces", [ship(4)])
     expect_refused("only_a_shipment_has_pieces", [ship(0)])
     expect_refused("only_a_shipment_has_pieces", [
       deliver(4),
+      add_to_item(4),
       "update delivery set piece_count = 4 where id = 1",
     ])
-    expect_refused("piece_is_in_own_delivery", [
-      deliver(4, delivery_id: 2),
-      ship(4, delivery_id: 2),
-    ])
+    expect_refused("piece_is_in_own_delivery", shipment(4, delivery_id: 2))
 
-    expect outcome([deliver(4), ship(4)]) == "saved"
-    expect_refused("delivery_has_just_its_pieces", [deliver(4)])
-    expect_refused("closed_delivery_is_final", [deliver(4), ship(8)])
+    expect outcome(shipment(4)) == "saved"
+    expect_refused("delivery_has_just_its_pieces", [deliver(4), add_to_item(4)])
+    expect_refused("closed_delivery_is_final", [deliver(4), add_to_item(4), ship(8)])
   })
 }
 
@@ -161,21 +167,25 @@ fn reopen(reason: Str, status: Str, day: Str = "2027-03-01") -> List<sql.Stateme
 test "before the deadline, the database only lets a delivery ship on a booked day at home" {
   with_server(() => {
     _ = set_up_bookings()
-    shipment = [deliver(4, delivery_id: 3), ship(4, delivery_id: 3)]
     for reason in ["all_arrived", "crowded"] {
       expect_refused("proposal_starts_unbooked", reopen(reason, "booked"))
-      expect_refused("delivery_moves_in_order", reopen(reason, "proposed") + shipment)
+      expect_refused(
+        "delivery_moves_in_order",
+        reopen(reason, "proposed") + shipment(4, delivery_id: 3),
+      )
     }
 
-    expect_refused("couple_expect_the_delivery", reopen("deadline", "booked") + shipment)
-    expect_refused("couple_expect_the_delivery", [
-      "update registry set home_days = array[date '2027-03-02']",
-      deliver(4),
-      ship(4),
-    ])
+    expect_refused(
+      "couple_expect_the_delivery",
+      reopen("deadline", "booked") + shipment(4, delivery_id: 3),
+    )
+    expect_refused(
+      "couple_expect_the_delivery",
+      ["update registry set home_days = array[date '2027-03-02']"] + shipment(4),
+    )
     expect_refused("delivery_keeps_its_day", ["update delivery set day = day + 1"])
     expect_refused("delivery_keeps_its_day", ["update delivery set reason = 'deadline'"])
-    expect outcome(reopen("requested", "booked") + shipment) == "saved"
+    expect outcome(reopen("requested", "booked") + shipment(4, delivery_id: 3)) == "saved"
   })
 }
 
@@ -183,10 +193,7 @@ test "the database won't let a delivery pretend that the deadline has come, or r
   with_server(() => {
     _ = set_up_bookings()
     expect outcome(reopen("deadline", "booked", day: "2027-08-30")) == "saved"
-    expect_refused("delivery_ships_on_its_day", [
-      deliver(4, delivery_id: 3),
-      ship(4, delivery_id: 3),
-    ])
+    expect_refused("delivery_ships_on_its_day", shipment(4, delivery_id: 3))
     expect_refused("deadline_is_never_earlier", [
       "update registry set deadline_on = deadline_on - 1",
     ])
@@ -205,5 +212,49 @@ test "the database lets a delivery ship when the store's day isn't the one in UT
     _ = ann.hold(new_product("plate"), 4, set_size: 4)
     _ = ann.be_home([today])
     expect ann.ship(ann.book(today).int_at("id")).status() == 200
+  })
+}
+
+test "the database only lets part of a set ship if the couple agreed to that much" {
+  with_server(() => {
+    (ann, _) = set_up_bookings()
+    for count in [1, 3, 5] { expect_refused("short_set_needs_consent", shipment(count)) }
+    expect_refused("item_counts_its_delivered", [deliver(1), ship(1)])
+    expect_refused("item_counts_its_delivered", [deliver(1), add_to_item(4), ship(1)])
+    expect_refused("short_set_needs_consent", [
+      deliver(1),
+      "update item set delivered_count = 1, set_size = 1 where id = 1",
+      ship(1),
+    ])
+
+    _ = ann.consent(1, 2)
+    expect_refused("short_set_needs_consent", shipment(5))
+    expect_refused("consent_is_for_one_set", ["update item set set_size = 8"])
+    expect_refused("consent_is_for_one_set", [
+      deliver(2),
+      "update item set delivered_count = 2 where id = 1",
+      ship(2),
+    ])
+    expect outcome(shipment(2)) == "saved"
+
+    // The two at home count toward the next set, and the consent is used up.
+    _ = ann.book("2027-03-01")
+    expect_refused("short_set_needs_consent", shipment(4, delivery_id: 3))
+    expect outcome(shipment(2, delivery_id: 3)) == "saved"
+  })
+}
+
+test "the database lets part of a set ship from the day of the deadline" {
+  with_server(() => {
+    (days, day) = each((181, "2027-08-29"), (182, "2027-08-30"))
+    (ann, _) = set_up_bookings()
+    _ = ann.be_home([day])
+    expect ann.book(day).int_at("id") == 3
+    skip_days(days)
+    if day == "2027-08-30" {
+      expect outcome(shipment(1, delivery_id: 3)) == "saved"
+    } else {
+      expect_refused("short_set_needs_consent", shipment(1, delivery_id: 3))
+    }
   })
 }

@@ -279,7 +279,9 @@ pub fn deliver(edit tx: Tx, clerk: Clerk, delivery_id: Int, packed: [Parcel], to
 
   tx.execute("update {oldest(ready, :held)} set state = 'delivered', delivery_id = {delivery_id}")
   tx.execute("""
-    update {access.consents_to_clear(clerk)} set consent = null
+    update {access.items_to_ship(clerk)} set consent = null, delivered_count = (
+      select count(*) from {access.all_pieces()}
+      where piece.item_id = item.id and piece.state = 'delivered')
     where id = any({ready.map(parcel => parcel.item_id)})
     """)
   ready.sum(parcel => parcel.quantity)
