@@ -208,10 +208,6 @@ pub fn pieces(party: Party) -> sql.Rows<Pieces> {
   Pieces.rows().where("registry_id = {party.registry.id}").read_only()
 }
 
-pub fn breakages(party: Party) -> sql.Rows<Breakages> {
-  Breakages.rows().where("piece_id in (select piece.id from {pieces(party)})").read_only()
-}
-
 pub type Deliveries {}
 
 Deliveries is tables.Shared {

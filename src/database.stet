@@ -353,5 +353,47 @@ pub Migrations is db.Schema {
           or (new.delivered_count, new.set_size) = (old.delivered_count, old.set_size)
         """,
     ),
+
+    // A held piece goes back on order if, and only if, its breakage is recorded. The count ties the
+    // two together. The rule on a piece's moves would refuse filling it in, so that's made anew.
+    db.step("add_times_broken", "alter table piece add times_broken bigint not null default 0")
+      .block_rollback(),
+    db_rules.drop("piece_moves_in_order"),
+    db.step(
+      "fill_times_broken",
+      """
+        update piece set times_broken = (select count(*) from breakage where piece_id = piece.id)
+        where id in (select piece_id from breakage)
+        """,
+    ),
+    db_rules.on_update(
+      "piece_only_moves_in_order",
+      "piece",
+      """
+        (old.state = 'on_order' and new.state in ('held', 'exchanged', 'refunded'))
+          or (old.state = 'held' and new.state in ('on_order', 'delivered', 'exchanged', 'refunded'))
+        """,
+    ),
+    db_rules.always(
+      "piece_counts_its_breakages",
+      "piece",
+      "times_broken = (select count(*) from breakage where piece_id = piece.id)",
+    ),
+    db_rules.on_update(
+      "broken_piece_is_reordered",
+      "piece",
+      "new.times_broken = old.times_broken + (old.state = 'held' and new.state = 'on_order')::int",
+    ),
+    db_rules.on_insert("piece_starts_unbroken", "piece", "new.times_broken = 0"),
+    db_rules.on_insert(
+      "breakage_is_of_its_product",
+      "breakage",
+      """
+        new.piece_id is null or new.product_id = (
+          select item.product_id from piece join item on item.id = piece.item_id
+          where piece.id = new.piece_id)
+        """,
+    ),
+    db_rules.on_update("breakage_is_final", "breakage", "false"),
   ]
 }

@@ -3,7 +3,7 @@ import keys { KeyChecks }
 import sql
 import server/scenarios
 import server/test_db
-import ./scene { Pair, new_couple, new_product, skip_days, with_server }
+import ./scene { Pair, arrive, new_couple, new_product, skip_days, with_server }
 
 with scenarios
 with Keys, KeyChecks = scene.fake_keys()
@@ -52,7 +52,7 @@ test "the database won't lose a piece or its giver" {
       "insert into gift (registry_id, item_id, quantity, giver, message) values (1, 1, 1, 'Jo', '')",
     ])
     expect outcome(["update piece set state = 'refunded' where id = 1"]) == "saved"
-    expect_refused("piece_moves_in_order", ["update piece set state = 'held' where id = 1"])
+    expect_refused("piece_only_moves_in_order", ["update piece set state = 'held' where id = 1"])
   })
 }
 
@@ -256,5 +256,45 @@ test "the database lets part of a set ship from the day of the deadline" {
     } else {
       expect_refused("short_set_needs_consent", shipment(1, delivery_id: 3))
     }
+  })
+}
+
+fn record_breakage(piece_id: Int, product_id: Int = 1) -> sql.Statement {
+  "insert into breakage (product_id, piece_id) values ({product_id}, {piece_id})"
+}
+
+fn move_first(state: Str, breakages: Int) -> sql.Statement {
+  "update piece set state = {state}, times_broken = times_broken + {breakages} where id = 1"
+}
+
+test "the database puts a piece back on order, at its old price, just when it's broken" {
+  with_server(() => {
+    (ann, cup) = (set_up_bookings().0, new_product("cup"))
+    (reorder, record) = (move_first("on_order", breakages: 1), record_breakage(1))
+    expect_refused("broken_piece_is_reordered", [move_first("on_order", breakages: 0)])
+    expect_refused("piece_counts_its_breakages", [reorder])
+    expect_refused("piece_counts_its_breakages", [record])
+    expect_refused("piece_counts_its_breakages", [reorder, record_breakage(2)])
+    expect_refused("broken_piece_is_reordered", [move_first("refunded", breakages: 1), record])
+    expect_refused("breakage_is_of_its_product", [reorder, record_breakage(1, cup)])
+    expect_refused("piece_keeps_its_giver", [
+      "update piece set state = 'on_order', times_broken = 1, price_cents = 2000 where id = 1",
+      record,
+    ])
+    expect_refused("piece_starts_unbroken", [
+      add_gift(1),
+      """
+        insert into piece (id, registry_id, item_id, gift_id, price_cents, state, times_broken)
+        values (99, 1, 1, 9, 1000, 'on_order', 1)
+        """,
+      record_breakage(99),
+    ])
+    expect outcome([reorder, record]) == "saved" and ann.credit() == 0
+
+    // One breakage doesn't excuse a second, and it stays on record.
+    _ = arrive(1, 1)
+    expect_refused("piece_counts_its_breakages", [reorder])
+    expect_refused("piece_counts_its_breakages", ["delete from breakage"])
+    expect_refused("breakage_is_final", ["update breakage set product_id = {cup}"])
   })
 }

@@ -67,8 +67,7 @@ fn list_pieces(
   paging: owned.Wanted<1000>,
 ) -> Page<Piece> {
   var rows: sql.Rows<Piece> = """
-    select piece.*, giver,
-      (select count(*) from {access.breakages(party)} where piece_id = piece.id) as times_broken
+    select piece.*, giver
     from {access.pieces(party)} join {access.gifts(party)} on gift.id = gift_id
     """
   if filter.item_id is some(item_id) { rows = rows.where("item_id = {item_id}") }

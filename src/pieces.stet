@@ -116,10 +116,6 @@ fn pick(edit tx: Tx, party: Party, ids: PieceIds) -> List<Picked> {
   picked
 }
 
-fn move(edit tx: Tx, ids: [Int], state: State) {
-  tx.execute("update {access.pieces_to_change()} set state = {state} where id = any({ids})")
-}
-
 // A broken piece goes back on order, as its own replacement. So it keeps its giver and its price,
 // and the couple aren't charged.
 pub fn replace_broken(edit tx: Tx, clerk: Clerk, ids: PieceIds) -> List<Shelving> {
@@ -128,7 +124,10 @@ pub fn replace_broken(edit tx: Tx, clerk: Clerk, ids: PieceIds) -> List<Shelving
     fail error.conflict("only a piece that's held can be broken in the store", code: "not_held")
   }
 
-  move(edit tx, ids, :on_order)
+  tx.execute("""
+    update {access.pieces_to_change()} set state = 'on_order', times_broken = times_broken + 1
+    where id = any({ids})
+    """)
   tx.execute("""
     insert into {access.breakages_for_staff(clerk.staff)} (product_id, piece_id)
     select product_id, piece.id
@@ -168,7 +167,7 @@ fn give_up(edit tx: Tx, ids: [Int], picked: [Picked], outcome: State) -> List<Sh
     fail error.conflict("a piece is already delivered, exchanged or refunded", code: "settled")
   }
 
-  move(edit tx, ids, outcome)
+  tx.execute("update {access.pieces_to_change()} set state = {outcome} where id = any({ids})")
   freed = picked.filter(piece => piece.state == :held)
   products_of(freed).map(product_id => {
     share_out(edit tx, product_id, added: freed.count(piece => piece.product_id == product_id))
