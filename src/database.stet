@@ -1,4 +1,5 @@
 // The tables, and the rules that the database keeps about them.
+import sql
 import server/db
 import server/db_rules
 import server/idempotency_sql
@@ -395,5 +396,51 @@ pub Migrations is db.Schema {
         """,
     ),
     db_rules.on_update("breakage_is_final", "breakage", "false"),
+
+    // Each piece that arrived is spare, broken, held or delivered, and none is spare while somebody
+    // waits. Counting at each commit is too slow for a popular product, so this rule only vouches
+    // for the stock until the ones below take over. They check just what a transaction changes.
+    db_rules.always(
+      "stock_added_up",
+      "product",
+      """
+        (select coalesce(sum(quantity), 0) from arrival where product_id = product.id)
+          = spare
+            + (select count(*) from breakage where product_id = product.id)
+            + (select count(*) from item join piece on piece.item_id = item.id
+              where item.product_id = product.id and piece.state in ('held', 'delivered'))
+          and (spare = 0 or not exists (
+            select 1 from item join piece on piece.item_id = item.id
+            where item.product_id = product.id and piece.state = 'on_order'))
+        """,
+    ),
+    // `balance_stock` relies on these, and on a piece starting on order and keeping its item.
+    db_rules.on_update("arrival_is_final", "arrival", "false"),
+    db_rules.on_delete("arrival_is_kept", "arrival", "false"),
+    db_rules.on_delete("breakage_is_kept", "breakage", "false"),
+    db.step("balance_stock", balance_stock),
+    db_rules.on_insert("stock_adds_up", "stock_gap", "false"),
+    // Waiting beside a spare can only begin with a product's first spare, or with a new order.
+    db_rules.on_update(
+      "no_spare_while_waiting",
+      "product",
+      """
+        old.spare > 0 or new.spare = 0 or not exists (
+          select 1 from item join piece on piece.item_id = item.id
+          where item.product_id = new.id and piece.state = 'on_order')
+        """,
+    ),
+    db_rules.on_insert("new_order_takes_a_spare", "piece", order_takes_a_spare),
+    db_rules.on_update("replacement_takes_a_spare", "piece", order_takes_a_spare),
+    db_rules.drop("stock_added_up"),
   ]
 }
+
+const order_takes_a_spare: Literal = """
+  new.state <> 'on_order' or not exists (
+    select 1 from item join product on product.id = item.product_id
+      join piece on piece.item_id = item.id
+    where item.id = new.item_id and product.spare > 0 and piece.state = 'on_order')
+  """
+
+const balance_stock: Sql = embed "balance_stock.sql"

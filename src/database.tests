@@ -298,3 +298,53 @@ test "the database puts a piece back on order, at its old price, just when it's 
     expect_refused("breakage_is_final", ["update breakage set product_id = {cup}"])
   })
 }
+
+fn record_arrival(quantity: Int, product_id: Int = 1) -> sql.Statement {
+  "insert into arrival (product_id, quantity) values ({product_id}, {quantity})"
+}
+
+fn add_spares(count: Int, product_id: Int = 1) -> sql.Statement {
+  "update product set spare = spare + {count} where id = {product_id}"
+}
+
+test "the database won't let a piece come from nowhere, or vanish from the stock" {
+  with_server(() => {
+    (ann, plate, cup) = (new_couple("ann"), new_product("plate"), new_product("cup"))
+    _ = ann.buy(ann.want(plate, 8, set_size: 4), 1)
+    (hold, refund) = (move_first("held", breakages: 0), move_first("refunded", breakages: 0))
+    expect_refused("stock_adds_up", [hold])
+    expect_refused("stock_adds_up", [record_arrival(1)])
+    expect_refused("stock_adds_up", [record_arrival(2), hold])
+    expect_refused("stock_adds_up", [record_arrival(1, cup), hold])
+    expect_refused("stock_adds_up", [add_spares(1, cup)])
+    expect_refused("stock_adds_up", [
+      "insert into product (sku, name, price_cents, shelf_space, spare) values ('b', 'b', 1, 1, 1)",
+    ])
+    expect outcome([record_arrival(3), hold, add_spares(2)]) == "saved"
+
+    break_spare: sql.Statement = "insert into breakage (product_id) values (1)"
+    expect_refused("stock_adds_up", [refund])
+    expect_refused("stock_adds_up", [add_spares(-1)])
+    expect_refused("stock_adds_up", [break_spare])
+    expect outcome([break_spare, add_spares(-1), refund, add_spares(1)]) == "saved"
+
+    expect_refused("arrival_is_final", ["update arrival set quantity = 1"])
+    expect_refused("arrival_is_kept", ["delete from arrival"])
+    expect_refused("breakage_is_kept", ["delete from breakage"])
+  })
+}
+
+test "the database won't leave a piece spare while a couple wait for one" {
+  with_server(() => {
+    (ann, plate) = (new_couple("ann"), new_product("plate"))
+    plates = ann.want(plate, 8, set_size: 4)
+    _ = ann.buy(plates, 1)
+    expect_refused("no_spare_while_waiting", [record_arrival(1), add_spares(1)])
+
+    _ = arrive(plate, 2)
+    expect_refused("new_order_takes_a_spare", [add_gift(plates), add_piece(gift_id: 9, plates)])
+    (reorder, record) = (move_first("on_order", breakages: 1), record_breakage(1))
+    expect_refused("replacement_takes_a_spare", [reorder, record])
+    expect outcome([reorder, record, move_first("held", breakages: 0), add_spares(-1)]) == "saved"
+  })
+}
