@@ -3,7 +3,9 @@ import keys { KeyChecks }
 import sql
 import server/scenarios
 import server/test_db
-import ./scene { Pair, arrive, new_couple, new_product, skip_days, with_server }
+import ./scene {
+  Pair, arrive, new_couple, new_product, skip_days, staff, with_server, with_upgraded_server,
+}
 
 with scenarios
 with Keys, KeyChecks = scene.fake_keys()
@@ -346,5 +348,33 @@ test "the database won't leave a piece spare while a couple wait for one" {
     (reorder, record) = (move_first("on_order", breakages: 1), record_breakage(1))
     expect_refused("replacement_takes_a_spare", [reorder, record])
     expect outcome([reorder, record, move_first("held", breakages: 0), add_spares(-1)]) == "saved"
+  })
+}
+
+// Of four plates in sets of two, two were delivered. Two are held, and one of those was broken
+// twice.
+const first_release_rows: Sql = """
+  insert into product (sku, name, price_cents, shelf_space, spare) values ('p', 'plate', 1000, 1, 1);
+  insert into registry (couple_id, names, address, wedding_on, deadline_on, home_days)
+    values (1, 'Ann', 'Here', '2027-02-01', '2027-06-01', array[date '2027-03-01']);
+  insert into item (registry_id, product_id, wanted, set_size) values (1, 1, 4, 2);
+  insert into delivery (registry_id, reason, status, day, made_on, closed_on) values
+    (1, 'requested', 'shipped', '2027-02-10', '2027-02-09', '2027-02-10'),
+    (1, 'requested', 'booked', '2027-03-01', '2027-02-20', null);
+  insert into arrival (product_id, quantity) values (1, 7);
+  with bought as (
+    insert into gift (registry_id, item_id, quantity, giver, message) values (1, 1, 4, 'May', ''))
+  insert into piece (registry_id, item_id, gift_id, price_cents, state, delivery_id) values
+    (1, 1, 1, 1000, 'delivered', 1), (1, 1, 1, 1000, 'delivered', 1),
+    (1, 1, 1, 1000, 'held', null), (1, 1, 1, 1000, 'held', null);
+  insert into breakage (product_id, piece_id) values (1, 3), (1, 3)
+  """
+
+test "the first release's rows are counted, and can go on being broken and shipped" {
+  with_upgraded_server(steps_run: 23, first_release_rows, () => {
+    ann = Pair { client: staff(), path: "/registries/1" }
+    expect ann.amend("breakages", [3]).status() == 201
+    expect ann.get("/pieces").int_at("items.2.times_broken") == 3
+    expect ann.ship(2).status() == 200 and ann.count("delivered") == 4
   })
 }

@@ -2,6 +2,7 @@
 // clock starts on 2027-03-01, at 09:00 UTC.
 import json
 import keys { FakeKeys }
+import sql
 import server/db { Schema }
 import server/scenarios { Reply, TestClient, anonymous, as_user, kill, start, wait }
 import server/test_db
@@ -18,6 +19,11 @@ pub fn fake_keys() -> FakeKeys {
 
 pub fn with_server(settings: [Str] = [], scene: fn()) {
   test_db.run(main.main, database.Migrations.steps, settings: settings, scene)
+}
+
+// The database starts as an older build left it, and the server runs the rest of the migrations.
+pub fn with_upgraded_server(steps_run: Size, rows: Sql, scene: fn()) {
+  test_db.run(main.main, database.Migrations.steps[..steps_run], inserts: [rows], scene)
 }
 
 fn with_token(name: Str, token: Str) -> TestClient {
