@@ -18,11 +18,7 @@ fn find_open(edit tx: Tx, registry: Registry) -> Delivery? {
 }
 
 pub fn add(edit tx: Tx, registry_id: Int, reason: Reason, day: Date, today: Date) -> Delivery {
-  status: Status = match reason {
-    :requested | :deadline => :booked
-    :all_arrived | :crowded => :proposed
-  }
-
+  status = schedule.first_status(reason)
   row.required(tx.execute_one<Delivery>("""
     insert into {access.deliveries_to_change()} (registry_id, reason, status, day, made_on)
     values ({registry_id}, {reason}, {status}, {day}, {today}) returning *

@@ -43,6 +43,25 @@ pub data Delivery is Json, Row {
 
 pub fn Delivery.is_open(self) -> Bool { @status is :proposed | :booked }
 
+pub fn first_status(reason: Reason) -> Status {
+  // Unless the couple asked for it, or the deadline forces it, a delivery starts unbooked.
+  claim result == if reason is :requested | :deadline { :booked } else { :proposed }
+
+  match reason {
+    :requested | :deadline => :booked
+    :all_arrived | :crowded => :proposed
+  }
+}
+
+// Whether the couple are home on any of the `days` days after today.
+spec fn is_home_within(home_days: [Date], today: Date, days: Int) -> Bool {
+  any day in home_days { 1 <= time.days_between(today, day) <= days }
+}
+
+spec fn is_next_home_day(day: Date, home_days: [Date], today: Date) -> Bool {
+  home_days.has(day) and day > today and every other in home_days { other <= today or other >= day }
+}
+
 pub type Verdict = keep | move_to(Date) | close(Status)
 
 // Says what becomes of an open delivery, now that the registry or the date may have changed.
@@ -54,6 +73,47 @@ pub fn review(delivery: Delivery, registry: Registry, has_ready: Bool, today: Da
 
   // Changing their days at home can't put off a delivery at the deadline by more than a week.
   claim if result is :move_to(day) { time.days_between(delivery.made_on, day) <= 7 }
+
+  // No other delivery is moved, and the new day is the next at home, or else the last of that week.
+  claim if result is :move_to(day) {
+    days_left = 7 - time.days_between(delivery.made_on, today)
+    delivery.reason == :deadline
+      and if is_home_within(registry.home_days, today, days_left) {
+        is_next_home_day(day, registry.home_days, today)
+      } else {
+        time.days_between(delivery.made_on, day) == 7
+      }
+  }
+
+  // It doesn't wait for a day when they're out, if they're home on another day of that week.
+  claim if result == :keep and not registry.home_days.has(delivery.day) {
+    not is_home_within(registry.home_days, today, 7 - time.days_between(delivery.made_on, today))
+  }
+
+  // A review never books, ships or declines for anyone.
+  claim if result is :close(status) {
+    status
+      == if delivery.day >= today {
+        :withdrawn
+      } else if delivery.status == :proposed {
+        :expired
+      } else {
+        :missed
+      }
+  }
+
+  // Just these stay open, until their day has passed.
+  claim (result is not :close(_))
+    == (delivery.day >= today
+      and if delivery.reason == :deadline {
+        today >= registry.deadline_on and has_ready
+      } else if today < registry.deadline_on {
+        registry.home_days.has(delivery.day) and (delivery.status != :proposed or has_ready)
+      } else {
+        registry.home_days.has(delivery.day)
+          and delivery.status != :proposed
+          and time.days_between(today, delivery.day) <= 7
+      })
 
   if delivery.day < today {
     return :close(if delivery.status == :proposed { :expired } else { :missed })
@@ -93,6 +153,11 @@ pub fn refusal(delivery: Delivery, registry: Registry, today: Date) -> Refusal? 
     result is none
   }
 
+  // From the deadline, an empty house doesn't stop it.
+  claim if delivery.status == :booked and delivery.day == today and today >= registry.deadline_on {
+    result is none
+  }
+
   if delivery.status != :booked { return :not_booked }
   if delivery.day != today { return :wrong_day }
   if registry.home_days.has(today) or registry.is_due(today) { none } else { :not_home }
@@ -122,6 +187,15 @@ fn first_home_day(home_days: [Date], today: Date, days: Int) -> Date? {
     .min_by(day => day.day_number())
 }
 
+// The couple have goods ready and no delivery, haven't turned one down for a week, and are home in
+// the next two weeks.
+spec fn may_be_asked(holding: Holding, today: Date) -> Bool {
+  holding.open is none
+    and holding.ready_space > 0
+    and not (holding.turned_down_on is some(day) and time.days_between(day, today) < 7)
+    and is_home_within(holding.registry.home_days, today, 14)
+}
+
 // Returns the day to propose, or none if this couple shouldn't be asked now.
 pub fn day_to_propose(holding: Holding, today: Date) -> Date? {
   claim if result is some(day) {
@@ -129,6 +203,8 @@ pub fn day_to_propose(holding: Holding, today: Date) -> Date? {
   }
 
   claim if result is not none { holding.open is none and holding.ready_space > 0 }
+  claim (result is not none) == may_be_asked(holding, today)
+  claim if result is some(day) { is_next_home_day(day, holding.registry.home_days, today) }
 
   if holding.open is not none or holding.ready_space <= 0 { return none }
   if holding.turned_down_on is some(day) and time.days_between(day, today) < quiet_days {
@@ -154,6 +230,26 @@ pub fn next_delivery(holding: Holding, today: Date) -> (Reason, Date)? {
   // Only the deadline books a delivery without asking.
   claim if result is some((reason, _)) and today < holding.registry.deadline_on {
     reason == :all_arrived
+  }
+
+  claim result is none or result is some((:all_arrived | :deadline, _))
+  claim if result is not none { holding.open is none and holding.ready_space > 0 }
+
+  // Before the deadline, a couple are asked just when they're married and nothing more is coming.
+  claim if today < holding.registry.deadline_on {
+    (result is not none)
+      == (today > holding.registry.wedding_on
+        and not holding.is_more_coming
+        and may_be_asked(holding, today))
+  }
+
+  // It's for their next day at home, unless the deadline can't wait for that.
+  claim if result is some((reason, day)) {
+    if reason == :deadline and not is_home_within(holding.registry.home_days, today, 7) {
+      time.days_between(today, day) == 7
+    } else {
+      is_next_home_day(day, holding.registry.home_days, today)
+    }
   }
 
   if holding.registry.is_due(today) and holding.ready_space > 0 and holding.open is none {
