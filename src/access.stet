@@ -149,6 +149,8 @@ pub check Couple { pub party: Party }
 pub Couple is verbs.Caller<Text> {
   checks = ["the registry's couple"]
   fn admit(take by: MaybeStaff<Text>, given: InRegistry, edit tx: Tx) -> Couple {
+    claim if by.staff is not none { fails }
+
     if by.staff is not none { fail error.forbidden("only the couple can do that") }
     Couple { party: Party.admit(by, given, edit tx) }
   }

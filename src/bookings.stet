@@ -4,7 +4,7 @@ import sql { Row }
 import time { Date }
 import server/db { Tx }
 import server/row
-import ./access { Deliveries, Registry }
+import ./access { Couple, Deliveries, Registry }
 import ./schedule { Delivery, Reason, Status }
 
 fn open_ones() -> sql.Writable<Deliveries, sql.Everyone> {
@@ -25,8 +25,12 @@ pub fn add(edit tx: Tx, registry_id: Int, reason: Reason, day: Date, today: Date
     """))
 }
 
-pub fn accept(edit tx: Tx, delivery: Delivery) -> Delivery {
-  tx.must_change("update {open_ones()} set status = 'booked' where id = {delivery.id}")
+// Only the couple whose delivery it is can accept it.
+pub fn accept(edit tx: Tx, couple: Couple, delivery: Delivery) -> Delivery {
+  tx.must_change("""
+    update {open_ones()} set status = 'booked'
+    where id = {delivery.id} and registry_id = {couple.party.registry.id}
+    """)
   Delivery { ..delivery, status: :booked }
 }
 

@@ -70,7 +70,7 @@ fn request(couple: Couple, edit tx: Tx, wanted: Request) -> Created<Delivery> {
 
 fn accept(couple: Couple, edit tx: Tx, delivery_id: Int) -> Delivery {
   delivery = find_open(edit tx, couple.party, delivery_id, calendar.today())
-  bookings.accept(edit tx, delivery)
+  bookings.accept(edit tx, couple, delivery)
 }
 
 fn decline(couple: Couple, edit tx: Tx, delivery_id: Int) -> Delivery {
@@ -102,6 +102,18 @@ fn find_open(edit tx: Tx, party: Party, delivery_id: Int, today: Date) -> Delive
 data Packed is Json { contents: List<Parcel> }
 
 fn ship(clerk: Clerk, edit tx: Tx, delivery_id: Int, packed: Packed) -> Delivery {
+  // Pieces only leave in a delivery that's booked for today, and that somebody is home for unless
+  // the deadline has come.
+  claim before pieces.deliver(_, by, id, _, day) {
+    any find(_, party, _) returned delivery {
+      party == by.party
+        and (delivery.id, delivery.status, delivery.day) == (id, :booked, day)
+        and (party.registry.home_days.has(day) or day >= party.registry.deadline_on)
+    }
+  }
+
+  claim before pieces.deliver(_, _, _, _, day) { last calendar.today() returned day }
+
   (delivery, today) = (find(edit tx, clerk.party, delivery_id), calendar.today())
   if schedule.refusal(delivery, clerk.party.registry, today) is some(refusal) {
     fail match refusal {

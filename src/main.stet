@@ -21,6 +21,12 @@ import ./planner
 import ./registries
 import ./room
 import ./stock
+import ./bookings
+import ./pieces
+
+// A new caller of these would be outside the claims of `plan` and `ship`. `request` takes a Couple.
+claim never uses bookings.add except [deliveries.request, planner.plan]
+claim never uses pieces.deliver except [deliveries.ship]
 
 fn add_routes(edit router: http.Router<Text>) {
   accounts.add_routes(edit router)

@@ -7,7 +7,7 @@ import time { Date }
 import server/db { Tx }
 import server/http { Staff }
 import server/row
-import ./access { Clerk, Items, Party, Pieces }
+import ./access { Clerk, Items, Party, Pieces, Registry }
 import ./assignment
 import ./sets { SetSize, Tally }
 
@@ -255,8 +255,40 @@ fn set_spare(edit tx: Tx, product_id: Int, spare: Int) {
 
 // Returns what would ship today, in the order of the items' ids.
 pub fn packing_list(edit tx: Tx, party: Party, today: Date) -> List<Parcel> {
-  is_due = party.registry.is_due(today)
-  tx.all<ItemTally>("select * from {tallies(access.items(party))} counted order by id")
+  claim before pack(_, registry, day) { registry == party.registry and day == today }
+
+  items = tx.all<ItemTally>("select * from {tallies(access.items(party))} counted order by id")
+  pack(items, party.registry, today)
+}
+
+// Whether sending that many more leaves the couple with whole sets, or a short one that they agreed
+// to.
+spec fn is_welcome(item: ItemTally, quantity: Int) -> Bool {
+  part = (item.tally.delivered + quantity) % item.tally.set_size
+  part == 0 or (item.consent is some(fewest) and part >= fewest)
+}
+
+fn pack(items: [ItemTally], registry: Registry, today: Date) -> List<Parcel> {
+  // Part of a set is only packed with consent, or from the registry's deadline.
+  claim every parcel in result {
+    any item in items {
+      item.id == parcel.item_id
+        and 1 <= parcel.quantity <= item.tally.held
+        and (today >= registry.deadline_on or is_welcome(item, parcel.quantity))
+    }
+  }
+
+  // Nothing that may ship is left behind.
+  claim every item in items {
+    every quantity in 1..=item.tally.held {
+      if today >= registry.deadline_on or is_welcome(item, quantity) {
+        any parcel in result { parcel.item_id == item.id and parcel.quantity >= quantity }
+      }
+    }
+  }
+
+  is_due = registry.is_due(today)
+  items
     .map(item => Parcel {
       item_id: item.id,
       quantity: sets.ready(item.tally, item.consent, is_due),

@@ -35,6 +35,15 @@ const batch_size = 100
 
 // Returns the deliveries that it adds.
 fn plan(edit tx: Tx, today: Date) -> List<Delivery> {
+  // Until a couple's deadline, the planner only proposes.
+  claim before bookings.add(_, id, reason, _, _) {
+    reason is :all_arrived | :crowded or any schedule.next_delivery(holding, _) returned _ {
+      reason == :deadline
+        and holding.registry.id.value == id
+        and today >= holding.registry.deadline_on
+    }
+  }
+
   var added = List<Delivery>(), candidates = List<Candidate>()
   var excess = room.measure(edit tx).excess
   for ids in find_active(edit tx).chunks(batch_size) {
