@@ -28,7 +28,8 @@ Pieces
 - Pieces that nobody is waiting for are spare. They go to the next purchase or replacement at once,
   and don't count toward the room's use. A held piece that's exchanged or refunded becomes one.
 - Between sets that lack as many, the earlier deadline goes first. A set that guests haven't bought
-  all of comes after those that they have. Within an item, the piece that was ordered first does.
+  all of comes after those that they have, and those go by deadline alone. Then the item that was
+  listed first goes first, and within an item, the piece that was ordered first.
 - A held piece is never moved to another couple to finish their set.
 - An exchange is one for one, into another item that the couple still want that many of. The old
   piece is credited at what was paid for it, and the new one is charged at today's price.

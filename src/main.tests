@@ -1,14 +1,23 @@
 // Runs random days in the store through the server, beside a plain record of what the brief says
-// should have happened. The record doesn't say who gets an arriving piece, which is proved.
+// should have happened. The record calls none of the server's code, and has to stay that way.
 import json { Json }
 import keys { KeyChecks }
+import time
 import server/scenarios
 import ./scene { Pair, arrive, new_couple, new_product, stock_of, with_server }
 
 with scenarios
 with Keys, KeyChecks = scene.fake_keys()
 
-type Who = ann | bo
+// Days count from 2027-03-01. The deadlines aren't in the order of the ids, and two of them tie.
+table Who | wedding: Int | deadline: Int {
+  ann     | -5           | 24
+  bo      | 2            | 12
+  cy      | 20           | 24
+}
+
+fn date(day: Int) -> Text { "{time.Date.from_day_number(20_878 + day)}" }
+expect date(0) == "2027-03-01"
 
 table Ware | cents: Int {
   plate    | 700
@@ -35,10 +44,10 @@ data Choice { set_size: Int = 3, consent: Int? = none }
 // A piece's id is one more than its position.
 data Books {
   pieces: List<Piece> = [],
-  choices: [Choice; 4] = [Choice {}; 4],
+  choices: [Choice; 6] = [Choice {}; 6],
   arrived: [Int; 2] = [0; 2],
   broken: [Int; 2] = [0; 2],
-  credit: [Int; 2] = [0; 2],
+  credit: [Int; 3] = [0; 3],
 }
 
 fn item_at(who: Who, ware: Ware) -> Int { 2 * Int(who) + Int(ware) }
@@ -50,6 +59,53 @@ fn Books.count(self, who: Who, ware: Ware, state: Str) -> Int {
 fn Books.pick(self, who: Who, choice: u8) -> Int {
   own = List.filled_by(@pieces.size, at => at).filter(at => @pieces[at].who == who)
   own[Int(choice) % own.size]
+}
+
+fn Books.spare(self, ware: Ware) -> Int {
+  placed = @pieces.count(piece => piece.ware == ware and piece.state is "held" | "delivered")
+  @arrived[Int(ware)] - @broken[Int(ware)] - placed
+}
+
+// The next piece goes to the couple for whom this is least.
+fn Books.place_in_line(self, who: Who, ware: Ware) -> (Int, Int) {
+  set_size = @choices[item_at(who, ware)].set_size
+  lacking = set_size - (@count(who, ware, "held") + @count(who, ware, "delivered")) % set_size
+  is_all_bought = lacking <= @count(who, ware, "on_order")
+  (if is_all_bought { lacking } else { Int.max_value() }, who.deadline)
+}
+
+// Gives out the spares one at a time, and returns who got each.
+fn Books.share_out(edit self, ware: Ware) -> List<Who> {
+  var served = List<Who>()
+  while @spare(ware) > 0 {
+    waiting = Who.all.filter(who => @count(who, ware, "on_order") > 0)
+    next = waiting.min_by(who => @place_in_line(who, ware)) else break
+    @move_oldest(next, ware, "on_order", to: "held")
+    served.push(next)
+  }
+
+  served
+}
+
+fn Books.move_oldest(edit self, who: Who, ware: Ware, state: Str, to: Str) {
+  at = @pieces.find_where(piece => piece.who == who and piece.ware == ware and piece.state == state)
+  @pieces[at else panic("it was counted")].state = to
+}
+
+data Shelved is Json { registry_id: Int, item_id: Int, quantity: Int }
+
+// Staff put the pieces where the reply says, so that has to be right too.
+fn Books.arrive(edit self, ware: Ware, quantity: Int) {
+  reply = arrive(Int(ware) + 1, quantity)
+  @arrived[Int(ware)] += quantity
+  served = @share_out(ware)
+  expect reply.status() == 201 and reply.int_at("spare") == @spare(ware)
+  expect json.decode<List<Shelved>>(reply.json_at("assigned")).sorted_by(each => each.item_id)
+    == Who.all.filter(who => served.has(who)).map(who => Shelved {
+      registry_id: Int(who) + 1,
+      item_id: item_at(who, ware) + 1,
+      quantity: served.count(each => each == who),
+    })
 }
 
 // The most that can go without leaving part of a set that the couple didn't agree to.
@@ -71,14 +127,8 @@ fn Books.ship(edit self, who: Who, couple: Pair) {
 
   expect couple.ship(booked.int_at("id")).status() == 200
   for ware in Ware.all {
-    var left = counts[Int(ware)]
-    if left > 0 { @choices[item_at(who, ware)].consent = none }
-    for edit piece in @pieces {
-      if left > 0 and piece.who == who and piece.ware == ware and piece.state == "held" {
-        piece.state = "delivered"
-        left -= 1
-      }
-    }
+    if counts[Int(ware)] > 0 { @choices[item_at(who, ware)].consent = none }
+    for _ in 0..counts[Int(ware)] { @move_oldest(who, ware, "held", to: "delivered") }
   }
 }
 
@@ -111,10 +161,7 @@ fn Books.act(edit self, couples: [Pair], action: Action) {
       expect couples[Int(who)].buy(item_at(who, ware) + 1, quantity, giver).status() == 201
       for _ in 0..quantity { @pieces.push(Piece { who, ware, giver }) }
     }
-    :arrive(ware, quantity) => {
-      expect arrive(Int(ware) + 1, quantity).status() == 201
-      @arrived[Int(ware)] += quantity
-    }
+    :arrive(ware, quantity) => @arrive(ware, quantity)
     :smash(who, choice) => {
       at = @pick(who, choice)
       is_held = @pieces[at].state == "held"
@@ -142,18 +189,18 @@ fn Books.act(edit self, couples: [Pair], action: Action) {
     }
     :ship(who) => @ship(who, couples[Int(who)])
   }
+
+  for ware in Ware.all { _ = @share_out(ware) }
 }
 
 data Listed is Json { id: Int, item_id: Int, giver: Text, state: Text }
 
-// The only thing that the server may do unasked is to hold a piece that's on order.
-fn Books.compare(edit self, couples: [Pair]) {
+fn Books.compare(self, couples: [Pair]) {
   for who in Who.all {
     listed = json.decode<List<Listed>>(couples[Int(who)].get("/pieces").json_at("items"))
     expect listed.size == @pieces.count(piece => piece.who == who)
     for shown in listed {
-      edit piece = @pieces[shown.id - 1]
-      if piece.state == "on_order" and shown.state == "held" { piece.state = "held" }
+      piece = @pieces[shown.id - 1]
       expect (shown.item_id, shown.giver, shown.state)
         == (item_at(who, piece.ware) + 1, piece.giver, piece.state)
     }
@@ -162,9 +209,8 @@ fn Books.compare(edit self, couples: [Pair]) {
   }
 
   for ware in Ware.all {
-    placed = @pieces.count(piece => piece.ware == ware and piece.state is "held" | "delivered")
     spare = stock_of(Int(ware) + 1).int_at("spare")
-    expect spare == @arrived[Int(ware)] - @broken[Int(ware)] - placed
+    expect spare == @spare(ware)
     expect spare == 0 or Who.all.all(who => @count(who, ware, "on_order") == 0)
   }
 }
@@ -173,7 +219,7 @@ test "the server agrees with a plain record of the pieces" (actions: Actions) {
   set_time_limit(5m)
   with_server(() => {
     products = Ware.all.map(ware => new_product(ware.name, price_cents: ware.cents))
-    couples = Who.all.map(who => new_couple(who.name))
+    couples = Who.all.map(who => new_couple(who.name, date(who.wedding), date(who.deadline)))
     for couple in couples {
       for product_id in products { _ = couple.want(product_id, 1000, set_size: 3) }
       _ = couple.be_home(["2027-03-01"])
@@ -184,10 +230,12 @@ test "the server agrees with a plain record of the pieces" (actions: Actions) {
       :buy(:ann, :plate, 4),
       :buy(:bo, :plate, 4),
       :buy(:bo, :glass, 2),
+      :buy(:cy, :plate, 3),
+      :buy(:cy, :glass, 4),
       :arrive(:plate, 4),
       :arrive(:glass, 1),
     ]
-    for action in opening + actions + [:ship(:ann), :ship(:bo)] {
+    for action in opening + actions + [:arrive(:plate, 3), :ship(:ann), :ship(:bo), :ship(:cy)] {
       books.act(couples, action)
       books.compare(couples)
     }

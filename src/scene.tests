@@ -60,13 +60,14 @@ pub fn is_conflict(reply: Reply, code: Str) -> Bool {
 // A couple and their registry. The paths that its methods take go on from the registry's own.
 pub data Pair { client: TestClient, path: Text }
 
-pub fn new_couple(name: Str, wedding_on: Str = "2027-06-01") -> Pair {
+pub fn new_couple(name: Str, wedding_on: Str = "2027-06-01", deadline_on: Str? = none) -> Pair {
   account = new_account(name)
   body = json.object()
     .put("couple_id", account.id)
     .put("names", name)
     .put("address", "The house of {name}")
     .put("wedding_on", wedding_on)
+    .put("deadline_on", deadline_on)
   id = staff().post("/registries", body.finish()).int_at("id")
   Pair { client: account.client, path: "/registries/{id}" }
 }
