@@ -3,8 +3,8 @@
 import json { Json }
 import keys { KeyChecks }
 import time
-import server/scenarios
-import ./scene { Pair, arrive, new_couple, new_product, stock_of, with_server }
+import server/scenarios { Reply, move_clock, wait }
+import ./scene { Pair, arrive, new_couple, new_product, replan, staff, stock_of, with_server }
 
 with scenarios
 with Keys, KeyChecks = scene.fake_keys()
@@ -19,14 +19,14 @@ table Who | wedding: Int | deadline: Int {
 fn date(day: Int) -> Text { "{time.Date.from_day_number(20_878 + day)}" }
 expect date(0) == "2027-03-01"
 
-table Ware | cents: Int {
-  plate    | 700
-  glass    | 300
+table Ware | cents: Int | space: Int {
+  plate    | 700        | 2
+  glass    | 300        | 1
 }
 
 type Few = Int where 1 <= it <= 4
 
-type Action =
+type PieceAction =
   | buy(Who, Ware, Few)
   | arrive(Ware, Few)
   | smash(Who, u8)
@@ -36,10 +36,13 @@ type Action =
   | consent(Who, Ware, Few)
   | ship(Who)
 
-type Actions = List<Action> where it.size <= 25
+type PieceActions = List<PieceAction> where it.size <= 25
 
 data Piece { who: Who, ware: Ware, giver: Text, state: Text = "on_order" }
 data Choice { set_size: Int = 3, consent: Int? = none }
+
+data Trip { reason: Text, status: Text, day: Int, made_on: Int, closed_on: Int? = none }
+data Diary { deadline: Int, home_days: List<Int> = [], trips: List<Trip> = [] }
 
 // A piece's id is one more than its position.
 data Books {
@@ -48,6 +51,9 @@ data Books {
   arrived: [Int; 2] = [0; 2],
   broken: [Int; 2] = [0; 2],
   credit: [Int; 3] = [0; 3],
+  diaries: List<Diary> = Who.all.map(who => Diary { deadline: who.deadline }),
+  today: Int = 0,
+  capacity: Int = 10_000,
 }
 
 fn item_at(who: Who, ware: Ware) -> Int { 2 * Int(who) + Int(ware) }
@@ -71,7 +77,7 @@ fn Books.place_in_line(self, who: Who, ware: Ware) -> (Int, Int) {
   set_size = @choices[item_at(who, ware)].set_size
   lacking = set_size - (@count(who, ware, "held") + @count(who, ware, "delivered")) % set_size
   is_all_bought = lacking <= @count(who, ware, "on_order")
-  (if is_all_bought { lacking } else { Int.max_value() }, who.deadline)
+  (if is_all_bought { lacking } else { Int.max_value() }, @diaries[Int(who)].deadline)
 }
 
 // Gives out the spares one at a time, and returns who got each.
@@ -108,8 +114,11 @@ fn Books.arrive(edit self, ware: Ware, quantity: Int) {
     })
 }
 
+fn Books.is_due(self, who: Who) -> Bool { @today >= @diaries[Int(who)].deadline }
+
 // The most that can go without leaving part of a set that the couple didn't agree to.
 fn Books.may_ship(self, who: Who, ware: Ware) -> Int {
+  if @is_due(who) { return @count(who, ware, "held") }
   choice = @choices[item_at(who, ware)]
   for count in reverse 1..=@count(who, ware, "held") {
     part = (@count(who, ware, "delivered") + count) % choice.set_size
@@ -117,19 +126,6 @@ fn Books.may_ship(self, who: Who, ware: Ware) -> Int {
   }
 
   0
-}
-
-fn Books.ship(edit self, who: Who, couple: Pair) {
-  counts = Ware.all.map(ware => @may_ship(who, ware))
-  booked = couple.book("2027-03-01")
-  expect booked.status() == if counts.sum() > 0 { 201 } else { 409 }
-  if counts.sum() == 0 { return }
-
-  expect couple.ship(booked.int_at("id")).status() == 200
-  for ware in Ware.all {
-    if counts[Int(ware)] > 0 { @choices[item_at(who, ware)].consent = none }
-    for _ in 0..counts[Int(ware)] { @move_oldest(who, ware, "held", to: "delivered") }
-  }
 }
 
 // Refunds or exchanges a piece.
@@ -154,7 +150,7 @@ fn Books.give_up(edit self, who: Who, couple: Pair, at: Int, is_exchange: Bool) 
   }
 }
 
-fn Books.act(edit self, couples: [Pair], action: Action) {
+fn Books.act_on_pieces(edit self, couples: [Pair], action: PieceAction) {
   match action {
     :buy(who, ware, quantity) => {
       giver = "Guest {@pieces.size}"
@@ -187,12 +183,260 @@ fn Books.act(edit self, couples: [Pair], action: Action) {
       expect couples[Int(who)].consent(at + 1, fewest).status() == if is_short { 200 } else { 400 }
       if is_short { @choices[at].consent = fewest }
     }
-    :ship(who) => @ship(who, couples[Int(who)])
+    :ship(who) => {
+      @book(who, couples[Int(who)], @today)
+      @ship(who, couples[Int(who)])
+    }
   }
 
   for ware in Ware.all { _ = @share_out(ware) }
 }
 
+// ## Deliveries
+
+fn Trip.is_open(self) -> Bool { @closed_on is none }
+
+// Only the latest can be open.
+fn Books.open_trip(self, who: Who) -> Trip? {
+  trip = try @diaries[Int(who)].trips.last()
+  if trip.is_open() { trip } else { none }
+}
+
+fn Books.add_trip(edit self, who: Who, reason: Str, status: Str, day: Int) {
+  @diaries[Int(who)].trips.push(Trip { reason, status, day, made_on: @today })
+}
+
+fn Books.close_trip(edit self, who: Who, status: Str) {
+  for edit trip in @diaries[Int(who)].trips {
+    if trip.is_open() { trip = Trip { ..trip, status, closed_on: @today } }
+  }
+}
+
+fn Books.ready_space(self, who: Who) -> Int {
+  Ware.all.sum(ware => ware.space * @may_ship(who, ware))
+}
+
+fn Books.used_space(self) -> Int {
+  @pieces.filter(piece => piece.state == "held").sum(piece => piece.ware.space)
+}
+
+fn Books.next_home_day(self, who: Who, last: Int) -> Int? {
+  for day in @today + 1..=last {
+    if @diaries[Int(who)].home_days.has(day) { return day }
+  }
+
+  none
+}
+
+// Only the planner notices that nothing is ready.
+fn Books.review(edit self, who: Who, has_ready: Bool = true) {
+  trip = @open_trip(who) else return
+  is_home = @diaries[Int(who)].home_days.has(trip.day)
+  if trip.day < @today {
+    @close_trip(who, if trip.status == "proposed" { "expired" } else { "missed" })
+  } else if trip.reason == "deadline" {
+    if not @is_due(who) or not has_ready { return @close_trip(who, "withdrawn") }
+    if is_home { return }
+    day = @next_home_day(who, trip.made_on + 7) else (trip.made_on + 7)
+    for edit each in @diaries[Int(who)].trips {
+      if each.is_open() { each.day = day }
+    }
+  } else if not is_home
+      or (trip.status == "proposed" and (@is_due(who) or not has_ready))
+      or (@is_due(who) and trip.day > @today + 7) {
+    @close_trip(who, "withdrawn")
+  }
+}
+
+fn Books.day_to_ask(self, who: Who) -> Int? {
+  wants_peace = @diaries[Int(who)].trips.any(trip => {
+    trip.status is "declined" | "expired" and trip.closed_on is some(day) and @today < day + 7
+  })
+
+  if wants_peace or @open_trip(who) is not none or @ready_space(who) == 0 { return none }
+  @next_home_day(who, @today + 14)
+}
+
+// Whether the room will still be crowded after the next two weeks' deliveries.
+fn Books.stays_crowded(self) -> Bool {
+  leaving = Who.all.filter(who => @open_trip(who) is some(trip) and trip.day <= @today + 14)
+  100 * (@used_space() - leaving.sum(who => @ready_space(who))) > 80 * @capacity
+}
+
+fn Books.plan(edit self) {
+  for who in Who.all {
+    @review(who, has_ready: @ready_space(who) > 0)
+    is_all_here = Ware.all.all(ware => @count(who, ware, "on_order") == 0)
+    if @is_due(who) and @open_trip(who) is none and @ready_space(who) > 0 {
+      @add_trip(who, "deadline", "booked", @next_home_day(who, @today + 7) else (@today + 7))
+    } else if @today > who.wedding and is_all_here and @day_to_ask(who) is some(day) {
+      @add_trip(who, "all_arrived", "proposed", day)
+    }
+  }
+
+  while @stays_crowded() {
+    offers = Who.all.filter_map(who => @day_to_ask(who).map(day => (who, day)))
+    (who, day) = offers.min_by(((who, day)) => (-@ready_space(who), day)) else break
+    @add_trip(who, "crowded", "proposed", day)
+  }
+}
+
+// Returns a refusal's code, or "ok".
+fn verdict(reply: Reply) -> Text {
+  if reply.status() < 300 { "ok" } else { reply.text_at("code") }
+}
+
+fn latest_id(couple: Pair) -> Int { couple.get("/deliveries").int_at("items.0.id") }
+
+fn Books.be_home(edit self, who: Who, couple: Pair, days: List<Int>) {
+  expect couple.be_home(days.map(day => date(day))).status() == 200
+  @diaries[Int(who)].home_days = days
+  @review(who)
+}
+
+fn Books.book(edit self, who: Who, couple: Pair, day: Int) {
+  expected = if @is_due(who) {
+    "past_deadline"
+  } else if not @diaries[Int(who)].home_days.has(day) {
+    "not_home"
+  } else if @ready_space(who) == 0 {
+    "nothing_ready"
+  } else if @diaries[Int(who)].trips.count(trip => trip.made_on == @today) >= 20 {
+    "too_many_changes"
+  } else {
+    "ok"
+  }
+
+  expect verdict(couple.book(date(day))) == expected
+  if expected != "ok" { return }
+  @close_trip(who, "withdrawn")
+  @add_trip(who, "requested", "booked", day)
+}
+
+fn Books.answer(edit self, who: Who, couple: Pair, is_yes: Bool) {
+  if @diaries[Int(who)].trips.is_empty() { return }
+  reply = couple.post("/deliveries/{latest_id(couple)}/{if is_yes { "accept" } else { "decline" }}")
+  if @open_trip(who) is none {
+    expect verdict(reply) == "not_open"
+  } else if is_yes {
+    expect verdict(reply) == "ok"
+    for edit trip in @diaries[Int(who)].trips {
+      if trip.is_open() { trip.status = "booked" }
+    }
+  } else if @is_due(who) {
+    expect verdict(reply) == "past_deadline"
+  } else {
+    expect verdict(reply) == "ok"
+    @close_trip(who, "declined")
+  }
+}
+
+data Packed is Json { item_id: Int, quantity: Int }
+
+// Staff pack what the record says is ready, and try to send the latest delivery.
+fn Books.ship(edit self, who: Who, couple: Pair) {
+  trip = copy (@diaries[Int(who)].trips.last() else return)
+  wares = Ware.all.filter(ware => @may_ship(who, ware) > 0)
+  expected = if trip.status != "booked" {
+    "not_booked"
+  } else if trip.day != @today {
+    "wrong_day"
+  } else if wares.is_empty() {
+    "nothing_ready"
+  } else {
+    "ok"
+  }
+
+  id = latest_id(couple)
+  packed = json.encode(wares.map(ware => Packed {
+    item_id: item_at(who, ware) + 1,
+    quantity: @may_ship(who, ware),
+  }))
+
+  expect verdict(couple.ship_packed(id, packed)) == expected
+  if expected != "ok" { return }
+
+  expect couple.contents(id) == packed
+  @close_trip(who, "shipped")
+  for ware in wares {
+    count = @may_ship(who, ware)
+    for _ in 0..count { @move_oldest(who, ware, "held", to: "delivered") }
+    @choices[item_at(who, ware)].consent = none
+  }
+}
+
+// The server's own planner runs as soon as the date has changed. It takes a turn every five
+// minutes, so the time of day is kept, or one could come between two other actions.
+fn Books.skip_to(edit self, day: Int) {
+  if day <= @today { return }
+  move_clock(24h * (day - @today) - 15s)
+  wait(15s)
+  @today = day
+  @plan()
+}
+
+type Ahead = Int where 0 <= it <= 16
+type Capacity = Int where 1 <= it <= 40
+
+type Action =
+  | pieces(PieceAction)
+  | be_home(Who, Ahead, Ahead)
+  | book(Who, Ahead)  // the first day at home that's at least that far ahead
+  | accept(Who)
+  | decline(Who)
+  | ship(Who)
+  | see_through(Who)  // accepts the open delivery, and ships it on its day
+  | skip(Few)
+  | skip_past_delivery(Who)
+  | skip_to_deadline(Who, is_day_before: Bool)
+  | extend_deadline(Who, Ahead)
+  | resize_room(Capacity)
+  | plan
+
+type Actions = List<Action> where it.size <= 30
+
+fn Books.act(edit self, couples: [Pair], action: Action) {
+  match action {
+    :pieces(change) => @act_on_pieces(couples, change)
+    :be_home(who, first, second) =>
+      @be_home(who, couples[Int(who)], [@today + first, @today + second])
+    :book(who, ahead) => {
+      day = @diaries[Int(who)].home_days.filter(day => day >= @today + ahead).min()
+      @book(who, couples[Int(who)], day else (@today + ahead))
+    }
+    :accept(who) => @answer(who, couples[Int(who)], is_yes: true)
+    :decline(who) => @answer(who, couples[Int(who)], is_yes: false)
+    :ship(who) => @ship(who, couples[Int(who)])
+    :see_through(who) => {
+      @answer(who, couples[Int(who)], is_yes: true)
+      if @open_trip(who) is some(trip) { @skip_to(trip.day) }
+      @ship(who, couples[Int(who)])
+    }
+    :skip(days) => @skip_to(@today + days)
+    :skip_past_delivery(who) => if @open_trip(who) is some(trip) { @skip_to(trip.day + 1) }
+    :skip_to_deadline(who, is_early) =>
+      @skip_to(@diaries[Int(who)].deadline - if is_early { 1 } else { 0 })
+    :extend_deadline(who, days) => {
+      @diaries[Int(who)].deadline += days
+      body = json.object().put("deadline_on", date(@diaries[Int(who)].deadline)).finish()
+      expect staff().patch(couples[Int(who)].path, body).status() == 200
+      @review(who)
+    }
+    :resize_room(capacity) => {
+      body = json.object().put("capacity", capacity).finish()
+      expect staff().put("/room", body).status() == 200
+      @capacity = capacity
+    }
+    :plan => {
+      _ = replan()
+      @plan()
+    }
+  }
+}
+
+// ## Comparing
+
+data Planned is Json { reason: Text, status: Text, day: Text }
 data Listed is Json { id: Int, item_id: Int, giver: Text, state: Text }
 
 fn Books.compare(self, couples: [Pair]) {
@@ -206,7 +450,20 @@ fn Books.compare(self, couples: [Pair]) {
     }
 
     expect couples[Int(who)].credit() == @credit[Int(who)]
+    items = couples[Int(who)].get("/items")
+    for ware in Ware.all {
+      expect items.int_at("items.{Int(ware)}.ready") == @may_ship(who, ware)
+    }
+
+    trips = json.decode<List<Planned>>(couples[Int(who)].get("/deliveries").json_at("items"))
+    expect trips.reversed() == @diaries[Int(who)].trips.map(trip => Planned {
+      reason: trip.reason,
+      status: trip.status,
+      day: date(trip.day),
+    })
   }
+
+  expect staff().get("/room").int_at("used") == @used_space()
 
   for ware in Ware.all {
     spare = stock_of(Int(ware) + 1).int_at("spare")
@@ -215,29 +472,86 @@ fn Books.compare(self, couples: [Pair]) {
   }
 }
 
-test "the server agrees with a plain record of the pieces" (actions: Actions) {
-  set_time_limit(5m)
-  with_server(() => {
-    products = Ware.all.map(ware => new_product(ware.name, price_cents: ware.cents))
-    couples = Who.all.map(who => new_couple(who.name, date(who.wedding), date(who.deadline)))
-    for couple in couples {
-      for product_id in products { _ = couple.want(product_id, 1000, set_size: 3) }
-      _ = couple.be_home(["2027-03-01"])
-    }
+// Opens the store with everyone at home today, and compares it with the record after each action.
+fn play(actions: [Action]) -> Books {
+  wait(15s)  // The planner's first turn is over before anything happens.
+  products = Ware.all.map(ware => new_product(ware.name, ware.cents, ware.space))
+  couples = Who.all.map(who => new_couple(who.name, date(who.wedding), date(who.deadline)))
+  var books = Books {}
+  for at, couple in couples {
+    for product_id in products { _ = couple.want(product_id, 1000, set_size: 3) }
+    books.be_home(Who.all[at], couple, [0, 3, 9, 15, 23, 28])
+  }
 
-    var books = Books {}
-    opening: List<Action> = [
-      :buy(:ann, :plate, 4),
-      :buy(:bo, :plate, 4),
-      :buy(:bo, :glass, 2),
-      :buy(:cy, :plate, 3),
-      :buy(:cy, :glass, 4),
-      :arrive(:plate, 4),
-      :arrive(:glass, 1),
-    ]
-    for action in opening + actions + [:arrive(:plate, 3), :ship(:ann), :ship(:bo), :ship(:cy)] {
-      books.act(couples, action)
-      books.compare(couples)
-    }
+  for action in actions {
+    books.act(couples, action)
+    books.compare(couples)
+  }
+
+  books
+}
+
+test "the server agrees with a plain record of the pieces" (actions: PieceActions) {
+  set_time_limit(5m)
+  opening: List<PieceAction> = [
+    :buy(:ann, :plate, 4),
+    :buy(:bo, :plate, 4),
+    :buy(:bo, :glass, 2),
+    :buy(:cy, :plate, 3),
+    :buy(:cy, :glass, 4),
+    :arrive(:plate, 4),
+    :arrive(:glass, 1),
+  ]
+  closing: List<PieceAction> = [:arrive(:plate, 3), :ship(:ann), :ship(:bo), :ship(:cy)]
+  with_server(() => {
+    _ = play((opening + actions + closing).map(each => Action.pieces(each)))
+  })
+}
+
+// Each couple have a set and part of another. Only Cy, who isn't married yet, is waiting for more.
+// They take 20 units, and the room is crowded past 12.
+const full_shelves: List<Action> = [
+  :pieces(:buy(:ann, :glass, 4)),
+  :pieces(:buy(:bo, :plate, 4)),
+  :pieces(:buy(:cy, :plate, 4)),
+  :pieces(:arrive(:glass, 4)),
+  :pieces(:arrive(:plate, 4)),
+  :pieces(:arrive(:plate, 4)),
+  :pieces(:buy(:cy, :glass, 2)),
+  :resize_room(15),
+]
+
+test "the server agrees with a plain record as the days pass" (actions: Actions) {
+  set_time_limit(5m)
+  closing: List<Action> = [
+    :plan,
+    :see_through(:bo),
+    :skip_to_deadline(:ann, false),
+    :see_through(:ann),
+  ]
+  with_server(() => { _ = play(full_shelves + actions + closing) })
+}
+
+// Random actions might stop reaching some of these, and nobody would notice.
+test "the record follows a season with every kind of delivery, and every way for one to end" {
+  season: List<Action> = [
+    :plan,
+    :decline(:bo),
+    :plan,
+    :accept(:cy),
+    :skip_past_delivery(:ann),
+    :see_through(:cy),
+    :book(:ann, 14),
+    :be_home(:ann, 16, 16),
+    :skip_to_deadline(:bo, false),
+    :be_home(:bo, 8, 8),
+    :see_through(:bo),
+  ]
+  with_server(() => {
+    books = play(full_shelves + season)
+    stories = books.diaries.map(diary => diary.trips.map(trip => "{trip.reason} {trip.status}"))
+    expect stories[0] == ["all_arrived expired", "requested withdrawn", "all_arrived proposed"]
+    expect stories[1] == ["crowded declined", "all_arrived withdrawn", "deadline shipped"]
+    expect stories[2] == ["crowded missed", "crowded shipped"]
   })
 }
