@@ -10,6 +10,8 @@ The brief is short, so these were decided without the owner.
 - **Can delivered pieces come back?** No. That's an ordinary shop return, outside this service.
 - **Is a set one product?** Yes, such as eight dinner plates. There are no mixed place settings.
 - **Is there one store?** Yes, with one holding room. Another store runs its own copy and database.
+- **May a couple infer how busy the store is?** Yes. Ids count up across all couples, so the gaps in
+  their own show how many deliveries or gifts others have had, though not whose.
 
 ## Rules that must always hold
 1. No gift goes missing. Every piece that was bought is on order, held, delivered, exchanged or

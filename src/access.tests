@@ -1,8 +1,10 @@
 import keys { KeyChecks }
 import server/access_test { Customer }
 import server/request_search
-import server/scenarios
-import ./scene { arrive, new_couple, new_product, replan, staff, with_server }
+import server/scenarios { anonymous }
+import server/test_db
+import server/two_worlds
+import ./scene { Pair, arrive, new_couple, new_product, replan, staff, with_server }
 
 with scenarios
 with Keys, KeyChecks = scene.fake_keys()
@@ -45,16 +47,37 @@ fn set_up_couple(name: Str) -> Customer {
       "/registries/:registry_id/refunds",
       "/registries/:registry_id/deliveries/:delivery_id/ship",
     ],
+    // Staff can't make the couple's choices.
+    never_changes: [
+      ([staff()], "select id, wanted, set_size from item order by id"),
+      ([staff()], "select id, consent from item order by id"),
+      (
+        [staff()],
+        "select id, home_days from registry where cardinality(home_days) > 0 order by id",
+      ),
+      ([staff()], "select id from delivery where status in ('booked', 'declined') order by id"),
+    ],
+    refused: [
+      (staff(), "POST PUT PATCH DELETE /registries/:registry_id/items/*"),
+      (staff(), "PUT /registries/:registry_id/home-days"),
+      (
+        staff(),
+        "POST /registries/:registry_id/deliveries/* except /registries/:registry_id/deliveries/:delivery_id/ship",
+      ),
+    ],
   }
 }
 
-// This finds each route by itself, including any that are added later.
+// This finds each route by itself, including any that are added later. It can't judge the route
+// that shows one delivery, whose reply has no names in it. The tests in two worlds, below, do that.
 test "each route keeps couples apart" {
   set_time_limit(10m)
-  access_test.run(scene => with_server(scene), set_up_couple, [
-    :shared("GET /products"),
-    :shared_input("POST /registries/:registry_id/items", "product_id"),
-  ])
+  access_test.run(
+    scene => with_server(scene),
+    set_up_couple,
+    [:shared("GET /products"), :shared_input("POST /registries/:registry_id/items", "product_id")],
+    read_rows: test_db.rows,
+  )
 }
 
 test "no run of requests gets a 500, or breaks one of the database's rules" (
@@ -62,4 +85,51 @@ test "no run of requests gets a 500, or breaks one of the database's rules" (
 ) {
   set_time_limit(10m)
   request_search.run(scene => with_server(scene), seed, set_up_couple)
+}
+
+// Ann and Bo each have a set of plates, and Bo has booked delivery 1. Hers will be 2.
+fn set_up_neighbors() -> (Pair, Pair) {
+  (ann, bo, plate) = (new_couple("ann"), new_couple("bo"), new_product("plate"))
+  for couple in [ann, bo] {
+    _ = couple.hold(plate, 4, set_size: 4)
+    _ = couple.be_home(["2027-03-01", "2027-03-03"])
+  }
+
+  _ = bo.book("2027-03-03")
+  (ann, bo)
+}
+
+// Bo tries Ann's delivery through her registry, and through his own.
+fn pry(bo: Pair) {
+  for path in ["/registries/1/deliveries/2", "/registries/2/deliveries/2"] {
+    _ = bo.client.get(path)
+    for answer in ["accept", "decline"] { _ = bo.client.post("{path}/{answer}", "") }
+  }
+}
+
+// Ids come from one counter for the whole store (see NOTES.md).
+test "no reply to Bo depends on whether Ann has a delivery, except the id of his next" {
+  set_time_limit(5m)
+  two_worlds.run(
+    scene => with_server(scene),
+    worlds => {
+      (ann, bo) = set_up_neighbors()
+      _ = worlds.secretly(ann.client, [bo.client, anonymous()], () => ann.book("2027-03-01"))
+      pry(bo)
+    },
+    except: ["POST /registries/:registry_id/deliveries"],
+  )
+}
+
+test "no reply to Bo depends on whether Ann's delivery shipped" {
+  set_time_limit(5m)
+  two_worlds.run(
+    scene => with_server(scene),
+    worlds => {
+      (ann, bo) = set_up_neighbors()
+      _ = ann.book("2027-03-01")
+      _ = worlds.secretly(ann.client, [bo.client, anonymous()], () => ann.ship(2))
+      pry(bo)
+    },
+  )
 }
