@@ -128,6 +128,19 @@ fn Books.may_ship(self, who: Who, ware: Ware) -> Int {
   0
 }
 
+fn Books.drop_shelf(edit self, who: Who, couple: Pair) {
+  var ids = List<Int>()
+  for at, edit piece in @pieces {
+    if piece.who != who or piece.state != "held" { continue }
+    piece.state = "on_order"
+    @broken[Int(piece.ware)] += 1
+    ids.push(at + 1)
+  }
+
+  expect couple.amend("breakages", ids).status() == if ids.is_empty() { 400 } else { 201 }
+  for ware in Ware.all { _ = @share_out(ware) }
+}
+
 // Refunds or exchanges a piece.
 fn Books.give_up(edit self, who: Who, couple: Pair, at: Int, is_exchange: Bool) {
   piece = copy @pieces[at]
@@ -380,6 +393,7 @@ type Capacity = Int where 1 <= it <= 40
 
 type Action =
   | pieces(PieceAction)
+  | drop_shelf(Who)  // breaks all that's held for them
   | be_home(Who, Ahead, Ahead)
   | book(Who, Ahead)  // the first day at home that's at least that far ahead
   | accept(Who)
@@ -398,6 +412,7 @@ type Actions = List<Action> where it.size <= 30
 fn Books.act(edit self, couples: [Pair], action: Action) {
   match action {
     :pieces(change) => @act_on_pieces(couples, change)
+    :drop_shelf(who) => @drop_shelf(who, couples[Int(who)])
     :be_home(who, first, second) =>
       @be_home(who, couples[Int(who)], [@today + first, @today + second])
     :book(who, ahead) => {
@@ -509,16 +524,18 @@ test "the server agrees with a plain record of the pieces" (actions: PieceAction
 }
 
 // Each couple have a set and part of another. Only Cy, who isn't married yet, is waiting for more.
-// They take 20 units, and the room is crowded past 12.
+// Their sets take different amounts of space, and one breakage would spoil Ann's.
 const full_shelves: List<Action> = [
-  :pieces(:buy(:ann, :glass, 4)),
+  :pieces(:buy(:ann, :glass, 3)),
+  :pieces(:buy(:ann, :plate, 1)),
   :pieces(:buy(:bo, :plate, 4)),
-  :pieces(:buy(:cy, :plate, 4)),
-  :pieces(:arrive(:glass, 4)),
+  :pieces(:buy(:cy, :plate, 3)),
+  :pieces(:choose_size(:cy, :plate, 2)),
+  :pieces(:arrive(:glass, 3)),
   :pieces(:arrive(:plate, 4)),
   :pieces(:arrive(:plate, 4)),
   :pieces(:buy(:cy, :glass, 2)),
-  :resize_room(15),
+  :resize_room(14),  // They take 19, and it's crowded past 11.
 ]
 
 test "the server agrees with a plain record as the days pass" (actions: Actions) {

@@ -54,6 +54,11 @@ pub fn choose_relief(candidates: [Candidate], excess: Int) -> List<Candidate> {
   // Nobody is asked once enough has been found.
   claim result.is_empty() or result[..result.size - 1].sum(each => each.space) < excess
 
+  // Nobody is passed over for a couple whose goods take less space.
+  claim every other in candidates {
+    result.has(other) or every chosen in result { chosen.space >= other.space }
+  }
+
   ranked = candidates.sorted_by(each => (-each.space, each.day.day_number()))
   var chosen = List<Candidate>(), freed = 0
   for at, candidate in ranked {
