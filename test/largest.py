@@ -1,5 +1,6 @@
 #!/usr/bin/env python3
-# Takes the largest registry that the limits allow from its purchases to one delivery.
+# Takes the largest registry that the limits allow from its purchases to one delivery, and then
+# takes in the largest arrival.
 from service import call, day, new_couple, new_product, server
 
 ITEMS, EACH = 500, 40
@@ -26,3 +27,13 @@ with server():
     contents = call("GET", f"{path}/deliveries/{delivery}")["contents"]
     call("POST", f"{path}/deliveries/{delivery}/ship", {"contents": contents})
     assert call("GET", "/room")["used"] == ITEMS * 8
+
+    # The largest arrival, when every piece of it is waited for. The database checks each one.
+    cup = new_product("Cup")
+    for number in range(10):
+        path, token = new_couple(f"Couple {number}")
+        item = call("POST", f"{path}/items", {"product_id": cup, "wanted": 1000, "set_size": 4}, token)
+        call("POST", f"{path}/gifts", {"item_id": item["id"], "quantity": 1000, "giver": "Aunt May"})
+    assert call("POST", f"/products/{cup}/arrivals", {"quantity": 10_000})["spare"] == 0
+    call("POST", f"/products/{cup}/arrivals", {"quantity": 10_000})
+    assert call("POST", f"/products/{cup}/breakages", {"quantity": 10_000})["spare"] == 0
