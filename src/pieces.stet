@@ -256,6 +256,9 @@ fn set_spare(edit tx: Tx, product_id: Int, spare: Int) {
 // Returns what would ship today, in the order of the items' ids.
 pub fn packing_list(edit tx: Tx, party: Party, today: Date) -> List<Parcel> {
   claim before pack(_, registry, day) { registry == party.registry and day == today }
+  claim if succeeds {
+    any pack(_, _, _) returned parcels { parcels == result }
+  }
 
   items = tx.all<ItemTally>("select * from {tallies(access.items(party))} counted order by id")
   pack(items, party.registry, today)
@@ -276,6 +279,11 @@ fn pack(items: [ItemTally], registry: Registry, today: Date) -> List<Parcel> {
         and 1 <= parcel.quantity <= item.tally.held
         and (today >= registry.deadline_on or is_welcome(item, parcel.quantity))
     }
+  }
+
+  // No item is packed twice.
+  claim every id: Int {
+    result.count(parcel => parcel.item_id == id) <= items.count(item => item.id == id)
   }
 
   // Nothing that may ship is left behind.

@@ -153,3 +153,19 @@ test "staff can put the deadline later, but not earlier" {
     expect staff().patch(ann.path, `{"wedding_on":"2027-07-01"}`).status() == 400
   })
 }
+
+test "a couple who drop a booking that stood at the deadline get one more week, and no more" {
+  with_server(() => {
+    ann = set_up_ann(["2027-05-28"])
+    _ = ann.book("2027-05-28")
+    skip_days(88)
+    _ = ann.be_home([])
+    _ = replan()
+    expect ann.latest() == "deadline booked 2027-06-04"
+
+    _ = ann.be_home(["2027-06-04"])
+    skip_days(7)
+    _ = ann.be_home(["2027-06-05"])
+    expect replan() == 0 and ann.latest() == "deadline booked 2027-06-04"
+  })
+}
