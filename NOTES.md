@@ -4,7 +4,8 @@
 The brief is short, so these were decided without the owner.
 - **How long are goods held?** Until 90 days after the wedding, unless staff give another day.
 - **What if a couple is never home?** From the holding deadline they get a week to name a day, and
-  then the goods are sent anyway. Otherwise the deadline would free no shelf.
+  then the goods are sent anyway. Otherwise the deadline would free no shelf. If they'd booked a
+  day in that week and then drop it, the week begins again, once. So they can hold out for two.
 - **Who gets a refund, and who pays for a dearer exchange?** The couple, as a credit or a debt with
   the store. The service records amounts and moves no money.
 - **Can delivered pieces come back?** No. That's an ordinary shop return, outside this service.
