@@ -34,9 +34,9 @@ pub fn staff() -> TestClient { with_token("admin", admin_token) }
 
 pub data Account { id: Int, client: TestClient }
 
-pub fn new_account(name: Str) -> Account {
+pub fn new_account(name: Str, role: Str = "couple") -> Account {
   id = staff()
-    .post("/accounts", json.object().put("name", name).put("role", "couple").finish())
+    .post("/accounts", json.object().put("name", name).put("role", role).finish())
     .int_at("id")
   Account {
     id,
