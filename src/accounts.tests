@@ -1,7 +1,7 @@
 import keys { KeyChecks }
 import tasks
 import server/scenarios { anonymous, wait }
-import ./scene { new_account, staff, with_server }
+import ./scene { new_account, new_couple, staff, with_server }
 
 with scenarios
 with Keys, KeyChecks = scene.fake_keys()
@@ -29,5 +29,34 @@ test "someone who is dismissed can't get a new token by a request that they'd al
     })
 
     expect statuses == [401, 201]
+  })
+}
+
+// This finds each route by itself, including any that are added later.
+test "no route serves a token that was replaced while the request was arriving" {
+  with_server(() => {
+    (id, client) = if each("couple", "staff") == "couple" {
+      ann = new_couple("ann")
+      (ann.get("").int_at("couple_id"), copy ann.client)
+    } else {
+      _ = new_couple("ann")
+      sam = new_account("sam", role: "staff")
+      (sam.id, copy sam.client)
+    }
+
+    routes = scenarios.served_routes().filter(((_, pattern)) => pattern != "/healthz")
+    served = tasks.map_index(routes.size + 1, at => {
+      (method, pattern) = routes.get(at) else {
+        wait(500ms)
+        expect staff().post("/accounts/{id}/token", "").status() == 201
+        return none
+      }
+
+      path = scenarios.fill_in_path(pattern, ["1"])[0]
+      status = client.with_slow_body(2s).call(method, path, "\{      }").status()
+      if status is 401 | 403 { none } else { some("{method} {pattern}") }
+    })
+
+    expect routes.size > 30 and served.filter_map(route => route) == []
   })
 }
