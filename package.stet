@@ -10,4 +10,7 @@ limits src/main.stet
   only src/pieces may use src/access.pieces_to_change, src/access.spares_to_change, src/access.items_to_ship
   only src/bookings may use src/access.deliveries_to_change
   only src/pieces, src/planner, src/room, src/stock may use src/access.all_registries, src/access.all_items, src/access.all_pieces
+
+  // The library's callers don't notice a token that's replaced while its request arrives.
+  nobody may use http.SignedIn.admit, http.Staff.admit, http.MaybeStaff.admit
   nobody may use db.unchecked

@@ -22,24 +22,68 @@ pub Role is Json
 pub Role is Row
 
 // The first migration adds this account, which is staff.
-const admin_id: Str = "1"
+const admin_id = 1
+
+// Whose token a request came with. `token_hash` is none for ADMIN_TOKEN.
+pub type Login { account_id: Int, token_hash: [u8; 32]? }
+
+fn Login.name(self) -> Text { "{@account_id}" }
 
 data TokenOwner is Row { id: Int, role: Role }
 
 // The admin's token is a setting. Every other is stored, as its hash.
-pub fn sign_in(request: http.SignInRequest, admin_token: keys.Key) -> auth.SignIn<Text> {
+pub fn sign_in(request: http.SignInRequest, admin_token: keys.Key) -> auth.SignIn<Login> {
   proof = auth.verify_key("ADMIN_TOKEN", request.bearer(), admin_token) catch e {
     return auth.key_unavailable(e)
   }
 
   if proof is not none {
-    return auth.by_proof_lookup(proof, _ => :found(copy admin_id, Int(Role.staff)))
+    return auth.by_proof_lookup_with_id(
+      proof,
+      _ => :found(Login { account_id: admin_id, token_hash: none }, Int(Role.staff)),
+      login => login.name(),
+    )
   }
 
-  auth.by_hash(request.bearer(), hash => {
-    owner = Accounts.whole().find_by_token<TokenOwner>("token_hash", hash) else return :unknown
-    :found("{owner.id}", Int(owner.role))
-  })
+  auth.by_hash_with_id(
+    request.bearer(),
+    hash => {
+      owner = Accounts.whole().find_by_token<TokenOwner>("token_hash", hash) else return :unknown
+      :found(Login { account_id: owner.id, token_hash: hash }, Int(owner.role))
+    },
+    login => login.name(),
+  )
+}
+
+// `sign_in` runs before a request's body has arrived, and the token can be replaced meanwhile. So
+// every caller is checked again, in the request's own transaction.
+fn check_token(edit tx: Tx, caller: SignedIn<Login>) {
+  hash = caller.id.token_hash else return
+  own = Accounts.readable(caller.owner())
+  if tx.one<Int>("select id from {own} where token_hash = {hash}") is none {
+    fail error.new(401, code: "token_replaced")
+  }
+}
+
+// Staff or a couple.
+pub check User { account_id: Int, is_staff: Bool }
+
+pub User is verbs.Caller<Login> {
+  checks = ["a current token"]
+  fn admit(take by: MaybeStaff<Login>, _given: (), edit tx: Tx) -> User {
+    check_token(edit tx, by.caller)
+    User { account_id: by.caller.id.account_id, is_staff: by.staff is not none }
+  }
+}
+
+pub check Employee { by: Staff<Login> }
+
+pub Employee is verbs.Caller<Login> {
+  checks = ["staff", "a current token"]
+  fn admit(take by: Staff<Login>, _given: (), edit tx: Tx) -> Employee {
+    check_token(edit tx, http.caller_of_staff(by))
+    Employee { by }
+  }
 }
 
 // ## Accounts
@@ -51,8 +95,8 @@ Accounts is tables.OfMember {
   member_column = "id"
 }
 
-pub fn accounts_for_staff(staff: Staff<Text>) -> sql.Writable<Accounts, sql.Everyone> {
-  Accounts.whole().for_staff(staff)
+pub fn accounts_for_staff(staff: Employee) -> sql.Writable<Accounts, sql.Everyone> {
+  Accounts.whole().for_staff(staff.by)
 }
 
 // ## The store
@@ -67,21 +111,17 @@ pub Products is row_ids.Table {
 
 pub fn products() -> sql.Rows<Products> { Products.rows().read_only() }
 
-pub fn products_for_staff(_: Staff<Text>) -> sql.Writable<Products, sql.Everyone> {
-  Products.rows()
-}
+pub fn products_for_staff(_: Employee) -> sql.Writable<Products, sql.Everyone> { Products.rows() }
 
 pub type Arrivals {}
 Arrivals is tables.Shared { name = "arrival" }
 
-pub fn arrivals_for_staff(_: Staff<Text>) -> sql.Writable<Arrivals, sql.Everyone> {
-  Arrivals.rows()
-}
+pub fn arrivals_for_staff(_: Employee) -> sql.Writable<Arrivals, sql.Everyone> { Arrivals.rows() }
 
 pub type Breakages {}
 Breakages is tables.Shared { name = "breakage" }
 
-pub fn breakages_for_staff(_: Staff<Text>) -> sql.Writable<Breakages, sql.Everyone> {
+pub fn breakages_for_staff(_: Employee) -> sql.Writable<Breakages, sql.Everyone> {
   Breakages.rows()
 }
 
@@ -90,7 +130,7 @@ pub type Rooms {}
 Rooms is tables.Shared { name = "room" }
 
 pub fn room() -> sql.Rows<Rooms> { Rooms.rows().read_only() }
-pub fn room_for_staff(_: Staff<Text>) -> sql.Writable<Rooms, sql.Everyone> { Rooms.rows() }
+pub fn room_for_staff(_: Employee) -> sql.Writable<Rooms, sql.Everyone> { Rooms.rows() }
 
 // ## Registries
 
@@ -122,13 +162,13 @@ pub data Registry is Json, Row {
 // From the holding deadline on, all that's held is due to ship.
 pub fn Registry.is_due(self, today: Date) -> Bool { today >= @deadline_on }
 
-pub fn registries_for_staff(_: Staff<Text>) -> sql.Writable<Registries, sql.Everyone> {
+pub fn registries_for_staff(_: Employee) -> sql.Writable<Registries, sql.Everyone> {
   Registries.rows()
 }
 
-pub fn visible_registries(user: MaybeStaff<Text>) -> sql.Rows<Registries> {
-  if user.staff is not none { return Registries.rows().read_only() }
-  Registries.rows().where("couple_id = {user.caller.id}::int8").read_only()
+pub fn visible_registries(user: User) -> sql.Rows<Registries> {
+  if user.is_staff { return Registries.rows().read_only() }
+  Registries.rows().where("couple_id = {user.account_id}").read_only()
 }
 
 data InRegistry { registry_id: Int }
@@ -136,19 +176,20 @@ data InRegistry { registry_id: Int }
 // Staff, or the couple whose registry is in the path. Another couple gets 404.
 pub check Party { pub registry: Registry }
 
-pub Party is verbs.Caller<Text> {
+pub Party is verbs.Caller<Login> {
   checks = ["staff or the registry's couple"]
-  fn admit(take by: MaybeStaff<Text>, given: InRegistry, edit tx: Tx) -> Party {
-    Party { registry: error.found(tx.find<Registry>(visible_registries(by), given.registry_id)) }
+  fn admit(take by: MaybeStaff<Login>, given: InRegistry, edit tx: Tx) -> Party {
+    user = User.admit(by, (), edit tx)
+    Party { registry: error.found(tx.find<Registry>(visible_registries(user), given.registry_id)) }
   }
 }
 
 // The couple whose registry is in the path. Staff can't make their choices for them.
 pub check Couple { pub party: Party }
 
-pub Couple is verbs.Caller<Text> {
+pub Couple is verbs.Caller<Login> {
   checks = ["the registry's couple"]
-  fn admit(take by: MaybeStaff<Text>, given: InRegistry, edit tx: Tx) -> Couple {
+  fn admit(take by: MaybeStaff<Login>, given: InRegistry, edit tx: Tx) -> Couple {
     claim if by.staff is not none { fails }
 
     if by.staff is not none { fail error.forbidden("only the couple can do that") }
@@ -157,13 +198,14 @@ pub Couple is verbs.Caller<Text> {
 }
 
 // Staff, at work on the registry that's in the path.
-pub check Clerk { pub staff: Staff<Text>, pub party: Party }
+pub check Clerk { pub staff: Employee, pub party: Party }
 
-pub Clerk is verbs.Caller<Text> {
+pub Clerk is verbs.Caller<Login> {
   checks = ["staff"]
-  fn admit(take by: Staff<Text>, given: InRegistry, edit tx: Tx) -> Clerk {
-    registry = error.found(tx.find<Registry>(registries_for_staff(by), given.registry_id))
-    Clerk { staff: by, party: Party { registry } }
+  fn admit(take by: Staff<Login>, given: InRegistry, edit tx: Tx) -> Clerk {
+    staff = Employee.admit(by, (), edit tx)
+    registry = error.found(tx.find<Registry>(registries_for_staff(staff), given.registry_id))
+    Clerk { staff, party: Party { registry } }
   }
 }
 
@@ -221,9 +263,7 @@ pub fn deliveries(party: Party) -> sql.Rows<Deliveries> {
   Deliveries.rows().where("registry_id = {party.registry.id}").read_only()
 }
 
-pub fn deliveries_for_staff(_: Staff<Text>) -> sql.Rows<Deliveries> {
-  Deliveries.rows().read_only()
-}
+pub fn deliveries_for_staff(_: Employee) -> sql.Rows<Deliveries> { Deliveries.rows().read_only() }
 
 // ## Everyone's rows
 // These take no caller, so package.stet says which modules may use each.

@@ -4,10 +4,10 @@ import server/db { Tx }
 import server/http { Created }
 import server/row
 import server/verbs { Verbs }
-import ./access { Clerk, Party }
+import ./access { Clerk, Login, Party }
 import ./pieces { PieceIds, Shelving }
 
-pub fn add_routes(edit router: http.Router<Text>) {
+pub fn add_routes(edit router: http.Router<Login>) {
   router.change("POST /registries/:registry_id/breakages", record_breakage)
   router.change("POST /registries/:registry_id/exchanges", record_exchange)
   router.change("POST /registries/:registry_id/refunds", record_refund)

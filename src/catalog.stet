@@ -3,16 +3,16 @@ import error
 import json { Json }
 import sql { Row }
 import server/db { Page, Tx }
-import server/http { Created, SignedIn, Staff }
+import server/http { Created }
 import server/owned
 import server/row_ids { Id }
 import server/verbs { Verbs }
-import ./access { Products }
+import ./access { Employee, Login, Products, User }
 
-pub fn add_routes(edit router: http.Router<Text>) {
+pub fn add_routes(edit router: http.Router<Login>) {
   router.change("POST /products", add_product)
   router.change("PATCH /products/:product_id", change_product)
-  router.read("GET /products", list_products)
+  router.query("GET /products", list_products)
 }
 
 pub type Sku = Text where 1 <= it.char_count() <= 64
@@ -32,7 +32,7 @@ pub data Product is Json, Row {
   shelf_space: ShelfSpace,
 }
 
-fn add_product(staff: Staff<Text>, edit tx: Tx, new: NewProduct) -> Created<Product> {
+fn add_product(staff: Employee, edit tx: Tx, new: NewProduct) -> Created<Product> {
   added = tx.execute_one<Product>("""
     insert into {access.products_for_staff(staff)} (sku, name, price_cents, shelf_space)
     values ({new.sku}, {new.name}, {new.price_cents}, {new.shelf_space})
@@ -45,7 +45,7 @@ data Details is Json { name: Name, price_cents: Price, shelf_space: ShelfSpace }
 
 // A piece that's already bought keeps the price that was paid for it.
 fn change_product(
-  staff: Staff<Text>,
+  staff: Employee,
   edit tx: Tx,
   product_id: Int,
   patch: http.Patch<Details>,
@@ -63,6 +63,6 @@ fn change_product(
   product
 }
 
-fn list_products(_: SignedIn<Text>, paging: owned.Wanted<100>) -> Page<Product> {
-  db.page<Product>(access.products(), "id", paging.page())
+fn list_products(_: User, edit tx: Tx, paging: owned.Wanted<100>) -> Page<Product> {
+  tx.page<Product>(access.products(), "id", paging.page())
 }

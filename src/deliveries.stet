@@ -4,17 +4,17 @@ import format { Flat }
 import json { Json }
 import time { Date }
 import server/db { Page, Tx }
-import server/http { Created, Staff }
+import server/http { Created }
 import server/owned
 import server/row
 import server/verbs { Verbs }
-import ./access { Clerk, Couple, Party, Registry }
+import ./access { Clerk, Couple, Employee, Login, Party, Registry }
 import ./bookings
 import ./calendar { Day }
 import ./pieces { Parcel }
 import ./schedule { Delivery, Status }
 
-pub fn add_routes(edit router: http.Router<Text>) {
+pub fn add_routes(edit router: http.Router<Login>) {
   router.change("PUT /registries/:registry_id/home-days", set_home_days)
   router.change("POST /registries/:registry_id/deliveries", request)
   router.change("POST /registries/:registry_id/deliveries/:delivery_id/accept", accept)
@@ -22,7 +22,7 @@ pub fn add_routes(edit router: http.Router<Text>) {
   router.change("POST /registries/:registry_id/deliveries/:delivery_id/ship", ship)
   router.query("GET /registries/:registry_id/deliveries/:delivery_id", show)
   router.query("GET /registries/:registry_id/deliveries", list_own)
-  router.read("GET /deliveries", list_all)
+  router.query("GET /deliveries", list_all)
 }
 
 type Days = List<Day> where it.size <= 366, "can have at most 366 days"
@@ -151,9 +151,14 @@ fn list_own(party: Party, edit tx: Tx, paging: owned.Wanted<100>) -> Page<Delive
 
 data Filter is http.Query { status: Status? = none, day: Day? = none }
 
-fn list_all(staff: Staff<Text>, filter: Filter, paging: owned.Wanted<100>) -> Page<Delivery> {
+fn list_all(
+  staff: Employee,
+  edit tx: Tx,
+  filter: Filter,
+  paging: owned.Wanted<100>,
+) -> Page<Delivery> {
   var rows = access.deliveries_for_staff(staff)
   if filter.status is some(status) { rows = rows.where("status = {status}") }
   if filter.day is some(day) { rows = rows.where("day = {day}") }
-  db.page<Delivery>(rows, "id desc", paging.page())
+  tx.page<Delivery>(rows, "id desc", paging.page())
 }

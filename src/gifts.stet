@@ -6,11 +6,11 @@ import server/http { Created }
 import server/owned
 import server/row
 import server/verbs { Verbs }
-import ./access { Clerk, Party }
+import ./access { Clerk, Login, Party }
 import ./pieces { Shelving, State }
 import ./sets
 
-pub fn add_routes(edit router: http.Router<Text>) {
+pub fn add_routes(edit router: http.Router<Login>) {
   router.change("POST /registries/:registry_id/gifts", record_purchase)
   router.query("GET /registries/:registry_id/gifts", list_gifts)
   router.query("GET /registries/:registry_id/pieces", list_pieces)

@@ -6,13 +6,13 @@ import server/db { Tx }
 import server/http { Created }
 import server/row
 import server/verbs { Verbs }
-import ./access { Couple, Party }
+import ./access { Couple, Login, Party }
 import ./calendar
 import ./catalog { Product }
 import ./pieces
 import ./sets { Count, SetSize, Tally }
 
-pub fn add_routes(edit router: http.Router<Text>) {
+pub fn add_routes(edit router: http.Router<Login>) {
   router.change("POST /registries/:registry_id/items", add_item)
   router.change("PATCH /registries/:registry_id/items/:item_id", change_item)
   router.query("GET /registries/:registry_id/items", list_items)

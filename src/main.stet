@@ -8,7 +8,7 @@ import system
 import server/config
 import server/db { Db, Tx }
 import server/http
-import ./access { Role }
+import ./access { Login, Role }
 import ./accounts
 import ./amendments
 import ./calendar
@@ -28,7 +28,7 @@ import ./pieces
 claim never uses bookings.add except [deliveries.request, planner.plan]
 claim never uses pieces.deliver except [deliveries.ship]
 
-fn add_routes(edit router: http.Router<Text>) {
+fn add_routes(edit router: http.Router<Login>) {
   accounts.add_routes(edit router)
   catalog.add_routes(edit router)
   registries.add_routes(edit router)

@@ -5,9 +5,8 @@ import json { Json }
 import sql { Row }
 import time { Date }
 import server/db { Tx }
-import server/http { Staff }
 import server/row
-import ./access { Clerk, Items, Party, Pieces, Registry }
+import ./access { Clerk, Employee, Items, Party, Pieces, Registry }
 import ./assignment
 import ./sets { SetSize, Tally }
 
@@ -229,7 +228,7 @@ fn find_waiting(edit tx: Tx, product_id: Int) -> List<ItemTally> {
 }
 
 // Returns how many are still spare.
-pub fn break_spares(edit tx: Tx, staff: Staff<Text>, product_id: Int, quantity: Size) -> Int {
+pub fn break_spares(edit tx: Tx, staff: Employee, product_id: Int, quantity: Size) -> Int {
   left = count_spare(edit tx, product_id) - quantity
   if left < 0 {
     fail error.conflict("there aren't that many spare", code: "not_spare")

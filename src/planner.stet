@@ -3,10 +3,10 @@ import json { Json }
 import sql { Row }
 import time { Date }
 import server/db { Tx }
-import server/http { Staff }
+import server/http
 import server/jobs_sql
 import server/verbs { Verbs }
-import ./access { Registry }
+import ./access { Employee, Login, Registry }
 import ./bookings
 import ./calendar
 import ./pieces { ItemTally }
@@ -14,7 +14,7 @@ import ./room { Candidate }
 import ./schedule { Delivery, Holding }
 import ./sets
 
-pub fn add_routes(edit router: http.Router<Text>) {
+pub fn add_routes(edit router: http.Router<Login>) {
   router.change("POST /plan", plan_now)
   router.background(run)
 }
@@ -26,7 +26,7 @@ fn run() {
 
 data Planned is Json { deliveries: List<Delivery> }
 
-fn plan_now(_: Staff<Text>, edit tx: Tx) -> Planned {
+fn plan_now(_: Employee, edit tx: Tx) -> Planned {
   Planned { deliveries: plan(edit tx, calendar.today()) }
 }
 

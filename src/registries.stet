@@ -2,17 +2,17 @@
 import error
 import json { Json }
 import server/db { Page, Tx }
-import server/http { Created, MaybeStaff, Staff }
+import server/http { Created }
 import server/owned
 import server/row
 import server/verbs { Verbs }
-import ./access { Address, Clerk, Names, Party, Registry, Role }
+import ./access { Address, Clerk, Employee, Login, Names, Party, Registry, Role, User }
 import ./bookings
 import ./calendar { Day }
 
-pub fn add_routes(edit router: http.Router<Text>) {
+pub fn add_routes(edit router: http.Router<Login>) {
   router.change("POST /registries", open_registry)
-  router.read("GET /registries", list_registries)
+  router.query("GET /registries", list_registries)
   router.query("GET /registries/:registry_id", show_registry)
   router.change("PATCH /registries/:registry_id", change_registry)
 }
@@ -27,7 +27,7 @@ data NewRegistry is Json {
   deadline_on: Day? = none,
 }
 
-fn open_registry(staff: Staff<Text>, edit tx: Tx, new: NewRegistry) -> Created<Registry> {
+fn open_registry(staff: Employee, edit tx: Tx, new: NewRegistry) -> Created<Registry> {
   role =
     tx.one<Role>("select role from {access.accounts_for_staff(staff)} where id = {new.couple_id}")
   if role != some(:couple) { fail error.bad_request("couple_id isn't a couple's account") }
@@ -48,8 +48,8 @@ fn open_registry(staff: Staff<Text>, edit tx: Tx, new: NewRegistry) -> Created<R
     """)))
 }
 
-fn list_registries(user: MaybeStaff<Text>, paging: owned.Wanted<100>) -> Page<Registry> {
-  db.page<Registry>(access.visible_registries(user), "id", paging.page())
+fn list_registries(user: User, edit tx: Tx, paging: owned.Wanted<100>) -> Page<Registry> {
+  tx.page<Registry>(access.visible_registries(user), "id", paging.page())
 }
 
 fn show_registry(party: Party, edit _tx: Tx) -> Registry { party.registry }

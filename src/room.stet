@@ -2,12 +2,12 @@
 import json { Json }
 import time { Date }
 import server/db { Tx }
-import server/http { Staff }
+import server/http
 import server/row
 import server/verbs { Verbs }
-import ./access
+import ./access { Employee, Login }
 
-pub fn add_routes(edit router: http.Router<Text>) {
+pub fn add_routes(edit router: http.Router<Login>) {
   router.query("GET /room", show_room)
   router.change("PUT /room", set_capacity)
 }
@@ -31,11 +31,11 @@ pub fn measure(edit tx: Tx) -> Room {
   Room { capacity, used, excess: max(used - capacity * crowded_percent / 100, 0) }
 }
 
-fn show_room(_: Staff<Text>, edit tx: Tx) -> Room { measure(edit tx) }
+fn show_room(_: Employee, edit tx: Tx) -> Room { measure(edit tx) }
 
 data Shelves is Json { capacity: Capacity }
 
-fn set_capacity(staff: Staff<Text>, edit tx: Tx, shelves: Shelves) -> Room {
+fn set_capacity(staff: Employee, edit tx: Tx, shelves: Shelves) -> Room {
   tx.must_change("update {access.room_for_staff(staff)} set capacity = {shelves.capacity}")
   measure(edit tx)
 }

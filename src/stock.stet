@@ -3,12 +3,12 @@ import error
 import json { Json }
 import sql { Row }
 import server/db { Tx }
-import server/http { Created, Staff }
+import server/http { Created }
 import server/verbs { Verbs }
-import ./access
+import ./access { Employee, Login }
 import ./pieces { Shelving }
 
-pub fn add_routes(edit router: http.Router<Text>) {
+pub fn add_routes(edit router: http.Router<Login>) {
   router.change("POST /products/:product_id/arrivals", record_arrival)
   router.change("POST /products/:product_id/breakages", record_broken_spares)
   router.query("GET /products/:product_id/stock", show_stock)
@@ -18,7 +18,7 @@ type Quantity = Int where 1 <= it <= 10_000
 data Batch is Json { quantity: Quantity }
 
 fn record_arrival(
-  staff: Staff<Text>,
+  staff: Employee,
   edit tx: Tx,
   product_id: Int,
   batch: Batch,
@@ -34,7 +34,7 @@ fn record_arrival(
 data Left is Json { spare: Int }
 
 fn record_broken_spares(
-  staff: Staff<Text>,
+  staff: Employee,
   edit tx: Tx,
   product_id: Int,
   batch: Batch,
@@ -52,7 +52,7 @@ data Stock is Json, Row {
   broken: Int,
 }
 
-fn show_stock(staff: Staff<Text>, edit tx: Tx, product_id: Int) -> Stock {
+fn show_stock(staff: Employee, edit tx: Tx, product_id: Int) -> Stock {
   error.found(tx.one<Stock>("""
     select spare, counted.*,
       (select coalesce(sum(quantity), 0)::int8 from {access.arrivals_for_staff(staff)}
