@@ -1,7 +1,7 @@
 import keys { KeyChecks }
 import tasks
 import server/scenarios { anonymous, wait }
-import ./scene { new_account, new_couple, staff, with_server }
+import ./scene { is_conflict, new_account, new_couple, staff, with_server }
 
 with scenarios
 with Keys, KeyChecks = scene.fake_keys()
@@ -14,6 +14,12 @@ test "only staff hand out tokens, and a new token ends the last one" {
     expect ann.client.post(path, "").status() == 403
     expect staff().post(path, "").status() == 201
     expect ann.client.post(path, "").status() == 401
+  })
+}
+
+test "the admin's token is a setting, so a route can't replace it" {
+  with_server(() => {
+    expect is_conflict(staff().post("/accounts/1/token", ""), "admin_token")
   })
 }
 
