@@ -1,7 +1,7 @@
 import keys { KeyChecks }
 import tasks
 import server/scenarios { anonymous, wait }
-import ./scene { is_conflict, new_account, new_couple, staff, with_server }
+import ./scene { Account, is_conflict, new_account, new_couple, staff, with_server }
 
 with scenarios
 with Keys, KeyChecks = scene.fake_keys()
@@ -20,6 +20,16 @@ test "only staff hand out tokens, and a new token ends the last one" {
 test "the admin's token is a setting, so a route can't replace it" {
   with_server(() => {
     expect is_conflict(staff().post("/accounts/1/token", ""), "admin_token")
+  })
+}
+
+test "whoever's account it is, its last token stops working just when a new one is issued" {
+  with_server(() => {
+    sam = new_account("sam", role: "staff")
+    accounts = [Account { id: 1, client: staff() }, copy sam, new_account("ann")]
+    account = accounts[each(0..3)]
+    is_issued = sam.client.post("/accounts/{account.id}/token", "").status() == 201
+    expect account.client.get("/products").status() == if is_issued { 401 } else { 200 }
   })
 }
 
