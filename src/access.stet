@@ -22,7 +22,7 @@ pub Role is Json
 pub Role is Row
 
 // The first migration adds this account, which is staff.
-const admin_id = 1
+pub const admin_id = 1
 
 // Whose token a request came with. `token_hash` is none for ADMIN_TOKEN.
 pub type Login { account_id: Int, token_hash: [u8; 32]? }

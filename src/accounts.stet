@@ -1,4 +1,5 @@
 // Staff add accounts, and hand out their tokens.
+import error
 import json { Json }
 import sql { Row }
 import server/auth
@@ -29,6 +30,10 @@ fn add_account(staff: Employee, edit tx: Tx, new: NewAccount) -> Created<Added> 
 
 // The account's last token stops working. `must_change` fails with 404 if no row matches.
 fn replace_token(staff: Employee, edit tx: Tx, id: Int) -> http.Response {
+  if id == access.admin_id {
+    fail error.conflict("to replace the admin's token, change ADMIN_TOKEN", code: "admin_token")
+  }
+
   token = auth.new_token()
   tx.must_change(
     "update {access.accounts_for_staff(staff)} set token_hash = {token.hash} where id = {id}"

@@ -433,6 +433,16 @@ pub Migrations is db.Schema {
     db_rules.on_insert("new_order_takes_a_spare", "piece", order_takes_a_spare),
     db_rules.on_update("replacement_takes_a_spare", "piece", order_takes_a_spare),
     db_rules.drop("stock_added_up"),
+
+    // The admin only signs in by ADMIN_TOKEN, so changing that shuts out everyone who could.
+    db.step(
+      "admin_has_no_stored_token",
+      """
+        update account set token_hash = null where id = 1;
+        alter table account add constraint admin_has_no_stored_token
+          check (id <> 1 or token_hash is null)
+        """,
+    ).ignorable(),
   ]
 }
 

@@ -378,3 +378,11 @@ test "the first release's rows are counted, and can go on being broken and shipp
     expect ann.ship(2).status() == 200 and ann.count("delivered") == 4
   })
 }
+
+test "the database keeps no token for the admin, even one that an older build issued" {
+  issued: Sql = "update account set token_hash = sha256('a token that was issued') where id = 1"
+  with_upgraded_server(steps_run: 23, issued, () => {
+    expect scene.with_token("sam", "a token that was issued").get("/room").status() == 401
+    expect_refused("admin_has_no_stored_token", ["update account set token_hash = sha256('again')"])
+  })
+}

@@ -26,7 +26,7 @@ pub fn with_upgraded_server(steps_run: Size, rows: Sql, scene: fn()) {
   test_db.run(main.main, database.Migrations.steps[..steps_run], inserts: [rows], scene)
 }
 
-fn with_token(name: Str, token: Str) -> TestClient {
+pub fn with_token(name: Str, token: Str) -> TestClient {
   as_user(name).with_header("authorization", "Bearer {token}")
 }
 
