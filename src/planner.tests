@@ -169,3 +169,16 @@ test "a couple who drop a booking that stood at the deadline get one more week, 
     expect replan() == 0 and ann.latest() == "deadline booked 2027-06-04"
   })
 }
+
+test "no day is proposed or booked that the deadline would overrule" {
+  with_server(() => {
+    ann = set_up_ann(["2027-05-29"])
+    skip_days(78)
+    expect replan() == 0 and ann.latest() == "none"
+    expect is_conflict(ann.book("2027-05-29"), "too_late")
+
+    _ = ann.be_home(["2027-05-28"])
+    _ = replan()
+    expect ann.latest() == "all_arrived proposed 2027-05-28"
+  })
+}
