@@ -43,6 +43,11 @@ data Request is Json { day: Day }
 
 // The new delivery takes the place of one that's open.
 fn request(couple: Couple, edit tx: Tx, wanted: Request) -> Created<Delivery> {
+  // The couple aren't told that a day is booked if the service is going to withdraw it.
+  claim before bookings.add(_, _, _, day, today) {
+    schedule.would_stand(couple.party.registry, day, today)
+  }
+
   (registry, today) = (couple.party.registry, calendar.today())
   check_before_deadline(registry, today)
   if wanted.day < today { fail error.bad_request("that day has passed") }
@@ -69,6 +74,13 @@ fn request(couple: Couple, edit tx: Tx, wanted: Request) -> Created<Delivery> {
 }
 
 fn accept(couple: Couple, edit tx: Tx, delivery_id: Int) -> Delivery {
+  // Nor does accepting a proposal book such a day.
+  claim before bookings.accept(_, _, delivery) {
+    delivery.status == :booked or any calendar.today() returned today {
+      schedule.would_stand(couple.party.registry, delivery.day, today)
+    }
+  }
+
   delivery = find_open(edit tx, couple.party, delivery_id, calendar.today())
   bookings.accept(edit tx, couple, delivery)
 }

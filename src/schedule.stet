@@ -136,6 +136,20 @@ pub fn review(delivery: Delivery, registry: Registry, has_ready: Bool, today: Da
   if day == delivery.day { :keep } else { :move_to(day) }
 }
 
+// Whether a booking for that day would stand until it comes, unless the couple change their plans.
+pub spec fn would_stand(registry: Registry, day: Date, today: Date) -> Bool {
+  every booking: Delivery {
+    every later: Date {
+      if booking.status == :booked
+          and booking.reason != :deadline
+          and booking.day == day
+          and today <= later <= day {
+        review(booking, registry, true, later) == :keep
+      }
+    }
+  }
+}
+
 // Returns the couple's next day at home within the week's grace, or else the last day of that week.
 fn day_at_deadline(home_days: [Date], made_on: Date, today: Date) -> Date {
   last = calendar.days_after(made_on, grace_days)
@@ -205,6 +219,7 @@ pub fn day_to_propose(holding: Holding, today: Date) -> Date? {
   claim if result is not none { holding.open is none and holding.ready_space > 0 }
   claim (result is not none) == may_be_asked(holding, today)
   claim if result is some(day) { is_next_home_day(day, holding.registry.home_days, today) }
+  claim if result is some(day) { would_stand(holding.registry, day, today) }
 
   if holding.open is not none or holding.ready_space <= 0 { return none }
   if holding.turned_down_on is some(day) and time.days_between(day, today) < quiet_days {
@@ -226,6 +241,8 @@ pub fn next_delivery(holding: Holding, today: Date) -> (Reason, Date)? {
   claim if result is some((:all_arrived, day)) {
     holding.registry.home_days.has(day) and 1 <= time.days_between(today, day) <= 14
   }
+
+  claim if result is some((:all_arrived, day)) { would_stand(holding.registry, day, today) }
 
   // Only the deadline books a delivery without asking.
   claim if result is some((reason, _)) and today < holding.registry.deadline_on {
