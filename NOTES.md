@@ -50,7 +50,8 @@ Deliveries
   weeks count as freeing space. An arrival is never refused for lack of room.
 - A proposal is for the couple's first day at home from tomorrow. After they decline a delivery or
   let a proposal expire, they get no other proposal for a week.
-- A couple can book any of their days at home from today, if something is ready.
+- A couple can book any of their days at home from today, if something is ready. No day is proposed
+  or booked that's over a week after their deadline.
 - A delivery is withdrawn if its day is no longer a day at home. One that isn't shipped on its day is
   missed, and is planned afresh.
 - From the deadline, a couple can't book or decline. A booking stands if it's within a week. Otherwise

@@ -386,3 +386,22 @@ test "the database keeps no token for the admin, even one that an older build is
     expect_refused("admin_has_no_stored_token", ["update account set token_hash = sha256('again')"])
   })
 }
+
+test "a later day that an older build offered can't be accepted, and ends at the deadline" {
+  with_server(() => {
+    (reason, status) = each(("crowded", "proposed"), ("requested", "booked"))
+    (ann, _) = set_up_bookings()
+    _ = ann.be_home(["2027-09-07"])
+    late: sql.Statement = """
+      insert into delivery (registry_id, reason, status, day, made_on)
+      values (1, {reason}, {status}, '2027-09-07', '2027-03-01')
+      """
+    expect outcome([late]) == "saved"
+    expect status == "booked" or scene.is_conflict(ann.post("/deliveries/3/accept"), "too_late")
+
+    skip_days(182)
+    _ = scene.replan()
+    expect ann.get("/deliveries/3").text_at("status") == "withdrawn"
+    expect ann.latest() == "deadline booked 2027-09-06"
+  })
+}

@@ -51,10 +51,7 @@ fn request(couple: Couple, edit tx: Tx, wanted: Request) -> Created<Delivery> {
   (registry, today) = (couple.party.registry, calendar.today())
   check_before_deadline(registry, today)
   if wanted.day < today { fail error.bad_request("that day has passed") }
-  if not registry.home_days.has(wanted.day) {
-    fail error.conflict("that isn't one of your days at home", code: "not_home")
-  }
-
+  check_day(registry, wanted.day)
   if pieces.packing_list(edit tx, couple.party, today).is_empty() {
     fail error.conflict("no set is ready to ship", code: "nothing_ready")
   }
@@ -82,6 +79,7 @@ fn accept(couple: Couple, edit tx: Tx, delivery_id: Int) -> Delivery {
   }
 
   delivery = find_open(edit tx, couple.party, delivery_id, calendar.today())
+  if delivery.status != :booked { check_day(couple.party.registry, delivery.day) }
   bookings.accept(edit tx, couple, delivery)
 }
 
@@ -90,6 +88,18 @@ fn decline(couple: Couple, edit tx: Tx, delivery_id: Int) -> Delivery {
   delivery = find_open(edit tx, couple.party, delivery_id, today)
   check_before_deadline(couple.party.registry, today)
   bookings.close(edit tx, delivery, :declined, today)
+}
+
+fn check_day(registry: Registry, day: Date) {
+  claim succeeds == (registry.home_days.has(day) and schedule.is_in_time(registry, day))
+
+  if not registry.home_days.has(day) {
+    fail error.conflict("that isn't one of your days at home", code: "not_home")
+  }
+
+  if not schedule.is_in_time(registry, day) {
+    fail error.conflict("that's over a week after the holding deadline", code: "too_late")
+  }
 }
 
 fn check_before_deadline(registry: Registry, today: Date) {

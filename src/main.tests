@@ -267,7 +267,7 @@ fn Books.day_to_ask(self, who: Who) -> Int? {
   })
 
   if wants_peace or @open_trip(who) is not none or @ready_space(who) == 0 { return none }
-  @next_home_day(who, @today + 14)
+  @next_home_day(who, min(@today + 14, @diaries[Int(who)].deadline + 7))
 }
 
 // Whether the room will still be crowded after the next two weeks' deliveries.
@@ -312,6 +312,8 @@ fn Books.book(edit self, who: Who, couple: Pair, day: Int) {
     "past_deadline"
   } else if not @diaries[Int(who)].home_days.has(day) {
     "not_home"
+  } else if day > @diaries[Int(who)].deadline + 7 {
+    "too_late"
   } else if @ready_space(who) == 0 {
     "nothing_ready"
   } else if @diaries[Int(who)].trips.count(trip => trip.made_on == @today) >= 20 {

@@ -132,7 +132,7 @@ test "a booking stands at the deadline only if it's within the week" {
     _ = bo.hold(1, 4, set_size: 4)
     _ = bo.be_home(["2027-05-29"])
     _ = ann.book("2027-05-28")
-    _ = bo.book("2027-05-29")
+    expect is_conflict(bo.book("2027-05-29"), "too_late")
 
     skip_days(81)
     _ = replan()

@@ -136,6 +136,11 @@ pub fn review(delivery: Delivery, registry: Registry, has_ready: Bool, today: Da
   if day == delivery.day { :keep } else { :move_to(day) }
 }
 
+// The deadline overrules a booking for any later day.
+pub fn is_in_time(registry: Registry, day: Date) -> Bool {
+  time.days_between(registry.deadline_on, day) <= grace_days
+}
+
 // Whether a booking for that day would stand until it comes, unless the couple change their plans.
 pub spec fn would_stand(registry: Registry, day: Date, today: Date) -> Bool {
   every booking: Delivery {
@@ -202,12 +207,16 @@ fn first_home_day(home_days: [Date], today: Date, days: Int) -> Date? {
 }
 
 // The couple have goods ready and no delivery, haven't turned one down for a week, and are home in
-// the next two weeks.
+// the next two weeks, no later than a week after their deadline.
 spec fn may_be_asked(holding: Holding, today: Date) -> Bool {
   holding.open is none
     and holding.ready_space > 0
     and not (holding.turned_down_on is some(day) and time.days_between(day, today) < 7)
-    and is_home_within(holding.registry.home_days, today, 14)
+    and is_home_within(
+      holding.registry.home_days,
+      today,
+      min(14, time.days_between(today, holding.registry.deadline_on) + 7),
+    )
 }
 
 // Returns the day to propose, or none if this couple shouldn't be asked now.
@@ -226,7 +235,8 @@ pub fn day_to_propose(holding: Holding, today: Date) -> Date? {
     return none
   }
 
-  first_home_day(holding.registry.home_days, today, proposal_days)
+  day = try first_home_day(holding.registry.home_days, today, proposal_days)
+  if is_in_time(holding.registry, day) { day } else { none }
 }
 
 // Returns the delivery that a registry calls for, however full the room is.
