@@ -1,6 +1,6 @@
 import keys { KeyChecks }
 import tasks
-import server/scenarios { becomes_true }
+import server/scenarios { becomes_true, move_clock, wait }
 import ./scene {
   Pair, arrive, is_conflict, new_couple, new_product, replan, skip_days, staff, with_server,
 }
@@ -180,5 +180,17 @@ test "no day is proposed or booked that the deadline would overrule" {
     _ = ann.be_home(["2027-05-28"])
     _ = replan()
     expect ann.latest() == "all_arrived proposed 2027-05-28"
+  })
+}
+
+test "a proposal can't be accepted from the deadline, even before the planner has withdrawn it" {
+  with_server(() => {
+    ann = set_up_ann(["2027-05-28"])
+    skip_days(80)
+    wait(15s)
+    expect ann.latest() == "all_arrived proposed 2027-05-28"
+    move_clock(24h)
+    expect ann.get("/deliveries/1").text_at("status") == "proposed"
+    expect is_conflict(ann.post("/deliveries/1/accept"), "past_deadline")
   })
 }
