@@ -41,12 +41,15 @@ const max_deliveries_a_day = 20
 
 data Request is Json { day: Day }
 
+// A couple only book before their deadline, and never a day that the service is going to withdraw.
+spec fn may_book(registry: Registry, day: Date, today: Date) -> Bool {
+  today < registry.deadline_on and schedule.would_stand(registry, day, today)
+}
+
 // The new delivery takes the place of one that's open.
 fn request(couple: Couple, edit tx: Tx, wanted: Request) -> Created<Delivery> {
-  // The couple aren't told that a day is booked if the service is going to withdraw it.
-  claim before bookings.add(_, _, _, day, today) {
-    schedule.would_stand(couple.party.registry, day, today)
-  }
+  claim before bookings.add(_, _, _, day, today) { may_book(couple.party.registry, day, today) }
+  claim before bookings.add(_, _, _, _, today) { last calendar.today() returned today }
 
   (registry, today) = (couple.party.registry, calendar.today())
   check_before_deadline(registry, today)
@@ -71,10 +74,9 @@ fn request(couple: Couple, edit tx: Tx, wanted: Request) -> Created<Delivery> {
 }
 
 fn accept(couple: Couple, edit tx: Tx, delivery_id: Int) -> Delivery {
-  // Nor does accepting a proposal book such a day.
   claim before bookings.accept(_, _, delivery) {
     delivery.status == :booked or any calendar.today() returned today {
-      schedule.would_stand(couple.party.registry, delivery.day, today)
+      may_book(couple.party.registry, delivery.day, today)
     }
   }
 
