@@ -54,9 +54,9 @@ Deliveries
   or booked that's over a week after their deadline.
 - A delivery is withdrawn if its day is no longer a day at home. One that isn't shipped on its day is
   missed, and is planned afresh.
-- From the deadline, a couple can't book or decline. A booking stands if it's within a week. Otherwise
-  the service books their first day at home in the coming week, or else its last day, and moves that
-  within the same week as their days change. Pieces that arrive later are sent in the same way.
+- From the deadline, a couple can't book, accept or decline. A booking they'd made stands. Without
+  one, the service books their first day at home in the coming week, or else its last day, and moves
+  that within the same week as their days change. Pieces that arrive later are sent in the same way.
 - Staff can put a deadline later, but never earlier.
 
 Limits

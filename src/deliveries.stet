@@ -52,9 +52,7 @@ fn request(couple: Couple, edit tx: Tx, wanted: Request) -> Created<Delivery> {
   claim before bookings.add(_, _, _, _, today) { last calendar.today() returned today }
 
   (registry, today) = (couple.party.registry, calendar.today())
-  check_before_deadline(registry, today)
-  if wanted.day < today { fail error.bad_request("that day has passed") }
-  check_day(registry, wanted.day)
+  check_booking(registry, wanted.day, today)
   if pieces.packing_list(edit tx, couple.party, today).is_empty() {
     fail error.conflict("no set is ready to ship", code: "nothing_ready")
   }
@@ -80,8 +78,9 @@ fn accept(couple: Couple, edit tx: Tx, delivery_id: Int) -> Delivery {
     }
   }
 
-  delivery = find_open(edit tx, couple.party, delivery_id, calendar.today())
-  if delivery.status != :booked { check_day(couple.party.registry, delivery.day) }
+  today = calendar.today()
+  delivery = find_open(edit tx, couple.party, delivery_id, today)
+  if delivery.status != :booked { check_booking(couple.party.registry, delivery.day, today) }
   bookings.accept(edit tx, couple, delivery)
 }
 
@@ -92,9 +91,15 @@ fn decline(couple: Couple, edit tx: Tx, delivery_id: Int) -> Delivery {
   bookings.close(edit tx, delivery, :declined, today)
 }
 
-fn check_day(registry: Registry, day: Date) {
-  claim succeeds == (registry.home_days.has(day) and schedule.is_in_time(registry, day))
+fn check_booking(registry: Registry, day: Date, today: Date) {
+  claim succeeds
+    == (today < registry.deadline_on
+      and today <= day
+      and registry.home_days.has(day)
+      and time.days_between(registry.deadline_on, day) <= 7)
 
+  check_before_deadline(registry, today)
+  if day < today { fail error.bad_request("that day has passed") }
   if not registry.home_days.has(day) {
     fail error.conflict("that isn't one of your days at home", code: "not_home")
   }
