@@ -1,7 +1,7 @@
 import json
 import keys { KeyChecks }
 import server/scenarios { Reply, hour, wait }
-import ./scene { new_account, new_couple, staff, with_server }
+import ./scene { is_conflict, new_account, new_couple, staff, with_server }
 
 with scenarios
 with Keys, KeyChecks = scene.fake_keys()
@@ -29,6 +29,17 @@ test "goods are held for 90 days after the wedding, unless staff say otherwise" 
     late = `{"couple_id":2,"names":"Ann","address":"Here","wedding_on":"2999-12-31"}`
     expect staff().post("/registries", late).status() == 400
     expect open_with(1, "2027-06-01", "2027-07-01").status() == 400  // That account is staff.
+  })
+}
+
+test "staff who postpone a wedding have to say what becomes of the deadline" {
+  with_server(() => {
+    ann = new_couple("ann", wedding_on: "2027-06-01")
+    expect is_conflict(staff().patch(ann.path, `{"wedding_on":"2027-08-28"}`), "deadline_needed")
+    expect staff().patch(ann.path, `{"deadline_on":null}`).status() == 400
+
+    both = `{"wedding_on":"2027-08-28","deadline_on":"2027-08-30"}`
+    expect staff().patch(ann.path, both).text_at("wedding_on") == "2027-08-28"
   })
 }
 
