@@ -1,5 +1,6 @@
-import json
+import json { Json }
 import keys { KeyChecks }
+import time
 import server/scenarios { Reply, hour, wait }
 import ./scene { is_conflict, new_account, new_couple, staff, with_server }
 
@@ -40,6 +41,41 @@ test "staff who postpone a wedding have to say what becomes of the deadline" {
 
     both = `{"wedding_on":"2027-08-28","deadline_on":"2027-08-30"}`
     expect staff().patch(ann.path, both).text_at("wedding_on") == "2027-08-28"
+  })
+}
+
+// Days count from 2027-06-01.
+type Offset = Int where -30 <= it <= 240
+
+fn date(day: Int) -> Text { "{time.Date.from_day_number(20_970 + day)}" }
+expect date(0) == "2027-06-01"
+
+data Dates is Json { wedding_on: Text?, deadline_on: Text? }
+data Redating { wedding: Offset?, deadline: Offset? }
+type Redatings = List<Redating> where it.size <= 6
+
+test "a couple only get less than the usual holding time if staff choose it" (changes: Redatings) {
+  set_time_limit(120s)
+  with_server(() => {
+    ann = new_couple("ann", wedding_on: date(0))
+    var wedding = 0, deadline = 90
+    for change in changes {
+      body = json.encode(Dates {
+        wedding_on: change.wedding.map(day => date(day)),
+        deadline_on: change.deadline.map(day => date(day)),
+      })
+
+      (new_wedding, new_deadline) = (change.wedding else wedding, change.deadline else deadline)
+      is_in_order = new_deadline >= deadline and new_deadline > new_wedding
+      is_cut_short = new_deadline - new_wedding < min(90, deadline - wedding)
+      is_saved = staff().patch(ann.path, body).status() == 200
+      expect is_saved == (is_in_order and (change.deadline is not none or not is_cut_short))
+
+      if is_saved { (wedding, deadline) = (new_wedding, new_deadline) }
+      shown = ann.get("")
+      expect shown.text_at("wedding_on") == date(wedding)
+      expect shown.text_at("deadline_on") == date(deadline)
+    }
   })
 }
 
