@@ -57,7 +57,8 @@ Deliveries
 - From the deadline, a couple can't book, accept or decline. A booking they'd made stands. Without
   one, the service books their first day at home in the coming week, or else its last day, and moves
   that within the same week as their days change. Pieces that arrive later are sent in the same way.
-- Staff can put a deadline later, but never earlier.
+- Staff can put a deadline later, but never earlier. To postpone a wedding to within 90 days of the
+  deadline, they have to give the deadline too, even if it's the same.
 
 Limits
 - A registry has at most 500 items, 20,000 wanted pieces and 366 days at home. An item wants at most

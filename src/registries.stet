@@ -1,6 +1,7 @@
 // Staff open a registry for a couple, and set how long the store holds their goods.
 import error
 import json { Json }
+import time
 import server/db { Page, Tx }
 import server/http { Created }
 import server/owned
@@ -54,16 +55,14 @@ fn list_registries(user: User, edit tx: Tx, paging: owned.Wanted<100>) -> Page<R
 
 fn show_registry(party: Party, edit _tx: Tx) -> Registry { party.registry }
 
-data Details is Json { names: Names, address: Address, wedding_on: Day, deadline_on: Day }
+data Changes { names: Names?, address: Address?, wedding_on: Day?, deadline_on: Day? }
+Changes is Json { null_is_none = false }
 
-fn change_registry(clerk: Clerk, edit tx: Tx, patch: http.Patch<Details>) -> Registry {
+fn change_registry(clerk: Clerk, edit tx: Tx, changes: Changes) -> Registry {
   was = clerk.party.registry
-  Details { names, address, wedding_on, deadline_on } = patch.applied_to(Details {
-    names: was.names,
-    address: was.address,
-    wedding_on: was.wedding_on,
-    deadline_on: was.deadline_on,
-  })
+  (names, address) = (changes.names else was.names, changes.address else was.address)
+  wedding_on = changes.wedding_on else was.wedding_on
+  deadline_on = changes.deadline_on else was.deadline_on
 
   // An earlier deadline would let staff ship an incomplete set without the couple's consent.
   if deadline_on < was.deadline_on {
@@ -72,6 +71,16 @@ fn change_registry(clerk: Clerk, edit tx: Tx, patch: http.Patch<Details>) -> Reg
 
   if deadline_on <= wedding_on {
     fail error.bad_request("the holding deadline must be after the wedding")
+  }
+
+  // The deadline doesn't follow by itself, since a mistyped wedding day would move it for good.
+  if changes.deadline_on is none
+      and wedding_on > was.wedding_on
+      and time.days_between(wedding_on, deadline_on) < usual_holding_days {
+    fail error.conflict(
+      "that leaves under 90 days of holding, so give deadline_on too",
+      code: "deadline_needed",
+    )
   }
 
   registry = Registry { ..was, names, address, wedding_on, deadline_on }
