@@ -133,3 +133,18 @@ test "no reply to Bo depends on whether Ann's delivery shipped" {
     },
   )
 }
+
+// The reply to each write that has a key is kept for a day.
+fn write_under_new_key(couple: Pair, number: Int) -> Int {
+  client = couple.client.with_header("idempotency-key", "key {number}")
+  client.put("{couple.path}/home-days", `{"days":[]}`).status()
+}
+
+test "a couple can't fill the database with writes" {
+  set_time_limit(5m)
+  with_server(() => {
+    ann = new_couple("ann")
+    for number in 0..2000 { expect write_under_new_key(ann, number) == 200 }
+    expect write_under_new_key(ann, 2000) == 429
+  })
+}
