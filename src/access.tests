@@ -1,7 +1,7 @@
 import keys { KeyChecks }
 import server/access_test { Customer }
 import server/request_search
-import server/scenarios { anonymous }
+import server/scenarios { anonymous, wait }
 import server/test_db
 import server/two_worlds
 import ./scene { Pair, arrive, new_couple, new_product, replan, staff, with_server }
@@ -143,8 +143,21 @@ fn write_under_new_key(couple: Pair, number: Int) -> Int {
 test "a couple can't fill the database with writes" {
   set_time_limit(5m)
   with_server(() => {
-    ann = new_couple("ann")
+    (ann, bo) = (new_couple("ann"), new_couple("bo"))
     for number in 0..2000 { expect write_under_new_key(ann, number) == 200 }
+
+    // This finds each route by itself, including any that are added later.
+    unlimited = scenarios.served_routes().filter(((method, pattern)) => {
+      path = scenarios.fill_in_path(pattern, ["1"])[0]
+      method != "GET" and ann.client.call(method, path, "\{}").status() is not 403 | 429
+    })
+
+    expect unlimited == []
     expect write_under_new_key(ann, 2000) == 429
+
+    // They can still read, others can write, and within a minute so can they.
+    expect ann.get("/items").status() == 200 and write_under_new_key(bo, 0) == 200
+    wait(1m)
+    expect write_under_new_key(ann, 2000) == 200
   })
 }
