@@ -63,4 +63,6 @@ Deliveries
 Limits
 - A registry has at most 500 items, 20,000 wanted pieces and 366 days at home. An item wants at most
   1,000, in sets of at most 100. A couple can't book once 20 deliveries were made for them that day.
+- A couple can make 2,000 writes at once, and 2,000 more are allowed over each day. Each copy of the
+  service counts its own, from when it starts.
 - One request takes at most 10,000 arriving pieces, or 1,000 piece ids. Days are in 2000 to 2999.

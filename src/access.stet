@@ -9,6 +9,7 @@ import time { Date }
 import server/auth
 import server/db { Tx }
 import server/http { MaybeStaff, SignedIn, Staff }
+import server/rate
 import server/row_ids { Id }
 import server/tables
 import server/verbs
@@ -184,11 +185,20 @@ pub Party is verbs.Caller<Login> {
   }
 }
 
+// A write's reply may be kept for a day, so this bounds what one couple can store. It's enough to
+// list, resize and consent to every item of the largest registry at one sitting.
+const couple_writes = rate.Rate { name: "couple_writes", n: 2000, per: 24h, burst: 2000 }
+
 // The couple whose registry is in the path. Staff can't make their choices for them.
 pub check Couple { pub party: Party }
 
 pub Couple is verbs.Caller<Login> {
   checks = ["the registry's couple"]
+
+  fn enter(by: MaybeStaff<Login>, _request: http.Request) {
+    rate.enforce(couple_writes, by.caller.id.name())
+  }
+
   fn admit(take by: MaybeStaff<Login>, given: InRegistry, edit tx: Tx) -> Couple {
     claim if by.staff is not none { fails }
 

@@ -144,7 +144,12 @@ test "a couple can't fill the database with writes" {
   set_time_limit(5m)
   with_server(() => {
     (ann, bo) = (new_couple("ann"), new_couple("bo"))
-    for number in 0..2000 { expect write_under_new_key(ann, number) == 200 }
+    began = Clock.now()
+    var written = 0
+    while written < 2100 and write_under_new_key(ann, written) == 200 { written += 1 }
+
+    // A day's allowance comes back bit by bit, even while they write.
+    expect written == 2000 + 2000 * (Clock.now() - began).ms() / 24h.ms()
 
     // This finds each route by itself, including any that are added later.
     unlimited = scenarios.served_routes().filter(((method, pattern)) => {
@@ -153,11 +158,11 @@ test "a couple can't fill the database with writes" {
     })
 
     expect unlimited == []
-    expect write_under_new_key(ann, 2000) == 429
+    expect write_under_new_key(ann, written) == 429
 
     // They can still read, others can write, and within a minute so can they.
     expect ann.get("/items").status() == 200 and write_under_new_key(bo, 0) == 200
     wait(1m)
-    expect write_under_new_key(ann, 2000) == 200
+    expect write_under_new_key(ann, written) == 200
   })
 }

@@ -10,8 +10,10 @@ with server():
     call("PUT", f"{path}/home-days", {"days": [day(n) for n in range(366)]}, token)
     for number in range(ITEMS):
         product = new_product(f"Product {number}")
-        wish = {"product_id": product, "wanted": EACH, "set_size": 10}
+        wish = {"product_id": product, "wanted": EACH, "set_size": 5}
         item = call("POST", f"{path}/items", wish, token)["id"]
+        call("PATCH", f"{path}/items/{item}", {"set_size": 10}, token)
+        call("PUT", f"{path}/items/{item}/consent", {"at_least": 9}, token)
         call("POST", f"{path}/gifts", {"item_id": item, "quantity": EACH, "giver": "Aunt May"})
         call("POST", f"/products/{product}/arrivals", {"quantity": 10_000})
 
