@@ -48,7 +48,11 @@ spec fn may_book(registry: Registry, day: Date, today: Date) -> Bool {
 
 // The new delivery takes the place of one that's open.
 fn request(couple: Couple, edit tx: Tx, wanted: Request) -> Created<Delivery> {
-  claim before bookings.add(_, _, _, day, today) { may_book(couple.party.registry, day, today) }
+  claim before bookings.add(_, id, reason, day, today) {
+    (id, reason, day) == (couple.party.registry.id.value, :requested, wanted.day)
+      and may_book(couple.party.registry, day, today)
+  }
+
   claim before bookings.add(_, _, _, _, today) { last calendar.today() returned today }
 
   (registry, today) = (couple.party.registry, calendar.today())

@@ -24,7 +24,8 @@ import ./stock
 import ./bookings
 import ./pieces
 
-// A new caller of these would be outside the claims of `plan` and `ship`. `request` takes a Couple.
+// A new caller of these would be outside the claims of the functions that are listed.
+claim never uses bookings.accept except [deliveries.accept]
 claim never uses bookings.add except [deliveries.request, planner.plan]
 claim never uses pieces.deliver except [deliveries.ship]
 
