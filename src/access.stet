@@ -62,7 +62,7 @@ fn check_token(edit tx: Tx, caller: SignedIn<Login>) {
   hash = caller.id.token_hash else return
   own = Accounts.readable(caller.owner())
   if tx.one<Int>("select id from {own} where token_hash = {hash}") is none {
-    fail error.new(401, code: "token_replaced")
+    fail error.new(401, "that token has been replaced", code: "token_replaced")
   }
 }
 

@@ -136,6 +136,12 @@ pub fn review(delivery: Delivery, registry: Registry, has_ready: Bool, today: Da
   if day == delivery.day { :keep } else { :move_to(day) }
 }
 
+// Returns the couple's next day at home within the week's grace, or else the last day of that week.
+fn day_at_deadline(home_days: [Date], made_on: Date, today: Date) -> Date {
+  last = calendar.days_after(made_on, grace_days)
+  first_home_day(home_days, today, time.days_between(today, last)) else last
+}
+
 // The deadline overrules a booking for any later day.
 pub fn is_in_time(registry: Registry, day: Date) -> Bool {
   time.days_between(registry.deadline_on, day) <= grace_days
@@ -153,12 +159,6 @@ pub spec fn would_stand(registry: Registry, day: Date, today: Date) -> Bool {
       }
     }
   }
-}
-
-// Returns the couple's next day at home within the week's grace, or else the last day of that week.
-fn day_at_deadline(home_days: [Date], made_on: Date, today: Date) -> Date {
-  last = calendar.days_after(made_on, grace_days)
-  first_home_day(home_days, today, time.days_between(today, last)) else last
 }
 
 pub type Refusal = not_booked | wrong_day | not_home
