@@ -6,6 +6,17 @@ The brief is short, so these were decided without the owner.
 - **What if a couple is never home?** From the holding deadline they get a week to name a day, and
   then the goods are sent anyway. Otherwise the deadline would free no shelf. If they'd booked a
   day in that week and then drop it, the week begins again, once. So they can hold out for two.
+- **May staff act as a couple?** No route lets them, but they issue the couple's token, so they can
+  take one and consent with it. The couple would only see that their own had stopped working. Nor
+  is consent kept on record once it's used. The alternative is to mail tokens to the couple.
+- **May a couple jump the queue?** Yes. Pieces go to the sets that lack fewest, so a couple who choose
+  sets of one are served first, and can change the size afterward. A large set can wait past its
+  deadline. The alternative is to fix the size once a piece is held, or to put deadlines first.
+- **How do staff undo a slip?** They can't correct a giver's name or an arrival's quantity. Nor can
+  they list the accounts, to find one that a dismissed employee added.
+- **How large is the store?** The planner is one transaction. With 20,000 registries of 20 items that
+  takes over two seconds, and then it fails for as long as a couple change their days each second.
+  With 5,000 it gets through. A larger store would need it to plan in batches.
 - **Who gets a refund, and who pays for a dearer exchange?** The couple, as a credit or a debt with
   the store. The service records amounts and moves no money.
 - **Can delivered pieces come back?** No. That's an ordinary shop return, outside this service.
@@ -23,7 +34,7 @@ The brief is short, so these were decided without the owner.
 5. Each piece that arrives goes to one couple who are waiting for it, so that as many sets as
    possible are finished. None sits spare while somebody waits.
 6. Before the holding deadline, a delivery only comes on a day when we're home and that we agreed to.
-7. No other couple can see or change our registry.
+7. No other couple can see or change our registry, and nor can a token that's been replaced.
 
 ## Other rules
 Pieces
