@@ -1,29 +1,7 @@
 # Notes
 
 ## Open questions
-The brief is short, so these were decided without the owner.
-- **How long are goods held?** Until 90 days after the wedding, unless staff give another day.
-- **What if a couple is never home?** From the holding deadline they get a week to name a day, and
-  then the goods are sent anyway. Otherwise the deadline would free no shelf. If they'd booked a
-  day in that week and then drop it, the week begins again, once. So they can hold out for two.
-- **May staff act as a couple?** No route lets them, but they issue the couple's token, so they can
-  take one and consent with it. The couple would only see that their own had stopped working. Nor
-  is consent kept on record once it's used. The alternative is to mail tokens to the couple.
-- **May a couple jump the queue?** Yes. Pieces go to the sets that lack fewest, so a couple who choose
-  sets of one are served first, and can change the size afterward. A large set can wait past its
-  deadline. The alternative is to fix the size once a piece is held, or to put deadlines first.
-- **How do staff undo a slip?** They can't correct a giver's name or an arrival's quantity. Nor can
-  they list the accounts, to find one that a dismissed employee added.
-- **How large is the store?** The planner is one transaction. With 20,000 registries of 20 items that
-  takes over two seconds, and then it fails for as long as a couple change their days each second.
-  With 5,000 it gets through. A larger store would need it to plan in batches.
-- **Who gets a refund, and who pays for a dearer exchange?** The couple, as a credit or a debt with
-  the store. The service records amounts and moves no money.
-- **Can delivered pieces come back?** No. That's an ordinary shop return, outside this service.
-- **Is a set one product?** Yes, such as eight dinner plates. There are no mixed place settings.
-- **Is there one store?** Yes, with one holding room. Another store runs its own copy and database.
-- **May a couple infer how busy the store is?** Yes. Ids count up across all couples, so the gaps in
-  their own show how many deliveries or gifts others have had, though not whose.
+None.
 
 ## Rules that must always hold
 1. No gift goes missing. Every piece that was bought is on order, held, delivered, exchanged or
@@ -37,6 +15,13 @@ The brief is short, so these were decided without the owner.
 7. No other couple can see or change our registry, and nor can a token that's been replaced.
 
 ## Other rules
+The store
+- There's one store, with one holding room. Another store runs its own copy and database.
+- Refunds and exchanges are the couple's credit or debt with the store. The service records amounts
+  and moves no money.
+- Ids count up across all couples, so the gaps in their own show how many deliveries or gifts others
+  have had, though not whose.
+
 Pieces
 - A broken piece goes back on order under the same id, and its `times_broken` goes up.
 - Pieces that nobody is waiting for are spare. They go to the next purchase or replacement at once,
@@ -44,17 +29,23 @@ Pieces
 - Between sets that lack as many, the earlier deadline goes first. A set that guests haven't bought
   all of comes after those that they have, and those go by deadline alone. Then the item that was
   listed first goes first, and within an item, the piece that was ordered first.
+- A couple who choose sets of one are therefore served first, and may change the size afterward. A large
+  set can wait past its deadline.
 - A held piece is never moved to another couple to finish their set.
 - An exchange is one for one, into another item that the couple still want that many of. The old
   piece is credited at what was paid for it, and the new one is charged at today's price.
 - Guests can't buy more than is wanted, and a couple can't want fewer than are bought.
+- A delivered piece can't come back. That's an ordinary shop return, outside this service.
 
 Sets
+- A set is of one product, such as eight dinner plates. There are no mixed place settings.
 - Pieces that are already delivered count toward a set, so two more can finish a set of eight.
 - Consent ends when that item next ships, or when its set size changes.
-- Staff can't choose set sizes, consent or accept for a couple. They do issue the couple's token.
+- Staff can't choose set sizes, consent or accept for a couple. They do issue the couple's token, so
+  they could take one and act with it, and the couple's own would then stop working.
 
 Deliveries
+- The holding deadline is 90 days after the wedding, unless staff give another day.
 - A registry has one open delivery at a time. It takes whatever is ready when it ships.
 - "All arrived" means that the wedding day has passed and nothing is on order.
 - The room is crowded past 80% of its capacity, which starts at 10,000. Deliveries in the next two
@@ -68,6 +59,8 @@ Deliveries
 - From the deadline, a couple can't book, accept or decline. A booking they'd made stands. Without
   one, the service books their first day at home in the coming week, or else its last day, and moves
   that within the same week as their days change. Pieces that arrive later are sent in the same way.
+- If a couple drop a booking of their own in the week after the deadline, the week begins again,
+  once. So they can hold out for two, and then the goods are sent even if nobody is home.
 - Staff can put a deadline later, but never earlier. To postpone a wedding to within 90 days of the
   deadline, they have to give the deadline too, even if it's the same.
 
