@@ -1,7 +1,9 @@
 import keys { KeyChecks }
 import tasks
 import server/scenarios
-import ./scene { Pair, arrive, is_conflict, new_couple, new_product, staff, stock_of, with_server }
+import ./scene {
+  Pair, arrive, is_conflict, miscount_spares, new_couple, new_product, staff, stock_of, with_server,
+}
 
 with scenarios
 with Keys, KeyChecks = scene.fake_keys()
@@ -122,5 +124,45 @@ test "a rise in the price changes neither a replacement nor a refund" {
     expect ann.credit() == 0
     _ = ann.amend("refunds", [1])
     expect ann.credit() == 1000
+  })
+}
+
+// ## Miscounts
+
+test "an arrival of 60 that should have been 6 can be put right" {
+  with_server(() => {
+    ann = scene.set_up_eight_plates()
+    _ = arrive(plate, 60)
+    expect is_conflict(miscount_spares(plate, 53), "not_spare")
+    spares = miscount_spares(plate, 52)
+    expect spares.status() == 201 and spares.body == `{"spare":0}`
+    expect ann.amend("miscounts", [7, 8]).status() == 201
+
+    expect stock_of(plate).body
+      == `{"arrived":6,"spare":0,"on_order":2,"held":6,"delivered":0,"broken":0}`
+    pieces = ann.get("/pieces")
+    for at in [6, 7] {
+      expect pieces.text_at("items.{at}.state") == "on_order"
+      expect pieces.text_at("items.{at}.giver") == "Aunt Mya"
+      expect pieces.int_at("items.{at}.times_broken") == 0
+    }
+
+    expect ann.count("ready") == 0 and ann.credit() == 0
+    expect is_conflict(ann.amend("miscounts", [6, 7]), "not_held")
+    expect ann.get("/pieces").text_at("items.5.state") == "held"
+  })
+}
+
+test "a piece that never came takes a spare at once, and only staff can say so" {
+  with_server(() => {
+    ann = scene.set_up_eight_plates()
+    _ = arrive(plate, 10)
+    expect ann.amend("miscounts", [8]).json_at("shelving")
+      == `[{"product_id":1,"assigned":[{"registry_id":1,"item_id":1,"quantity":1}],"spare":1}]`
+    expect stock_of(plate).body
+      == `{"arrived":9,"spare":1,"on_order":0,"held":8,"delivered":0,"broken":0}`
+
+    expect ann.post("/miscounts", `{"piece_ids":[8]}`).status() == 403
+    expect ann.client.post("/products/1/miscounts", `{"quantity":1}`).status() == 403
   })
 }

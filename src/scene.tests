@@ -98,6 +98,19 @@ pub fn arrive(product_id: Int, quantity: Int) -> Reply {
   staff().post("/products/{product_id}/arrivals", json.object().put("quantity", quantity).finish())
 }
 
+pub fn miscount_spares(product_id: Int, quantity: Int) -> Reply {
+  staff().post("/products/{product_id}/miscounts", json.object().put("quantity", quantity).finish())
+}
+
+// A couple want one set of eight plates, which are product 1 and item 1. "Aunt Mya" has bought them
+// all, as gift 1 and pieces 1 to 8.
+pub fn set_up_eight_plates() -> Pair {
+  ann = new_couple("ann")
+  plates = ann.want(new_product("plate", price_cents: 1800), 8, set_size: 8)
+  expect ann.buy(plates, 8, giver: "Aunt Mya").status() == 201
+  ann
+}
+
 pub fn stock_of(product_id: Int) -> Reply { staff().get("/products/{product_id}/stock") }
 
 pub fn Pair.amend(self, kind: Str, piece_ids: List<Int>) -> Reply {
