@@ -4,7 +4,9 @@ import json { Json }
 import keys { KeyChecks }
 import time
 import server/scenarios { Reply, move_clock, wait }
-import ./scene { Pair, arrive, new_couple, new_product, replan, staff, stock_of, with_server }
+import ./scene {
+  Pair, arrive, miscount_spares, new_couple, new_product, replan, staff, stock_of, with_server,
+}
 
 with scenarios
 with Keys, KeyChecks = scene.fake_keys()
@@ -30,6 +32,8 @@ type PieceAction =
   | buy(Who, Ware, Few)
   | arrive(Ware, Few)
   | smash(Who, u8)
+  | miscount(Who, u8)
+  | miscount_spares(Ware, Few)
   | refund(Who, u8)
   | exchange(Who, u8)
   | choose_size(Who, Ware, Few)
@@ -38,7 +42,7 @@ type PieceAction =
 
 type PieceActions = List<PieceAction> where it.size <= 25
 
-data Piece { who: Who, ware: Ware, giver: Text, state: Text = "on_order" }
+data Piece { who: Who, ware: Ware, giver: Text, state: Text = "on_order", times_broken: Int = 0 }
 data Choice { set_size: Int = 3, consent: Int? = none }
 
 data Trip { reason: Text, status: Text, day: Int, made_on: Int, closed_on: Int? = none }
@@ -133,12 +137,21 @@ fn Books.drop_shelf(edit self, who: Who, couple: Pair) {
   for at, edit piece in @pieces {
     if piece.who != who or piece.state != "held" { continue }
     piece.state = "on_order"
+    piece.times_broken += 1
     @broken[Int(piece.ware)] += 1
     ids.push(at + 1)
   }
 
   expect couple.amend("breakages", ids).status() == if ids.is_empty() { 400 } else { 201 }
   for ware in Ware.all { _ = @share_out(ware) }
+}
+
+// Reports a piece as broken or miscounted, and returns whether it was there to be.
+fn Books.order_again(edit self, couple: Pair, at: Int, route: Str) -> Bool {
+  is_held = @pieces[at].state == "held"
+  expect verdict(couple.amend(route, [at + 1])) == if is_held { "ok" } else { "not_held" }
+  if is_held { @pieces[at].state = "on_order" }
+  is_held
 }
 
 // Refunds or exchanges a piece.
@@ -173,13 +186,20 @@ fn Books.act_on_pieces(edit self, couples: [Pair], action: PieceAction) {
     :arrive(ware, quantity) => @arrive(ware, quantity)
     :smash(who, choice) => {
       at = @pick(who, choice)
-      is_held = @pieces[at].state == "held"
-      expect couples[Int(who)].amend("breakages", [at + 1]).status()
-        == if is_held { 201 } else { 409 }
-      if is_held {
-        @pieces[at].state = "on_order"
+      if @order_again(couples[Int(who)], at, "breakages") {
+        @pieces[at].times_broken += 1
         @broken[Int(@pieces[at].ware)] += 1
       }
+    }
+    :miscount(who, choice) => {
+      at = @pick(who, choice)
+      if @order_again(couples[Int(who)], at, "miscounts") { @arrived[Int(@pieces[at].ware)] -= 1 }
+    }
+    :miscount_spares(ware, quantity) => {
+      is_spare = quantity <= @spare(ware)
+      expect verdict(miscount_spares(Int(ware) + 1, quantity))
+        == if is_spare { "ok" } else { "not_spare" }
+      if is_spare { @arrived[Int(ware)] -= quantity }
     }
     :refund(who, choice) => @give_up(who, couples[Int(who)], @pick(who, choice), is_exchange: false)
     :exchange(who, choice) =>
@@ -454,7 +474,7 @@ fn Books.act(edit self, couples: [Pair], action: Action) {
 // ## Comparing
 
 data Planned is Json { reason: Text, status: Text, day: Text }
-data Listed is Json { id: Int, item_id: Int, giver: Text, state: Text }
+data Listed is Json { id: Int, item_id: Int, giver: Text, state: Text, times_broken: Int }
 
 fn Books.compare(self, couples: [Pair]) {
   for who in Who.all {
@@ -462,8 +482,8 @@ fn Books.compare(self, couples: [Pair]) {
     expect listed.size == @pieces.count(piece => piece.who == who)
     for shown in listed {
       piece = @pieces[shown.id - 1]
-      expect (shown.item_id, shown.giver, shown.state)
-        == (item_at(who, piece.ware) + 1, piece.giver, piece.state)
+      expect (shown.item_id, shown.giver, shown.state, shown.times_broken)
+        == (item_at(who, piece.ware) + 1, piece.giver, piece.state, piece.times_broken)
     }
 
     expect couples[Int(who)].credit() == @credit[Int(who)]
@@ -483,7 +503,14 @@ fn Books.compare(self, couples: [Pair]) {
   expect staff().get("/room").int_at("used") == @used_space()
 
   for ware in Ware.all {
-    spare = stock_of(Int(ware) + 1).int_at("spare")
+    stock = stock_of(Int(ware) + 1)
+    expect stock.int_at("arrived") == @arrived[Int(ware)]
+    expect stock.int_at("broken") == @broken[Int(ware)]
+    for state in ["on_order", "held", "delivered"] {
+      expect stock.int_at(state) == Who.all.sum(who => @count(who, ware, state))
+    }
+
+    spare = stock.int_at("spare")
     expect spare == @spare(ware)
     expect spare == 0 or Who.all.all(who => @count(who, ware, "on_order") == 0)
   }
