@@ -13,6 +13,8 @@ None.
    possible are finished. None sits spare while somebody waits.
 6. Before the holding deadline, a delivery only comes on a day when we're home and that we agreed to.
 7. No other couple can see or change our registry, and nor can a token that's been replaced.
+8. What has arrived of a product is what's spare, broken, held or delivered.
+9. Putting a slip right never loses a piece, and costs us nothing.
 
 ## Other rules
 The store
@@ -24,6 +26,8 @@ The store
 
 Pieces
 - A broken piece goes back on order under the same id, and its `times_broken` goes up.
+- A miscount says that some spares or held pieces never came. It's handled as a breakage is, except
+  that `arrived` goes down, and `broken` and `times_broken` don't change.
 - Pieces that nobody is waiting for are spare. They go to the next purchase or replacement at once,
   and don't count toward the room's use. A held piece that's exchanged or refunded becomes one.
 - Between sets that lack as many, the earlier deadline goes first. A set that guests haven't bought

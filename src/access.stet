@@ -126,6 +126,13 @@ pub fn breakages_for_staff(_: Employee) -> sql.Writable<Breakages, sql.Everyone>
   Breakages.rows()
 }
 
+pub type Miscounts {}
+Miscounts is tables.Shared { name = "miscount" }
+
+pub fn miscounts_for_staff(_: Employee) -> sql.Writable<Miscounts, sql.Everyone> {
+  Miscounts.rows()
+}
+
 // This table has one row.
 pub type Rooms {}
 Rooms is tables.Shared { name = "room" }

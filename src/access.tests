@@ -17,9 +17,10 @@ fn set_up_couple(name: Str) -> Customer {
   (plate, cup) = (new_product("plate {number}"), new_product("cup {number}"))
   (plates, cups) = (couple.want(plate, 9, set_size: 2), couple.want(cup, 4, set_size: 2))
   _ = couple.buy(plates, 8, giver: "The aunt of {name}")
-  _ = arrive(plate, 4)
+  _ = arrive(plate, 5)
 
   first = couple.get("/pieces").int_at("items.0.id")
+  _ = couple.amend("miscounts", [first + 4])
   _ = couple.amend("breakages", [first, first + 1])
   _ = couple.exchange([first + 6, first + 7], cups)
   _ = couple.amend("refunds", [first + 4, first + 5])
@@ -43,6 +44,7 @@ fn set_up_couple(name: Str) -> Customer {
       "PATCH /registries/:registry_id",
       "POST /registries/:registry_id/gifts",
       "/registries/:registry_id/breakages",
+      "/registries/:registry_id/miscounts",
       "/registries/:registry_id/exchanges",
       "/registries/:registry_id/refunds",
       "/registries/:registry_id/deliveries/:delivery_id/ship",

@@ -9,6 +9,7 @@ import ./pieces { PieceIds, Shelving }
 
 pub fn add_routes(edit router: http.Router<Login>) {
   router.change("POST /registries/:registry_id/breakages", record_breakage)
+  router.change("POST /registries/:registry_id/miscounts", record_miscount)
   router.change("POST /registries/:registry_id/exchanges", record_exchange)
   router.change("POST /registries/:registry_id/refunds", record_refund)
   router.query("GET /registries/:registry_id/credit", show_credit)
@@ -18,7 +19,11 @@ data Chosen is Json { piece_ids: PieceIds }
 data Amended is Json { shelving: List<Shelving> }
 
 fn record_breakage(clerk: Clerk, edit tx: Tx, chosen: Chosen) -> Created<Amended> {
-  Created(Amended { shelving: pieces.replace_broken(edit tx, clerk, chosen.piece_ids) })
+  Created(Amended { shelving: pieces.replace_lost(edit tx, clerk, chosen.piece_ids, :broken) })
+}
+
+fn record_miscount(clerk: Clerk, edit tx: Tx, chosen: Chosen) -> Created<Amended> {
+  Created(Amended { shelving: pieces.replace_lost(edit tx, clerk, chosen.piece_ids, :miscounted) })
 }
 
 data Exchange is Json { piece_ids: PieceIds, item_id: Int }

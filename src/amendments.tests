@@ -166,3 +166,28 @@ test "a piece that never came takes a spare at once, and only staff can say so" 
     expect ann.client.post("/products/1/miscounts", `{"quantity":1}`).status() == 403
   })
 }
+
+test "a miscount is refused just as a breakage is" {
+  with_server(() => {
+    (ann, bo) = (set_up_ann(), new_couple("bo"))
+    for (couple, ids) in [(ann, [1, 1]), (ann, [1, 99]), (bo, [1, 2])] {
+      expect couple.amend("miscounts", ids).body == couple.amend("breakages", ids).body
+    }
+
+    expect ann.amend("miscounts", []).status() == 400
+    expect miscount_spares(plate, each(0, 10_001)).status() == 400
+    expect miscount_spares(99, 1).status() == 404
+    expect ann.count("held") == 2 and stock_of(plate).int_at("arrived") == 2
+  })
+}
+
+test "tills that put the same slip right at once only take it off once" {
+  with_server(() => {
+    ann = scene.set_up_eight_plates()
+    _ = arrive(plate, 60)
+    expect tasks.map_index(3, _ => miscount_spares(plate, 52).status()).sorted() == [201, 409, 409]
+    expect tasks.map_index(3, _ => ann.amend("miscounts", [7, 8]).status()).sorted()
+      == [201, 409, 409]
+    expect stock_of(plate).int_at("arrived") == 6
+  })
+}

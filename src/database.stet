@@ -443,6 +443,50 @@ pub Migrations is db.Schema {
           check (id <> 1 or token_hash is null)
         """,
     ).ignorable(),
+
+    // A miscount is a piece that was counted in and never came. It's kept as a breakage is, and is
+    // the one other way for a held piece to go back on order. An older build would count it as
+    // having arrived.
+    db.step(
+      "create_miscount",
+      """
+        create table miscount (
+          id bigserial primary key,
+          product_id bigint not null references product,
+          piece_id bigint references piece,  -- null for a spare
+          found_at timestamptz not null default now());
+        create index miscount_by_product on miscount (product_id);
+        create index miscount_by_piece on miscount (piece_id);
+        alter table piece add times_miscounted bigint not null default 0
+        """,
+    ).block_rollback(),
+    db.step("balance_miscounts", balance_miscounts),
+    db_rules.on_update("miscount_is_final", "miscount", "false"),
+    db_rules.on_delete("miscount_is_kept", "miscount", "false"),
+    db_rules.on_insert(
+      "miscount_is_of_its_product",
+      "miscount",
+      """
+        new.piece_id is null or new.product_id = (
+          select item.product_id from piece join item on item.id = piece.item_id
+          where piece.id = new.piece_id)
+        """,
+    ),
+    db_rules.on_insert("piece_starts_unmiscounted", "piece", "new.times_miscounted = 0"),
+    db_rules.always(
+      "piece_counts_its_miscounts",
+      "piece",
+      "times_miscounted = (select count(*) from miscount where piece_id = piece.id)",
+    ),
+    db_rules.on_update(
+      "lost_piece_is_reordered",
+      "piece",
+      """
+        new.times_broken + new.times_miscounted = old.times_broken + old.times_miscounted
+          + (old.state = 'held' and new.state = 'on_order')::int
+        """,
+    ),
+    db_rules.drop("broken_piece_is_reordered"),
   ]
 }
 
@@ -454,3 +498,4 @@ const order_takes_a_spare: Literal = """
   """
 
 const balance_stock: Sql = embed "balance_stock.sql"
+const balance_miscounts: Sql = embed "balance_miscounts.sql"

@@ -265,19 +265,21 @@ fn record_breakage(piece_id: Int, product_id: Int = 1) -> sql.Statement {
   "insert into breakage (product_id, piece_id) values ({product_id}, {piece_id})"
 }
 
+fn break_spare() -> sql.Statement { "insert into breakage (product_id) values (1)" }
+
 fn move_first(state: Str, breakages: Int) -> sql.Statement {
   "update piece set state = {state}, times_broken = times_broken + {breakages} where id = 1"
 }
 
-test "the database puts a piece back on order, at its old price, just when it's broken" {
+test "the database puts a piece back on order, at its old price, when it's broken" {
   with_server(() => {
     (ann, cup) = (set_up_bookings().0, new_product("cup"))
     (reorder, record) = (move_first("on_order", breakages: 1), record_breakage(1))
-    expect_refused("broken_piece_is_reordered", [move_first("on_order", breakages: 0)])
+    expect_refused("lost_piece_is_reordered", [move_first("on_order", breakages: 0), break_spare()])
     expect_refused("piece_counts_its_breakages", [reorder])
     expect_refused("piece_counts_its_breakages", [record])
     expect_refused("piece_counts_its_breakages", [reorder, record_breakage(2)])
-    expect_refused("broken_piece_is_reordered", [move_first("refunded", breakages: 1), record])
+    expect_refused("lost_piece_is_reordered", [move_first("refunded", breakages: 1), record])
     expect_refused("breakage_is_of_its_product", [reorder, record_breakage(1, cup)])
     expect_refused("piece_keeps_its_giver", [
       "update piece set state = 'on_order', times_broken = 1, price_cents = 2000 where id = 1",
@@ -324,15 +326,59 @@ test "the database won't let a piece come from nowhere, or vanish from the stock
     ])
     expect outcome([record_arrival(3), hold, add_spares(2)]) == "saved"
 
-    break_spare: sql.Statement = "insert into breakage (product_id) values (1)"
     expect_refused("stock_adds_up", [refund])
     expect_refused("stock_adds_up", [add_spares(-1)])
-    expect_refused("stock_adds_up", [break_spare])
-    expect outcome([break_spare, add_spares(-1), refund, add_spares(1)]) == "saved"
+    expect_refused("stock_adds_up", [break_spare()])
+    expect outcome([break_spare(), add_spares(-1), refund, add_spares(1)]) == "saved"
 
     expect_refused("arrival_is_final", ["update arrival set quantity = 1"])
     expect_refused("arrival_is_kept", ["delete from arrival"])
     expect_refused("breakage_is_kept", ["delete from breakage"])
+  })
+}
+
+fn record_miscount(piece_id: Int?, product_id: Int = 1) -> sql.Statement {
+  "insert into miscount (product_id, piece_id) values ({product_id}, {piece_id})"
+}
+
+fn miscount_first(state: Str) -> sql.Statement {
+  "update piece set state = {state}, times_miscounted = times_miscounted + 1 where id = 1"
+}
+
+test "the database puts a miscounted piece back on order, and keeps the miscount" {
+  with_server(() => {
+    (ann, cup) = (set_up_bookings().0, new_product("cup"))
+    (reorder, record) = (miscount_first("on_order"), record_miscount(1))
+
+    // Each of these balances the stock, since that rule would be reported first.
+    expect_refused("piece_counts_its_miscounts", [reorder, record_miscount(none)])
+    expect_refused("piece_counts_its_miscounts", [record, record_arrival(1)])
+    expect_refused("piece_counts_its_miscounts", [reorder, record_miscount(2)])
+    expect_refused("piece_counts_its_breakages", [move_first("on_order", breakages: 1), record])
+    expect_refused("lost_piece_is_reordered", [miscount_first("refunded"), record])
+    expect_refused("miscount_is_of_its_product", [
+      reorder,
+      record_miscount(none),
+      record_miscount(1, cup),
+      record_arrival(1, cup),
+    ])
+    expect_refused("piece_starts_unmiscounted", [
+      add_gift(1),
+      """
+        insert into piece (id, registry_id, item_id, gift_id, price_cents, state, times_miscounted)
+        values (99, 1, 1, 9, 1000, 'on_order', 1)
+        """,
+      record_miscount(99),
+      record_arrival(1),
+    ])
+    expect outcome([reorder, record]) == "saved" and ann.credit() == 0
+
+    _ = arrive(cup, 2)
+    expect_refused("stock_adds_up", [record_miscount(none, cup)])
+    expect_refused("stock_adds_up", [record_miscount(none, cup), add_spares(-2, cup)])
+    expect outcome([record_miscount(none, cup), add_spares(-1, cup)]) == "saved"
+    expect_refused("miscount_is_final", ["update miscount set product_id = 1"])
+    expect_refused("miscount_is_kept", ["delete from miscount where piece_id is null"])
   })
 }
 

@@ -23,7 +23,19 @@ pub fn with_server(settings: [Str] = [], scene: fn()) {
 
 // The database starts as an older build left it, and the server runs the rest of the migrations.
 pub fn with_upgraded_server(steps_run: Size, rows: Sql, scene: fn()) {
-  test_db.run(main.main, database.Migrations.steps[..steps_run], inserts: [rows], scene)
+  test_db.run(
+    main.main,
+    database.Migrations.steps[..steps_run],
+    autostart: false,
+    inserts: [rows],
+    () => {
+      start([])
+
+      // On the simulated network, that can take longer than the 10 s that `run` waits.
+      expect scenarios.becomes_true(30s, () => anonymous().get("/healthz").end is :status(200))
+      scene()
+    },
+  )
 }
 
 pub fn with_token(name: Str, token: Str) -> TestClient {

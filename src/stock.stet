@@ -11,6 +11,7 @@ import ./pieces { Shelving }
 pub fn add_routes(edit router: http.Router<Login>) {
   router.change("POST /products/:product_id/arrivals", record_arrival)
   router.change("POST /products/:product_id/breakages", record_broken_spares)
+  router.change("POST /products/:product_id/miscounts", record_miscounted_spares)
   router.query("GET /products/:product_id/stock", show_stock)
 }
 
@@ -39,7 +40,18 @@ fn record_broken_spares(
   product_id: Int,
   batch: Batch,
 ) -> Created<Left> {
-  Created(Left { spare: pieces.break_spares(edit tx, staff, product_id, batch.quantity) })
+  Created(Left { spare: pieces.lose_spares(edit tx, staff, product_id, batch.quantity, :broken) })
+}
+
+fn record_miscounted_spares(
+  staff: Employee,
+  edit tx: Tx,
+  product_id: Int,
+  batch: Batch,
+) -> Created<Left> {
+  Created(Left {
+    spare: pieces.lose_spares(edit tx, staff, product_id, batch.quantity, :miscounted),
+  })
 }
 
 // `on_order` is what the supplier still has to send. The other counts add up to `arrived`.
@@ -56,7 +68,9 @@ fn show_stock(staff: Employee, edit tx: Tx, product_id: Int) -> Stock {
   error.found(tx.one<Stock>("""
     select spare, counted.*,
       (select coalesce(sum(quantity), 0)::int8 from {access.arrivals_for_staff(staff)}
-        where product_id = {product_id}) as arrived,
+        where product_id = {product_id})
+        - (select count(*) from {access.miscounts_for_staff(staff)}
+          where product_id = {product_id}) as arrived,
       (select count(*) from {access.breakages_for_staff(staff)}
         where product_id = {product_id}) as broken
     from {access.products()}, (

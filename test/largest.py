@@ -19,6 +19,7 @@ with server():
 
     spread = list(range(1, ITEMS * EACH, EACH // 2))
     call("POST", f"{path}/breakages", {"piece_ids": spread})
+    call("POST", f"{path}/miscounts", {"piece_ids": spread})
     call("POST", f"{path}/refunds", {"piece_ids": spread})
     assert len(call("GET", f"{path}/items")["items"]) == ITEMS
     assert len(call("GET", f"{path}/pieces?state=refunded")["items"]) == 1000
@@ -39,3 +40,6 @@ with server():
     assert call("POST", f"/products/{cup}/arrivals", {"quantity": 10_000})["spare"] == 0
     call("POST", f"/products/{cup}/arrivals", {"quantity": 10_000})
     assert call("POST", f"/products/{cup}/breakages", {"quantity": 10_000})["spare"] == 0
+    call("POST", f"/products/{cup}/arrivals", {"quantity": 10_000})
+    assert call("POST", f"/products/{cup}/miscounts", {"quantity": 10_000})["spare"] == 0
+    assert call("GET", f"/products/{cup}/stock")["arrived"] == 20_000
