@@ -44,3 +44,23 @@ test "guests can't buy more than is wanted, even at two tills at once" {
     expect ann.patch("/items/{plates}", `{"wanted":6}`).status() == 200
   })
 }
+
+test "staff correct a giver on all of a gift's pieces, and the earlier names are kept" {
+  with_server(() => {
+    ann = scene.set_up_eight_plates()
+    expect ann.exchange([8], ann.want(new_product("cup"), 1, set_size: 1)).status() == 201
+    for giver in ["Aunt May", "Aunt May", "May Lee"] {
+      corrected = ann.correct_giver(1, giver)
+      expect corrected.status() == 200 and corrected.body == ann.get("/gifts").json_at("items.0")
+    }
+
+    expect ann.correct_giver(1, " ").status() == 400
+    expect ann.patch("/gifts/1", `{"giver":"Us"}`).status() == 403
+    expect new_couple("bo").correct_giver(1, "Bo's aunt").status() == 404
+
+    pieces = ann.get("/pieces")
+    expect pieces.int_at("items.size") == 9
+    for at in 0..9 { expect pieces.text_at("items.{at}.giver") == "May Lee" }
+    expect ann.get("/gifts").json_at("items.0.former_givers") == `["Aunt Mya","Aunt May"]`
+  })
+}

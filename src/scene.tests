@@ -103,6 +103,10 @@ pub fn Pair.buy(self, item_id: Int, quantity: Int, giver: Str = "Aunt May") -> R
   @post_as_staff("/gifts", body.finish())
 }
 
+pub fn Pair.correct_giver(self, gift_id: Int, giver: Str) -> Reply {
+  staff().patch("{@path}/gifts/{gift_id}", json.object().put("giver", giver).finish())
+}
+
 // Returns one of the counts of the registry's first item, such as "held".
 pub fn Pair.count(self, name: Str) -> Int { @get("/items").int_at("items.0.{name}") }
 
