@@ -36,20 +36,24 @@ type PieceAction =
   | miscount_spares(Ware, Few)
   | refund(Who, u8)
   | exchange(Who, u8)
+  | correct_giver(Who, u8, Few)  // of the gift that a piece is from
   | choose_size(Who, Ware, Few)
   | consent(Who, Ware, Few)
   | ship(Who)
 
 type PieceActions = List<PieceAction> where it.size <= 25
 
-data Piece { who: Who, ware: Ware, giver: Text, state: Text = "on_order", times_broken: Int = 0 }
+// A gift's `names` are all that its giver has had, the current one last.
+data Gift { who: Who, names: List<Text> }
+data Piece { who: Who, ware: Ware, gift_id: Int, state: Text = "on_order", times_broken: Int = 0 }
 data Choice { set_size: Int = 3, consent: Int? = none }
 
 data Trip { reason: Text, status: Text, day: Int, made_on: Int, closed_on: Int? = none }
 data Diary { deadline: Int, home_days: List<Int> = [], trips: List<Trip> = [] }
 
-// A piece's id is one more than its position.
+// A gift's or a piece's id is one more than its position.
 data Books {
+  gifts: List<Gift> = [],
   pieces: List<Piece> = [],
   choices: [Choice; 6] = [Choice {}; 6],
   arrived: [Int; 2] = [0; 2],
@@ -69,6 +73,10 @@ fn Books.count(self, who: Who, ware: Ware, state: Str) -> Int {
 fn Books.pick(self, who: Who, choice: u8) -> Int {
   own = List.filled_by(@pieces.size, at => at).filter(at => @pieces[at].who == who)
   own[Int(choice) % own.size]
+}
+
+fn Books.giver(self, gift_id: Int) -> Text {
+  @gifts[gift_id - 1].names.last() else panic("a gift is bought with a name")
 }
 
 fn Books.spare(self, ware: Ware) -> Int {
@@ -171,7 +179,7 @@ fn Books.give_up(edit self, who: Who, couple: Pair, at: Int, is_exchange: Bool) 
   @pieces[at].state = if is_exchange { "exchanged" } else { "refunded" }
   @credit[Int(who)] += piece.ware.cents
   if is_exchange {
-    @pieces.push(Piece { who, ware: other, giver: piece.giver })
+    @pieces.push(Piece { who, ware: other, gift_id: piece.gift_id })
     @credit[Int(who)] -= other.cents
   }
 }
@@ -181,7 +189,8 @@ fn Books.act_on_pieces(edit self, couples: [Pair], action: PieceAction) {
     :buy(who, ware, quantity) => {
       giver = "Guest {@pieces.size}"
       expect couples[Int(who)].buy(item_at(who, ware) + 1, quantity, giver).status() == 201
-      for _ in 0..quantity { @pieces.push(Piece { who, ware, giver }) }
+      @gifts.push(Gift { who, names: [giver] })
+      for _ in 0..quantity { @pieces.push(Piece { who, ware, gift_id: @gifts.size }) }
     }
     :arrive(ware, quantity) => @arrive(ware, quantity)
     :smash(who, choice) => {
@@ -204,6 +213,12 @@ fn Books.act_on_pieces(edit self, couples: [Pair], action: PieceAction) {
     :refund(who, choice) => @give_up(who, couples[Int(who)], @pick(who, choice), is_exchange: false)
     :exchange(who, choice) =>
       @give_up(who, couples[Int(who)], @pick(who, choice), is_exchange: true)
+    :correct_giver(who, choice, number) => {
+      // The first gift is from "Guest 0", and the names are few, so some change nothing.
+      (gift_id, giver) = (@pieces[@pick(who, choice)].gift_id, "Guest {number / 2}")
+      expect couples[Int(who)].correct_giver(gift_id, giver).status() == 200
+      if giver != @giver(gift_id) { @gifts[gift_id - 1].names.push(giver) }
+    }
     :choose_size(who, ware, set_size) => {
       at = item_at(who, ware)
       body = json.object().put("set_size", set_size).finish()
@@ -474,6 +489,7 @@ fn Books.act(edit self, couples: [Pair], action: Action) {
 // ## Comparing
 
 data Planned is Json { reason: Text, status: Text, day: Text }
+data Given is Json { giver: Text, former_givers: List<Text> }
 data Listed is Json { id: Int, item_id: Int, giver: Text, state: Text, times_broken: Int }
 
 fn Books.compare(self, couples: [Pair]) {
@@ -483,8 +499,12 @@ fn Books.compare(self, couples: [Pair]) {
     for shown in listed {
       piece = @pieces[shown.id - 1]
       expect (shown.item_id, shown.giver, shown.state, shown.times_broken)
-        == (item_at(who, piece.ware) + 1, piece.giver, piece.state, piece.times_broken)
+        == (item_at(who, piece.ware) + 1, @giver(piece.gift_id), piece.state, piece.times_broken)
     }
+
+    gifts = json.decode<List<Given>>(couples[Int(who)].get("/gifts").json_at("items"))
+    expect gifts.map(gift => gift.former_givers + [gift.giver])
+      == @gifts.filter(gift => gift.who == who).map(gift => gift.names)
 
     expect couples[Int(who)].credit() == @credit[Int(who)]
     items = couples[Int(who)].get("/items")
