@@ -14,7 +14,7 @@ None.
 6. Before the holding deadline, a delivery only comes on a day when we're home and that we agreed to.
 7. No other couple can see or change our registry, and nor can a token that's been replaced.
 8. What has arrived of a product is what's spare, broken, held or delivered.
-9. Putting a slip right never loses a piece, and costs us nothing.
+9. Putting a slip right never loses a piece or a giver's earlier name, and costs us nothing.
 
 ## Other rules
 The store
@@ -38,6 +38,8 @@ Pieces
 - A held piece is never moved to another couple to finish their set.
 - An exchange is one for one, into another item that the couple still want that many of. The old
   piece is credited at what was paid for it, and the new one is charged at today's price.
+- Staff can correct a gift's giver, and nothing else about it. All of its pieces then show the new
+  name. `former_givers` has the earlier ones, oldest first, and sending the current name adds nothing.
 - Guests can't buy more than is wanted, and a couple can't want fewer than are bought.
 - A delivered piece can't come back. That's an ordinary shop return, outside this service.
 

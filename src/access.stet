@@ -254,6 +254,11 @@ pub fn items_to_ship(clerk: Clerk) -> sql.Writable<Items, sql.Everyone> {
 pub type Gifts {}
 Gifts is tables.Shared { name = "gift" }
 
+pub Gifts is row_ids.Table {
+  Key = Int
+  fn column() -> row_ids.Column { Gifts.whole().ids_in("id") }
+}
+
 pub fn gifts(party: Party) -> sql.Rows<Gifts> {
   Gifts.rows().where("registry_id = {party.registry.id}").read_only()
 }

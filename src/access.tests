@@ -43,6 +43,7 @@ fn set_up_couple(name: Str) -> Customer {
       "POST /registries",
       "PATCH /registries/:registry_id",
       "POST /registries/:registry_id/gifts",
+      "/registries/:registry_id/gifts/:gift_id",
       "/registries/:registry_id/breakages",
       "/registries/:registry_id/miscounts",
       "/registries/:registry_id/exchanges",

@@ -487,6 +487,30 @@ pub Migrations is db.Schema {
         """,
     ),
     db_rules.drop("broken_piece_is_reordered"),
+
+    // Only a gift's giver can change, and each name that it had is kept.
+    db.step(
+      "add_former_givers",
+      "alter table gift add former_givers text[] not null default array[]::text[]",
+    ),
+    db_rules.on_insert("gift_starts_uncorrected", "gift", "cardinality(new.former_givers) = 0"),
+    db_rules.on_update(
+      "gift_keeps_its_former_givers",
+      "gift",
+      """
+        new.former_givers = case when new.giver = old.giver then old.former_givers
+          else array_append(old.former_givers, old.giver) end
+        """,
+    ),
+    db_rules.on_update(
+      "gift_is_final_but_for_its_giver",
+      "gift",
+      """
+        (new.id, new.registry_id, new.item_id, new.quantity, new.message, new.bought_at)
+          = (old.id, old.registry_id, old.item_id, old.quantity, old.message, old.bought_at)
+        """,
+    ),
+    db_rules.drop("gift_is_final"),
   ]
 }
 

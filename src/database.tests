@@ -49,12 +49,35 @@ test "the database won't lose a piece or its giver" {
         values (1, 1, 2, 0, 'on_order', 1)
         """,
     ])
-    expect_refused("gift_is_final", ["update gift set giver = 'Nobody'"])
+    expect_refused("gift_keeps_its_former_givers", ["update gift set giver = 'Nobody'"])
     expect_refused("gift_has_its_pieces", [
       "insert into gift (registry_id, item_id, quantity, giver, message) values (1, 1, 1, 'Jo', '')",
     ])
     expect outcome(["update piece set state = 'refunded' where id = 1"]) == "saved"
     expect_refused("piece_only_moves_in_order", ["update piece set state = 'held' where id = 1"])
+  })
+}
+
+test "the database only lets a gift's giver change, and keeps each earlier name" {
+  with_server(() => {
+    _ = scene.set_up_eight_plates()
+    expect outcome(["update gift set giver = 'May', former_givers = array['Aunt Mya']"]) == "saved"
+    for names in [`{}`, `{May}`, `{May,"Aunt Mya"}`, `{"Aunt Mya"}`] {
+      expect_refused("gift_keeps_its_former_givers", [
+        "update gift set giver = 'Jo', former_givers = {names}::text::text[]",
+      ])
+    }
+
+    expect_refused("gift_keeps_its_former_givers", ["update gift set former_givers = array['Jo']"])
+    expect_refused("gift_is_final_but_for_its_giver", ["update gift set message = 'Love'"])
+    expect_refused("gift_is_final_but_for_its_giver", ["update gift set bought_at = '2027-01-01'"])
+    expect_refused("gift_starts_uncorrected", [
+      """
+        insert into gift (id, registry_id, item_id, quantity, giver, message, former_givers)
+        values (9, 1, 1, 1, 'Jo', '', array['Al'])
+        """,
+      add_piece(gift_id: 9, 1),
+    ])
   })
 }
 
@@ -422,6 +445,8 @@ test "the first release's rows are counted, and can go on being broken and shipp
     expect ann.amend("breakages", [3]).status() == 201
     expect ann.get("/pieces").int_at("items.2.times_broken") == 3
     expect ann.ship(2).status() == 200 and ann.count("delivered") == 4
+    expect ann.get("/gifts").json_at("items.0.former_givers") == "[]"
+    expect ann.correct_giver(1, "Mae").json_at("former_givers") == `["May"]`
   })
 }
 

@@ -1,17 +1,20 @@
 // Staff record what guests buy, and the couple see who gave each piece.
+import error
 import json { Json }
 import sql { Row }
 import server/db { Page, Tx }
 import server/http { Created }
 import server/owned
 import server/row
+import server/row_ids { Id }
 import server/verbs { Verbs }
-import ./access { Clerk, Login, Party }
+import ./access { Clerk, Gifts, Login, Party }
 import ./pieces { Shelving, State }
 import ./sets
 
 pub fn add_routes(edit router: http.Router<Login>) {
   router.change("POST /registries/:registry_id/gifts", record_purchase)
+  router.change("PATCH /registries/:registry_id/gifts/:gift_id", correct_giver)
   router.query("GET /registries/:registry_id/gifts", list_gifts)
   router.query("GET /registries/:registry_id/pieces", list_pieces)
 }
@@ -34,12 +37,27 @@ fn record_purchase(clerk: Clerk, edit tx: Tx, new: Purchase) -> Created<Recorded
 }
 
 data Gift is Json, Row {
-  id: Int,
+  id: Id<Gifts>,
   item_id: Int,
   quantity: Int,
   giver: Text,
+  former_givers: List<Text>,  // oldest first
   message: Text,
   bought_at: Moment,
+}
+
+data Correction is Json { giver: Giver }
+
+// A piece shows its gift's giver, so this corrects them all.
+fn correct_giver(clerk: Clerk, edit tx: Tx, gift_id: Int, patch: http.Patch<Correction>) -> Gift {
+  gifts = access.gifts_for_clerk(clerk)
+  was = error.found(tx.find<Gift>(gifts, gift_id))
+  Correction { giver } = patch.applied_to(Correction { giver: was.giver })
+  if giver == was.giver { return was }
+
+  gift = Gift { ..was, giver, former_givers: was.former_givers + [was.giver] }
+  tx.save(gifts, was, gift)
+  gift
 }
 
 fn list_gifts(party: Party, edit tx: Tx, paging: owned.Wanted<100>) -> Page<Gift> {

@@ -1,7 +1,8 @@
+import json
 import keys { KeyChecks }
 import tasks
 import server/scenarios
-import ./scene { is_conflict, new_couple, new_product, with_server }
+import ./scene { is_conflict, new_couple, new_product, staff, with_server }
 
 with scenarios
 with Keys, KeyChecks = scene.fake_keys()
@@ -62,5 +63,31 @@ test "staff correct a giver on all of a gift's pieces, and the earlier names are
     expect pieces.int_at("items.size") == 9
     for at in 0..9 { expect pieces.text_at("items.{at}.giver") == "May Lee" }
     expect ann.get("/gifts").json_at("items.0.former_givers") == `["Aunt Mya","Aunt May"]`
+  })
+}
+
+test "nothing else about a gift can change" {
+  with_server(() => {
+    ann = scene.set_up_eight_plates()
+    before = ann.get("/gifts").json_at("items.0")
+    for body in [`{"giver":null}`, `{"giver":"Jo","quantity":1}`, `{"former_givers":["Jo"]}`] {
+      expect staff().patch("{ann.path}/gifts/1", body).status() == 400
+    }
+
+    expect ann.correct_giver(1, "x".repeat(201)).status() == 400
+    expect staff().patch("{ann.path}/gifts/1", `{}`).body == before
+  })
+}
+
+test "no name is lost when several tills correct a giver at once, however it's spelled" {
+  with_server(() => {
+    ann = scene.set_up_eight_plates()
+    givers: List<Text> = ["NULL", `"May", {Al} \ Jo`, " Zoë "]
+    expect tasks.map(givers, giver => ann.correct_giver(1, giver).status()) == [200, 200, 200]
+
+    gifts = ann.get("/gifts")
+    names = json.decode<List<Text>>(gifts.json_at("items.0.former_givers"))
+      + [gifts.text_at("items.0.giver")]
+    expect names[0] == "Aunt Mya" and names[1..].sorted() == givers.sorted()
   })
 }
