@@ -76,3 +76,22 @@ test "no route serves a token that was replaced while the request was arriving" 
     expect routes.size > 30 and served.filter_map(route => route) == []
   })
 }
+
+test "staff can find an account that somebody added before they were dismissed" {
+  with_server(() => {
+    eve = new_account("Eve", role: "staff")
+    _ = scene.add_account(eve.client, "Till 2", role: "staff")
+    listed = staff().get("/accounts")
+    expect listed.int_at("items.size") == 3
+    expect listed.json_at("items.0") == `{"id":1,"name":"admin","role":"staff"}`
+    expect listed.json_at("items.1")
+      == `{"id":2,"name":"Eve","role":"staff","added_by":1,"token_issued_by":1}`
+    expect listed.json_at("items.2")
+      == `{"id":3,"name":"Till 2","role":"staff","added_by":2,"token_issued_by":2}`
+
+    expect staff().post("/accounts/3/token", "").status() == 201
+    expect staff().get("/accounts").json_at("items.2")
+      == `{"id":3,"name":"Till 2","role":"staff","added_by":2,"token_issued_by":1}`
+    expect new_account("ann").client.get("/accounts").status() == 403
+  })
+}

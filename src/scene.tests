@@ -46,14 +46,12 @@ pub fn staff() -> TestClient { with_token("admin", admin_token) }
 
 pub data Account { id: Int, client: TestClient }
 
-pub fn new_account(name: Str, role: Str = "couple") -> Account {
-  id = staff()
-    .post("/accounts", json.object().put("name", name).put("role", role).finish())
-    .int_at("id")
-  Account {
-    id,
-    client: with_token(name, staff().post("/accounts/{id}/token", "").text_at("token")),
-  }
+pub fn new_account(name: Str, role: Str = "couple") -> Account { add_account(staff(), name, role) }
+
+// `by` adds the account, and issues its token.
+pub fn add_account(by: TestClient, name: Str, role: Str) -> Account {
+  id = by.post("/accounts", json.object().put("name", name).put("role", role).finish()).int_at("id")
+  Account { id, client: with_token(name, by.post("/accounts/{id}/token", "").text_at("token")) }
 }
 
 pub fn new_product(name: Str, price_cents: Int = 1000, shelf_space: Int = 1) -> Int {
