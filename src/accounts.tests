@@ -1,6 +1,7 @@
+import json { Json }
 import keys { KeyChecks }
 import tasks
-import server/scenarios { anonymous, wait }
+import server/scenarios { TestClient, anonymous, wait }
 import ./scene { Account, is_conflict, new_account, new_couple, staff, with_server }
 
 with scenarios
@@ -93,5 +94,60 @@ test "staff can find an account that somebody added before they were dismissed" 
     expect staff().get("/accounts").json_at("items.2")
       == `{"id":3,"name":"Till 2","role":"staff","added_by":2,"token_issued_by":1}`
     expect new_account("ann").client.get("/accounts").status() == 403
+  })
+}
+
+// `by` picks one of those who have a token, and `to` any account.
+type Errand = add(is_staff: Bool) | issue_token(to: u8)
+data Deed { by: u8, errand: Errand }
+type Deeds = List<Deed> where it.size <= 12
+
+data Entry is Json {
+  id: Int,
+  name: Text,
+  role: Text,
+  added_by: Int? = none,
+  token_issued_by: Int? = none,
+}
+
+test "the list has every account, with who added it and who issued the token that works" (
+  deeds: Deeds,
+) {
+  set_time_limit(120s)
+  with_server(() => {
+    var entries: List<Entry> = [Entry { id: 1, name: "admin", role: "staff" }]
+    var clients: Map<Int, TestClient> = Map.of_pairs([(1, staff())])
+    opening: List<Deed> = [
+      Deed { by: 0, errand: :add(true) },
+      Deed { by: 0, errand: :issue_token(1) },
+    ]
+    for deed in opening + deeds {
+      by = clients.keys()[Int(deed.by) % clients.size]
+      client = copy (clients.get(by) else panic("it's one of the keys"))
+      is_allowed = entries[by - 1].role == "staff"
+      match deed.errand {
+        :add(is_staff) => {
+          (name, role) = ("Account {entries.size + 1}", if is_staff { "staff" } else { "couple" })
+          reply =
+            client.post("/accounts", json.object().put("name", name).put("role", role).finish())
+          expect reply.status() == if is_allowed { 201 } else { 403 }
+          if is_allowed {
+            entries.push(Entry { id: entries.size + 1, name, role, added_by: by })
+          }
+        }
+        :issue_token(to) => {
+          id = Int(to) % entries.size + 1
+          reply = client.post("/accounts/{id}/token", "")
+          expect reply.status() == if not is_allowed { 403 } else if id == 1 { 409 } else { 201 }
+          if reply.status() == 201 {
+            clients[id] = scene.with_token(entries[id - 1].name, reply.text_at("token"))
+            entries[id - 1].token_issued_by = by
+          }
+        }
+      }
+
+      // Comparing the whole text shows that there's no other field, such as a token's hash.
+      expect staff().get("/accounts").json_at("items") == json.encode(entries)
+    }
   })
 }
