@@ -23,6 +23,8 @@ The store
   and moves no money.
 - Ids count up across all couples, so the gaps in their own show how many deliveries or gifts others
   have had, though not whose.
+- Replacing somebody's token doesn't end those that they issued. Staff find them in the list of
+  accounts, by `token_issued_by`, and replace each. No token or hash is ever listed.
 
 Pieces
 - A broken piece goes back on order under the same id, and its `times_broken` goes up.

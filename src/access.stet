@@ -79,6 +79,8 @@ pub User is verbs.Caller<Login> {
 
 pub check Employee { by: Staff<Login> }
 
+pub fn Employee.account_id(self) -> Int { http.caller_of_staff(@by).id.account_id }
+
 pub Employee is verbs.Caller<Login> {
   checks = ["staff", "a current token"]
   fn admit(take by: Staff<Login>, _given: (), edit tx: Tx) -> Employee {

@@ -1,16 +1,18 @@
-// Staff add accounts, and hand out their tokens.
+// Staff add accounts and hand out their tokens, and can see who did each.
 import error
 import json { Json }
 import sql { Row }
 import server/auth
-import server/db { Tx }
+import server/db { Page, Tx }
 import server/http { Created }
+import server/owned
 import server/row
 import server/verbs { Verbs }
 import ./access { Employee, Login, Role }
 
 pub fn add_routes(edit router: http.Router<Login>) {
   router.change("POST /accounts", add_account)
+  router.query("GET /accounts", list_accounts)
 
   // A token is never stored, so a retry can't be sent the same one. It gets a new one.
   router.change("POST /accounts/:id/token", replace_token, key: :ignored)
@@ -23,8 +25,8 @@ data Added is Json, Row { id: Int }
 
 fn add_account(staff: Employee, edit tx: Tx, new: NewAccount) -> Created<Added> {
   Created(row.required(tx.execute_one<Added>("""
-    insert into {access.accounts_for_staff(staff)} (name, role) values ({new.name}, {new.role})
-    returning *
+    insert into {access.accounts_for_staff(staff)} (name, role, added_by)
+    values ({new.name}, {new.role}, {staff.account_id()}) returning *
     """)))
 }
 
@@ -35,8 +37,16 @@ fn replace_token(staff: Employee, edit tx: Tx, id: Int) -> http.Response {
   }
 
   token = auth.new_token()
-  tx.must_change(
-    "update {access.accounts_for_staff(staff)} set token_hash = {token.hash} where id = {id}"
-  )
+  tx.must_change("""
+    update {access.accounts_for_staff(staff)}
+    set token_hash = {token.hash}, token_issued_by = {staff.account_id()} where id = {id}
+    """)
   http.json_with_token(201, "token", token)
+}
+
+// The two account ids are none where there's nobody, or an older build didn't record who it was.
+data Account is Json, Row { id: Int, name: Text, role: Role, added_by: Int?, token_issued_by: Int? }
+
+fn list_accounts(staff: Employee, edit tx: Tx, paging: owned.Wanted<100>) -> Page<Account> {
+  tx.page<Account>(access.accounts_for_staff(staff), "id", paging.page())
 }

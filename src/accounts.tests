@@ -151,3 +151,16 @@ test "the list has every account, with who added it and who issued the token tha
     }
   })
 }
+
+test "when two of the staff replace each other's tokens at once, the list says who won" {
+  with_server(() => {
+    pair = [new_account("eve", role: "staff"), new_account("sam", role: "staff")]
+    statuses =
+      tasks.map_index(2, i => pair[i].client.post("/accounts/{pair[1 - i].id}/token", "").status())
+    expect statuses.sorted() == [201, 401]
+
+    listed = staff().get("/accounts")
+    issuers = [listed.int_at("items.1.token_issued_by"), listed.int_at("items.2.token_issued_by")]
+    expect issuers == if statuses[0] == 201 { [1, 2] } else { [3, 1] }
+  })
+}

@@ -511,6 +511,20 @@ pub Migrations is db.Schema {
         """,
     ),
     db_rules.drop("gift_is_final"),
+
+    // These are accounts' ids, and null where they weren't recorded. They have no foreign key,
+    // since server/tables refuses one from a member's row to another's. An older build would
+    // replace a token and leave the last one's issuer.
+    db.step(
+      "add_account_origins",
+      "alter table account add added_by bigint, add token_issued_by bigint",
+    ).block_rollback(),
+    db_rules.on_insert("account_names_who_added_it", "account", "new.added_by is not null"),
+    db_rules.on_update(
+      "account_keeps_who_added_it",
+      "account",
+      "new.added_by is not distinct from old.added_by",
+    ),
   ]
 }
 

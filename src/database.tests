@@ -458,6 +458,21 @@ test "the database keeps no token for the admin, even one that an older build is
   })
 }
 
+test "the database keeps who added an account, and makes up nobody for an older one" {
+  eve: Sql = "insert into account (name, role, token_hash) values ('Eve', 'staff', sha256('old'))"
+  with_upgraded_server(steps_run: scene.second_release_steps, eve, () => {
+    expect staff().get("/accounts").json_at("items.1") == `{"id":2,"name":"Eve","role":"staff"}`
+    expect staff().post("/accounts/2/token", "").status() == 201
+    expect staff().get("/accounts").json_at("items.1")
+      == `{"id":2,"name":"Eve","role":"staff","token_issued_by":1}`
+
+    expect_refused("account_names_who_added_it", [
+      "insert into account (name, role) values ('Jo', 'staff')",
+    ])
+    expect_refused("account_keeps_who_added_it", ["update account set added_by = 1 where id = 2"])
+  })
+}
+
 test "a later day that an older build offered can't be accepted, and ends at the deadline" {
   with_server(() => {
     (reason, status) = each(("crowded", "proposed"), ("requested", "booked"))

@@ -21,6 +21,9 @@ pub fn with_server(settings: [Str] = [], scene: fn()) {
   test_db.run(main.main, database.Migrations.steps, settings: settings, scene)
 }
 
+// How many migrations the build had that came before miscounts.
+pub const second_release_steps = 63
+
 // The database starts as an older build left it, and the server runs the rest of the migrations.
 pub fn with_upgraded_server(steps_run: Size, rows: Sql, scene: fn()) {
   test_db.run(
