@@ -1,7 +1,7 @@
 import keys { KeyChecks }
 import tasks
 import server/scenarios
-import ./scene { Pair, arrive, is_conflict, new_couple, new_product, staff, with_server }
+import ./scene { Pair, arrive, is_conflict, new_couple, new_product, skip_days, staff, with_server }
 
 with scenarios
 with Keys, KeyChecks = scene.fake_keys()
@@ -116,6 +116,66 @@ test "consent is for one delivery, and the rest of the set follows together" {
     expect ann.count("ready") == 0
     _ = arrive(1, 1)
     expect ann.count("ready") == 2
+  })
+}
+
+test "a delivery keeps a record of the consent that it used" {
+  with_server(() => {
+    ann = scene.set_up_eight_plates()
+    _ = arrive(1, 6)
+    _ = ann.consent(1, 5)
+    _ = ann.be_home(["2027-03-01"])
+    _ = ann.book("2027-03-01")
+    expect not ann.get("/deliveries/1").contains("short_sets")
+    expect ann.ship(1).status() == 200
+    six = `[{"item_id":1,"set_size":8,"pieces":6,"allowed_by":"consent","at_least":5}]`
+    expect ann.short_sets(1) == six
+
+    _ = arrive(1, 2)
+    expect ann.ship(ann.book("2027-03-01").int_at("id")).status() == 200
+    expect ann.short_sets(2) == "[]"
+
+    expect ann.patch("/items/1", `{"set_size":3}`).status() == 200
+    expect ann.short_sets(1) == six and ann.short_sets(2) == "[]"
+  })
+}
+
+test "after the deadline, each short set is put down to consent or else to the deadline" {
+  with_server(() => {
+    ann = new_couple("ann", wedding_on: "2027-02-01", deadline_on: "2027-03-02")
+    for (name, held) in [("plate", 7), ("cup", 7), ("bowl", 8)] {
+      _ = ann.hold(new_product(name), held, set_size: 4)
+    }
+
+    _ = ann.consent(2, 2)
+    _ = ann.be_home(["2027-03-03"])
+    _ = ann.book("2027-03-03")
+    skip_days(2)
+    expect ann.ship(1).status() == 200
+    expect ann.get("/pieces?state=delivered").int_at("items.size") == 22
+
+    sets = ann.get("/deliveries/1")
+    expect sets.int_at("short_sets.size") == 2
+    expect sets.json_at("short_sets.0")
+      == `{"item_id":1,"set_size":4,"pieces":3,"allowed_by":"deadline"}`
+    expect sets.json_at("short_sets.1")
+      == `{"item_id":2,"set_size":4,"pieces":3,"allowed_by":"consent","at_least":2}`
+  })
+}
+
+test "consent that a set falls short of isn't what allowed it" {
+  with_server(() => {
+    ann = new_couple("ann", wedding_on: "2027-02-01", deadline_on: "2027-03-02")
+    _ = ann.hold(new_product("plate"), 6, set_size: 4)
+    _ = ann.consent(1, 3)
+    _ = ann.be_home(["2027-03-02"])
+    _ = ann.book("2027-03-02")
+    skip_days(1)
+    expect ann.ship(1).status() == 200
+
+    // Nor does the record change when the deadline does.
+    expect staff().patch(ann.path, `{"deadline_on":"2027-09-01"}`).status() == 200
+    expect ann.short_sets(1) == `[{"item_id":1,"set_size":4,"pieces":2,"allowed_by":"deadline"}]`
   })
 }
 

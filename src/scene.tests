@@ -173,6 +173,10 @@ pub fn Pair.contents(self, delivery_id: Int) -> Text {
   @get("/deliveries/{delivery_id}").json_at("contents")
 }
 
+pub fn Pair.short_sets(self, delivery_id: Int) -> Text {
+  @get("/deliveries/{delivery_id}").json_at("short_sets")
+}
+
 pub fn Pair.ship_packed(self, delivery_id: Int, contents: Str) -> Reply {
   @post_as_staff("/deliveries/{delivery_id}/ship", "\{\"contents\":{contents}}")
 }
