@@ -48,7 +48,17 @@ data Gift { who: Who, names: List<Text> }
 data Piece { who: Who, ware: Ware, gift_id: Int, state: Text = "on_order", times_broken: Int = 0 }
 data Choice { set_size: Int = 3, consent: Int? = none }
 
-data Trip { reason: Text, status: Text, day: Int, made_on: Int, closed_on: Int? = none }
+data ShortSet is Json { item_id: Int, set_size: Int, pieces: Int, allowed_by: Text, at_least: Int? }
+
+data Trip {
+  reason: Text,
+  status: Text,
+  day: Int,
+  made_on: Int,
+  closed_on: Int? = none,
+  short_sets: List<ShortSet>? = none,
+}
+
 data Diary { deadline: Int, home_days: List<Int> = [], trips: List<Trip> = [] }
 
 // A gift's or a piece's id is one more than its position.
@@ -254,9 +264,11 @@ fn Books.add_trip(edit self, who: Who, reason: Str, status: Str, day: Int) {
   @diaries[Int(who)].trips.push(Trip { reason, status, day, made_on: @today })
 }
 
-fn Books.close_trip(edit self, who: Who, status: Str) {
+fn Books.close_trip(edit self, who: Who, status: Str, short_sets: List<ShortSet>? = none) {
   for edit trip in @diaries[Int(who)].trips {
-    if trip.is_open() { trip = Trip { ..trip, status, closed_on: @today } }
+    if trip.is_open() {
+      trip = Trip { ..trip, status, closed_on: @today, short_sets }
+    }
   }
 }
 
@@ -381,6 +393,20 @@ fn Books.answer(edit self, who: Who, couple: Pair, is_yes: Bool) {
   }
 }
 
+fn Books.short_set_at_home(self, who: Who, ware: Ware) -> ShortSet? {
+  Choice { set_size, consent } = @choices[item_at(who, ware)]
+  pieces = @count(who, ware, "delivered") % set_size
+  if pieces == 0 { return none }
+  is_covered = consent is some(fewest) and pieces >= fewest
+  ShortSet {
+    item_id: item_at(who, ware) + 1,
+    set_size,
+    pieces,
+    allowed_by: if is_covered { "consent" } else { "deadline" },
+    at_least: if is_covered { consent } else { none },
+  }
+}
+
 data Packed is Json { item_id: Int, quantity: Int }
 
 // Staff pack what the record says is ready, and try to send the latest delivery.
@@ -407,12 +433,15 @@ fn Books.ship(edit self, who: Who, couple: Pair) {
   if expected != "ok" { return }
 
   expect couple.contents(id) == packed
-  @close_trip(who, "shipped")
+  var short_sets = List<ShortSet>()
   for ware in wares {
     count = @may_ship(who, ware)
     for _ in 0..count { @move_oldest(who, ware, "held", to: "delivered") }
+    if @short_set_at_home(who, ware) is some(short_set) { short_sets.push(short_set) }
     @choices[item_at(who, ware)].consent = none
   }
+
+  @close_trip(who, "shipped", short_sets)
 }
 
 // The server's own planner runs as soon as the date has changed. It takes a turn every five
@@ -489,6 +518,8 @@ fn Books.act(edit self, couples: [Pair], action: Action) {
 // ## Comparing
 
 data Planned is Json { reason: Text, status: Text, day: Text }
+data Numbered is Json { id: Int }
+data Detail is Json { short_sets: List<ShortSet>? }
 data Given is Json { giver: Text, former_givers: List<Text> }
 data Listed is Json { id: Int, item_id: Int, giver: Text, state: Text, times_broken: Int }
 
@@ -512,12 +543,18 @@ fn Books.compare(self, couples: [Pair]) {
       expect items.int_at("items.{Int(ware)}.ready") == @may_ship(who, ware)
     }
 
-    trips = json.decode<List<Planned>>(couples[Int(who)].get("/deliveries").json_at("items"))
+    deliveries = couples[Int(who)].get("/deliveries").json_at("items")
+    trips = json.decode<List<Planned>>(deliveries)
     expect trips.reversed() == @diaries[Int(who)].trips.map(trip => Planned {
       reason: trip.reason,
       status: trip.status,
       day: date(trip.day),
     })
+
+    for at, trip in json.decode<List<Numbered>>(deliveries).reversed() {
+      detail = json.decode<Detail>(couples[Int(who)].get("/deliveries/{trip.id}").body)
+      expect detail.short_sets == @diaries[Int(who)].trips[at].short_sets
+    }
   }
 
   expect staff().get("/room").int_at("used") == @used_space()
