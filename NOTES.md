@@ -15,6 +15,7 @@ None.
 7. No other couple can see or change our registry, and nor can a token that's been replaced.
 8. What has arrived of a product is what's spare, broken, held or delivered.
 9. Putting a slip right never loses a piece or a giver's earlier name, and costs us nothing.
+10. Every incomplete set that ships has a record of what allowed it, and that record never changes.
 
 ## Other rules
 The store
@@ -49,6 +50,9 @@ Sets
 - A set is of one product, such as eight dinner plates. There are no mixed place settings.
 - Pieces that are already delivered count toward a set, so two more can finish a set of eight.
 - Consent ends when that item next ships, or when its set size changes.
+- A shipped delivery's `short_sets` lists each of its items that it left with an incomplete set at
+  home, in item order. One is put down to consent if that covered it, even after the deadline, and
+  otherwise to the deadline. Deliveries that shipped before this was recorded have no `short_sets`.
 - Staff can't choose set sizes, consent or accept for a couple. They do issue the couple's token, so
   they could take one and act with it, and the couple's own would then stop working.
 

@@ -1,10 +1,12 @@
 // Keeps the rows of deliveries, for the routes and for the planner. A registry has at most one
 // that's open, which means proposed or booked.
+import json
 import sql { Row }
 import time { Date }
 import server/db { Tx }
 import server/row
-import ./access { Couple, Deliveries, Registry }
+import ./access { Couple, Deliveries, Party, Registry }
+import ./pieces { Shipment, ShortSet }
 import ./schedule { Delivery, Reason, Status }
 
 fn open_ones() -> sql.Writable<Deliveries, sql.Everyone> {
@@ -41,12 +43,22 @@ pub fn close(edit tx: Tx, delivery: Delivery, status: Status, today: Date) -> De
   Delivery { ..delivery, status }
 }
 
-pub fn ship(edit tx: Tx, delivery: Delivery, piece_count: Int, today: Date) -> Delivery {
+pub fn ship(edit tx: Tx, delivery: Delivery, shipment: Shipment, today: Date) -> Delivery {
   tx.must_change("""
-    update {open_ones()} set status = 'shipped', closed_on = {today}, piece_count = {piece_count}
+    update {open_ones()} set status = 'shipped', closed_on = {today},
+      piece_count = {shipment.piece_count}, short_sets = {json.AsText(shipment.short_sets)}
     where id = {delivery.id}
     """)
   Delivery { ..delivery, status: :shipped }
+}
+
+// Returns none if the delivery hasn't shipped, or shipped before these were recorded.
+pub fn short_sets(edit tx: Tx, party: Party, delivery_id: Int) -> List<ShortSet>? {
+  recorded = try tx.one<json.AsText<List<ShortSet>>>("""
+    select short_sets from {access.deliveries(party)}
+    where id = {delivery_id} and short_sets is not null
+    """)
+  recorded.value
 }
 
 // Brings an open delivery up to date, and returns it if it's still open.

@@ -525,6 +525,43 @@ pub Migrations is db.Schema {
       "account",
       "new.added_by is not distinct from old.added_by",
     ),
+
+    // A shipment lists just the incomplete sets that it leaves, with what allowed each, and
+    // `closed_delivery_is_final` keeps that. It's null for an older build's, which can't ship now.
+    db.step(
+      "add_short_sets",
+      """
+        alter table delivery add short_sets jsonb,
+          add constraint only_a_shipment_has_short_sets check (short_sets is null or status = 'shipped')
+        """,
+    ).block_rollback(),
+    db_rules.on_update(
+      "short_set_is_on_record",
+      "item",
+      """
+        new.delivered_count = old.delivered_count
+          or new.delivered_count % old.set_size = 0
+          or exists (
+            select 1 from delivery
+            where delivery.registry_id = new.registry_id
+              and delivery.id = (select max(delivery_id) from piece where item_id = new.id)
+              and delivery.short_sets @> jsonb_build_array(
+                jsonb_build_object('item_id', new.id, 'set_size', old.set_size,
+                  'pieces', new.delivered_count % old.set_size)
+                || case when new.delivered_count % old.set_size >= old.consent
+                  then jsonb_build_object('allowed_by', 'consent', 'at_least', old.consent)
+                  else jsonb_build_object('allowed_by', 'deadline') end))
+        """,
+    ),
+    db_rules.on_update(
+      "shipment_lists_just_its_short_sets",
+      "delivery",
+      """
+        new.status <> 'shipped' or jsonb_array_length(new.short_sets) = (
+          select count(distinct item.id) from piece join item on item.id = piece.item_id
+          where piece.delivery_id = new.id and item.delivered_count % item.set_size <> 0)
+        """,
+    ),
   ]
 }
 

@@ -148,16 +148,22 @@ fn add_to_item(count: Int) -> sql.Statement {
   "update item set delivered_count = delivered_count + {count}, consent = null where id = 1"
 }
 
-fn ship(count: Int, delivery_id: Int = 1) -> sql.Statement {
+fn ship(count: Int, delivery_id: Int = 1, short_sets: Str? = "[]") -> sql.Statement {
   """
-    update delivery set status = 'shipped', closed_on = day, piece_count = {count}
+    update delivery set status = 'shipped', closed_on = day, piece_count = {count},
+      short_sets = {short_sets}::text::jsonb
     where id = {delivery_id}
     """
 }
 
-fn shipment(count: Int, delivery_id: Int = 1) -> List<sql.Statement> {
-  [deliver(count, delivery_id), add_to_item(count), ship(count, delivery_id)]
+fn shipment(count: Int, delivery_id: Int = 1, short_sets: Str? = "[]") -> List<sql.Statement> {
+  [deliver(count, delivery_id), add_to_item(count), ship(count, delivery_id, short_sets)]
 }
+
+const two_by_consent: Str =
+  `[{"item_id":1,"set_size":4,"pieces":2,"allowed_by":"consent","at_least":2}]`
+
+const one_at_deadline: Str = `[{"item_id":1,"set_size":4,"pieces":1,"allowed_by":"deadline"}]`
 
 test "the database only lets a piece go in its own registry's delivery, as that ships" {
   with_server(() => {
@@ -260,7 +266,7 @@ test "the database only lets part of a set ship if the couple agreed to that muc
       "update item set delivered_count = 2 where id = 1",
       ship(2),
     ])
-    expect outcome(shipment(2)) == "saved"
+    expect outcome(shipment(2, short_sets: two_by_consent)) == "saved"
 
     // The two at home count toward the next set, and the consent is used up.
     _ = ann.book("2027-03-01")
@@ -277,10 +283,44 @@ test "the database lets part of a set ship from the day of the deadline" {
     expect ann.book(day).int_at("id") == 3
     skip_days(days)
     if day == "2027-08-30" {
-      expect outcome(shipment(1, delivery_id: 3)) == "saved"
+      expect outcome(shipment(1, delivery_id: 3, one_at_deadline)) == "saved"
     } else {
-      expect_refused("short_set_needs_consent", shipment(1, delivery_id: 3))
+      expect_refused("short_set_needs_consent", shipment(1, delivery_id: 3, one_at_deadline))
     }
+  })
+}
+
+test "the database won't ship a short set without a true record, or let that change" {
+  with_server(() => {
+    (ann, _) = set_up_bookings()
+    _ = ann.consent(1, 2)
+    expect_refused("short_set_is_on_record", shipment(2))
+    for (right, wrong) in [
+      (`"item_id":1`, `"item_id":2`),
+      (`"set_size":4`, `"set_size":8`),
+      (`"pieces":2`, `"pieces":3`),
+      (`"consent"`, `"deadline"`),
+      (`"at_least":2`, `"at_least":1`),
+    ] {
+      expect_refused(
+        "short_set_is_on_record",
+        shipment(2, short_sets: two_by_consent.replace(right, wrong)),
+      )
+    }
+
+    expect_refused("shipment_lists_just_its_short_sets", shipment(4, short_sets: none))
+    expect_refused("shipment_lists_just_its_short_sets", shipment(4, short_sets: two_by_consent))
+    expect_refused("only_a_shipment_has_short_sets", ["update delivery set short_sets = '[]'"])
+    expect outcome(shipment(2, short_sets: two_by_consent)) == "saved"
+    expect_refused("closed_delivery_is_final", [
+      "update delivery set short_sets = '[]' where id = 1",
+    ])
+    expect_refused("piece_delivery_id_fkey", ["delete from delivery where id = 1"])
+
+    // The first delivery's record doesn't stand in for the next one's.
+    _ = ann.consent(1, 2)
+    _ = ann.book("2027-03-01")
+    expect_refused("short_set_is_on_record", shipment(4, delivery_id: 3))
   })
 }
 
@@ -445,6 +485,7 @@ test "the first release's rows are counted, and can go on being broken and shipp
     expect ann.amend("breakages", [3]).status() == 201
     expect ann.get("/pieces").int_at("items.2.times_broken") == 3
     expect ann.ship(2).status() == 200 and ann.count("delivered") == 4
+    expect not ann.get("/deliveries/1").contains("short_sets") and ann.short_sets(2) == "[]"
     expect ann.get("/gifts").json_at("items.0.former_givers") == "[]"
     expect ann.correct_giver(1, "Mae").json_at("former_givers") == `["May"]`
   })

@@ -11,7 +11,7 @@ import server/verbs { Verbs }
 import ./access { Clerk, Couple, Employee, Login, Party, Registry }
 import ./bookings
 import ./calendar { Day }
-import ./pieces { Parcel }
+import ./pieces { Parcel, ShortSet }
 import ./schedule { Delivery, Status }
 
 pub fn add_routes(edit router: http.Router<Login>) {
@@ -156,11 +156,15 @@ fn ship(clerk: Clerk, edit tx: Tx, delivery_id: Int, packed: Packed) -> Delivery
     }
   }
 
-  piece_count = pieces.deliver(edit tx, clerk, delivery.id, packed.contents, today)
-  bookings.ship(edit tx, delivery, piece_count, today)
+  shipment = pieces.deliver(edit tx, clerk, delivery.id, packed.contents, today)
+  bookings.ship(edit tx, delivery, shipment, today)
 }
 
-data Detail is Json { delivery: Flat<Delivery>, contents: List<Parcel> }
+data Detail is Json {
+  delivery: Flat<Delivery>,
+  contents: List<Parcel>,
+  short_sets: List<ShortSet>?,
+}
 
 // An open delivery shows what it would take if it shipped now.
 fn show(party: Party, edit tx: Tx, delivery_id: Int) -> Detail {
@@ -171,7 +175,11 @@ fn show(party: Party, edit tx: Tx, delivery_id: Int) -> Detail {
     pieces.shipped_in(edit tx, party, delivery.id)
   }
 
-  Detail { delivery: Flat(delivery), contents }
+  Detail {
+    delivery: Flat(delivery),
+    contents,
+    short_sets: bookings.short_sets(edit tx, party, delivery.id),
+  }
 }
 
 fn find(edit tx: Tx, party: Party, delivery_id: Int) -> Delivery {

@@ -290,8 +290,11 @@ pub fn packing_list(edit tx: Tx, party: Party, today: Date) -> List<Parcel> {
     any pack(_, _, _) returned parcels { parcels == result }
   }
 
-  items = tx.all<ItemTally>("select * from {tallies(access.items(party))} counted order by id")
-  pack(items, party.registry, today)
+  pack(tally_items(edit tx, party), party.registry, today)
+}
+
+fn tally_items(edit tx: Tx, party: Party) -> List<ItemTally> {
+  tx.all<ItemTally>("select * from {tallies(access.items(party))} counted order by id")
 }
 
 // Whether sending that many more leaves the couple with whole sets, or a short one that they agreed
@@ -334,9 +337,65 @@ fn pack(items: [ItemTally], registry: Registry, today: Date) -> List<Parcel> {
     .filter(parcel => parcel.quantity > 0)
 }
 
+pub type Allowance = consent | deadline
+
+// An incomplete set that a delivery left at home. `at_least` is from the consent that allowed it.
+pub data ShortSet is Json {
+  item_id: Int,
+  set_size: Int,
+  pieces: Int,
+  allowed_by: Allowance,
+  at_least: Int?,
+}
+
+// Returns the incomplete set that the couple will have, if any of this item ships today.
+fn short_set(item: ItemTally, registry: Registry, today: Date) -> ShortSet? {
+  // There's one just when what's packed leaves part of a set, and it says how large that is.
+  claim (result is not none) == any parcel in pack([item], registry, today) {
+    (item.tally.delivered + parcel.quantity) % item.tally.set_size != 0
+  }
+
+  claim every parcel in pack([item], registry, today) {
+    if result is some(set) {
+      (set.item_id, set.set_size) == (item.id, item.tally.set_size)
+        and set.pieces == (item.tally.delivered + parcel.quantity) % item.tally.set_size
+        and (set.allowed_by == :consent) == is_welcome(item, parcel.quantity)
+    }
+  }
+
+  // A couple are never told of consent that they didn't give, or of a deadline that hadn't come.
+  claim if result is some(set) {
+    match set.allowed_by {
+      :consent => item.consent is some(fewest)
+        and set.at_least is some(shown)
+        and shown == fewest
+        and fewest <= set.pieces
+      :deadline => set.at_least is none and today >= registry.deadline_on
+    }
+  }
+
+  quantity = sets.ready(item.tally, item.consent, registry.is_due(today))
+  (set_size, pieces) =
+    (item.tally.set_size, (item.tally.delivered + quantity) % item.tally.set_size)
+  if quantity == 0 or pieces == 0 { return none }
+  if item.consent is some(fewest) and pieces >= fewest {
+    return ShortSet { item_id: item.id, set_size, pieces, allowed_by: :consent, at_least: fewest }
+  }
+
+  ShortSet { item_id: item.id, set_size, pieces, allowed_by: :deadline, at_least: none }
+}
+
+pub data Shipment { piece_count: Int, short_sets: List<ShortSet> }
+
 // Ships what's ready, provided that it's just what staff have packed. Each item that ships uses up
-// its consent, so that the couple are asked again about its next set. Returns how many pieces ship.
-pub fn deliver(edit tx: Tx, clerk: Clerk, delivery_id: Int, packed: [Parcel], today: Date) -> Int {
+// its consent, so that the couple are asked again about its next set.
+pub fn deliver(
+  edit tx: Tx,
+  clerk: Clerk,
+  delivery_id: Int,
+  packed: [Parcel],
+  today: Date,
+) -> Shipment {
   ready = packing_list(edit tx, clerk.party, today)
   if ready.is_empty() {
     fail error.conflict("no set is ready to ship", code: "nothing_ready")
@@ -346,6 +405,8 @@ pub fn deliver(edit tx: Tx, clerk: Clerk, delivery_id: Int, packed: [Parcel], to
     fail error.conflict("that isn't what's ready to ship now", code: "contents_changed")
   }
 
+  short_sets = tally_items(edit tx, clerk.party)
+    .filter_map(item => short_set(item, clerk.party.registry, today))
   tx.execute("update {oldest(ready, :held)} set state = 'delivered', delivery_id = {delivery_id}")
   tx.execute("""
     update {access.items_to_ship(clerk)} set consent = null, delivered_count = (
@@ -353,7 +414,7 @@ pub fn deliver(edit tx: Tx, clerk: Clerk, delivery_id: Int, packed: [Parcel], to
       where piece.item_id = item.id and piece.state = 'delivered')
     where id = any({ready.map(parcel => parcel.item_id)})
     """)
-  ready.sum(parcel => parcel.quantity)
+  Shipment { piece_count: ready.sum(parcel => parcel.quantity), short_sets }
 }
 
 pub fn shipped_in(edit tx: Tx, party: Party, delivery_id: Int) -> List<Parcel> {

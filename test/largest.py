@@ -1,6 +1,6 @@
 #!/usr/bin/env python3
-# Takes the largest registry that the limits allow from its purchases to one delivery, and then
-# takes in the largest arrival.
+# Takes the largest registry that the limits allow from its purchases to one delivery, which leaves
+# an incomplete set of every item. Then it takes in the largest arrival.
 from service import call, day, new_couple, new_product, server
 
 ITEMS, EACH = 500, 40
@@ -13,7 +13,7 @@ with server():
         wish = {"product_id": product, "wanted": EACH, "set_size": 5}
         item = call("POST", f"{path}/items", wish, token)["id"]
         call("PATCH", f"{path}/items/{item}", {"set_size": 10}, token)
-        call("PUT", f"{path}/items/{item}/consent", {"at_least": 9}, token)
+        call("PUT", f"{path}/items/{item}/consent", {"at_least": 8}, token)
         call("POST", f"{path}/gifts", {"item_id": item, "quantity": EACH, "giver": "Aunt May"})
         call("POST", f"/products/{product}/arrivals", {"quantity": 10_000})
 
@@ -29,7 +29,9 @@ with server():
     delivery = call("POST", f"{path}/deliveries", {"day": day(0)}, token)["id"]
     contents = call("GET", f"{path}/deliveries/{delivery}")["contents"]
     call("POST", f"{path}/deliveries/{delivery}/ship", {"contents": contents})
-    assert call("GET", "/room")["used"] == ITEMS * 8
+    assert call("GET", "/room")["used"] == 0
+    short_sets = call("GET", f"{path}/deliveries/{delivery}")["short_sets"]
+    assert [(each["pieces"], each["at_least"]) for each in short_sets] == [(8, 8)] * ITEMS
 
     # The largest arrival, when every piece of it is waited for. The database checks each one.
     cup = new_product("Cup")
