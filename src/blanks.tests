@@ -1,4 +1,5 @@
 // Names and addresses can't be blank, but an older build may have stored some that are.
+import json
 import keys { KeyChecks }
 import sql
 import server/scenarios
@@ -12,6 +13,49 @@ test "a blank SKU, account name or address is refused" {
     expect staff().post("/products", `{"sku":" ","name":"Plate","price_cents":1}`).status() == 400
     expect staff().post("/accounts", `{"name":" ","role":"staff"}`).status() == 400
     expect staff().patch(new_couple("ann").path, `{"address":"  "}`).status() == 400
+  })
+}
+
+// Every write that takes a name or an address, with the rest of a body that it accepts.
+table Field            | method: Str | path: Str               | member: Str | rest: Str {
+  account_name         | "POST"      | "/accounts"             | "name"      | `"role":"staff"`
+  sku                  | "POST"      | "/products"             | "sku"       | `"name":"Cup","price_cents":1`
+  product_name         | "POST"      | "/products"             | "name"      | `"sku":"C","price_cents":1`
+  changed_product_name | "PATCH"     | "/products/1"           | "name"      | `"price_cents":1`
+  names                | "POST"      | "/registries"           | "names"     | `"address":"Here","couple_id":2,"wedding_on":"2027-06-01"`
+  address              | "POST"      | "/registries"           | "address"   | `"names":"Ann","couple_id":2,"wedding_on":"2027-06-01"`
+  changed_names        | "PATCH"     | "/registries/1"         | "names"     | `"address":"Here"`
+  changed_address      | "PATCH"     | "/registries/1"         | "address"   | `"names":"Ann"`
+  giver                | "POST"      | "/registries/1/gifts"   | "giver"     | `"item_id":1,"quantity":1`
+  changed_giver        | "PATCH"     | "/registries/1/gifts/1" | "giver"     | ""
+}
+
+fn Field.send(self, value_json: Str) -> Int {
+  members = ["{json.quote(@member)}:{value_json}", @rest].filter(each => not each.is_empty())
+  staff().call(@method, @path, "\{{members.join(",")}}").status()
+}
+
+table Glyph        | text: Str {
+  space            | " "
+  tab              | "\t"
+  line_break       | "\n"
+  no_break_space   | "\u{a0}"
+  wide_space       | "\u{3000}"
+  zero_width_space | "\u{200b}"
+  letter           | "é"
+}
+
+type Glyphs = List<Glyph> where it.size <= 4
+
+test "each name and address is refused just when it has nothing to read" (glyphs: Glyphs) {
+  set_time_limit(120s)
+  with_server(() => {
+    _ = new_couple("ann").hold(scene.new_product("plate"), 1, set_size: 1)
+    text = json.quote(glyphs.map(glyph => glyph.text).join(""))
+    statuses = Field.all.map(field => field.send(text))
+    accepted = Field.all.map(field => if field.method == "POST" { 201 } else { 200 })
+    expect statuses == if glyphs.has(:letter) { accepted } else { Field.all.map(_ => 400) }
+    expect Field.all.all(field => field.send("null") == 400)
   })
 }
 
