@@ -77,6 +77,8 @@ Deliveries
   deadline, they have to give the deadline too, even if it's the same.
 
 Limits
+- An address, a couple's names, an account's or a product's name, a SKU and a giver can't be blank,
+  which means only whitespace. A blank that's already stored is shown as it is, and stops nothing.
 - A registry has at most 500 items, 20,000 wanted pieces and 366 days at home. An item wants at most
   1,000, in sets of at most 100. A couple can't book once 20 deliveries were made for them that day.
 - A couple can make 2,000 writes at once, and 2,000 more are allowed over each day. Each copy of the

@@ -156,14 +156,12 @@ pub Registries is row_ids.Table {
   fn column() -> row_ids.Column { Registries.whole().ids_in("id") }
 }
 
-pub type Names = Text where 1 <= it.char_count() <= 200
-pub type Address = Text where 1 <= it.char_count() <= 500
-
+// An older build may have stored blank `names` or a blank `address`.
 pub data Registry is Json, Row {
   id: Id<Registries>,
   couple_id: Int,
-  names: Names,
-  address: Address,
+  names: Text,
+  address: Text,
   wedding_on: Day,
   deadline_on: Day,
   home_days: List<Date>,

@@ -15,8 +15,8 @@ pub fn add_routes(edit router: http.Router<Login>) {
   router.query("GET /products", list_products)
 }
 
-pub type Sku = Text where 1 <= it.char_count() <= 64
-pub type Name = Text where 1 <= it.char_count() <= 200
+type Sku = Text where it.char_count() <= 64 and not it.is_blank(), "must have 1 to 64 characters"
+type Name = Text where it.char_count() <= 200 and not it.is_blank(), "must have 1 to 200 characters"
 pub type Price = Int where 0 <= it <= 100_000_000
 
 // How much of the holding room one piece takes, in whatever unit the store measures its room.
@@ -24,10 +24,11 @@ pub type ShelfSpace = Int where 1 <= it <= 1_000_000
 
 data NewProduct is Json { sku: Sku, name: Name, price_cents: Price, shelf_space: ShelfSpace = 1 }
 
+// An older build may have stored a blank `sku` or `name`.
 pub data Product is Json, Row {
   id: Id<Products>,
-  sku: Sku,
-  name: Name,
+  sku: Text,
+  name: Text,
   price_cents: Price,
   shelf_space: ShelfSpace,
 }
@@ -41,7 +42,9 @@ fn add_product(staff: Employee, edit tx: Tx, new: NewProduct) -> Created<Product
   Created(added else fail error.conflict("another product has that SKU", code: "sku_taken"))
 }
 
-data Details is Json { name: Name, price_cents: Price, shelf_space: ShelfSpace }
+// `name` is none unless it's sent, so that a stored blank doesn't stop a change of price.
+data Details { name: Name?, price_cents: Price, shelf_space: ShelfSpace }
+Details is Json { null_is_none = false }
 
 // A piece that's already bought keeps the price that was paid for it.
 fn change_product(
@@ -53,12 +56,12 @@ fn change_product(
   products = access.products_for_staff(staff)
   was = error.found(tx.find<Product>(products, product_id))
   Details { name, price_cents, shelf_space } = patch.applied_to(Details {
-    name: was.name,
+    name: none,
     price_cents: was.price_cents,
     shelf_space: was.shelf_space,
   })
 
-  product = Product { ..was, name, price_cents, shelf_space }
+  product = Product { ..was, name: name else was.name, price_cents, shelf_space }
   tx.save(products, was, product)
   product
 }

@@ -7,7 +7,7 @@ import server/http { Created }
 import server/owned
 import server/row
 import server/verbs { Verbs }
-import ./access { Address, Clerk, Employee, Login, Names, Party, Registry, Role, User }
+import ./access { Clerk, Employee, Login, Party, Registry, Role, User }
 import ./bookings
 import ./calendar { Day }
 
@@ -19,6 +19,12 @@ pub fn add_routes(edit router: http.Router<Login>) {
 }
 
 const usual_holding_days = 90
+
+type Names = Text
+  where it.char_count() <= 200 and not it.is_blank(), "must have 1 to 200 characters"
+
+type Address = Text
+  where it.char_count() <= 500 and not it.is_blank(), "must have 1 to 500 characters"
 
 data NewRegistry is Json {
   couple_id: Int,
