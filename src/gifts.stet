@@ -46,13 +46,14 @@ data Gift is Json, Row {
   bought_at: Moment,
 }
 
-data Correction is Json { giver: Giver }
+data Correction { giver: Giver? }
+Correction is Json { null_is_none = false }
 
 // A piece shows its gift's giver, so this corrects them all.
 fn correct_giver(clerk: Clerk, edit tx: Tx, gift_id: Int, patch: http.Patch<Correction>) -> Gift {
   gifts = access.gifts_for_clerk(clerk)
   was = error.found(tx.find<Gift>(gifts, gift_id))
-  Correction { giver } = patch.applied_to(Correction { giver: was.giver })
+  giver = patch.applied_to(Correction { giver: none }).giver else was.giver
   if giver == was.giver { return was }
 
   gift = Gift { ..was, giver, former_givers: was.former_givers + [was.giver] }
