@@ -16,7 +16,7 @@ fn set_up_couple(name: Str) -> Customer {
   number = staff().get("/products").int_at("items.size")
   (plate, cup) = (new_product("plate {number}"), new_product("cup {number}"))
   (plates, cups) = (couple.want(plate, 9, set_size: 2), couple.want(cup, 4, set_size: 2))
-  _ = couple.buy(plates, 8, giver: "The aunt of {name}")
+  for giver in ["aunt", "uncle"] { _ = couple.buy(plates, 4, giver: "The {giver} of {name}") }
   _ = arrive(plate, 5)
 
   first = couple.get("/pieces").int_at("items.0.id")
@@ -30,6 +30,10 @@ fn set_up_couple(name: Str) -> Customer {
   for product_id in [plate, cup] { _ = arrive(product_id, 3) }
   _ = couple.consent(cups, 1)
   _ = replan()
+  for list in ["/gifts", "/pieces", "/deliveries"] {
+    _ = couple.get("{list}?after={couple.get("{list}?limit=1").text_at("next")}")
+  }
+
   Customer {
     people: [couple.client],
     staff: [staff()],

@@ -1,0 +1,78 @@
+import json { Json }
+import keys { KeyChecks }
+import server/scenarios { TestClient }
+import ./scene { Pair, arrive, new_couple, new_product, staff, with_server }
+
+with scenarios
+with Keys, KeyChecks = scene.fake_keys()
+
+data Listed is Json { id: Int }
+data Page is Json { items: List<Listed>, next: Text? }
+
+// Follows `next` until there is none, and returns the ids on each page. `target` has a query.
+fn pages(client: TestClient, target: Str) -> List<List<Int>> {
+  var found = List<List<Int>>(), after = ""
+  loop {
+    page = json.decode<Page>(client.get("{target}{after}").body)
+    ids = page.items.map(item => item.id)
+    expect not found.has(ids)  // A list that ignores `after` would never end.
+    found.push(ids)
+    after = "&after={page.next else return found}"
+  }
+}
+
+// Ann has five gifts of one piece each.
+fn set_up_ann() -> Pair {
+  ann = new_couple("ann")
+  plates = ann.want(new_product("plate"), 5, set_size: 1)
+  for number in 1..=5 {
+    expect ann.buy(plates, 1, giver: "Guest {number}").status() == 201
+  }
+
+  ann
+}
+
+test "a couple can page through all of their gifts and pieces" {
+  with_server(() => {
+    ann = set_up_ann()
+    expect pages(ann.client, "{ann.path}/gifts?limit=2") == [[1, 2], [3, 4], [5]]
+    expect pages(ann.client, "{ann.path}/pieces?limit=2") == [[1, 2], [3, 4], [5]]
+
+    _ = ann.amend("refunds", [3])
+    expect pages(ann.client, "{ann.path}/pieces?state=on_order&limit=2") == [[1, 2], [4, 5]]
+  })
+}
+
+// This finds each paged list by itself, including any that are added later.
+test "every paged list gives all of its rows, in order" {
+  with_server(() => {
+    ann = set_up_ann()
+    _ = arrive(1, 5)
+    _ = ann.be_home(["2027-03-01"])
+    for _ in 1..=5 { expect ann.book("2027-03-01").status() == 201 }
+    for number in 2..=5 { _ = new_product("Product {number}") }
+    for number in 3..=5 { _ = new_couple("Couple {number}") }
+
+    // The admin's account is one of the five, so Ann has two of the five registries.
+    second = `{"couple_id":2,"names":"Ann","address":"Here","wedding_on":"2027-06-01"}`
+    expect staff().post("/registries", second).status() == 201
+    expect pages(ann.client, "/registries?limit=1") == [[1], [5]]
+
+    var lists = 0
+    for (method, pattern) in scenarios.served_routes() {
+      path = scenarios.fill_in_path(pattern, ["1"])[0]
+      if method != "GET" or staff().get("{path}?limit=none").status() != 400 { continue }
+      lists += 1
+
+      expected: List<List<Int>> = if path.ends_with("/deliveries") {
+        [[5, 4], [3, 2], [1]]
+      } else {
+        [[1, 2], [3, 4], [5]]
+      }
+
+      expect (pattern, pages(staff(), "{path}?limit=2")) == (pattern, expected)
+    }
+
+    expect lists >= 7
+  })
+}
