@@ -445,8 +445,9 @@ pub Migrations is db.Schema {
     ).ignorable(),
 
     // A miscount is a piece that was counted in and never came. It's kept as a breakage is, and is
-    // the one other way for a held piece to go back on order. An older build would count it as
-    // having arrived.
+    // the one other way for a held piece to go back on order. The piece then names it by a foreign
+    // key, since a rule that counted them would slow every purchase. An older build would count a
+    // miscount as having arrived.
     db.step(
       "create_miscount",
       """
@@ -454,36 +455,25 @@ pub Migrations is db.Schema {
           id bigserial primary key,
           product_id bigint not null references product,
           piece_id bigint references piece,  -- null for a spare
-          found_at timestamptz not null default now());
+          found_at timestamptz not null default now(),
+          unique (piece_id, id));
         create index miscount_by_product on miscount (product_id);
-        create index miscount_by_piece on miscount (piece_id);
-        alter table piece add times_miscounted bigint not null default 0
+        alter table piece add last_miscount_id bigint, add constraint piece_names_own_miscount
+          foreign key (id, last_miscount_id) references miscount (piece_id, id)
         """,
     ).block_rollback(),
     db.step("balance_miscounts", balance_miscounts),
     db_rules.on_update("miscount_is_final", "miscount", "false"),
     db_rules.on_delete("miscount_is_kept", "miscount", "false"),
-    db_rules.on_insert(
-      "miscount_is_of_its_product",
-      "miscount",
-      """
-        new.piece_id is null or new.product_id = (
-          select item.product_id from piece join item on item.id = piece.item_id
-          where piece.id = new.piece_id)
-        """,
-    ),
-    db_rules.on_insert("piece_starts_unmiscounted", "piece", "new.times_miscounted = 0"),
-    db_rules.always(
-      "piece_counts_its_miscounts",
-      "piece",
-      "times_miscounted = (select count(*) from miscount where piece_id = piece.id)",
-    ),
     db_rules.on_update(
       "lost_piece_is_reordered",
       "piece",
       """
-        new.times_broken + new.times_miscounted = old.times_broken + old.times_miscounted
-          + (old.state = 'held' and new.state = 'on_order')::int
+        new.times_broken >= old.times_broken
+          and coalesce(new.last_miscount_id, 0) >= coalesce(old.last_miscount_id, 0)
+          and new.times_broken - old.times_broken
+            + (new.last_miscount_id is distinct from old.last_miscount_id)::int
+            = (old.state = 'held' and new.state = 'on_order')::int
         """,
     ),
     db_rules.drop("broken_piece_is_reordered"),
@@ -544,7 +534,9 @@ pub Migrations is db.Schema {
           or exists (
             select 1 from delivery
             where delivery.registry_id = new.registry_id
-              and delivery.id = (select max(delivery_id) from piece where item_id = new.id)
+              and delivery.id = (
+                select max(id) from delivery latest
+                where latest.registry_id = new.registry_id and latest.status = 'shipped')
               and delivery.short_sets @> jsonb_build_array(
                 jsonb_build_object('item_id', new.id, 'set_size', old.set_size,
                   'pieces', new.delivered_count % old.set_size)

@@ -405,36 +405,28 @@ fn record_miscount(piece_id: Int?, product_id: Int = 1) -> sql.Statement {
 }
 
 fn miscount_first(state: Str) -> sql.Statement {
-  "update piece set state = {state}, times_miscounted = times_miscounted + 1 where id = 1"
+  "update piece set state = {state}, last_miscount_id = (select max(id) from miscount) where id = 1"
 }
 
-test "the database puts a miscounted piece back on order, and keeps the miscount" {
+test "the database only puts a piece back on order for a miscount of its own, and keeps that" {
   with_server(() => {
     (ann, cup) = (set_up_bookings().0, new_product("cup"))
-    (reorder, record) = (miscount_first("on_order"), record_miscount(1))
+    (record, reorder) = (record_miscount(1), miscount_first("on_order"))
+    expect_refused("lost_piece_is_reordered", [record, move_first("on_order", breakages: 0)])
+    expect_refused("lost_piece_is_reordered", [record, miscount_first("refunded")])
+    expect_refused("piece_names_own_miscount", [record_miscount(2), reorder])
+    expect_refused("piece_names_own_miscount", [record_miscount(none), reorder])
+    expect_refused("piece_counts_its_breakages", [record, move_first("on_order", breakages: 1)])
+    expect_refused("stock_adds_up", [record])
+    expect_refused("stock_adds_up", [record_miscount(1, cup), reorder])
+    expect outcome([record, reorder]) == "saved" and ann.credit() == 0
 
-    // Each of these balances the stock, since that rule would be reported first.
-    expect_refused("piece_counts_its_miscounts", [reorder, record_miscount(none)])
-    expect_refused("piece_counts_its_miscounts", [record, record_arrival(1)])
-    expect_refused("piece_counts_its_miscounts", [reorder, record_miscount(2)])
-    expect_refused("piece_counts_its_breakages", [move_first("on_order", breakages: 1), record])
-    expect_refused("lost_piece_is_reordered", [miscount_first("refunded"), record])
-    expect_refused("miscount_is_of_its_product", [
-      reorder,
-      record_miscount(none),
-      record_miscount(1, cup),
-      record_arrival(1, cup),
-    ])
-    expect_refused("piece_starts_unmiscounted", [
-      add_gift(1),
-      """
-        insert into piece (id, registry_id, item_id, gift_id, price_cents, state, times_miscounted)
-        values (99, 1, 1, 9, 1000, 'on_order', 1)
-        """,
-      record_miscount(99),
-      record_arrival(1),
-    ])
-    expect outcome([reorder, record]) == "saved" and ann.credit() == 0
+    // One miscount doesn't excuse a second. The broken spare balances the stock.
+    _ = arrive(1, 1)
+    forget: sql.Statement =
+      "update piece set state = 'on_order', last_miscount_id = null where id = 1"
+    expect_refused("lost_piece_is_reordered", [reorder, break_spare()])
+    expect_refused("lost_piece_is_reordered", [forget, break_spare()])
 
     _ = arrive(cup, 2)
     expect_refused("stock_adds_up", [record_miscount(none, cup)])

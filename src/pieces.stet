@@ -146,19 +146,23 @@ pub fn replace_lost(edit tx: Tx, clerk: Clerk, ids: PieceIds, loss: Loss) -> Lis
     }
   }
 
-  counted: sql.Assign<Pieces, sql.Everyone> = match loss {
-    :broken => "times_broken = times_broken + 1"
-    :miscounted => "times_miscounted = times_miscounted + 1"
-  }
-
-  tx.execute(
-    "update {access.pieces_to_change()} set state = 'on_order', {counted} where id = any({ids})"
-  )
   record_loss(edit tx, clerk.staff, loss, """
     select product_id, piece.id as piece_id
     from {access.pieces(clerk.party)} join {access.items(clerk.party)} on item.id = item_id
     where piece.id = any({ids})
     """)
+  recorded: sql.Assign<Pieces, sql.Everyone> = match loss {
+    :broken => "times_broken = times_broken + 1"
+    :miscounted => """
+      last_miscount_id = (
+        select max(miscount.id) from {access.miscounts_for_staff(clerk.staff)}
+        where miscount.piece_id = piece.id)
+      """
+  }
+
+  tx.execute(
+    "update {access.pieces_to_change()} set state = 'on_order', {recorded} where id = any({ids})"
+  )
   products_of(lost).map(product_id => share_out(edit tx, product_id, added: 0))
 }
 
