@@ -25,7 +25,8 @@ The store
 - Ids count up across all couples, so the gaps in their own show how many deliveries or gifts others
   have had, though not whose.
 - Replacing somebody's token doesn't end those that they issued. Staff find them in the list of
-  accounts, by `token_issued_by`, and replace each. No token or hash is ever listed.
+  accounts, by `token_issued_by`, and replace each. It's left out for a token that was issued before
+  this was recorded. No token or hash is ever listed.
 
 Pieces
 - A broken piece goes back on order under the same id, and its `times_broken` goes up.
@@ -36,13 +37,13 @@ Pieces
 - Between sets that lack as many, the earlier deadline goes first. A set that guests haven't bought
   all of comes after those that they have, and those go by deadline alone. Then the item that was
   listed first goes first, and within an item, the piece that was ordered first.
-- A couple who choose sets of one are therefore served first, and may change the size afterward. A large
-  set can wait past its deadline.
+- A couple who choose sets of one are therefore served first, and may change the size afterward.
+  A large set can wait past its deadline.
 - A held piece is never moved to another couple to finish their set.
 - An exchange is one for one, into another item that the couple still want that many of. The old
   piece is credited at what was paid for it, and the new one is charged at today's price.
 - Staff can correct a gift's giver, and nothing else about it. All of its pieces then show the new
-  name. `former_givers` has the earlier ones, oldest first, and sending the current name adds nothing.
+  name. `former_givers` has the earlier ones, oldest first. Sending the current name adds nothing.
 - Guests can't buy more than is wanted, and a couple can't want fewer than are bought.
 - A delivered piece can't come back. That's an ordinary shop return, outside this service.
 
