@@ -1,7 +1,9 @@
 # Notes
 
 ## Open questions
-None.
+- Should a change of set size count toward the offer? A couple choose their own sizes, at any time.
+  So one bought plate in a "set" of 100 gets them 99 more at a tenth off, and a size just over what's
+  bought lets them trade up to 99 undelivered gifts for credit. For now the current size always counts.
 
 ## Rules that must always hold
 1. No gift goes missing. Every piece that was bought is on order, held, delivered, exchanged or
@@ -16,12 +18,18 @@ None.
 8. What has arrived of a product is what's spare, broken, held or delivered.
 9. Putting a slip right never loses a piece or a giver's earlier name, and costs us nothing.
 10. Every incomplete set that ships has a record of what allowed it, and that record never changes.
+11. Finishing never leaves us in debt, and leaves every item that it names bought in whole sets.
+12. Our credit is exactly our payments and the pieces we gave up, less those we took in exchange or to
+    finish sets.
+13. The advice can always be paid for, and never trades a fuller set to finish an emptier one.
 
 ## Other rules
 The store
 - There's one store, with one holding room. Another store runs its own copy and database.
-- Refunds and exchanges are the couple's credit or debt with the store. The service records amounts
-  and moves no money.
+- Payments, refunds, exchanges and finishings are the couple's credit or debt with the store. The
+  service records amounts and moves no money.
+- A payment is never changed. A negative one pays credit out or undoes a slip, and may leave a debt,
+  as when the couple have already spent what the slip gave them.
 - Ids count up across all couples, so the gaps in their own show how many deliveries or gifts others
   have had, though not whose.
 - Replacing somebody's token doesn't end those that they issued. Staff find them in the list of
@@ -50,12 +58,35 @@ Pieces
 Sets
 - A set is of one product, such as eight dinner plates. There are no mixed place settings.
 - Pieces that are already delivered count toward a set, so two more can finish a set of eight.
-- Consent ends when that item next ships, or when its set size changes.
+- Consent ends when that item next ships, when its set size changes, or when a finishing names it.
 - A shipped delivery's `short_sets` lists each of its items that it left with an incomplete set at
   home, in item order. One is put down to consent if that covered it, even after the deadline, and
   otherwise to the deadline. Deliveries that shipped before this was recorded have no `short_sets`.
 - Staff can't choose set sizes, consent or accept for a couple. They do issue the couple's token, so
   they could take one and act with it, and the couple's own would then stop working.
+
+Finishing short sets
+- An item's bought pieces are those on order, held or delivered. What's left over after whole sets is
+  the short set that the offer shows, whether or not any of it has shipped.
+- Trading it gives up that many pieces, for what was paid for them: those on order first, then held
+  ones, and of each the highest id first. If too few are undelivered, it can't be traded.
+- Finishing it costs today's price less a tenth for each piece, with that tenth rounded down to a cent.
+- The advice ranks short sets by the fraction that's bought, fullest first, then in item order. Going
+  down, it finishes each that, with those already chosen, the credit and trading everything below it
+  could pay for. If it finishes any, it trades from the bottom up, skipping those that can't be traded,
+  until the credit wouldn't end below zero. It keeps the rest, and ignores dates and limits.
+- A couple can finish from the day after the wedding until the day before the deadline, and needn't
+  follow the advice. It happens whole or not at all.
+- Traded pieces are refunded, and the item's `wanted` falls to what's still bought.
+- Each finished item, in item order, gets one gift of what it lacks, from the registry's `names` as
+  they are then, even a stored blank. Its `wanted` rises if it has to. The pieces are ordinary, but for
+  their price, so one that's later given up is credited at the finishing price.
+- The first refusal that applies to any item is given: 400 for an empty `finish` or an item named
+  twice, 404 for an item that isn't theirs, and then 409 with `not_married`, `past_deadline`,
+  `no_short_set`, `settled`, `too_many_pieces`, `price_changed` or `not_enough_credit`. The limit on a
+  registry's pieces counts what the trades take off.
+- A finishing's `shelving` has each product that it ordered, and each that it freed held pieces of, in
+  product order. It's as things stood then, and only staff see it.
 
 Deliveries
 - The holding deadline is 90 days after the wedding, unless staff give another day.
@@ -84,4 +115,5 @@ Limits
   1,000, in sets of at most 100. A couple can't book once 20 deliveries were made for them that day.
 - A couple can make 2,000 writes at once, and 2,000 more are allowed over each day. Each copy of the
   service counts its own, from when it starts.
+- A payment isn't zero, and is at most 100,000,000 cents either way.
 - One request takes at most 10,000 arriving pieces, or 1,000 piece ids. Days are in 2000 to 2999.
