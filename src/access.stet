@@ -274,6 +274,17 @@ pub fn pieces(party: Party) -> sql.Rows<Pieces> {
   Pieces.rows().where("registry_id = {party.registry.id}").read_only()
 }
 
+pub type Payments {}
+Payments is tables.Shared { name = "payment" }
+
+pub fn payments(party: Party) -> sql.Rows<Payments> {
+  Payments.rows().where("registry_id = {party.registry.id}").read_only()
+}
+
+pub fn payments_for_clerk(clerk: Clerk) -> sql.Writable<Payments, sql.Everyone> {
+  Payments.rows().where("registry_id = {clerk.party.registry.id}")
+}
+
 pub type Deliveries {}
 
 Deliveries is tables.Shared {

@@ -9,8 +9,8 @@ import ./scene { Pair, arrive, new_couple, new_product, replan, staff, with_serv
 with scenarios
 with Keys, KeyChecks = scene.fake_keys()
 
-// Takes a couple through a purchase, a breakage, an exchange, a refund and a delivery, and leaves
-// them with a proposal to answer.
+// Takes a couple through a purchase, a breakage, an exchange, a refund, payments and a delivery,
+// and leaves them with a proposal to answer.
 fn set_up_couple(name: Str) -> Customer {
   couple = new_couple(name, wedding_on: "2027-02-20")
   number = staff().get("/products").int_at("items.size")
@@ -24,13 +24,14 @@ fn set_up_couple(name: Str) -> Customer {
   _ = couple.amend("breakages", [first, first + 1])
   _ = couple.exchange([first + 6, first + 7], cups)
   _ = couple.amend("refunds", [first + 4, first + 5])
+  for cents in [500, -200] { _ = couple.pay(cents) }
   _ = couple.be_home(["2027-03-01", "2027-03-03"])
   _ = couple.ship(couple.book("2027-03-01").int_at("id"))
 
   for product_id in [plate, cup] { _ = arrive(product_id, 3) }
   _ = couple.consent(cups, 1)
   _ = replan()
-  for list in ["/gifts", "/pieces", "/deliveries"] {
+  for list in ["/gifts", "/pieces", "/payments", "/deliveries"] {
     _ = couple.get("{list}?after={couple.get("{list}?limit=1").text_at("next")}")
   }
 
@@ -52,6 +53,7 @@ fn set_up_couple(name: Str) -> Customer {
       "/registries/:registry_id/miscounts",
       "/registries/:registry_id/exchanges",
       "/registries/:registry_id/refunds",
+      "POST /registries/:registry_id/payments",
       "/registries/:registry_id/deliveries/:delivery_id/ship",
     ],
     // Staff can't make the couple's choices.

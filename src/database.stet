@@ -554,6 +554,21 @@ pub Migrations is db.Schema {
           where piece.delivery_id = new.id and item.delivered_count % item.set_size <> 0)
         """,
     ),
+
+    // A payment is only undone by another. An older build would leave them out of the credit.
+    db.step(
+      "create_payment",
+      """
+        create table payment (
+          id bigserial primary key,
+          registry_id bigint not null references registry,
+          amount_cents bigint not null check (amount_cents <> 0),
+          paid_at timestamptz not null default now());
+        create index payment_by_registry on payment (registry_id, id)
+        """,
+    ).block_rollback(),
+    db_rules.on_update("payment_is_final", "payment", "false"),
+    db_rules.on_delete("payment_is_kept", "payment", "false"),
   ]
 }
 

@@ -452,6 +452,17 @@ test "the database won't leave a piece spare while a couple wait for one" {
   })
 }
 
+test "the database keeps each payment as it was made" {
+  with_server(() => {
+    _ = new_couple("ann").pay(500)
+    expect_refused("payment_is_final", ["update payment set amount_cents = 50"])
+    expect_refused("payment_is_kept", ["delete from payment"])
+    expect_refused("payment_amount_cents_check", [
+      "insert into payment (registry_id, amount_cents) values (1, 0)",
+    ])
+  })
+}
+
 // Of four plates in sets of two, two were delivered. Two are held, and one of those was broken
 // twice.
 const first_release_rows: Sql = """

@@ -13,6 +13,7 @@ import ./accounts
 import ./amendments
 import ./calendar
 import ./catalog
+import ./credit
 import ./database
 import ./deliveries
 import ./gifts
@@ -37,6 +38,7 @@ fn add_routes(edit router: http.Router<Login>) {
   gifts.add_routes(edit router)
   stock.add_routes(edit router)
   amendments.add_routes(edit router)
+  credit.add_routes(edit router)
   deliveries.add_routes(edit router)
   planner.add_routes(edit router)
   room.add_routes(edit router)

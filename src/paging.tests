@@ -50,6 +50,7 @@ test "every paged list gives all of its rows, in order" {
     _ = arrive(1, 5)
     _ = ann.be_home(["2027-03-01"])
     for _ in 1..=5 { expect ann.book("2027-03-01").status() == 201 }
+    for cents in 1..=5 { expect ann.pay(cents).status() == 201 }
     for number in 2..=5 { _ = new_product("Product {number}") }
     for number in 3..=5 { _ = new_couple("Couple {number}") }
 
@@ -73,6 +74,6 @@ test "every paged list gives all of its rows, in order" {
       expect (pattern, pages(staff(), "{path}?limit=2")) == (pattern, expected)
     }
 
-    expect lists >= 7
+    expect lists >= 8
   })
 }

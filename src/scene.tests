@@ -141,6 +141,10 @@ pub fn Pair.exchange(self, piece_ids: List<Int>, item_id: Int) -> Reply {
 
 pub fn Pair.credit(self) -> Int { @get("/credit").int_at("credit_cents") }
 
+pub fn Pair.pay(self, amount_cents: Int) -> Reply {
+  @post_as_staff("/payments", json.object().put("amount_cents", amount_cents).finish())
+}
+
 pub fn Pair.put(self, path: Str, body: Str) -> Reply { @client.put("{@path}{path}", body) }
 
 pub fn Pair.consent(self, item_id: Int, at_least: Int) -> Reply {
