@@ -16,6 +16,7 @@ import ./catalog
 import ./credit
 import ./database
 import ./deliveries
+import ./finishings
 import ./gifts
 import ./items
 import ./planner
@@ -39,6 +40,7 @@ fn add_routes(edit router: http.Router<Login>) {
   stock.add_routes(edit router)
   amendments.add_routes(edit router)
   credit.add_routes(edit router)
+  finishings.add_routes(edit router)
   deliveries.add_routes(edit router)
   planner.add_routes(edit router)
   room.add_routes(edit router)

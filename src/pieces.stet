@@ -8,6 +8,7 @@ import server/db { Tx }
 import server/row
 import ./access { Clerk, Employee, Items, Party, Pieces, Registry }
 import ./assignment
+import ./offers { Line }
 import ./sets { SetSize, Tally }
 
 pub type State = on_order | held | delivered | exchanged | refunded
@@ -206,6 +207,28 @@ fn give_up(edit tx: Tx, ids: [Int], picked: [Picked], outcome: State) -> List<Sh
 // Sorted, so that every transaction locks them in the same order.
 fn products_of(picked: [Picked]) -> List<Int> {
   Set.of(picked.map(piece => piece.product_id)).keys().sorted()
+}
+
+// ## Finishing short sets
+
+// Returns each of the registry's items, in order. A trade gives up the pieces that are on order
+// before those that are held, and the latest of each first.
+pub fn offer_lines(edit tx: Tx, party: Party) -> List<Line> {
+  tx.all<Line>("""
+    select item.id as item_id, wanted, set_size, bought, price_cents, trade_ids, paid_cents
+    from {access.items(party)} join {access.products()} on product.id = product_id,
+      lateral (
+        select count(*) as bought from {access.all_pieces()}
+        where item_id = item.id and state in ('on_order', 'held', 'delivered')) counted,
+      lateral (
+        select coalesce(array_agg(odd.id), array[]::int8[]) as trade_ids,
+          coalesce(sum(odd.price_cents), 0)::int8 as paid_cents
+        from (
+          select piece.id, piece.price_cents from {access.all_pieces()}
+          where item_id = item.id and state in ('on_order', 'held')
+          order by state = 'held', piece.id desc limit counted.bought % item.set_size) odd) traded
+    order by item.id
+    """)
 }
 
 // ## Sharing out

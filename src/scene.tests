@@ -66,6 +66,10 @@ pub fn new_product(name: Str, price_cents: Int = 1000, shelf_space: Int = 1) -> 
   staff().post("/products", body.finish()).int_at("id")
 }
 
+pub fn set_price(product_id: Int, price_cents: Int) -> Reply {
+  staff().patch("/products/{product_id}", json.object().put("price_cents", price_cents).finish())
+}
+
 pub fn is_conflict(reply: Reply, code: Str) -> Bool {
   reply.status() == 409 and reply.text_at("code") == code
 }
@@ -125,6 +129,24 @@ pub fn set_up_eight_plates() -> Pair {
   ann = new_couple("ann")
   plates = ann.want(new_product("plate", price_cents: 1800), 8, set_size: 8)
   expect ann.buy(plates, 8, giver: "Aunt Mya").status() == 201
+  ann
+}
+
+// A couple want one set each of plates, bowls and cups, which are products and items 1 to 3. They
+// have six of eight plates (pieces 1 to 6), three of six bowls (7 to 9) and three of eight cups (10
+// to 12). Piece 12 is on order, and the others are held.
+pub fn set_up_short_sets(wedding_on: Str = "2027-02-28", deadline_on: Str? = none) -> Pair {
+  ann = new_couple("Ann and Al", wedding_on, deadline_on)
+  for (name, price_cents, set_size, giver, bought, held) in [
+    ("Plate", 1800, 8, "Aunt May", 6, 6),
+    ("Bowl", 1255, 6, "Uncle Joe", 3, 3),
+    ("Cup", 1200, 8, "Cousin Di", 3, 2),
+  ] {
+    product_id = new_product(name, price_cents)
+    expect ann.buy(ann.want(product_id, set_size, set_size), bought, giver).status() == 201
+    expect arrive(product_id, held).status() == 201
+  }
+
   ann
 }
 
