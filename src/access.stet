@@ -267,6 +267,10 @@ pub fn gifts_for_clerk(clerk: Clerk) -> sql.Writable<Gifts, sql.Everyone> {
   Gifts.rows().where("registry_id = {clerk.party.registry.id}")
 }
 
+pub fn gifts_for_couple(couple: Couple) -> sql.Writable<Gifts, sql.Everyone> {
+  Gifts.rows().where("registry_id = {couple.party.registry.id}")
+}
+
 pub type Pieces {}
 Pieces is tables.Shared { name = "piece" }
 
@@ -283,6 +287,13 @@ pub fn payments(party: Party) -> sql.Rows<Payments> {
 
 pub fn payments_for_clerk(clerk: Clerk) -> sql.Writable<Payments, sql.Everyone> {
   Payments.rows().where("registry_id = {clerk.party.registry.id}")
+}
+
+pub type Finishings {}
+Finishings is tables.Shared { name = "finishing" }
+
+pub fn finishings_for_couple(couple: Couple) -> sql.Writable<Finishings, sql.Everyone> {
+  Finishings.rows().where("registry_id = {couple.party.registry.id}")
 }
 
 pub type Deliveries {}

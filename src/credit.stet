@@ -15,13 +15,14 @@ pub fn add_routes(edit router: http.Router<Login>) {
 }
 
 // The couple are credited with their payments and each piece that they gave up, and charged for
-// each that they took in exchange. No total is stored, so this can't disagree with those. It's
-// below zero if they owe the store.
+// each that they took in exchange or to finish a set. No total is stored, so this can't disagree
+// with those. It's below zero if they owe the store.
 pub fn balance(edit tx: Tx, party: Party) -> Int {
   row.required(tx.one<Int>("""
     select ((select coalesce(sum(amount_cents), 0) from {access.payments(party)})
       + coalesce(sum(price_cents) filter (where state in ('exchanged', 'refunded')), 0)
-      - coalesce(sum(price_cents) filter (where exchanged_from is not null), 0))::int8
+      - coalesce(sum(price_cents) filter (where exchanged_from is not null or gift_id in (
+        select gift.id from {access.gifts(party)} where finishing_id is not null)), 0))::int8
     from {access.pieces(party)}
     """))
 }

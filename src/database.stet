@@ -569,6 +569,28 @@ pub Migrations is db.Schema {
     ).block_rollback(),
     db_rules.on_update("payment_is_final", "payment", "false"),
     db_rules.on_delete("payment_is_kept", "payment", "false"),
+
+    // A finishing is named by the gifts that it bought, and by the pieces that it traded. An older
+    // build wouldn't charge for those gifts.
+    db.step(
+      "create_finishing",
+      """
+        create table finishing (
+          id bigserial primary key,
+          registry_id bigint not null references registry,
+          net_cents bigint not null,
+          finished_at timestamptz not null default now(),
+          unique (registry_id, id));
+        alter table gift add finishing_id bigint, add constraint gift_is_from_own_finishing
+          foreign key (registry_id, finishing_id) references finishing (registry_id, id);
+        create unique index one_gift_finishes_a_set on gift (finishing_id, item_id)
+          where finishing_id is not null;
+        alter table piece add traded_in bigint,
+          add constraint traded_piece_is_refunded check (traded_in is null or state = 'refunded'),
+          add constraint piece_is_traded_in_own_finishing
+            foreign key (registry_id, traded_in) references finishing (registry_id, id)
+        """,
+    ).block_rollback(),
   ]
 }
 

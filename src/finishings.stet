@@ -1,15 +1,21 @@
-// A couple see what it would cost to finish their short sets.
+// A couple finish their short sets, and pay with their credit or by trading others.
+import error
 import json { Json }
 import server/db { Tx }
-import server/http
+import server/http { Created }
+import server/row
 import server/verbs { Verbs }
-import ./access { Login, Party }
+import ./access { Couple, Login, Party }
+import ./calendar
 import ./credit
-import ./offers { Advice }
+import ./gifts
+import ./items
+import ./offers { Advice, Deal, Line, Refusal }
 import ./pieces
 
 pub fn add_routes(edit router: http.Router<Login>) {
   router.query("GET /registries/:registry_id/offer", show_offer)
+  router.change("POST /registries/:registry_id/finishings", finish)
 }
 
 data Quote is Json { item_id: Int, lacks: Int, cost_cents: Int, trade_cents: Int?, advice: Advice }
@@ -17,7 +23,7 @@ data Offer is Json { credit_cents: Int, items: List<Quote> }
 
 fn show_offer(party: Party, edit tx: Tx) -> Offer {
   credit_cents = credit.balance(edit tx, party)
-  items = offers.advise(pieces.offer_lines(edit tx, party), credit_cents).map(each => Quote {
+  quotes = offers.advise(pieces.offer_lines(edit tx, party), credit_cents).map(each => Quote {
     item_id: each.line.item_id,
     lacks: each.line.lacks(),
     cost_cents: each.line.cost_cents(),
@@ -25,5 +31,62 @@ fn show_offer(party: Party, edit tx: Tx) -> Offer {
     advice: each.advice,
   })
 
-  Offer { credit_cents, items }
+  Offer { credit_cents, items: quotes }
+}
+
+type ItemIds = List<Int> where it.size >= 1, "must list an item"
+
+data Request is Json { finish: ItemIds, trade: List<Int> = [], net_cents: Int }
+data Finished is Json { id: Int, credit_cents: Int }
+
+fn finish(couple: Couple, edit tx: Tx, request: Request) -> Created<Finished> {
+  (registry, credit_cents) = (couple.party.registry, credit.balance(edit tx, couple.party))
+  deal = read_deal(request, pieces.offer_lines(edit tx, couple.party))
+  if offers.refusal(deal, credit_cents, registry, calendar.today()) is some(refusal) {
+    fail explain(refusal)
+  }
+
+  id = row.required(tx.execute_one<Int>("""
+    insert into {access.finishings_for_couple(couple)} (registry_id, net_cents)
+    values ({registry.id}, {deal.net_cents}) returning id
+    """))
+  items.settle(edit tx, couple, deal)
+  gifts.add_own(edit tx, couple, id, deal.finished)
+  _ = pieces.finish_sets(edit tx, couple, id, deal)
+  Created(Finished { id, credit_cents: credit_cents - deal.net_cents })
+}
+
+fn read_deal(request: Request, lines: [Line]) -> Deal {
+  named = Set.of(request.finish + request.trade)
+  if named.size != request.finish.size + request.trade.size {
+    fail error.bad_request("an item is named twice")
+  }
+
+  if lines.count(line => named.has(line.item_id)) != named.size {
+    fail error.not_found("an item isn't on this registry")
+  }
+
+  Deal {
+    finished: lines.filter(line => request.finish.has(line.item_id)),
+    traded: lines.filter(line => request.trade.has(line.item_id)),
+    kept: lines.filter(line => not named.has(line.item_id)),
+    net_cents: request.net_cents,
+  }
+}
+
+fn explain(refusal: Refusal) -> error.Error {
+  match refusal {
+    :not_married =>
+      error.conflict("sets can be finished from the day after the wedding", code: "not_married")
+    :past_deadline => error.conflict("the holding deadline has come", code: "past_deadline")
+    :no_short_set => error.conflict("an item has no short set", code: "no_short_set")
+    :settled => error.conflict("some of a set to trade is already delivered", code: "settled")
+    :too_many_pieces => error.conflict(
+      "an item can want at most 1,000 pieces, and a registry 20,000",
+      code: "too_many_pieces",
+    )
+    :price_changed =>
+      error.conflict("net_cents isn't what that comes to now", code: "price_changed")
+    :not_enough_credit => error.conflict("that would leave you in debt", code: "not_enough_credit")
+  }
 }

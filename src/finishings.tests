@@ -1,10 +1,18 @@
 import json { Json }
 import keys { KeyChecks }
 import server/scenarios
-import ./scene { Pair, arrive, new_couple, new_product, set_up_short_sets, staff, with_server }
+import ./scene {
+  Pair, arrive, new_couple, new_product, is_conflict, set_up_short_sets, staff, stock_of,
+  with_server,
+}
 
 with scenarios
 with Keys, KeyChecks = scene.fake_keys()
+
+// These are the ids of both the products and the items in `set_up_short_sets`.
+const plates = 1
+const bowls = 2
+const cups = 3
 
 data Counsel is Json { advice: Text }
 
@@ -82,5 +90,122 @@ test "a trade is priced at what was paid for the pieces on order, and then the l
       _ = ann.amend("breakages", [piece_id])
       expect ann.get("/offer").int_at("items.0.trade_cents") == cents
     }
+  })
+}
+
+// ## Finishing
+
+// Finishes the plates of `set_up_short_sets`, and trades the cups.
+fn swap_cups_for_plates(ann: Pair) -> scenarios.Reply { ann.finish([plates], [cups], -360) }
+
+test "a couple turn their odd cups into the plates that they lack" {
+  with_server(() => {
+    ann = set_up_short_sets()
+    _ = arrive(plates, 1)
+    bo = new_couple("bo")
+    expect bo.buy(bo.want(cups, 2, set_size: 2), 2).int_at("id") == 4
+    for item_id in [plates, bowls, cups] {
+      expect ann.consent(item_id, if item_id == plates { 6 } else { 2 }).status() == 200
+    }
+
+    finished = swap_cups_for_plates(ann)
+    expect finished.status() == 201 and finished.body == `{"id":1,"credit_cents":360}`
+    expect ann.credit() == 360 and bo.count("held") == 2
+
+    traded = ann.get("/pieces?item_id={cups}")
+    for at in 0..3 {
+      expect traded.text_at("items.{at}.state") == "refunded"
+      expect traded.text_at("items.{at}.giver") == "Cousin Di"
+      expect traded.int_at("items.{at}.traded_in") == 1
+    }
+
+    gifts = ann.get("/gifts")
+    expect ["id", "item_id", "quantity", "giver", "finishing_id"].map(
+      name => gifts.json_at("items.3.{name}")
+    ) == ["5", "1", "2", `"Ann and Al"`, "1"]
+    expect not gifts.json_at("items.0").contains("finishing_id")
+
+    own = ann.get("/pieces?item_id={plates}")
+    expect own.json_at("items.6")
+      == `{"id":15,"item_id":1,"state":"held","gift_id":5,"giver":"Ann and Al","price_cents":1620,"times_broken":0}`
+    expect own.json_at("items.7")
+      == `{"id":16,"item_id":1,"state":"on_order","gift_id":5,"giver":"Ann and Al","price_cents":1620,"times_broken":0}`
+
+    items = ann.get("/items")
+    expect [0, 1, 2].map(at => items.int_at("items.{at}.wanted")) == [8, 6, 0]
+    expect [0, 1, 2].map(at => items.json_at("items.{at}").contains("consent"))
+      == [false, true, false]
+    expect ann.count("ready") == 0 and is_conflict(ann.buy(cups, 1), "not_wanted")
+  })
+}
+
+// All that a finishing could change.
+fn records(couple: Pair) -> List<Text> {
+  ["/items", "/gifts", "/pieces", "/credit"].map(path => couple.get(path).body)
+    + [plates, bowls, cups].map(product_id => stock_of(product_id).body)
+}
+
+test "a finishing needs the credit and today's price, and can only be done once" {
+  with_server(() => {
+    ann = set_up_short_sets()
+    before = records(ann)
+    expect is_conflict(ann.finish([plates, bowls], [cups], 3030), "not_enough_credit")
+    expect records(ann) == before
+
+    _ = ann.pay(3030)
+    _ = scene.set_price(plates, 2000)
+    expect is_conflict(ann.finish([plates, bowls], [cups], 3030), "price_changed")
+    _ = scene.set_price(plates, 1800)
+    expect ann.finish([plates, bowls], [cups], 3030).body == `{"id":1,"credit_cents":0}`
+    expect is_conflict(ann.finish([plates, bowls], [cups], 3030), "no_short_set")
+  })
+}
+
+test "a finishing's piece is replaced for nothing, and refunded at what it cost" {
+  with_server(() => {
+    ann = set_up_short_sets()
+    _ = swap_cups_for_plates(ann)
+    _ = arrive(plates, 2)
+    expect ann.amend("breakages", [13]).status() == 201
+    expect ann.count("on_order") == 1 and ann.credit() == 360
+
+    _ = scene.set_price(plates, 2500)
+    expect ann.amend("refunds", [14]).status() == 201 and ann.credit() == 1980
+    offer = ann.get("/offer")
+    expect offer.json_at("items.0")
+      == `{"item_id":1,"lacks":1,"cost_cents":2250,"trade_cents":12420,"advice":"finish"}`
+    expect offer.int_at("items.1.item_id") == bowls and advice(ann) == "finish trade"
+  })
+}
+
+test "a set that's gone home can be finished, but not traded" {
+  with_server(() => {
+    ann = set_up_short_sets()
+    _ = ann.consent(plates, 6)
+    _ = ann.be_home(["2027-03-01"])
+    expect ann.ship(ann.book("2027-03-01").int_at("id")).status() == 200
+    expect ann.get("/offer").json_at("items.0")
+      == `{"item_id":1,"lacks":2,"cost_cents":3240,"advice":"finish"}`
+    expect is_conflict(ann.finish([bowls], [plates], 0), "settled")
+    expect swap_cups_for_plates(ann).status() == 201
+
+    _ = arrive(plates, 2)
+    expect ann.ship(ann.book("2027-03-01").int_at("id")).status() == 200
+    expect ann.count("delivered") == 8 and ann.short_sets(2) == "[]"
+  })
+}
+
+test "a trade gives up a broken piece first, and leaves the whole sets" {
+  with_server(() => {
+    ann = new_couple("ann", wedding_on: "2027-02-28")
+    (glasses, mugs) = (start_set(ann, 10, 4, 1000), start_set(ann, 6, 4, 500))
+    expect arrive(1, 10).status() == 201 and arrive(2, 6).status() == 201
+    _ = ann.amend("breakages", [2])
+    expect ann.finish([mugs], [glasses], -1100).status() == 201
+
+    refunded = ann.get("/pieces?state=refunded")
+    expect ["size", "0.id", "1.id"].map(path => refunded.int_at("items.{path}")) == [2, 2, 10]
+    expect stock_of(1).int_at("spare") == 1 and ann.count("ready") == 8
+    expect [0, 1].map(at => ann.get("/items").int_at("items.{at}.wanted")) == [8, 8]
   })
 }

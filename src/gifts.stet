@@ -8,7 +8,8 @@ import server/owned
 import server/row
 import server/row_ids { Id }
 import server/verbs { Verbs }
-import ./access { Clerk, Gifts, Login, Party }
+import ./access { Clerk, Couple, Gifts, Login, Party }
+import ./offers { Line }
 import ./pieces { Shelving, State }
 import ./sets
 
@@ -36,6 +37,18 @@ fn record_purchase(clerk: Clerk, edit tx: Tx, new: Purchase) -> Created<Recorded
   Created(Recorded { id, shelving: pieces.order(edit tx, opening, id) })
 }
 
+// Adds a gift from the couple themselves, of what each of these items lacks.
+pub fn add_own(edit tx: Tx, couple: Couple, finishing_id: Int, finished: [Line]) {
+  registry = couple.party.registry
+  for line in finished {
+    tx.execute("""
+      insert into {access.gifts_for_couple(couple)}
+        (registry_id, item_id, quantity, giver, message, finishing_id)
+      values ({registry.id}, {line.item_id}, {line.lacks()}, {registry.names}, '', {finishing_id})
+      """)
+  }
+}
+
 data Gift is Json, Row {
   id: Id<Gifts>,
   item_id: Int,
@@ -44,6 +57,7 @@ data Gift is Json, Row {
   former_givers: List<Text>,  // oldest first
   message: Text,
   bought_at: Moment,
+  finishing_id: Int?,
 }
 
 data Correction { giver: Giver? }
@@ -74,6 +88,7 @@ data Piece is Json, Row {
   price_cents: Int,
   times_broken: Int,
   exchanged_from: Int?,
+  traded_in: Int?,  // the id of a finishing
   delivery_id: Int?,
 }
 

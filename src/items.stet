@@ -9,6 +9,7 @@ import server/verbs { Verbs }
 import ./access { Couple, Login, Party }
 import ./calendar
 import ./catalog { Product }
+import ./offers { Deal }
 import ./pieces
 import ./sets { Count, SetSize, Tally }
 
@@ -21,9 +22,6 @@ pub fn add_routes(edit router: http.Router<Login>) {
 }
 
 const max_items = 500
-
-// This many pieces can ship in one delivery, well within a request's time.
-const max_pieces = 20_000
 
 data NewItem is Json { product_id: Int, wanted: Count, set_size: SetSize }
 
@@ -56,7 +54,7 @@ fn add_item(couple: Couple, edit tx: Tx, new: NewItem) -> Created<Item> {
 
 fn check_quota(edit tx: Tx, party: Party, more: Int) {
   wanted = tx.one<Int>("select coalesce(sum(wanted), 0)::int8 from {access.items(party)}")
-  if row.required(wanted) + more > max_pieces {
+  if row.required(wanted) + more > sets.max_pieces {
     fail error.conflict("a registry can want at most 20,000 pieces", code: "too_many_pieces")
   }
 }
@@ -97,6 +95,24 @@ fn give_consent(couple: Couple, edit tx: Tx, item_id: Int, consent: Consent) -> 
 
 fn withdraw_consent(couple: Couple, edit tx: Tx, item_id: Int) {
   tx.must_change("update {access.items_for_couple(couple)} set consent = null where id = {item_id}")
+}
+
+// Has each item that a finishing names want what the deal leaves it, and ends its consent.
+pub fn settle(edit tx: Tx, couple: Couple, deal: Deal) {
+  for line in deal.finished {
+    want_afresh(edit tx, couple, line.item_id, line.wanted_if_finished())
+  }
+
+  for line in deal.traded {
+    want_afresh(edit tx, couple, line.item_id, line.wanted_if_traded())
+  }
+}
+
+fn want_afresh(edit tx: Tx, couple: Couple, item_id: Int, wanted: Int) {
+  tx.must_change("""
+    update {access.items_for_couple(couple)} set wanted = {wanted}, consent = null
+    where id = {item_id}
+    """)
 }
 
 data ItemView is Json {

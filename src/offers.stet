@@ -1,6 +1,8 @@
-// Prices a couple's short sets, and advises which to finish and which to trade.
+// Prices a couple's short sets, advises which to finish and which to trade, and says when they may.
 import json { Json }
 import sql { Row }
+import time { Date }
+import ./access { Registry }
 import ./catalog { Price }
 import ./sets { Count, SetSize }
 
@@ -8,6 +10,7 @@ import ./sets { Count, SetSize }
 // as many of those as are undelivered, and `paid_cents` is what was paid for them.
 pub data Line is Row {
   item_id: Int,
+  product_id: Int,
   wanted: Count,
   set_size: SetSize,
   bought: Count,
@@ -68,4 +71,48 @@ fn advise_ranked(ranked: [Line], credit_cents: Int) -> List<Advised> {
   }
 
   advised
+}
+
+// ## Finishing
+
+// What a couple ask for. Each of their items is in one of the lists, which are in item order.
+// `net_cents` is what they expect the costs less the trades to come to.
+pub data Deal { finished: List<Line>, traded: List<Line>, kept: List<Line>, net_cents: Int }
+
+pub fn Line.wanted_if_finished(self) -> Size { max(@wanted, @bought + @lacks()) }
+
+// It's just what's still bought, so that guests don't start the set again.
+pub fn Line.wanted_if_traded(self) -> Count { @bought - @odd() }
+
+pub type Refusal =
+  | not_married
+  | past_deadline
+  | no_short_set
+  | settled
+  | too_many_pieces
+  | price_changed
+  | not_enough_credit
+
+pub fn refusal(deal: Deal, credit_cents: Int, registry: Registry, today: Date) -> Refusal? {
+  if today <= registry.wedding_on { return :not_married }
+  if registry.is_due(today) { return :past_deadline }
+  if deal.finished.any(line => line.odd() == 0) or deal.traded.any(line => line.odd() == 0) {
+    return :no_short_set
+  }
+
+  if deal.traded.any(line => line.trade_cents() is none) { return :settled }
+
+  wanted = deal.finished.sum(line => line.wanted_if_finished())
+    + deal.traded.sum(line => line.wanted_if_traded())
+    + deal.kept.sum(line => line.wanted)
+  if wanted > sets.max_pieces
+      or deal.finished.any(line => line.wanted_if_finished() > sets.max_wanted) {
+    return :too_many_pieces
+  }
+
+  net_cents =
+    deal.finished.sum(line => line.cost_cents()) - deal.traded.sum(line => line.paid_cents)
+  if deal.net_cents != net_cents { return :price_changed }
+  if net_cents > credit_cents { return :not_enough_credit }
+  none
 }

@@ -3,6 +3,7 @@ fn line(item_id: Int, bought: Count, set_size: SetSize, price_cents: Price) -> L
   odd = bought % set_size
   Line {
     item_id,
+    product_id: item_id,
     wanted: bought,
     set_size,
     bought,
@@ -55,7 +56,7 @@ test "whole sets aren't in the offer, and a debt alone isn't a reason to trade" 
 // Small numbers, so that there are ties, and credit that's just enough.
 type Small = Int where 0 <= it <= 12
 data Drawn { bought: Small, size: Small, price: Small, is_delivered: Bool }
-type Registry = List<Drawn> where it.size <= 8
+type Draws = List<Drawn> where it.size <= 8
 type Credit = Int where -60 <= it <= 120
 
 // The ticket's words, followed slowly.
@@ -93,7 +94,7 @@ fn credit_after(credit_cents: Int, finished: [Line], traded: [Line]) -> Int {
   })
 }
 
-test "the advice is what a plain version gives" (drawn: Registry, credit_cents: Credit) {
+test "the advice is what a plain version gives" (drawn: Draws, credit_cents: Credit) {
   lines = List.filled_by(drawn.size, at => {
     made = line(at + 1, drawn[at].bought, drawn[at].size + 1, drawn[at].price)
     if drawn[at].is_delivered { delivered(made) } else { made }

@@ -6,9 +6,9 @@ import sql { Row }
 import time { Date }
 import server/db { Tx }
 import server/row
-import ./access { Clerk, Employee, Items, Party, Pieces, Registry }
+import ./access { Clerk, Couple, Employee, Items, Party, Pieces, Registry }
 import ./assignment
-import ./offers { Line }
+import ./offers { Deal, Line }
 import ./sets { SetSize, Tally }
 
 pub type State = on_order | held | delivered | exchanged | refunded
@@ -107,13 +107,17 @@ data Picked is Row { item_id: Int, product_id: Int, state: State }
 
 fn pick(edit tx: Tx, party: Party, ids: PieceIds) -> List<Picked> {
   if Set.of(ids).size != ids.size { fail error.bad_request("a piece is listed twice") }
-  picked = tx.all<Picked>("""
+  picked = look_up(edit tx, party, ids)
+  if picked.size != ids.size { fail error.not_found("a piece isn't on this registry") }
+  picked
+}
+
+fn look_up(edit tx: Tx, party: Party, ids: [Int]) -> List<Picked> {
+  tx.all<Picked>("""
     select item_id, product_id, state
     from {access.pieces(party)} join {access.items(party)} on item.id = item_id
     where piece.id = any({ids})
     """)
-  if picked.size != ids.size { fail error.not_found("a piece isn't on this registry") }
-  picked
 }
 
 // Why a piece that was counted in isn't in the store. One that was miscounted never came.
@@ -215,7 +219,7 @@ fn products_of(picked: [Picked]) -> List<Int> {
 // before those that are held, and the latest of each first.
 pub fn offer_lines(edit tx: Tx, party: Party) -> List<Line> {
   tx.all<Line>("""
-    select item.id as item_id, wanted, set_size, bought, price_cents, trade_ids, paid_cents
+    select item.id as item_id, product_id, wanted, set_size, price_cents, counted.*, traded.*
     from {access.items(party)} join {access.products()} on product.id = product_id,
       lateral (
         select count(*) as bought from {access.all_pieces()}
@@ -229,6 +233,31 @@ pub fn offer_lines(edit tx: Tx, party: Party) -> List<Line> {
           order by state = 'held', piece.id desc limit counted.bought % item.set_size) odd) traded
     order by item.id
     """)
+}
+
+// Refunds the traded pieces, and orders those of the finishing's gifts. Returns the shelving in
+// product order.
+pub fn finish_sets(edit tx: Tx, couple: Couple, finishing_id: Int, deal: Deal) -> List<Shelving> {
+  ids = deal.traded.flat_map(line => line.trade_ids)
+  freed = look_up(edit tx, couple.party, ids).filter(piece => piece.state == :held)
+  tx.execute("""
+    update {access.pieces_to_change()} set state = 'refunded', traded_in = {finishing_id}
+    where id = any({ids})
+    """)
+
+  for line in deal.finished {
+    tx.execute("""
+      insert into {access.pieces_to_change()} (registry_id, item_id, gift_id, price_cents, state)
+      select registry_id, item_id, id, {line.finishing_price()}, 'on_order'
+      from {access.gifts(couple.party)}, generate_series(1, quantity)
+      where finishing_id = {finishing_id} and item_id = {line.item_id}
+      """)
+  }
+
+  products = products_of(freed) + deal.finished.map(line => line.product_id)
+  products.sorted().map(product_id => {
+    share_out(edit tx, product_id, added: freed.count(piece => piece.product_id == product_id))
+  })
 }
 
 // ## Sharing out

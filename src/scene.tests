@@ -167,6 +167,11 @@ pub fn Pair.pay(self, amount_cents: Int) -> Reply {
   @post_as_staff("/payments", json.object().put("amount_cents", amount_cents).finish())
 }
 
+pub fn Pair.finish(self, finish: List<Int>, trade: List<Int>, net_cents: Int) -> Reply {
+  body = json.object().put("finish", finish).put("trade", trade).put("net_cents", net_cents)
+  @post("/finishings", body.finish())
+}
+
 pub fn Pair.put(self, path: Str, body: Str) -> Reply { @client.put("{@path}{path}", body) }
 
 pub fn Pair.consent(self, item_id: Int, at_least: Int) -> Reply {

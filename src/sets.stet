@@ -4,6 +4,10 @@ import sql { Row }
 pub const max_set_size = 100
 pub const max_wanted = 1000
 
+// The most that a registry can want. This many can ship in one delivery, well within a request's
+// time.
+pub const max_pieces = 20_000
+
 pub type SetSize = Int where 1 <= it <= max_set_size
 
 // A number of one item's pieces. Nobody can buy more than are wanted.
