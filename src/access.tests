@@ -9,8 +9,8 @@ import ./scene { Pair, arrive, new_couple, new_product, replan, staff, with_serv
 with scenarios
 with Keys, KeyChecks = scene.fake_keys()
 
-// Takes a couple through a purchase, a breakage, an exchange, a refund, payments and a delivery,
-// and leaves them with a proposal to answer.
+// Takes a couple through a purchase, a breakage, an exchange, a refund, payments, a delivery and a
+// finishing. It leaves them with a short set to finish, and a proposal to answer.
 fn set_up_couple(name: Str) -> Customer {
   couple = new_couple(name, wedding_on: "2027-02-20")
   number = staff().get("/products").int_at("items.size")
@@ -28,7 +28,13 @@ fn set_up_couple(name: Str) -> Customer {
   _ = couple.be_home(["2027-03-01", "2027-03-03"])
   _ = couple.ship(couple.book("2027-03-01").int_at("id"))
 
-  for product_id in [plate, cup] { _ = arrive(product_id, 3) }
+  (bowl, mug) = (new_product("bowl {number}"), new_product("mug {number}"))
+  (bowls, mugs) = (couple.want(bowl, 4, set_size: 2), couple.want(mug, 2, set_size: 2))
+  for item_id in [bowls, mugs] { _ = couple.buy(item_id, 1, giver: "A friend of {name}") }
+  expect couple.finish([bowls], [mugs], -100).status() == 201
+  _ = couple.buy(bowls, 1, giver: "A neighbor of {name}")
+
+  for product_id in [plate, cup, bowl] { _ = arrive(product_id, 3) }
   _ = couple.consent(cups, 1)
   _ = replan()
   for list in ["/gifts", "/pieces", "/payments", "/deliveries"] {
@@ -64,11 +70,13 @@ fn set_up_couple(name: Str) -> Customer {
         [staff()],
         "select id, home_days from registry where cardinality(home_days) > 0 order by id",
       ),
+      ([staff()], "select id from finishing order by id"),
       ([staff()], "select id from delivery where status in ('booked', 'declined') order by id"),
     ],
     refused: [
       (staff(), "POST PUT PATCH DELETE /registries/:registry_id/items/*"),
       (staff(), "PUT /registries/:registry_id/home-days"),
+      (staff(), "POST /registries/:registry_id/finishings"),
       (
         staff(),
         "POST /registries/:registry_id/deliveries/* except /registries/:registry_id/deliveries/:delivery_id/ship",
@@ -77,12 +85,16 @@ fn set_up_couple(name: Str) -> Customer {
   }
 }
 
+// The test below tells whose an id is by its number alone. Without this, it takes one couple's item
+// 5 for the other's, who have a gift 5.
+const items_apart: Sql = "alter sequence item_id_seq restart with 501"
+
 // This finds each route by itself, including any that are added later. It can't judge the route
 // that shows one delivery, whose reply has no names in it. The tests in two worlds, below, do that.
 test "each route keeps couples apart" {
   set_time_limit(10m)
   access_test.run(
-    scene => with_server(scene),
+    scene => with_server(inserts: [items_apart], scene),
     set_up_couple,
     [:shared("GET /products"), :shared_input("POST /registries/:registry_id/items", "product_id")],
     read_rows: test_db.rows,
@@ -108,12 +120,15 @@ fn set_up_neighbors() -> (Pair, Pair) {
   (ann, bo)
 }
 
-// Bo tries Ann's delivery through her registry, and through his own.
+// Bo tries Ann's delivery through her registry, and through his own. Then he tries to finish her
+// item, and his.
 fn pry(bo: Pair) {
   for path in ["/registries/1/deliveries/2", "/registries/2/deliveries/2"] {
     _ = bo.client.get(path)
     for answer in ["accept", "decline"] { _ = bo.client.post("{path}/{answer}", "") }
   }
+
+  for item_id in [1, 2] { _ = bo.finish([item_id], [], 0) }
 }
 
 // Ids come from one counter for the whole store (see NOTES.md).

@@ -79,6 +79,11 @@ test "blanks that are already stored stop no request, and can be put right" {
     scenarios.move_clock(24h)
     expect ann.ship(1).status() == 200
 
+    _ = ann.buy(1, 3)
+    _ = ann.pay(1080)
+    expect ann.finish([1], [], 1080).status() == 201
+    expect ann.get("/gifts").text_at("items.2.giver") == " "
+
     // This finds each route by itself, including any that are added later.
     for (method, pattern) in scenarios.served_routes() {
       if method != "GET" { continue }

@@ -1,5 +1,6 @@
 import json { Json }
 import keys { KeyChecks }
+import tasks
 import server/scenarios
 import ./scene {
   Pair, arrive, new_couple, new_product, is_conflict, set_up_short_sets, staff, stock_of,
@@ -207,5 +208,162 @@ test "a trade gives up a broken piece first, and leaves the whole sets" {
     expect ["size", "0.id", "1.id"].map(path => refunded.int_at("items.{path}")) == [2, 2, 10]
     expect stock_of(1).int_at("spare") == 1 and ann.count("ready") == 8
     expect [0, 1].map(at => ann.get("/items").int_at("items.{at}.wanted")) == [8, 8]
+  })
+}
+
+test "a finishing's piece is charged once, even if it's exchanged or its giver is corrected" {
+  with_server(() => {
+    ann = set_up_short_sets()
+    _ = swap_cups_for_plates(ann)
+    expect ann.correct_giver(4, "Ann").int_at("finishing_id") == 1 and ann.credit() == 360
+    expect ann.exchange([13], bowls).status() == 201 and ann.credit() == 360 + 1620 - 1255
+
+    // The new bowl is the latest, so it goes with the other three.
+    expect ann.finish([plates], [bowls], 1620 - 4 * 1255).int_at("credit_cents") == 4125
+    expect ann.credit() == 4125
+  })
+}
+
+test "gifts are added in item order, and `trade` can be left out" {
+  with_server(() => {
+    ann = set_up_short_sets()
+    _ = ann.pay(9000)
+    expect ann.post("/finishings", `{"finish":[3,1],"net_cents":8640}`).status() == 201
+    gifts = ann.get("/gifts")
+    expect [3, 4].map(at => gifts.int_at("items.{at}.item_id")) == [plates, cups]
+    expect ann.get("/pieces?item_id={plates}").int_at("items.7.id") == 14
+  })
+}
+
+// ## Refusals
+
+test "a couple can finish from the day after the wedding until the day before the deadline" {
+  with_server(() => {
+    ann = set_up_short_sets(wedding_on: "2027-03-01", deadline_on: "2027-03-03")
+    (days, code) = each((0, "not_married"), (1, "ok"), (2, "past_deadline"))
+    scenarios.move_clock(24h * days)
+    expect advice(ann) == "finish keep trade"
+    reply = swap_cups_for_plates(ann)
+    expect if code == "ok" { reply.status() == 201 } else { is_conflict(reply, code) }
+  })
+}
+
+test "only the couple can finish, and each item has to be theirs and named once" {
+  with_server(() => {
+    // They aren't married, which would be the next refusal.
+    (ann, bo) = (set_up_short_sets(wedding_on: "2027-03-01"), new_couple("bo"))
+    bos = bo.want(plates, 8, set_size: 8)
+    body = `{"finish":[1],"trade":[3],"net_cents":-360}`
+    expect ann.post_as_staff("/finishings", body).status() == 403
+    expect bo.client.post("{ann.path}/finishings", body).status() == 404
+
+    expect ann.finish([], [cups], -3600).status() == 400
+    expect ann.finish([plates], [plates], 0).status() == 400
+    expect ann.finish([plates, plates], [], 0).status() == 400
+    expect ann.finish([bos], [cups, cups], 0).status() == 400
+    expect ann.post("/finishings", `{"finish":[1]}`).status() == 400
+
+    expect ann.finish([bos], [], 0).status() == 404
+    expect ann.finish([plates], [bos], 0).status() == 404
+    expect ann.finish([plates, 99], [], 0).status() == 404
+  })
+}
+
+test "an item can't be finished past 1,000 pieces" {
+  with_server(() => {
+    ann = new_couple("ann", wedding_on: "2027-02-28")
+    item_id = start_set(ann, 1000, 7, 100)
+    _ = ann.pay(5000)
+    expect advice(ann) == "finish"
+    for net_cents in [90, 0] {
+      expect is_conflict(ann.finish([item_id], [], net_cents), "too_many_pieces")
+    }
+  })
+}
+
+test "a registry can't be finished past 20,000 pieces, counting what a trade takes off" {
+  with_server(() => {
+    ann = new_couple("ann", wedding_on: "2027-02-28")
+    (lacks_one, lacks_two) = (start_set(ann, 1, 2, 0), start_set(ann, 1, 3, 0))
+    odd = start_set(ann, 1, 2, 0)
+    for number in 0..20 {
+      _ = ann.want(new_product("filler {number}"), if number == 0 { 996 } else { 1000 }, 1)
+    }
+
+    expect is_conflict(ann.finish([lacks_two], [], 0), "too_many_pieces")
+    expect is_conflict(ann.finish([lacks_one, lacks_two], [odd], 0), "too_many_pieces")
+    expect ann.finish([lacks_two], [odd], 0).status() == 201
+  })
+}
+
+test "the first refusal that applies to any item is the one that's given" {
+  with_server(() => {
+    ann = set_up_short_sets(deadline_on: "2027-03-02")
+    (whole, large) = (start_set(ann, 2, 2, 100), start_set(ann, 1000, 7, 100))
+    _ = ann.consent(plates, 6)
+    _ = ann.be_home(["2027-03-01"])
+    _ = ann.ship(ann.book("2027-03-01").int_at("id"))
+
+    expect is_conflict(ann.finish([large], [plates, whole], 0), "no_short_set")
+    expect is_conflict(ann.finish([large], [plates], 0), "settled")
+    expect is_conflict(ann.finish([bowls, large], [], 0), "too_many_pieces")
+    for net_cents in [3389, 3391, Int.min_value(), Int.max_value()] {
+      expect is_conflict(ann.finish([bowls], [], net_cents), "price_changed")
+    }
+
+    // A deal that pays the couple is refused too, unless it clears their debt.
+    _ = ann.pay(-361)
+    expect is_conflict(swap_cups_for_plates(ann), "not_enough_credit")
+
+    scenarios.move_clock(24h)
+    expect is_conflict(ann.finish([large], [plates, whole], 0), "past_deadline")
+  })
+}
+
+// ## Races and failures
+
+test "finishings that are sent at once can't spend the same credit" {
+  with_server(() => {
+    ann = set_up_short_sets()
+    _ = ann.pay(5400)
+    orders = [(plates, 3240), (bowls, 3390), (cups, 5400)]
+    replies = tasks.map_index(3, at => ann.finish([orders[at].0], [], orders[at].1))
+    expect replies.count(reply => is_conflict(reply, "not_enough_credit")) == 2
+    saved = replies.first_where(reply => reply.status() == 201) else panic("one is saved")
+    expect ann.credit() == saved.int_at("credit_cents") >= 0
+  })
+}
+
+test "a piece that's traded while a till refunds it is only credited once" {
+  with_server(() => {
+    ann = set_up_short_sets()
+    head_start = each(0ms, 2ms, 10ms, 1s)
+    replies = tasks.map_index(2, at => if at == 0 {
+      swap_cups_for_plates(ann)
+    } else {
+      scenarios.wait(head_start)
+      ann.amend("refunds", [10])
+    })
+
+    if replies[0].status() == 201 {
+      expect is_conflict(replies[1], "settled") and ann.credit() == 360
+    } else {
+      expect is_conflict(replies[0], "price_changed") and ann.credit() == 1200
+    }
+  })
+}
+
+test "whatever fails, a finishing is saved whole or not at all" {
+  set_time_limit(5m)
+  with_server(() => {
+    ann = set_up_short_sets()
+    before = records(ann)
+    reply = simulate(() => swap_cups_for_plates(ann))
+    if records(ann) == before {
+      expect reply.end is not :status(201)
+    } else {
+      expect ann.credit() == 360 and ann.count("on_order") == 2
+      expect stock_of(cups).int_at("spare") == 2 and ann.get("/items").int_at("items.2.wanted") == 0
+    }
   })
 }

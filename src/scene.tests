@@ -17,8 +17,8 @@ pub fn fake_keys() -> FakeKeys {
   FakeKeys.with_keys([("DATABASE_URL", "".bytes), ("ADMIN_TOKEN", admin_token.bytes)])
 }
 
-pub fn with_server(settings: [Str] = [], scene: fn()) {
-  test_db.run(main.main, database.Migrations.steps, settings: settings, scene)
+pub fn with_server(settings: [Str] = [], inserts: [Sql] = [], scene: fn()) {
+  test_db.run(main.main, database.Migrations.steps, settings: settings, inserts: inserts, scene)
 }
 
 // How many migrations the build had that came before miscounts.
