@@ -296,6 +296,8 @@ pub fn finishings_for_couple(couple: Couple) -> sql.Writable<Finishings, sql.Eve
   Finishings.rows().where("registry_id = {couple.party.registry.id}")
 }
 
+pub fn finishings_for_staff(_: Employee) -> sql.Rows<Finishings> { Finishings.rows().read_only() }
+
 pub type Deliveries {}
 
 Deliveries is tables.Shared {

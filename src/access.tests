@@ -51,6 +51,7 @@ fn set_up_couple(name: Str) -> Customer {
       "/room",
       "/plan",
       "/deliveries",
+      "/finishings",
       "POST /registries",
       "PATCH /registries/:registry_id",
       "POST /registries/:registry_id/gifts",

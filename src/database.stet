@@ -591,6 +591,11 @@ pub Migrations is db.Schema {
             foreign key (registry_id, traded_in) references finishing (registry_id, id)
         """,
     ).block_rollback(),
+    // It's empty until the finishing's pieces have been shared out, later in its transaction.
+    db.step(
+      "add_finishing_shelving",
+      "alter table finishing add shelving jsonb not null default '[]'",
+    ),
   ]
 }
 

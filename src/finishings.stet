@@ -1,21 +1,24 @@
 // A couple finish their short sets, and pay with their credit or by trading others.
 import error
 import json { Json }
-import server/db { Tx }
+import sql { Row }
+import server/db { Page, Tx }
 import server/http { Created }
+import server/owned
 import server/row
 import server/verbs { Verbs }
-import ./access { Couple, Login, Party }
+import ./access { Couple, Employee, Login, Party }
 import ./calendar
 import ./credit
 import ./gifts
 import ./items
 import ./offers { Advice, Deal, Line, Refusal }
-import ./pieces
+import ./pieces { Shelving }
 
 pub fn add_routes(edit router: http.Router<Login>) {
   router.query("GET /registries/:registry_id/offer", show_offer)
   router.change("POST /registries/:registry_id/finishings", finish)
+  router.query("GET /finishings", list_finishings)
 }
 
 data Quote is Json { item_id: Int, lacks: Int, cost_cents: Int, trade_cents: Int?, advice: Advice }
@@ -52,7 +55,13 @@ fn finish(couple: Couple, edit tx: Tx, request: Request) -> Created<Finished> {
     """))
   items.settle(edit tx, couple, deal)
   gifts.add_own(edit tx, couple, id, deal.finished)
-  _ = pieces.finish_sets(edit tx, couple, id, deal)
+
+  // The couple aren't sent this, since it names other registries.
+  shelving = pieces.finish_sets(edit tx, couple, id, deal)
+  tx.must_change("""
+    update {access.finishings_for_couple(couple)} set shelving = {json.AsText(shelving)}
+    where id = {id}
+    """)
   Created(Finished { id, credit_cents: credit_cents - deal.net_cents })
 }
 
@@ -89,4 +98,16 @@ fn explain(refusal: Refusal) -> error.Error {
       error.conflict("net_cents isn't what that comes to now", code: "price_changed")
     :not_enough_credit => error.conflict("that would leave you in debt", code: "not_enough_credit")
   }
+}
+
+// No member of staff is there when a couple finish, so this tells them which pieces to move.
+data Finishing is Json, Row {
+  id: Int,
+  registry_id: Int,
+  net_cents: Int,
+  shelving: json.AsText<List<Shelving>>,
+}
+
+fn list_finishings(staff: Employee, edit tx: Tx, paging: owned.Wanted<100>) -> Page<Finishing> {
+  tx.page<Finishing>(access.finishings_for_staff(staff), "id desc", paging.page())
 }

@@ -137,6 +137,16 @@ test "a couple turn their odd cups into the plates that they lack" {
     expect [0, 1, 2].map(at => items.json_at("items.{at}").contains("consent"))
       == [false, true, false]
     expect ann.count("ready") == 0 and is_conflict(ann.buy(cups, 1), "not_wanted")
+
+    listed = staff().get("/finishings")
+    expect ["size", "0.id", "0.registry_id", "0.net_cents", "0.shelving.size"].map(
+      path => listed.int_at("items.{path}")
+    ) == [1, 1, 1, -360, 2]
+    expect listed.json_at("items.0.shelving.0")
+      == `{"product_id":1,"assigned":[{"registry_id":1,"item_id":1,"quantity":1}],"spare":0}`
+    expect listed.json_at("items.0.shelving.1")
+      == `{"product_id":3,"assigned":[{"registry_id":2,"item_id":4,"quantity":2}],"spare":0}`
+    expect ann.client.get("/finishings").status() == 403
   })
 }
 
@@ -144,6 +154,7 @@ test "a couple turn their odd cups into the plates that they lack" {
 fn records(couple: Pair) -> List<Text> {
   ["/items", "/gifts", "/pieces", "/credit"].map(path => couple.get(path).body)
     + [plates, bowls, cups].map(product_id => stock_of(product_id).body)
+    + [staff().get("/finishings").body]
 }
 
 test "a finishing needs the credit and today's price, and can only be done once" {
@@ -232,6 +243,20 @@ test "gifts are added in item order, and `trade` can be left out" {
     gifts = ann.get("/gifts")
     expect [3, 4].map(at => gifts.int_at("items.{at}.item_id")) == [plates, cups]
     expect ann.get("/pieces?item_id={plates}").int_at("items.7.id") == 14
+  })
+}
+
+test "the shelving is in product order, leaves out a trade that freed nothing, and stays as it was" {
+  with_server(() => {
+    ann = new_couple("ann", wedding_on: "2027-02-28")
+    for name in ["plate", "bowl", "cup"] { _ = new_product(name, price_cents: 0) }
+    for product_id in [3, 2, 1] { _ = ann.buy(ann.want(product_id, 2, set_size: 2), 1) }
+    _ = arrive(1, 1)
+    expect ann.finish([1], [2, 3], 0).status() == 201
+
+    _ = arrive(3, 5)
+    expect staff().get("/finishings").json_at("items.0.shelving")
+      == `[{"product_id":1,"assigned":[],"spare":1},{"product_id":3,"assigned":[],"spare":0}]`
   })
 }
 

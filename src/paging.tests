@@ -51,8 +51,15 @@ test "every paged list gives all of its rows, in order" {
     _ = ann.be_home(["2027-03-01"])
     for _ in 1..=5 { expect ann.book("2027-03-01").status() == 201 }
     for cents in 1..=5 { expect ann.pay(cents).status() == 201 }
-    for number in 2..=5 { _ = new_product("Product {number}") }
-    for number in 3..=5 { _ = new_couple("Couple {number}") }
+    for number in 2..=5 { _ = new_product("Product {number}", price_cents: 0) }
+    bo = new_couple("bo", wedding_on: "2027-02-28")
+    for number in 4..=5 { _ = new_couple("Couple {number}") }
+
+    // Bo finishes five sets of something that's free.
+    cups = bo.want(2, 10, set_size: 2)
+    for _ in 1..=5 {
+      expect bo.buy(cups, 1).status() == 201 and bo.finish([cups], [], 0).status() == 201
+    }
 
     // The admin's account is one of the five, so Ann has two of the five registries.
     second = `{"couple_id":2,"names":"Ann","address":"Here","wedding_on":"2027-06-01"}`
@@ -65,7 +72,7 @@ test "every paged list gives all of its rows, in order" {
       if method != "GET" or staff().get("{path}?limit=none").status() != 400 { continue }
       lists += 1
 
-      expected: List<List<Int>> = if path.ends_with("/deliveries") {
+      expected: List<List<Int>> = if path.ends_with("/deliveries") or path == "/finishings" {
         [[5, 4], [3, 2], [1]]
       } else {
         [[1, 2], [3, 4], [5]]
@@ -74,6 +81,6 @@ test "every paged list gives all of its rows, in order" {
       expect (pattern, pages(staff(), "{path}?limit=2")) == (pattern, expected)
     }
 
-    expect lists >= 8
+    expect lists >= 9
   })
 }
