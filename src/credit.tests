@@ -50,6 +50,7 @@ test "payments at several tills at once all count, and one that's sent again cou
     statuses = tasks.map_index(3, till => ann.pay(100 + till).status())
     expect statuses == [201, 201, 201] and ann.credit() == 303
 
+    // A payment that had conflicted and been run again would have left a gap in the ids.
     till = staff().with_header("idempotency-key", "receipt 7")
     for _ in 0..2 {
       expect till.post("{ann.path}/payments", `{"amount_cents":7}`).int_at("id") == 4

@@ -596,6 +596,23 @@ pub Migrations is db.Schema {
       "add_finishing_shelving",
       "alter table finishing add shelving jsonb not null default '[]'",
     ),
+    db_rules.on_update(
+      "finishing_is_final",
+      "finishing",
+      """
+        jsonb_array_length(old.shelving) = 0 and (new.id, new.registry_id, new.net_cents, new.finished_at)
+          = (old.id, old.registry_id, old.net_cents, old.finished_at)
+        """,
+    ),
+    db_rules.on_update(
+      "gift_keeps_its_finishing",
+      "gift",
+      "new.finishing_id is not distinct from old.finishing_id",
+    ),
+    db.step("check_finishing", check_finishing),
+    db_rules.on_insert("finishing_adds_up", "finishing_fault", "new.adds_up"),
+    db_rules.on_insert("finishing_leaves_no_debt", "finishing_fault", "new.leaves_no_debt"),
+    db_rules.on_insert("finishing_leaves_whole_sets", "finishing_fault", "new.leaves_whole_sets"),
   ]
 }
 
@@ -608,3 +625,4 @@ const order_takes_a_spare: Literal = """
 
 const balance_stock: Sql = embed "balance_stock.sql"
 const balance_miscounts: Sql = embed "balance_miscounts.sql"
+const check_finishing: Sql = embed "check_finishing.sql"

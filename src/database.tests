@@ -463,6 +463,59 @@ test "the database keeps each payment as it was made" {
   })
 }
 
+// Records finishing 9, of that many more plates at 1,000 each for `set_up_short_sets`.
+fn finish_plates(quantity: Int, net_cents: Int, registry_id: Int = 1) -> List<sql.Statement> {
+  [
+    "insert into finishing (id, registry_id, net_cents) values (9, {registry_id}, {net_cents})",
+    """
+      insert into gift (id, registry_id, item_id, quantity, giver, message, finishing_id)
+      values (9, 1, 1, {quantity}, 'Ann and Al', '', 9)
+      """,
+  ] + List.filled(quantity, add_piece(gift_id: 9, 1))
+}
+
+fn trade_last_cup(state: Str = "refunded") -> sql.Statement {
+  "update piece set state = {state}, traded_in = 9 where id = 12"
+}
+
+test "the database won't record a finishing that leaves a debt or a short set, or doesn't add up" {
+  with_server(() => {
+    ann = scene.set_up_short_sets()
+    _ = ann.pay(1999)
+    expect_refused("finishing_leaves_no_debt", finish_plates(2, 2000))
+    _ = ann.pay(1)
+    expect_refused("finishing_leaves_whole_sets", finish_plates(1, 1000))
+    expect_refused("finishing_leaves_whole_sets", finish_plates(2, 800) + [trade_last_cup()])
+    expect_refused("finishing_adds_up", finish_plates(2, 1999))
+    expect_refused("finishing_adds_up", finish_plates(2, 0).first_items(1))
+
+    // The two cups that are left are then a set.
+    _ = ann.patch("/items/3", `{"set_size":2}`)
+    expect_refused("finishing_adds_up", finish_plates(2, 2000) + [trade_last_cup()])
+    _ = ann.pay(-1200)
+    expect outcome(finish_plates(2, 800) + [trade_last_cup()]) == "saved" and ann.credit() == 0
+  })
+}
+
+test "the database ties a finishing to its own registry's gifts and refunds, and keeps it" {
+  with_server(() => {
+    (ann, _) = (scene.set_up_short_sets(), new_couple("bo"))
+    for_bo = finish_plates(2, 2000, registry_id: 2)
+    expect_refused("gift_is_from_own_finishing", for_bo)
+    expect_refused("piece_is_traded_in_own_finishing", [for_bo[0], trade_last_cup()])
+    expect_refused("traded_piece_is_refunded", finish_plates(2, 800) + [trade_last_cup("held")])
+
+    expect ann.finish([1], [3], -360).status() == 201
+    expect_refused("one_gift_finishes_a_set", ["update gift set finishing_id = 1 where id = 1"])
+    expect_refused("gift_keeps_its_finishing", ["update gift set finishing_id = null"])
+    expect_refused("gift_keeps_its_finishing", ["update gift set finishing_id = 1 where id = 2"])
+    expect_refused("piece_only_moves_in_order", ["update piece set traded_in = null where id = 12"])
+    expect_refused("finishing_is_final", ["update finishing set net_cents = 0"])
+    expect_refused("finishing_is_final", ["update finishing set shelving = '[]'"])
+    expect_refused("gift_is_from_own_finishing", ["delete from finishing"])
+  })
+}
+
 // Of four plates in sets of two, two were delivered. Two are held, and one of those was broken
 // twice.
 const first_release_rows: Sql = """

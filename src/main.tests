@@ -40,12 +40,30 @@ type PieceAction =
   | choose_size(Who, Ware, Few)
   | consent(Who, Ware, Few)
   | ship(Who)
+  | reprice(Ware, Few)
+  | pay(Who, Few, is_out: Bool)
+  | want_more(Who, Ware, Few)
+  | finish(Who, Plan)
+
+// `is_paid_for` has the couple first pay whatever it would leave them owing.
+type Plan = advised | own(Ware, other: Fate, is_paid_for: Bool)
+type Fate = finish | trade | keep
 
 type PieceActions = List<PieceAction> where it.size <= 25
 
 // A gift's `names` are all that its giver has had, the current one last.
-data Gift { who: Who, names: List<Text> }
-data Piece { who: Who, ware: Ware, gift_id: Int, state: Text = "on_order", times_broken: Int = 0 }
+data Gift { who: Who, names: List<Text>, finishing_id: Int? = none }
+
+data Piece {
+  who: Who,
+  ware: Ware,
+  gift_id: Int,
+  cents: Int,
+  state: Text = "on_order",
+  times_broken: Int = 0,
+  traded_in: Int? = none,
+}
+
 data Choice { set_size: Int = 3, consent: Int? = none }
 
 data ShortSet is Json { item_id: Int, set_size: Int, pieces: Int, allowed_by: Text, at_least: Int? }
@@ -61,11 +79,14 @@ data Trip {
 
 data Diary { deadline: Int, home_days: List<Int> = [], trips: List<Trip> = [] }
 
-// A gift's or a piece's id is one more than its position.
+// A gift's, a piece's or a finishing's id is one more than its position.
 data Books {
   gifts: List<Gift> = [],
   pieces: List<Piece> = [],
   choices: [Choice; 6] = [Choice {}; 6],
+  finishings: List<Finishing> = [],
+  wanted: [Int; 6] = [1000; 6],
+  prices: List<Int> = Ware.all.map(ware => ware.cents),
   arrived: [Int; 2] = [0; 2],
   broken: [Int; 2] = [0; 2],
   credit: [Int; 3] = [0; 3],
@@ -78,6 +99,14 @@ fn item_at(who: Who, ware: Ware) -> Int { 2 * Int(who) + Int(ware) }
 
 fn Books.count(self, who: Who, ware: Ware, state: Str) -> Int {
   @pieces.count(piece => piece.who == who and piece.ware == ware and piece.state == state)
+}
+
+fn Books.bought(self, who: Who, ware: Ware) -> Int {
+  @count(who, ware, "on_order") + @count(who, ware, "held") + @count(who, ware, "delivered")
+}
+
+fn Books.still_wanted(self, who: Who, ware: Ware) -> Int {
+  @wanted[item_at(who, ware)] - @bought(who, ware)
 }
 
 fn Books.pick(self, who: Who, choice: u8) -> Int {
@@ -122,6 +151,14 @@ fn Books.move_oldest(edit self, who: Who, ware: Ware, state: Str, to: Str) {
 
 data Shelved is Json { registry_id: Int, item_id: Int, quantity: Int }
 
+fn shelved(ware: Ware, served: [Who]) -> List<Shelved> {
+  Who.all.filter(who => served.has(who)).map(who => Shelved {
+    registry_id: Int(who) + 1,
+    item_id: item_at(who, ware) + 1,
+    quantity: served.count(each => each == who),
+  })
+}
+
 // Staff put the pieces where the reply says, so that has to be right too.
 fn Books.arrive(edit self, ware: Ware, quantity: Int) {
   reply = arrive(Int(ware) + 1, quantity)
@@ -129,11 +166,7 @@ fn Books.arrive(edit self, ware: Ware, quantity: Int) {
   served = @share_out(ware)
   expect reply.status() == 201 and reply.int_at("spare") == @spare(ware)
   expect json.decode<List<Shelved>>(reply.json_at("assigned")).sorted_by(each => each.item_id)
-    == Who.all.filter(who => served.has(who)).map(who => Shelved {
-      registry_id: Int(who) + 1,
-      item_id: item_at(who, ware) + 1,
-      quantity: served.count(each => each == who),
-    })
+    == shelved(ware, served)
 }
 
 fn Books.is_due(self, who: Who) -> Bool { @today >= @diaries[Int(who)].deadline }
@@ -182,15 +215,23 @@ fn Books.give_up(edit self, who: Who, couple: Pair, at: Int, is_exchange: Bool) 
     couple.amend("refunds", [at + 1])
   }
 
-  is_open = piece.state is "on_order" | "held"
-  expect reply.status() == if is_open { 201 } else { 409 }
-  if not is_open { return }
+  is_allowed =
+    piece.state is "on_order" | "held" and (not is_exchange or @still_wanted(who, other) > 0)
+  expect reply.status() == if is_allowed { 201 } else { 409 }
+  if not is_allowed { return }
 
   @pieces[at].state = if is_exchange { "exchanged" } else { "refunded" }
-  @credit[Int(who)] += piece.ware.cents
+  @credit[Int(who)] += piece.cents
   if is_exchange {
-    @pieces.push(Piece { who, ware: other, gift_id: piece.gift_id })
-    @credit[Int(who)] -= other.cents
+    @pieces.push(Piece { who, ware: other, gift_id: piece.gift_id, cents: @prices[Int(other)] })
+    @credit[Int(who)] -= @prices[Int(other)]
+  }
+}
+
+fn Books.add_gift(edit self, gift: Gift, ware: Ware, quantity: Int, cents: Int) {
+  @gifts.push(gift)
+  for _ in 0..quantity {
+    @pieces.push(Piece { who: gift.who, ware, gift_id: @gifts.size, cents })
   }
 }
 
@@ -198,9 +239,12 @@ fn Books.act_on_pieces(edit self, couples: [Pair], action: PieceAction) {
   match action {
     :buy(who, ware, quantity) => {
       giver = "Guest {@pieces.size}"
-      expect couples[Int(who)].buy(item_at(who, ware) + 1, quantity, giver).status() == 201
-      @gifts.push(Gift { who, names: [giver] })
-      for _ in 0..quantity { @pieces.push(Piece { who, ware, gift_id: @gifts.size }) }
+      is_wanted = quantity <= @still_wanted(who, ware)
+      expect verdict(couples[Int(who)].buy(item_at(who, ware) + 1, quantity, giver))
+        == if is_wanted { "ok" } else { "not_wanted" }
+      if is_wanted {
+        @add_gift(Gift { who, names: [giver] }, ware, quantity, @prices[Int(ware)])
+      }
     }
     :arrive(ware, quantity) => @arrive(ware, quantity)
     :smash(who, choice) => {
@@ -245,9 +289,141 @@ fn Books.act_on_pieces(edit self, couples: [Pair], action: PieceAction) {
       @book(who, couples[Int(who)], @today)
       @ship(who, couples[Int(who)])
     }
+    :reprice(ware, number) => {
+      @prices[Int(ware)] = 219 * number
+      expect scene.set_price(Int(ware) + 1, 219 * number).status() == 200
+    }
+    :pay(who, number, is_out) =>
+      @pay(who, couples[Int(who)], number * if is_out { -270 } else { 270 })
+    :want_more(who, ware, more) => {
+      at = item_at(who, ware)
+      @wanted[at] = @bought(who, ware) + 4 * more
+      body = json.object().put("wanted", @wanted[at]).finish()
+      expect couples[Int(who)].patch("/items/{at + 1}", body).status() == 200
+    }
+    :finish(who, :advised) => @follow_advice(who, couples[Int(who)])
+    :finish(who, :own(ware, fate, is_paid_for)) => {
+      finish = Ware.all.filter(each => each == ware or fate == :finish)
+      trade = Ware.all.filter(each => each != ware and fate == :trade)
+      owed = @net(who, finish, trade) - @credit[Int(who)]
+      if is_paid_for and owed > 0 { @pay(who, couples[Int(who)], owed) }
+      _ = @finish(who, couples[Int(who)], finish, trade)
+    }
   }
 
   for ware in Ware.all { _ = @share_out(ware) }
+}
+
+// ## Finishing short sets
+
+data Shelving is Json { product_id: Int, assigned: List<Shelved>, spare: Int }
+data Finishing is Json { id: Int, registry_id: Int, net_cents: Int, shelving: List<Shelving> }
+
+fn Books.pay(edit self, who: Who, couple: Pair, cents: Int) {
+  expect couple.pay(cents).status() == 201
+  @credit[Int(who)] += cents
+}
+
+fn Books.odd(self, who: Who, ware: Ware) -> Int {
+  @bought(who, ware) % @choices[item_at(who, ware)].set_size
+}
+
+fn Books.lacks(self, who: Who, ware: Ware) -> Int {
+  @choices[item_at(who, ware)].set_size - @odd(who, ware)
+}
+
+// Taking off a tenth that's rounded down leaves nine that are rounded up.
+fn Books.finishing_price(self, ware: Ware) -> Int { (9 * @prices[Int(ware)]).ceil_div(10) }
+
+// Returns the positions of the pieces that a trade would give up, or none if it can't be made.
+fn Books.to_trade(self, who: Who, ware: Ware) -> List<Int>? {
+  var found = List<Int>()
+  for state in ["on_order", "held"] {
+    for at, piece in reverse @pieces {
+      if piece.who == who and piece.ware == ware and piece.state == state { found.push(at) }
+    }
+  }
+
+  if found.size < @odd(who, ware) { none } else { copy found[..@odd(who, ware)] }
+}
+
+fn Books.trade_cents(self, who: Who, ware: Ware) -> Int? {
+  (try @to_trade(who, ware)).sum(at => @pieces[at].cents)
+}
+
+fn Books.net(self, who: Who, finish: [Ware], trade: [Ware]) -> Int {
+  finish.sum(ware => @lacks(who, ware) * @finishing_price(ware))
+    - trade.sum(ware => @trade_cents(who, ware) else 0)
+}
+
+// Returns the refusal's code, or "ok".
+fn Books.finish(edit self, who: Who, couple: Pair, finish: List<Ware>, trade: List<Ware>) -> Text {
+  (net_cents, id) = (@net(who, finish, trade), @finishings.size + 1)
+  expected = if @today <= who.wedding {
+    "not_married"
+  } else if @is_due(who) {
+    "past_deadline"
+  } else if (finish + trade).any(ware => @odd(who, ware) == 0) {
+    "no_short_set"
+  } else if trade.any(ware => @to_trade(who, ware) is none) {
+    "settled"
+  } else if @credit[Int(who)] < net_cents {
+    "not_enough_credit"
+  } else {
+    "ok"
+  }
+
+  reply = couple.finish(
+    finish.map(ware => item_at(who, ware) + 1),
+    trade.map(ware => item_at(who, ware) + 1),
+    net_cents,
+  )
+  expect verdict(reply) == expected
+  if expected != "ok" { return expected }
+
+  @credit[Int(who)] -= net_cents
+  expect (reply.int_at("id"), reply.int_at("credit_cents")) == (id, @credit[Int(who)])
+  var shelving = List<Shelving>()
+  for ware in Ware.all.filter(ware => finish.has(ware) or trade.has(ware)) {
+    (item, spare) = (item_at(who, ware), @spare(ware))
+    if finish.has(ware) {
+      gift = Gift { who, names: [who.name], finishing_id: id }
+      @add_gift(gift, ware, @lacks(who, ware), @finishing_price(ware))
+      @wanted[item] = max(@wanted[item], @bought(who, ware))
+    } else {
+      for at in @to_trade(who, ware) else panic("it wasn't refused") {
+        @pieces[at].state = "refunded"
+        @pieces[at].traded_in = id
+      }
+
+      @wanted[item] = @bought(who, ware)
+    }
+
+    expect @odd(who, ware) == 0
+    @choices[item].consent = none
+    if finish.has(ware) or @spare(ware) > spare {
+      assigned = shelved(ware, @share_out(ware))
+      shelving.push(Shelving { product_id: Int(ware) + 1, assigned, spare: @spare(ware) })
+    }
+  }
+
+  @finishings.push(Finishing { id, registry_id: Int(who) + 1, net_cents, shelving })
+  expected
+}
+
+data Counsel is Json { item_id: Int, advice: Text }
+
+// Which advice is right is tested in src/offers.tests. Here, only the date may stand in its way.
+fn Books.follow_advice(edit self, who: Who, couple: Pair) {
+  offer = json.decode<List<Counsel>>(couple.get("/offer").json_at("items"))
+  [finish, trade] = ["finish", "trade"].map(advice => {
+    Ware.all.filter(ware => offer.has(Counsel { item_id: item_at(who, ware) + 1, advice }))
+  }) else panic("there are two")
+
+  expect trade.is_empty() or not finish.is_empty()
+  if finish.is_empty() { return }
+  outcome = @finish(who, couple, finish, trade)
+  expect outcome is "ok" | "not_married" | "past_deadline"
 }
 
 // ## Deliveries
@@ -520,8 +696,18 @@ fn Books.act(edit self, couples: [Pair], action: Action) {
 data Planned is Json { reason: Text, status: Text, day: Text }
 data Numbered is Json { id: Int }
 data Detail is Json { short_sets: List<ShortSet>? }
-data Given is Json { giver: Text, former_givers: List<Text> }
-data Listed is Json { id: Int, item_id: Int, giver: Text, state: Text, times_broken: Int }
+data Given is Json { giver: Text, former_givers: List<Text>, finishing_id: Int? }
+data Quote is Json { item_id: Int, lacks: Int, cost_cents: Int, trade_cents: Int? }
+
+data Listed is Json {
+  id: Int,
+  item_id: Int,
+  giver: Text,
+  state: Text,
+  times_broken: Int,
+  price_cents: Int,
+  traded_in: Int?,
+}
 
 fn Books.compare(self, couples: [Pair]) {
   for who in Who.all {
@@ -531,17 +717,27 @@ fn Books.compare(self, couples: [Pair]) {
       piece = @pieces[shown.id - 1]
       expect (shown.item_id, shown.giver, shown.state, shown.times_broken)
         == (item_at(who, piece.ware) + 1, @giver(piece.gift_id), piece.state, piece.times_broken)
+      expect (shown.price_cents, shown.traded_in) == (piece.cents, piece.traded_in)
     }
 
     gifts = json.decode<List<Given>>(couples[Int(who)].get("/gifts").json_at("items"))
-    expect gifts.map(gift => gift.former_givers + [gift.giver])
-      == @gifts.filter(gift => gift.who == who).map(gift => gift.names)
+    expect gifts.map(gift => (gift.former_givers + [gift.giver], gift.finishing_id))
+      == @gifts.filter(gift => gift.who == who).map(gift => (gift.names, gift.finishing_id))
 
     expect couples[Int(who)].credit() == @credit[Int(who)]
     items = couples[Int(who)].get("/items")
     for ware in Ware.all {
       expect items.int_at("items.{Int(ware)}.ready") == @may_ship(who, ware)
+      expect items.int_at("items.{Int(ware)}.wanted") == @wanted[item_at(who, ware)]
     }
+
+    expect json.decode<List<Quote>>(couples[Int(who)].get("/offer").json_at("items"))
+      == Ware.all.filter(ware => @odd(who, ware) > 0).map(ware => Quote {
+        item_id: item_at(who, ware) + 1,
+        lacks: @lacks(who, ware),
+        cost_cents: @net(who, [ware], []),
+        trade_cents: @trade_cents(who, ware),
+      })
 
     deliveries = couples[Int(who)].get("/deliveries").json_at("items")
     trips = json.decode<List<Planned>>(deliveries)
@@ -558,6 +754,13 @@ fn Books.compare(self, couples: [Pair]) {
   }
 
   expect staff().get("/room").int_at("used") == @used_space()
+
+  var finishings = json.decode<List<Finishing>>(staff().get("/finishings").json_at("items"))
+  for edit finishing in finishings {
+    for edit shelving in finishing.shelving { shelving.assigned.sort_by(each => each.item_id) }
+  }
+
+  expect finishings.reversed() == @finishings
 
   for ware in Ware.all {
     stock = stock_of(Int(ware) + 1)
@@ -606,6 +809,33 @@ test "the server agrees with a plain record of the pieces" (actions: PieceAction
   closing: List<PieceAction> = [:arrive(:plate, 3), :ship(:ann), :ship(:bo), :ship(:cy)]
   with_server(() => {
     _ = play((opening + actions + closing).map(each => Action.pieces(each)))
+  })
+}
+
+// Few random actions are finishings that go through, so here one is tried after each.
+data Round { action: PieceAction, is_bo: Bool, plan: Plan }
+type Rounds = List<Round> where it.size <= 8
+
+test "the server agrees with a plain record as couples finish their sets" (rounds: Rounds) {
+  set_time_limit(5m)
+  opening: List<PieceAction> = [
+    :buy(:ann, :plate, 2),
+    :buy(:ann, :glass, 4),
+    :reprice(:glass, 1),
+    :buy(:ann, :glass, 1),
+    :buy(:bo, :plate, 4),
+    :buy(:bo, :glass, 2),
+    :buy(:cy, :plate, 1),
+    :arrive(:plate, 4),
+    :arrive(:glass, 4),
+  ]
+  actions = opening + rounds.flat_map(round => {
+    [round.action, PieceAction.finish(if round.is_bo { :bo } else { :ann }, round.plan)]
+  })
+
+  // By the third day, Bo is married too.
+  with_server(() => {
+    _ = play([Action.skip(3)] + actions.map(each => Action.pieces(each)))
   })
 }
 
