@@ -43,6 +43,16 @@ data Request is Json { finish: ItemIds, trade: List<Int> = [], net_cents: Int }
 data Finished is Json { id: Int, credit_cents: Int }
 
 fn finish(couple: Couple, edit tx: Tx, request: Request) -> Created<Finished> {
+  // Pieces only change for a deal that was allowed, with the couple's credit and today's date.
+  claim before pieces.finish_sets(_, by, _, deal) {
+    any offers.refusal(asked, cents, registry, day) returned none {
+      identical(asked, deal)
+        and registry == by.party.registry
+        and (any credit.balance(_, party) returned found { party == by.party and found == cents })
+        and (any calendar.today() returned today { today == day })
+    }
+  }
+
   (registry, credit_cents) = (couple.party.registry, credit.balance(edit tx, couple.party))
   deal = read_deal(request, pieces.offer_lines(edit tx, couple.party))
   if offers.refusal(deal, credit_cents, registry, calendar.today()) is some(refusal) {

@@ -74,7 +74,7 @@ fn plain_advice(lines: [Line], credit_cents: Int) -> List<Advice> {
 
   for candidate in ranked.reversed() {
     if finished.is_empty() or credit_after(credit_cents, finished, traded) >= 0 { break }
-    if can_trade(candidate) { traded.push(candidate) }
+    if has_all_in_store(candidate) { traded.push(candidate) }
   }
 
   short.map(each => if traded.has(each) {
@@ -86,12 +86,14 @@ fn plain_advice(lines: [Line], credit_cents: Int) -> List<Advice> {
   })
 }
 
-fn can_trade(line: Line) -> Bool { line.trade_ids.has(0) }
+fn has_all_in_store(line: Line) -> Bool { line.trade_ids.has(0) }
 
 fn credit_after(credit_cents: Int, finished: [Line], traded: [Line]) -> Int {
-  credit_cents + traded.filter(can_trade).sum(each => each.paid_cents) - finished.sum(each => {
-    (each.set_size - each.bought % each.set_size) * (each.price_cents - each.price_cents / 10)
-  })
+  credit_cents
+    + traded.filter(has_all_in_store).sum(each => each.paid_cents)
+    - finished.sum(each => {
+      (each.set_size - each.bought % each.set_size) * (each.price_cents - each.price_cents / 10)
+    })
 }
 
 test "the advice is what a plain version gives" (drawn: Draws, credit_cents: Credit) {
