@@ -75,6 +75,8 @@ fn finish_sets(waiting: [Tally], supply: Size) -> (List<Count>, Size, Size?) {
 
       while item.lacking(shares[at]) == gap and shares[at] + gap <= item.on_order {
         invariant is_possible(waiting, supply, shares) and shares.sum() + left == supply
+
+        // The earlier items have no more sets that lack this few.
         invariant every i in 0..at { is_cut_at(waiting[i], shares[i], gap, gap + 1) }
 
         if left < gap {
