@@ -1,9 +1,9 @@
 # Notes
 
 ## Open questions
-- Should a change of set size count toward the offer? A couple choose their own sizes, at any time.
-  So one bought plate in a "set" of 100 gets them 99 more at a tenth off, and a size just over what's
-  bought lets them trade up to 99 undelivered gifts for credit. For now the current size always counts.
+- May a full van split a set? The ticket for partial shipments lets staff take fewer of an item than
+  are ready, which could be 5 plates of a set of 8, and rule 4 forbids that. For now rule 4 stands, and
+  such a load gets 409 `incomplete_set` unless consent or the deadline covers it.
 
 ## Rules that must always hold
 1. No gift goes missing. Every piece that was bought is on order, held, delivered, exchanged or
@@ -22,6 +22,8 @@
 12. Our credit is exactly our payments and the pieces we gave up, less those we took in exchange or to
     finish sets.
 13. The advice can always be paid for, and never trades a fuller set to finish an emptier one.
+14. What's marked as delivered is exactly what staff said was on the van.
+15. What's left behind is still ours, with its giver, and our credit doesn't change.
 
 ## Other rules
 The store
@@ -58,7 +60,9 @@ Pieces
 Sets
 - A set is of one product, such as eight dinner plates. There are no mixed place settings.
 - Pieces that are already delivered count toward a set, so two more can finish a set of eight.
-- Consent ends when that item next ships, when its set size changes, or when a finishing names it.
+- Consent ends when any of that item next ships, when its set size changes, or when a finishing names
+  it. So if a full van takes just an item's whole sets, the couple have to agree again to the short
+  one. An item that's left off the van keeps its consent.
 - A shipped delivery's `short_sets` lists each of its items that it left with an incomplete set at
   home, in item order. One is put down to consent if that covered it, even after the deadline, and
   otherwise to the deadline. Deliveries that shipped before this was recorded have no `short_sets`.
@@ -68,6 +72,7 @@ Sets
 Finishing short sets
 - An item's bought pieces are those on order, held or delivered. What's left over after whole sets is
   the short set that the offer shows, whether or not any of it has shipped.
+- An item's current set size always counts toward the offer, however lately the couple changed it.
 - Trading it gives up that many pieces, for what was paid for them: those on order first, then held
   ones, and of each the highest id first. If too few are undelivered, it can't be traded.
 - Finishing it costs today's price less a tenth for each piece, with that tenth rounded down to a cent.
@@ -90,7 +95,15 @@ Finishing short sets
 
 Deliveries
 - The holding deadline is 90 days after the wedding, unless staff give another day.
-- A registry has one open delivery at a time. It takes whatever is ready when it ships.
+- A registry has one open delivery at a time. It takes whatever is ready when it ships, unless staff
+  send `partial: true`. Then it takes what they list, and of each item the held pieces with the lowest
+  ids.
+- What a partial shipment takes of an item has to leave whole sets at home, or a short one that consent
+  or the deadline covers. It needn't be the short set that was ready.
+- A partial shipment gets the first refusal that applies to any item: 400 for empty `contents`, an item
+  listed twice or a quantity below 1, then those about the booking and its day, and then 409 with
+  `nothing_ready`, `contents_changed` (more than is ready, or not their item) or `incomplete_set`.
+- What's left behind goes in a later delivery, by the usual rules. Shipping doesn't book one.
 - "All arrived" means that the wedding day has passed and nothing is on order.
 - The room is crowded past 80% of its capacity, which starts at 10,000. Deliveries in the next two
   weeks count as freeing space. An arrival is never refused for lack of room.
