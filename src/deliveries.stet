@@ -11,7 +11,7 @@ import server/verbs { Verbs }
 import ./access { Clerk, Couple, Employee, Login, Party, Registry }
 import ./bookings
 import ./calendar { Day }
-import ./pieces { Parcel, ShortSet }
+import ./pieces { Packed, Parcel, ShortSet }
 import ./schedule { Delivery, Status }
 
 pub fn add_routes(edit router: http.Router<Login>) {
@@ -132,8 +132,6 @@ fn find_open(edit tx: Tx, party: Party, delivery_id: Int, today: Date) -> Delive
   delivery
 }
 
-data Packed is Json { contents: List<Parcel> }
-
 fn ship(clerk: Clerk, edit tx: Tx, delivery_id: Int, packed: Packed) -> Delivery {
   // Pieces only leave in a delivery that's booked for today, and that somebody is home for unless
   // the deadline has come.
@@ -147,6 +145,7 @@ fn ship(clerk: Clerk, edit tx: Tx, delivery_id: Int, packed: Packed) -> Delivery
 
   claim before pieces.deliver(_, _, _, _, day) { last calendar.today() returned day }
 
+  if packed.partial { check_listing(packed.contents) }
   (delivery, today) = (find(edit tx, clerk.party, delivery_id), calendar.today())
   if schedule.refusal(delivery, clerk.party.registry, today) is some(refusal) {
     fail match refusal {
@@ -156,8 +155,19 @@ fn ship(clerk: Clerk, edit tx: Tx, delivery_id: Int, packed: Packed) -> Delivery
     }
   }
 
-  shipment = pieces.deliver(edit tx, clerk, delivery.id, packed.contents, today)
+  shipment = pieces.deliver(edit tx, clerk, delivery.id, packed, today)
   bookings.ship(edit tx, delivery, shipment, today)
+}
+
+fn check_listing(contents: [Parcel]) {
+  if contents.is_empty() { fail error.bad_request("contents must list an item") }
+  if Set.of(contents.map(parcel => parcel.item_id)).size != contents.size {
+    fail error.bad_request("an item is listed twice")
+  }
+
+  if contents.any(parcel => parcel.quantity < 1) {
+    fail error.bad_request("a quantity must be at least 1")
+  }
 }
 
 data Detail is Json {

@@ -1,7 +1,10 @@
+import json { Json }
 import keys { KeyChecks }
 import tasks
 import server/scenarios
-import ./scene { Pair, arrive, is_conflict, new_couple, new_product, skip_days, staff, with_server }
+import ./scene {
+  Pair, arrive, is_conflict, new_couple, new_product, replan, skip_days, staff, with_server,
+}
 
 with scenarios
 with Keys, KeyChecks = scene.fake_keys()
@@ -216,5 +219,234 @@ test "a couple can't reach another's delivery through their own registry" {
       and bo.get("/deliveries").int_at("items.size") == 0
     expect bo.post("/deliveries/1/decline").status() == 404
     expect bo.ship_packed(1, ann.contents(1)).status() == 404
+  })
+}
+
+// ## A van that takes part of what's ready
+
+const today = "2027-03-01"
+const tomorrow = "2027-03-02"
+const plates = 1
+const bowls = 2
+const cups = 3
+
+// Ann and Al have booked delivery 1 for today. Two sets of eight plates (pieces 1 to 16) are ready,
+// with a set of six bowls (17 to 22), and three of four cups (23 to 25) that they've agreed to.
+fn set_up_full_van(deadline_on: Str? = none) -> Pair {
+  ann = new_couple("Ann and Al", wedding_on: "2027-02-28", deadline_on)
+  for (name, held, set_size) in [("Plate", 16, 8), ("Bowl", 6, 6), ("Cup", 3, 4)] {
+    _ = ann.hold(new_product(name), held, set_size)
+  }
+
+  expect ann.consent(cups, 3).status() == 200
+  _ = ann.be_home([today, tomorrow])
+  expect ann.book(today).int_at("id") == 1
+  ann
+}
+
+data Listed is Json { id: Int, giver: Text }
+
+fn Pair.pieces_in(self, state: Str) -> List<Listed> {
+  json.decode<List<Listed>>(@get("/pieces?state={state}").json_at("items"))
+}
+
+fn Pair.delivered_ids(self) -> List<Int> { @pieces_in("delivered").map(piece => piece.id) }
+
+data Counts is Json { on_order: Int = 0, held: Int, ready: Int, consent: Int? = none }
+
+fn Pair.counts(self, item_id: Int) -> Counts {
+  json.decode<Counts>(@get("/items").json_at("items.{item_id - 1}"))
+}
+
+// All that a refused shipment has to leave alone.
+fn Pair.snapshot(self) -> List<Text> {
+  ["/items", "/pieces", "/deliveries", "/credit"].map(path => @get(path).body)
+}
+
+const three_cups = `[{"item_id":3,"set_size":4,"pieces":3,"allowed_by":"consent","at_least":3}]`
+
+test "a full van takes what staff list, and the rest follows in a later delivery" {
+  with_server(() => {
+    ann = set_up_full_van()
+    expect ann.ship_part(1, [(bowls, 6), (plates, 8)]).text_at("status") == "shipped"
+    expect ann.delivered_ids() == [1, 2, 3, 4, 5, 6, 7, 8, 17, 18, 19, 20, 21, 22]
+    expect ann.contents(1) == `[{"item_id":1,"quantity":8},{"item_id":2,"quantity":6}]`
+    expect ann.short_sets(1) == "[]"
+    expect ann.counts(plates) == Counts { held: 8, ready: 8 }
+    expect ann.counts(cups) == Counts { held: 3, ready: 3, consent: 3 }
+    expect ann.pieces_in("held").map(piece => piece.giver) == List.filled(11, Text("Aunt May"))
+    expect staff().get("/room").int_at("used") == 11 and ann.credit() == 0
+    expect ann.latest() == "requested shipped {today}"
+    expect is_conflict(ann.ship_part(1, [(bowls, 6), (plates, 8)]), "not_booked")
+
+    rest = `[{"item_id":1,"quantity":8},{"item_id":3,"quantity":3}]`
+    _ = replan()
+    expect ann.latest() == "all_arrived proposed {tomorrow}" and ann.contents(2) == rest
+    expect ann.book(today).int_at("id") == 3
+    expect ann.ship_packed(3, rest).status() == 200 and ann.short_sets(3) == three_cups
+  })
+}
+
+test "only staff can ship a part, by asking to, on the delivery's day" {
+  with_server(() => {
+    ann = set_up_full_van()
+    part = `"contents":[{"item_id":2,"quantity":6},{"item_id":1,"quantity":8}]`
+    before = ann.snapshot()
+    for body in ["\{{part}}", "\{\"partial\":false,{part}}"] {
+      expect is_conflict(ann.post_as_staff("/deliveries/1/ship", body), "contents_changed")
+    }
+
+    for other in ["null", "1", `"true"`] {
+      body = "\{\"partial\":{other},{part}}"
+      expect ann.post_as_staff("/deliveries/1/ship", body).status() == 400
+    }
+
+    expect ann.post("/deliveries/1/ship", "\{\"partial\":true,{part}}").status() == 403
+    expect ann.snapshot() == before
+
+    _ = ann.book(tomorrow)
+    rebooked = ann.snapshot()
+    expect is_conflict(ann.ship_part(2, [(bowls, 6), (plates, 8)]), "wrong_day")
+    expect ann.snapshot() == rebooked
+  })
+}
+
+test "a part has to list each item once, and no more of it than is ready" {
+  with_server(() => {
+    (ann, bo) = (set_up_full_van(), new_couple("bo"))
+    theirs = bo.hold(1, 8, set_size: 8)
+    before = ann.snapshot() + bo.snapshot()
+    expect ann.ship_part(1, []).status() == 400
+    expect ann.ship_part(1, [(plates, 8), (plates, 8)]).status() == 400
+    for quantity in [0, -6] {
+      expect ann.ship_part(1, [(plates, 8), (bowls, quantity)]).status() == 400
+    }
+
+    for parcel in [(plates, 24), (plates, Int.max_value()), (theirs, 8), (99, 8)] {
+      expect is_conflict(ann.ship_part(1, [parcel]), "contents_changed")
+    }
+
+    expect is_conflict(ann.ship_part(1, [(plates, 8), (theirs, 8)]), "contents_changed")
+
+    // Without `partial`, a bad list is just one that isn't what's ready.
+    eight = `{"item_id":1,"quantity":8}`
+    for contents in ["[]", "[{eight},{eight}]", `[{"item_id":1,"quantity":0}]`] {
+      expect is_conflict(ann.ship_packed(1, contents), "contents_changed")
+    }
+
+    expect ann.snapshot() + bo.snapshot() == before
+  })
+}
+
+test "a part is refused for its list, then its day, then what's ready, and last for its sets" {
+  with_server(() => {
+    ann = set_up_full_van()
+    expect is_conflict(ann.ship_part(1, [(plates, 5), (bowls, 12)]), "contents_changed")
+
+    _ = ann.book(tomorrow)
+    expect ann.ship_part(1, []).status() == 400 and ann.ship_part(2, []).status() == 400
+    _ = ann.book(today)
+    _ = ann.amend("breakages", [1, 2, 3, 4, 5, 6, 7, 8, 9, 17, 23])
+    expect is_conflict(ann.ship_part(2, [(plates, 24)]), "not_booked")
+    expect is_conflict(ann.ship_part(3, [(plates, 24)]), "nothing_ready")
+  })
+}
+
+test "a part takes the lowest ids that are held, and ends the consent of what it takes" {
+  with_server(() => {
+    ann = set_up_full_van()
+    _ = ann.amend("breakages", [3])
+    expect is_conflict(ann.ship_part(1, [(plates, 16)]), "contents_changed")
+    expect ann.ship_part(1, [(plates, 8), (cups, 3)]).status() == 200
+    expect ann.delivered_ids() == [1, 2, 4, 5, 6, 7, 8, 9, 23, 24, 25]
+    expect ann.counts(cups) == Counts { held: 0, ready: 0 } and ann.short_sets(1) == three_cups
+    expect ann.counts(plates) == Counts { on_order: 1, held: 7, ready: 0 }
+    expect ann.counts(bowls) == Counts { held: 6, ready: 6 }
+  })
+}
+
+test "all that's ready ships the same way, with `partial` or without" {
+  with_server(() => {
+    ann = set_up_full_van()
+    everything = ann.contents(1)
+    reply = if each(true, false) {
+      ann.ship_part(1, [(cups, 3), (plates, 16), (bowls, 6)])
+    } else {
+      ann.ship(1)
+    }
+
+    expect reply.status() == 200 and reply.body == ann.get("/deliveries").json_at("items.0")
+    expect ann.delivered_ids() == List.filled_by(25, at => at + 1)
+    expect ann.contents(1) == everything and ann.short_sets(1) == three_cups
+  })
+}
+
+// A couple can't book on their deadline, so they book the day before.
+fn set_up_at_deadline() -> Pair {
+  ann = set_up_full_van(deadline_on: tomorrow)
+  _ = ann.be_home([tomorrow, "2027-03-03"])
+  expect ann.book(tomorrow).int_at("id") == 2
+  skip_days(1)
+  ann
+}
+
+test "what a van leaves behind at the deadline is booked for the next day at home" {
+  with_server(() => {
+    ann = set_up_at_deadline()
+    expect ann.ship_part(2, [(bowls, 6)]).status() == 200
+    _ = replan()
+    expect ann.latest() == "deadline booked 2027-03-03"
+    expect ann.contents(3) == `[{"item_id":1,"quantity":16},{"item_id":3,"quantity":3}]`
+  })
+}
+
+test "a full van can't split a set that the couple want whole" {
+  with_server(() => {
+    ann = set_up_full_van()
+    before = ann.snapshot()
+    for parcel in [(plates, 5), (plates, 9), (plates, 15), (cups, 2)] {
+      expect is_conflict(ann.ship_part(1, [(bowls, 6), parcel]), "incomplete_set")
+    }
+
+    expect ann.snapshot() == before
+  })
+}
+
+test "a full van can split a set as far as the couple agreed, and the set at home counts" {
+  with_server(() => {
+    ann = set_up_full_van()
+    _ = ann.consent(plates, 5)
+    expect is_conflict(ann.ship_part(1, [(plates, 4)]), "incomplete_set")
+    expect ann.ship_part(1, [(plates, 6)]).status() == 200
+    expect ann.short_sets(1)
+      == `[{"item_id":1,"set_size":8,"pieces":6,"allowed_by":"consent","at_least":5}]`
+    expect ann.counts(plates) == Counts { held: 10, ready: 10 }
+
+    _ = ann.book(today)
+    expect is_conflict(ann.ship_part(2, [(plates, 8)]), "incomplete_set")
+    expect ann.ship_part(2, [(plates, 2)]).status() == 200 and ann.short_sets(2) == "[]"
+  })
+}
+
+test "a van that takes just an item's whole sets still ends its consent" {
+  with_server(() => {
+    ann = set_up_ann()
+    _ = ann.consent(1, 2)
+    _ = ann.book(today)
+    expect ann.ship_part(1, [(1, 4)]).status() == 200 and ann.short_sets(1) == "[]"
+    expect ann.counts(1) == Counts { held: 2, ready: 0 }
+  })
+}
+
+test "from the deadline a full van can split any set, and that's on record" {
+  with_server(() => {
+    ann = set_up_at_deadline()
+    expect ann.ship_part(2, [(cups, 2), (plates, 5)]).status() == 200
+    sets = ann.get("/deliveries/2")
+    expect sets.int_at("short_sets.size") == 2
+    expect sets.json_at("short_sets.0")
+      == `{"item_id":1,"set_size":8,"pieces":5,"allowed_by":"deadline"}`
+    expect sets.json_at("short_sets.1")
+      == `{"item_id":3,"set_size":4,"pieces":2,"allowed_by":"deadline"}`
   })
 }

@@ -404,36 +404,31 @@ pub data ShortSet is Json {
   at_least: Int?,
 }
 
-// Returns the incomplete set that the couple will have, if any of this item ships today.
-fn short_set(item: ItemTally, registry: Registry, today: Date) -> ShortSet? {
+// Returns the incomplete set that the couple will have, if that many of this item ship. One that
+// their consent doesn't cover can only be allowed by the deadline.
+fn short_set(item: ItemTally, quantity: Int) -> ShortSet? {
   // There's one just when what's packed leaves part of a set, and it says how large that is.
-  claim (result is not none) == any parcel in pack([item], registry, today) {
-    (item.tally.delivered + parcel.quantity) % item.tally.set_size != 0
+  claim (result is not none) == ((item.tally.delivered + quantity) % item.tally.set_size != 0)
+  claim if result is some(set) {
+    (set.item_id, set.set_size) == (item.id, item.tally.set_size)
+      and set.pieces == (item.tally.delivered + quantity) % item.tally.set_size
+      and (set.allowed_by == :consent) == is_welcome(item, quantity)
   }
 
-  claim every parcel in pack([item], registry, today) {
-    if result is some(set) {
-      (set.item_id, set.set_size) == (item.id, item.tally.set_size)
-        and set.pieces == (item.tally.delivered + parcel.quantity) % item.tally.set_size
-        and (set.allowed_by == :consent) == is_welcome(item, parcel.quantity)
-    }
-  }
-
-  // A couple are never told of consent that they didn't give, or of a deadline that hadn't come.
+  // A couple are never told of consent that they didn't give.
   claim if result is some(set) {
     match set.allowed_by {
       :consent => item.consent is some(fewest)
         and set.at_least is some(shown)
         and shown == fewest
         and fewest <= set.pieces
-      :deadline => set.at_least is none and today >= registry.deadline_on
+      :deadline => set.at_least is none
     }
   }
 
-  quantity = sets.ready(item.tally, item.consent, registry.is_due(today))
   (set_size, pieces) =
     (item.tally.set_size, (item.tally.delivered + quantity) % item.tally.set_size)
-  if quantity == 0 or pieces == 0 { return none }
+  if pieces == 0 { return none }
   if item.consent is some(fewest) and pieces >= fewest {
     return ShortSet { item_id: item.id, set_size, pieces, allowed_by: :consent, at_least: fewest }
   }
@@ -441,36 +436,70 @@ fn short_set(item: ItemTally, registry: Registry, today: Date) -> ShortSet? {
   ShortSet { item_id: item.id, set_size, pieces, allowed_by: :deadline, at_least: none }
 }
 
+// What staff say is on the van. Unless it's `partial`, that has to be all that's ready.
+pub data Packed is Json { contents: List<Parcel>, partial: Bool = false }
+
 pub data Shipment { piece_count: Int, short_sets: List<ShortSet> }
 
-// Ships what's ready, provided that it's just what staff have packed. Each item that ships uses up
-// its consent, so that the couple are asked again about its next set.
-pub fn deliver(
-  edit tx: Tx,
-  clerk: Clerk,
-  delivery_id: Int,
-  packed: [Parcel],
-  today: Date,
-) -> Shipment {
-  ready = packing_list(edit tx, clerk.party, today)
+// Returns the record of a shipment of what's packed, or fails if that may not go today.
+fn check_load(items: [ItemTally], packed: Packed, registry: Registry, today: Date) -> Shipment {
+  // A couple are never told of a deadline that hadn't come.
+  claim if succeeds {
+    every set in result.short_sets { set.allowed_by == :consent or today >= registry.deadline_on }
+  }
+
+  ready = pack(items, registry, today)
   if ready.is_empty() {
     fail error.conflict("no set is ready to ship", code: "nothing_ready")
   }
 
-  if packed.sorted_by(parcel => parcel.item_id) != ready {
+  is_ready = if packed.partial {
+    packed.contents.all(parcel => {
+      ready.any(most => most.item_id == parcel.item_id and parcel.quantity <= most.quantity)
+    })
+  } else {
+    packed.contents.sorted_by(parcel => parcel.item_id) == ready
+  }
+
+  if not is_ready {
     fail error.conflict("that isn't what's ready to ship now", code: "contents_changed")
   }
 
-  short_sets = tally_items(edit tx, clerk.party)
-    .filter_map(item => short_set(item, clerk.party.registry, today))
-  tx.execute("update {oldest(ready, :held)} set state = 'delivered', delivery_id = {delivery_id}")
+  short_sets = items.filter_map(item => {
+    parcel = try packed.contents.first_where(parcel => parcel.item_id == item.id)
+    short_set(item, parcel.quantity)
+  })
+
+  // A full van is no reason to send part of a set (rule 4 in NOTES.md).
+  if not registry.is_due(today) and short_sets.any(set => set.allowed_by == :deadline) {
+    fail error.conflict(
+      "that would leave part of a set that the couple haven't agreed to",
+      code: "incomplete_set",
+    )
+  }
+
+  Shipment { piece_count: packed.contents.sum(parcel => parcel.quantity), short_sets }
+}
+
+// Ships just what staff have packed, provided that it may go. Each item that ships uses up its
+// consent, so that the couple are asked again about its next set.
+pub fn deliver(
+  edit tx: Tx,
+  clerk: Clerk,
+  delivery_id: Int,
+  packed: Packed,
+  today: Date,
+) -> Shipment {
+  shipment = check_load(tally_items(edit tx, clerk.party), packed, clerk.party.registry, today)
+  leaving = oldest(packed.contents, :held)
+  tx.execute("update {leaving} set state = 'delivered', delivery_id = {delivery_id}")
   tx.execute("""
     update {access.items_to_ship(clerk)} set consent = null, delivered_count = (
       select count(*) from {access.all_pieces()}
       where piece.item_id = item.id and piece.state = 'delivered')
-    where id = any({ready.map(parcel => parcel.item_id)})
+    where id = any({packed.contents.map(parcel => parcel.item_id)})
     """)
-  Shipment { piece_count: ready.sum(parcel => parcel.quantity), short_sets }
+  shipment
 }
 
 pub fn shipped_in(edit tx: Tx, party: Party, delivery_id: Int) -> List<Parcel> {

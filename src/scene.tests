@@ -9,6 +9,7 @@ import server/test_db
 
 import ./database
 import ./main
+import ./pieces { Parcel }
 
 const admin_token: Str = "the admin's token for tests"
 
@@ -210,6 +211,13 @@ pub fn Pair.short_sets(self, delivery_id: Int) -> Text {
 
 pub fn Pair.ship_packed(self, delivery_id: Int, contents: Str) -> Reply {
   @post_as_staff("/deliveries/{delivery_id}/ship", "\{\"contents\":{contents}}")
+}
+
+// Ships with `partial: true`. Each parcel is an item's id and a quantity.
+pub fn Pair.ship_part(self, delivery_id: Int, parcels: [(Int, Int)]) -> Reply {
+  contents = parcels.map(((item_id, quantity)) => Parcel { item_id, quantity })
+  body = json.object().put("partial", true).put("contents", contents)
+  @post_as_staff("/deliveries/{delivery_id}/ship", body.finish())
 }
 
 // Packs what the delivery shows, and ships that.

@@ -30,7 +30,7 @@ pub type Status =
 pub Status is Json
 pub Status is Row
 
-// A delivery reserves no pieces. It takes whatever is ready when it ships, so a breakage or a
+// A delivery reserves no pieces. It takes from what's ready when it ships, so a breakage or a
 // change of set size can't leave it with an incomplete set.
 pub data Delivery is Json, Row {
   id: Int,
