@@ -450,3 +450,33 @@ test "from the deadline a full van can split any set, and that's on record" {
       == `{"item_id":3,"set_size":4,"pieces":2,"allowed_by":"deadline"}`
   })
 }
+
+test "of two vans that are sent at once, just one's load is delivered" {
+  with_server(() => {
+    ann = set_up_full_van()
+    loads = [(plates, 8), (bowls, 6)]
+    replies = tasks.map(loads, parcel => ann.ship_part(1, [parcel]))
+    winner = replies.find_where(reply => reply.status() == 200) else panic("neither shipped")
+    expect is_conflict(replies[1 - winner], "not_booked")
+    expect ann.delivered_ids()
+      == if winner == 0 { [1, 2, 3, 4, 5, 6, 7, 8] } else { [17, 18, 19, 20, 21, 22] }
+  })
+}
+
+test "a part that races a change of set size is judged by the size that it meets" {
+  with_server(() => {
+    ann = set_up_full_van()
+    replies = simulate(only: [], () => tasks.map_index(2, i => if i == 0 {
+      ann.ship_part(1, [(plates, 8)])
+    } else {
+      ann.patch("/items/1", `{"set_size":16}`)
+    }))
+
+    expect replies[1].status() == 200
+    if replies[0].status() == 200 {
+      expect ann.count("delivered") == 8 and ann.short_sets(1) == "[]"
+    } else {
+      expect is_conflict(replies[0], "incomplete_set") and ann.count("delivered") == 0
+    }
+  })
+}

@@ -28,6 +28,10 @@ table Ware | cents: Int | space: Int {
 
 type Few = Int where 1 <= it <= 4
 
+// How many plates and glasses are on a full van. Staff don't list a ware that it has none of.
+type Taken = Int where 0 <= it <= 4
+type Load = [Taken; 2]
+
 type PieceAction =
   | buy(Who, Ware, Few)
   | arrive(Ware, Few)
@@ -40,6 +44,7 @@ type PieceAction =
   | choose_size(Who, Ware, Few)
   | consent(Who, Ware, Few)
   | ship(Who)
+  | ship_part(Who, Load)
   | reprice(Ware, Few)
   | pay(Who, Few, is_out: Bool)
   | want_more(Who, Ware, Few)
@@ -171,13 +176,18 @@ fn Books.arrive(edit self, ware: Ware, quantity: Int) {
 
 fn Books.is_due(self, who: Who) -> Bool { @today >= @diaries[Int(who)].deadline }
 
-// The most that can go without leaving part of a set that the couple didn't agree to.
+// Whether sending that many leaves no part of a set that the couple didn't agree to.
+fn Books.is_agreed(self, who: Who, ware: Ware, count: Int) -> Bool {
+  choice = @choices[item_at(who, ware)]
+  part = (@count(who, ware, "delivered") + count) % choice.set_size
+  part == 0 or (choice.consent is some(fewest) and part >= fewest)
+}
+
+// The most that can go.
 fn Books.may_ship(self, who: Who, ware: Ware) -> Int {
   if @is_due(who) { return @count(who, ware, "held") }
-  choice = @choices[item_at(who, ware)]
   for count in reverse 1..=@count(who, ware, "held") {
-    part = (@count(who, ware, "delivered") + count) % choice.set_size
-    if part == 0 or (choice.consent is some(fewest) and part >= fewest) { return count }
+    if @is_agreed(who, ware, count) { return count }
   }
 
   0
@@ -288,6 +298,10 @@ fn Books.act_on_pieces(edit self, couples: [Pair], action: PieceAction) {
     :ship(who) => {
       @book(who, couples[Int(who)], @today)
       @ship(who, couples[Int(who)])
+    }
+    :ship_part(who, load) => {
+      @book(who, couples[Int(who)], @today)
+      @ship(who, couples[Int(who)], load)
     }
     :reprice(ware, number) => {
       @prices[Int(ware)] = 219 * number
@@ -585,34 +599,51 @@ fn Books.short_set_at_home(self, who: Who, ware: Ware) -> ShortSet? {
 
 data Packed is Json { item_id: Int, quantity: Int }
 
-// Staff pack what the record says is ready, and try to send the latest delivery.
-fn Books.ship(edit self, who: Who, couple: Pair) {
+// Staff pack the load, or else what the record says is ready, and try to send the latest delivery.
+fn Books.ship(edit self, who: Who, couple: Pair, load: Load? = none) {
   trip = copy (@diaries[Int(who)].trips.last() else return)
-  wares = Ware.all.filter(ware => @may_ship(who, ware) > 0)
+  counts = Ware.all.map(ware => if load is some(taken) {
+    Int(taken[Int(ware)])
+  } else {
+    @may_ship(who, ware)
+  })
+
+  wares = Ware.all.filter(ware => counts[Int(ware)] > 0)
   expected = if trip.status != "booked" {
     "not_booked"
   } else if trip.day != @today {
     "wrong_day"
-  } else if wares.is_empty() {
+  } else if @ready_space(who) == 0 {
     "nothing_ready"
+  } else if wares.any(ware => counts[Int(ware)] > @may_ship(who, ware)) {
+    "contents_changed"
+  } else if not @is_due(who) and wares.any(ware => not @is_agreed(who, ware, counts[Int(ware)])) {
+    "incomplete_set"
   } else {
     "ok"
   }
 
   id = latest_id(couple)
-  packed = json.encode(wares.map(ware => Packed {
-    item_id: item_at(who, ware) + 1,
-    quantity: @may_ship(who, ware),
-  }))
+  parcels = wares.map(ware => (item_at(who, ware) + 1, counts[Int(ware)]))
+  packed = json.encode(parcels.map(((item_id, quantity)) => Packed { item_id, quantity }))
+  reply = if load is none {
+    couple.ship_packed(id, packed)
+  } else {
+    couple.ship_part(id, parcels.reversed())
+  }
 
-  expect verdict(couple.ship_packed(id, packed)) == expected
+  if load is not none and wares.is_empty() {
+    expect reply.status() == 400
+    return
+  }
+
+  expect verdict(reply) == expected
   if expected != "ok" { return }
 
   expect couple.contents(id) == packed
   var short_sets = List<ShortSet>()
   for ware in wares {
-    count = @may_ship(who, ware)
-    for _ in 0..count { @move_oldest(who, ware, "held", to: "delivered") }
+    for _ in 0..counts[Int(ware)] { @move_oldest(who, ware, "held", to: "delivered") }
     if @short_set_at_home(who, ware) is some(short_set) { short_sets.push(short_set) }
     @choices[item_at(who, ware)].consent = none
   }
@@ -836,6 +867,45 @@ test "the server agrees with a plain record as couples finish their sets" (round
   // By the third day, Bo is married too.
   with_server(() => {
     _ = play([Action.skip(3)] + actions.map(each => Action.pieces(each)))
+  })
+}
+
+// Few random loads can go, so here one is tried after each action, for a couple with plenty held.
+data Run { action: PieceAction, load: Load }
+type Runs = List<Run> where it.size <= 8
+
+test "the server agrees with a plain record as full vans take part of what's ready" (
+  runs: Runs,
+  last: Load,
+) {
+  set_time_limit(5m)
+  opening: List<PieceAction> = [
+    :buy(:ann, :plate, 4),
+    :buy(:ann, :plate, 4),
+    :buy(:ann, :glass, 4),
+    :buy(:ann, :glass, 3),
+    :arrive(:plate, 4),
+    :arrive(:plate, 4),
+    :arrive(:glass, 4),
+    :arrive(:glass, 3),
+    :buy(:bo, :plate, 1),
+    :buy(:cy, :glass, 1),
+    :consent(:ann, :plate, 2),
+    :consent(:ann, :glass, 1),
+  ]
+  actions = opening + runs.flat_map(run => [run.action, PieceAction.ship_part(:ann, run.load)])
+
+  // The deadline books a delivery for her next day at home, which is day 28.
+  closing: List<Action> = [
+    :skip_to_deadline(:ann, false),
+    :skip(4),
+    :pieces(:ship_part(:ann, last)),
+    :plan,
+    :see_through(:ann),
+  ]
+  with_server(() => {
+    books = play(actions.map(each => Action.pieces(each)) + closing)
+    expect Ware.all.all(ware => books.count(:ann, ware, "held") == 0)
   })
 }
 
