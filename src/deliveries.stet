@@ -144,6 +144,7 @@ fn ship(clerk: Clerk, edit tx: Tx, delivery_id: Int, packed: Packed) -> Delivery
   }
 
   claim before pieces.deliver(_, _, _, _, day) { last calendar.today() returned day }
+  claim before pieces.deliver(_, _, _, sent, _) { sent == packed }
 
   if packed.partial { check_listing(packed.contents) }
   (delivery, today) = (find(edit tx, clerk.party, delivery_id), calendar.today())
@@ -160,6 +161,8 @@ fn ship(clerk: Clerk, edit tx: Tx, delivery_id: Int, packed: Packed) -> Delivery
 }
 
 fn check_listing(contents: [Parcel]) {
+  claim succeeds == pieces.is_listing(contents)
+
   if contents.is_empty() { fail error.bad_request("contents must list an item") }
   if Set.of(contents.map(parcel => parcel.item_id)).size != contents.size {
     fail error.bad_request("an item is listed twice")

@@ -439,10 +439,65 @@ fn short_set(item: ItemTally, quantity: Int) -> ShortSet? {
 // What staff say is on the van. Unless it's `partial`, that has to be all that's ready.
 pub data Packed is Json { contents: List<Parcel>, partial: Bool = false }
 
+// Whether the list has some of at least one item, and has no item twice.
+pub spec fn is_listing(contents: [Parcel]) -> Bool {
+  contents.size > 0
+    and (every parcel in contents { parcel.quantity >= 1 })
+    and every i in 0..contents.size {
+      every j in 0..i { contents[i].item_id != contents[j].item_id }
+    }
+}
+
+// Whether the parcel's pieces are this item's and held, and the couple may be sent that many.
+spec fn may_take(item: ItemTally, parcel: Parcel, registry: Registry, today: Date) -> Bool {
+  item.id == parcel.item_id
+    and 1 <= parcel.quantity <= item.tally.held
+    and (today >= registry.deadline_on or is_welcome(item, parcel.quantity))
+}
+
+spec fn has_distinct_ids(items: [ItemTally]) -> Bool {
+  every i in 0..items.size {
+    every j in 0..i { items[i].id != items[j].id }
+  }
+}
+
 pub data Shipment { piece_count: Int, short_sets: List<ShortSet> }
 
 // Returns the record of a shipment of what's packed, or fails if that may not go today.
 fn check_load(items: [ItemTally], packed: Packed, registry: Registry, today: Date) -> Shipment {
+  proved require if packed.partial { is_listing(packed.contents) }
+
+  // However full the van is, part of a set only goes with consent, or from the deadline.
+  claim if succeeds {
+    every parcel in packed.contents {
+      any item in items { may_take(item, parcel, registry, today) }
+    }
+  }
+
+  // No other part is refused.
+  claim if packed.partial and has_distinct_ids(items) {
+    succeeds == every parcel in packed.contents {
+      any item in items { may_take(item, parcel, registry, today) }
+    }
+  }
+
+  // Without `partial`, just the packing list can go.
+  claim if not packed.partial and has_distinct_ids(items) {
+    ready = pack(items, registry, today)
+    succeeds == (ready.size > 0 and packed.contents.sorted_by(parcel => parcel.item_id) == ready)
+  }
+
+  // An item has a short set on record just when what's packed of it leaves one.
+  claim if succeeds and has_distinct_ids(items) {
+    every set: ShortSet {
+      result.short_sets.has(set) == any item in items {
+        any parcel in packed.contents {
+          parcel.item_id == item.id and short_set(item, parcel.quantity) == set
+        }
+      }
+    }
+  }
+
   // A couple are never told of a deadline that hadn't come.
   claim if succeeds {
     every set in result.short_sets { set.allowed_by == :consent or today >= registry.deadline_on }
@@ -463,6 +518,12 @@ fn check_load(items: [ItemTally], packed: Packed, registry: Registry, today: Dat
 
   if not is_ready {
     fail error.conflict("that isn't what's ready to ship now", code: "contents_changed")
+  }
+
+  prove if has_distinct_ids(items) {
+    every one in packed.contents {
+      every other in packed.contents { one.item_id != other.item_id or one == other }
+    }
   }
 
   short_sets = items.filter_map(item => {
@@ -490,6 +551,17 @@ pub fn deliver(
   packed: Packed,
   today: Date,
 ) -> Shipment {
+  proved require if packed.partial { is_listing(packed.contents) }
+
+  // The pieces that are asked for are those that staff listed, once that has passed the check.
+  claim before oldest(parcels, state) {
+    parcels == packed.contents
+      and state == :held
+      and any check_load(_, asked, registry, day) returned _ {
+        asked == packed and registry == clerk.party.registry and day == today
+      }
+  }
+
   shipment = check_load(tally_items(edit tx, clerk.party), packed, clerk.party.registry, today)
   leaving = oldest(packed.contents, :held)
   tx.execute("update {leaving} set state = 'delivered', delivery_id = {delivery_id}")
