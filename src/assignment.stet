@@ -71,6 +71,7 @@ fn finish_sets(waiting: [Tally], supply: Size) -> (List<Count>, Size, Size?) {
     invariant every i in 0..waiting.size { is_cut_at(waiting[i], shares[i], gap - 1, gap) }
 
     for at, item in waiting {
+      // A set that lacks just `gap` may be finished by now, but none that lacks more is.
       invariant every i in 0..waiting.size { is_cut_at(waiting[i], shares[i], gap, gap) }
 
       while item.lacking(shares[at]) == gap and shares[at] + gap <= item.on_order {
