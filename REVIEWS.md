@@ -40,7 +40,7 @@ Each of these was seen. None breaks a written rule, but each could hurt somebody
    takes 5 s alone. With one purchase a second for other couples and products, it got 503 after about
    13 s, four times out of four, and changed nothing. With 11 lacking of each, it went through.
 7. **The planner can stall below the size that README.md gives.** Just after 5,000 registries were
-   loaded, planning took 3 s. With one purchase or arrival a second, 2 of 8 `POST /plan` calls got 503
+   loaded, planning took 3 s. With one purchase or arrival a second, 2 of 10 `POST /plan` calls got 503
    after 30 s, and the five-minute job was logged as stuck. A few minutes later planning took 0.7 s,
    and 19 of 19 calls succeeded beside such a till.
 8. **The advice can't always be followed.** Before the wedding it says `finish`, and the finishing
