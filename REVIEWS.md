@@ -64,7 +64,8 @@ This went where the review above didn't, over HTTP and on Postgres.
   six times at once under one key. About 10,000 purchases, arrivals and payments while database
   connections were cut and one copy was frozen. Retried under their keys, each was recorded once.
 - **A store with a past,** of 7,500 finished registries and 5,000 active ones that all want the same two
-  products. The largest arrival, exchange, finishing and shipment each took under 6 s.
+  products. The largest arrival, exchange and shipment, and a finishing of 19,500 pieces, each took
+  under 6 s.
 - A dump and restore, unknown and repeated fields, and givers such as `NULL` and `{a,b}`.
 
 Not tried: a failover, a pooler, a change of the clocks, or an older copy left running during an upgrade.
