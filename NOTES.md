@@ -1,9 +1,7 @@
 # Notes
 
 ## Open questions
-- May a full van split a set? The ticket for partial shipments lets staff take fewer of an item than
-  are ready, which could be 5 plates of a set of 8, and rule 4 forbids that. For now rule 4 stands, and
-  such a load gets 409 `incomplete_set` unless consent or the deadline covers it.
+None.
 
 ## Rules that must always hold
 1. No gift goes missing. Every piece that was bought is on order, held, delivered, exchanged or
@@ -99,7 +97,7 @@ Deliveries
   send `partial: true`. Then it takes what they list, and of each item the held pieces with the lowest
   ids.
 - What a partial shipment takes of an item has to leave whole sets at home, or a short one that consent
-  or the deadline covers. It needn't be the short set that was ready.
+  or the deadline covers. It needn't be the short set that was ready, and the whole set may be held.
 - A partial shipment gets the first refusal that applies to any item: 400 for empty `contents`, an item
   listed twice or a quantity below 1, then those about the booking and its day, and then 409 with
   `nothing_ready`, `contents_changed` (more than is ready, or not their item) or `incomplete_set`.
@@ -114,8 +112,10 @@ Deliveries
 - A delivery is withdrawn if its day is no longer a day at home. One that isn't shipped on its day is
   missed, and is planned afresh.
 - From the deadline, a couple can't book, accept or decline. A booking they'd made stands. Without
-  one, the service books their first day at home in the coming week, or else its last day, and moves
-  that within the same week as their days change. Pieces that arrive later are sent in the same way.
+  one, the service books their first day at home in the coming week, or else its last day. Pieces that
+  arrive later are sent in the same way.
+- While they're out on the day that the service booked, it moves to their next day at home in the same
+  week, or else its last day. One on a day at home stays, even if they add an earlier day.
 - If a couple drop a booking of their own in the week after the deadline, the week begins again,
   once. So they can hold out for two, and then the goods are sent even if nobody is home.
 - Staff can put a deadline later, but never earlier. To postpone a wedding to within 90 days of the
