@@ -3,7 +3,8 @@ import keys { KeyChecks }
 import tasks
 import server/scenarios
 import ./scene {
-  Pair, arrive, is_conflict, new_couple, new_product, replan, skip_days, staff, with_server,
+  Pair, arrive, is_conflict, new_couple, new_product, on_day, replan, set_up_plates, skip_days,
+  skip_days_unplanned, staff, with_server,
 }
 
 with scenarios
@@ -478,5 +479,164 @@ test "a part that races a change of set size is judged by the size that it meets
     } else {
       expect is_conflict(replies[0], "incomplete_set") and ann.count("delivered") == 0
     }
+  })
+}
+
+// ## A van that's recorded late
+
+// Ann and Al are home just today, and have booked delivery 1 for it.
+fn set_up_unrecorded_van(held: Int = 8, deadline: Int = 80) -> Pair {
+  ann = set_up_plates(held, home_days: [0], deadline)
+  expect ann.book(today).int_at("id") == 1
+  ann
+}
+
+const eight_plates = `"contents":[{"item_id":1,"quantity":8}]`
+
+test "a van that was marked as missed can be recorded late, once" {
+  with_server(() => {
+    ann = set_up_unrecorded_van()
+    skip_days_unplanned(1)
+    for body in ["\{{eight_plates}}", "\{\"late\":false,{eight_plates}}"] {
+      expect is_conflict(ann.post_as_staff("/deliveries/1/ship", body), "wrong_day")
+    }
+
+    _ = replan()
+    _ = ann.be_home([])
+    expect ann.latest() == "requested missed {today}"
+    reply = ann.ship_late(1, [(plates, 8)])
+    expect reply.status() == 200 and reply.body == ann.get("/deliveries").json_at("items.0")
+    expect ann.latest() == "requested shipped {today}" and ann.count("delivered") == 8
+    expect staff().get("/room").int_at("used") == 0 and ann.credit() == 0
+    expect is_conflict(ann.ship_late(1, [(plates, 8)]), "not_booked")
+  })
+}
+
+test "a van can be recorded late for a week, whether or not it's been marked as missed" {
+  (days, status) = (each(1, 7, 8), each("booked", "missed"))
+  with_server(() => {
+    ann = set_up_unrecorded_van()
+    skip_days_unplanned(days)
+    if status == "missed" { _ = replan() }
+    expect ann.latest() == "requested {status} {today}"
+
+    before = ann.snapshot()
+    reply = ann.ship_late(1, [(plates, 8)])
+    if days <= 7 {
+      expect reply.status() == 200 and ann.latest() == "requested shipped {today}"
+    } else {
+      expect is_conflict(reply, "wrong_day") and ann.snapshot() == before
+    }
+  })
+}
+
+test "only staff can record a van late, after its day, and with a list of what it took" {
+  with_server(() => {
+    ann = set_up_unrecorded_van()
+    before = ann.snapshot()
+    expect is_conflict(ann.ship_late(1, [(plates, 8)]), "wrong_day")
+
+    skip_days_unplanned(1)
+    expect ann.post("/deliveries/1/ship", "\{\"late\":true,{eight_plates}}").status() == 403
+    expect ann.ship_late(1, []).status() == 400
+    expect ann.ship_late(1, [(plates, 0)]).status() == 400
+    expect ann.ship_late(1, [(plates, 4), (plates, 4)]).status() == 400
+    for other in ["null", "1", `"true"`] {
+      body = "\{\"late\":{other},{eight_plates}}"
+      expect ann.post_as_staff("/deliveries/1/ship", body).status() == 400
+    }
+
+    expect ann.snapshot() == before
+  })
+}
+
+test "a van that wasn't booked can't be recorded late, whatever its day" {
+  (status, days) = (each("withdrawn", "declined", "proposed", "expired"), each(2, 9))
+  with_server(() => {
+    ann = set_up_plates(8, home_days: [1])
+    expect replan() == 1
+    if status is "withdrawn" | "declined" { _ = ann.post("/deliveries/1/accept") }
+    if status == "withdrawn" { _ = ann.be_home([]) }
+    if status == "declined" { _ = ann.post("/deliveries/1/decline") }
+    skip_days_unplanned(days)
+    if status == "expired" { _ = replan() }
+    expect ann.latest() == "all_arrived {status} {tomorrow}"
+
+    before = ann.snapshot()
+    expect is_conflict(ann.ship_late(1, [(plates, 8)]), "not_booked") and ann.snapshot() == before
+  })
+}
+
+test "a late van's list is read as a part, whatever `partial` says" {
+  with_server(() => {
+    ann = set_up_unrecorded_van(held: 16)
+    skip_days(1)
+    body = "\{\"late\":true,\"partial\":{each(true, false)},{eight_plates}}"
+    expect ann.post_as_staff("/deliveries/1/ship", body).status() == 200
+    expect ann.delivered_ids() == [1, 2, 3, 4, 5, 6, 7, 8]
+  })
+}
+
+test "a deadline that came after the van's day doesn't cover its load" {
+  with_server(() => {
+    ann = set_up_unrecorded_van(held: 11, deadline: 1)
+    skip_days(1)
+    _ = replan()
+    expect ann.latest() == "deadline booked {on_day(8)}"
+    expect is_conflict(ann.ship_late(1, [(plates, 11)]), "contents_changed")
+    expect is_conflict(ann.ship_late(1, [(plates, 5)]), "incomplete_set")
+    expect ann.ship_late(1, [(plates, 8)]).status() == 200 and ann.short_sets(1) == "[]"
+
+    _ = replan()
+    expect ann.latest() == "deadline booked {on_day(8)}"
+    expect ann.contents(2) == `[{"item_id":1,"quantity":3}]`
+  })
+}
+
+test "a van at the deadline can be recorded late, with whole sets if that's since been put later" {
+  with_server(() => {
+    ann = set_up_plates(11, home_days: [], deadline: 1)
+    skip_days(1)
+    _ = replan()
+    skip_days(8)
+    expect ann.get("/deliveries/1").text_at("day") == on_day(8)
+    if each(true, false) {
+      expect ann.ship_late(1, [(plates, 11)]).status() == 200
+      expect ann.short_sets(1) == `[{"item_id":1,"set_size":8,"pieces":3,"allowed_by":"deadline"}]`
+    } else {
+      expect staff().patch(ann.path, `{"deadline_on":"2027-09-01"}`).status() == 200
+      expect is_conflict(ann.ship_late(1, [(plates, 11)]), "contents_changed")
+      expect ann.ship_late(1, [(plates, 8)]).status() == 200
+    }
+  })
+}
+
+test "a late van's short set is on its own record, even if a newer delivery has shipped" {
+  with_server(() => {
+    ann = set_up_unrecorded_van(held: 14)
+    skip_days(1)
+    _ = ann.be_home([tomorrow])
+    expect ann.ship(ann.book(tomorrow).int_at("id")).status() == 200
+    _ = ann.consent(plates, 6)
+    expect ann.ship_late(1, [(plates, 6)]).status() == 200 and ann.short_sets(2) == "[]"
+    expect ann.short_sets(1)
+      == `[{"item_id":1,"set_size":8,"pieces":6,"allowed_by":"consent","at_least":6}]`
+  })
+}
+
+test "a van that two clerks record late at once, as the planner runs, is delivered once" {
+  with_server(() => {
+    ann = set_up_unrecorded_van(held: 16)
+    skip_days_unplanned(1)
+    replies = simulate(only: [], () => tasks.map_index(3, i => if i == 0 {
+      staff().post("/plan", "")
+    } else {
+      ann.ship_late(1, [(plates, 8)])
+    }))
+
+    expect replies[0].status() == 200
+    expect replies[1..].count(reply => reply.status() == 200) == 1
+    expect replies[1..].count(reply => is_conflict(reply, "not_booked")) == 1
+    expect ann.latest() == "requested shipped {today}" and ann.count("delivered") == 8
   })
 }

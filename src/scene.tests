@@ -3,8 +3,9 @@
 import json
 import keys { FakeKeys }
 import sql
+import time
 import server/db { Schema }
-import server/scenarios { Reply, TestClient, anonymous, as_user, kill, start, wait }
+import server/scenarios { Reply, TestClient, anonymous, as_user, kill, move_clock, start, wait }
 import server/test_db
 
 import ./database
@@ -151,6 +152,20 @@ pub fn set_up_short_sets(wedding_on: Str = "2027-02-28", deadline_on: Str? = non
   ann
 }
 
+// Days count from the one on which a test starts.
+pub fn on_day(number: Int) -> Text { "{time.Date.from_day_number(20_878 + number)}" }
+expect on_day(0) == "2027-03-01"
+
+// Ann and Al married ten days ago. They hold that many plates, which are item 1, in sets of eight.
+// The planner's first turn is over, and its next is five minutes away.
+pub fn set_up_plates(held: Int, home_days: [Int], deadline: Int = 80) -> Pair {
+  wait(15s)
+  ann = new_couple("Ann and Al", on_day(-10), on_day(deadline))
+  _ = ann.hold(new_product("Plate"), held, set_size: 8)
+  expect ann.be_home(home_days.map(number => on_day(number))).status() == 200
+  ann
+}
+
 pub fn stock_of(product_id: Int) -> Reply { staff().get("/products/{product_id}/stock") }
 
 pub fn Pair.amend(self, kind: Str, piece_ids: List<Int>) -> Reply {
@@ -220,6 +235,13 @@ pub fn Pair.ship_part(self, delivery_id: Int, parcels: [(Int, Int)]) -> Reply {
   @post_as_staff("/deliveries/{delivery_id}/ship", body.finish())
 }
 
+// Like `ship_part`, with `late: true` in place of `partial`.
+pub fn Pair.ship_late(self, delivery_id: Int, parcels: [(Int, Int)]) -> Reply {
+  contents = parcels.map(((item_id, quantity)) => Parcel { item_id, quantity })
+  body = json.object().put("late", true).put("contents", contents)
+  @post_as_staff("/deliveries/{delivery_id}/ship", body.finish())
+}
+
 // Packs what the delivery shows, and ships that.
 pub fn Pair.ship(self, delivery_id: Int) -> Reply {
   @ship_packed(delivery_id, @contents(delivery_id))
@@ -234,3 +256,6 @@ pub fn skip_days(days: Int) {
   wait(24h * days)
   start([])
 }
+
+// Like `skip_days`, but returns before the planner has noticed.
+pub fn skip_days_unplanned(days: Int) { move_clock(24h * days) }
