@@ -174,7 +174,9 @@ fn Books.arrive(edit self, ware: Ware, quantity: Int) {
     == shelved(ware, served)
 }
 
-fn Books.is_due(self, who: Who) -> Bool { @today >= @diaries[Int(who)].deadline }
+fn Books.is_due(self, who: Who, days_ago: Int = 0) -> Bool {
+  @today - days_ago >= @diaries[Int(who)].deadline
+}
 
 // Whether sending that many leaves no part of a set that the couple didn't agree to.
 fn Books.is_agreed(self, who: Who, ware: Ware, count: Int) -> Bool {
@@ -183,9 +185,9 @@ fn Books.is_agreed(self, who: Who, ware: Ware, count: Int) -> Bool {
   part == 0 or (choice.consent is some(fewest) and part >= fewest)
 }
 
-// The most that can go.
-fn Books.may_ship(self, who: Who, ware: Ware) -> Int {
-  if @is_due(who) { return @count(who, ware, "held") }
+// The most that can go, on a van that went that many days ago.
+fn Books.may_ship(self, who: Who, ware: Ware, days_ago: Int = 0) -> Int {
+  if @is_due(who, days_ago) { return @count(who, ware, "held") }
   for count in reverse 1..=@count(who, ware, "held") {
     if @is_agreed(who, ware, count) { return count }
   }
@@ -454,11 +456,9 @@ fn Books.add_trip(edit self, who: Who, reason: Str, status: Str, day: Int) {
   @diaries[Int(who)].trips.push(Trip { reason, status, day, made_on: @today })
 }
 
-fn Books.close_trip(edit self, who: Who, status: Str, short_sets: List<ShortSet>? = none) {
+fn Books.close_trip(edit self, who: Who, status: Str) {
   for edit trip in @diaries[Int(who)].trips {
-    if trip.is_open() {
-      trip = Trip { ..trip, status, closed_on: @today, short_sets }
-    }
+    if trip.is_open() { trip = Trip { ..trip, status, closed_on: @today } }
   }
 }
 
@@ -599,9 +599,28 @@ fn Books.short_set_at_home(self, who: Who, ware: Ware) -> ShortSet? {
 
 data Packed is Json { item_id: Int, quantity: Int }
 
+// Returns the code that a van with those counts of each ware is refused with, or "ok".
+fn Books.judge_van(self, who: Who, trip: Trip, counts: [Int], is_late: Bool) -> Text {
+  days_ago = @today - trip.day
+  if trip.status != "booked" and not (is_late and trip.status == "missed") { return "not_booked" }
+  if not (if is_late { 1 <= days_ago <= 7 } else { days_ago == 0 }) { return "wrong_day" }
+  if Ware.all.all(ware => @may_ship(who, ware, days_ago) == 0) { return "nothing_ready" }
+  if Ware.all.any(ware => counts[Int(ware)] > @may_ship(who, ware, days_ago)) {
+    return "contents_changed"
+  }
+
+  splits_a_set =
+    Ware.all.any(ware => counts[Int(ware)] > 0 and not @is_agreed(who, ware, counts[Int(ware)]))
+  if splits_a_set and not @is_due(who, days_ago) { "incomplete_set" } else { "ok" }
+}
+
 // Staff pack the load, or else what the record says is ready, and try to send the latest delivery.
-fn Books.ship(edit self, who: Who, couple: Pair, load: Load? = none) {
-  trip = copy (@diaries[Int(who)].trips.last() else return)
+// With `late`, they try to record the one that many before it.
+fn Books.ship(edit self, who: Who, couple: Pair, load: Load? = none, late: Int? = none) {
+  trips = copy @diaries[Int(who)].trips
+  if trips.is_empty() { return }
+  back = (late else 0) % trips.size
+  at = trips.size - 1 - back
   counts = Ware.all.map(ware => if load is some(taken) {
     Int(taken[Int(ware)])
   } else {
@@ -609,27 +628,15 @@ fn Books.ship(edit self, who: Who, couple: Pair, load: Load? = none) {
   })
 
   wares = Ware.all.filter(ware => counts[Int(ware)] > 0)
-  expected = if trip.status != "booked" {
-    "not_booked"
-  } else if trip.day != @today {
-    "wrong_day"
-  } else if @ready_space(who) == 0 {
-    "nothing_ready"
-  } else if wares.any(ware => counts[Int(ware)] > @may_ship(who, ware)) {
-    "contents_changed"
-  } else if not @is_due(who) and wares.any(ware => not @is_agreed(who, ware, counts[Int(ware)])) {
-    "incomplete_set"
-  } else {
-    "ok"
-  }
-
-  id = latest_id(couple)
+  id = couple.get("/deliveries").int_at("items.{back}.id")
   parcels = wares.map(ware => (item_at(who, ware) + 1, counts[Int(ware)]))
   packed = json.encode(parcels.map(((item_id, quantity)) => Packed { item_id, quantity }))
-  reply = if load is none {
-    couple.ship_packed(id, packed)
-  } else {
+  reply = if late is not none {
+    couple.ship_late(id, parcels.reversed())
+  } else if load is not none {
     couple.ship_part(id, parcels.reversed())
+  } else {
+    couple.ship_packed(id, packed)
   }
 
   if load is not none and wares.is_empty() {
@@ -637,6 +644,7 @@ fn Books.ship(edit self, who: Who, couple: Pair, load: Load? = none) {
     return
   }
 
+  expected = @judge_van(who, trips[at], counts, is_late: late is not none)
   expect verdict(reply) == expected
   if expected != "ok" { return }
 
@@ -648,7 +656,12 @@ fn Books.ship(edit self, who: Who, couple: Pair, load: Load? = none) {
     @choices[item_at(who, ware)].consent = none
   }
 
-  @close_trip(who, "shipped", short_sets)
+  @diaries[Int(who)].trips[at] = Trip {
+    ..trips[at],
+    status: "shipped",
+    closed_on: @today,
+    short_sets,
+  }
 }
 
 // The server's own planner runs as soon as the date has changed. It takes a turn every five
@@ -663,6 +676,7 @@ fn Books.skip_to(edit self, day: Int) {
 
 type Ahead = Int where 0 <= it <= 16
 type Capacity = Int where 1 <= it <= 40
+type Back = Int where 0 <= it <= 3
 
 type Action =
   | pieces(PieceAction)
@@ -672,6 +686,7 @@ type Action =
   | accept(Who)
   | decline(Who)
   | ship(Who)
+  | ship_late(Who, Back, Load)
   | see_through(Who)  // accepts the open delivery, and ships it on its day
   | skip(Few)
   | skip_past_delivery(Who)
@@ -695,6 +710,7 @@ fn Books.act(edit self, couples: [Pair], action: Action) {
     :accept(who) => @answer(who, couples[Int(who)], is_yes: true)
     :decline(who) => @answer(who, couples[Int(who)], is_yes: false)
     :ship(who) => @ship(who, couples[Int(who)])
+    :ship_late(who, back, load) => @ship(who, couples[Int(who)], load, late: back)
     :see_through(who) => {
       @answer(who, couples[Int(who)], is_yes: true)
       if @open_trip(who) is some(trip) { @skip_to(trip.day) }
@@ -870,6 +886,21 @@ test "the server agrees with a plain record as couples finish their sets" (round
   })
 }
 
+const plenty_for_ann: List<PieceAction> = [
+  :buy(:ann, :plate, 4),
+  :buy(:ann, :plate, 4),
+  :buy(:ann, :glass, 4),
+  :buy(:ann, :glass, 3),
+  :arrive(:plate, 4),
+  :arrive(:plate, 4),
+  :arrive(:glass, 4),
+  :arrive(:glass, 3),
+  :buy(:bo, :plate, 1),
+  :buy(:cy, :glass, 1),
+  :consent(:ann, :plate, 2),
+  :consent(:ann, :glass, 1),
+]
+
 // Few random loads can go, so here one is tried after each action, for a couple with plenty held.
 data Run { action: PieceAction, load: Load }
 type Runs = List<Run> where it.size <= 8
@@ -879,21 +910,8 @@ test "the server agrees with a plain record as full vans take part of what's rea
   last: Load,
 ) {
   set_time_limit(5m)
-  opening: List<PieceAction> = [
-    :buy(:ann, :plate, 4),
-    :buy(:ann, :plate, 4),
-    :buy(:ann, :glass, 4),
-    :buy(:ann, :glass, 3),
-    :arrive(:plate, 4),
-    :arrive(:plate, 4),
-    :arrive(:glass, 4),
-    :arrive(:glass, 3),
-    :buy(:bo, :plate, 1),
-    :buy(:cy, :glass, 1),
-    :consent(:ann, :plate, 2),
-    :consent(:ann, :glass, 1),
-  ]
-  actions = opening + runs.flat_map(run => [run.action, PieceAction.ship_part(:ann, run.load)])
+  actions =
+    plenty_for_ann + runs.flat_map(run => [run.action, PieceAction.ship_part(:ann, run.load)])
 
   // The deadline books a delivery for her next day at home, which is day 28.
   closing: List<Action> = [
@@ -907,6 +925,28 @@ test "the server agrees with a plain record as full vans take part of what's rea
     books = play(actions.map(each => Action.pieces(each)) + closing)
     expect Ware.all.all(ware => books.count(:ann, ware, "held") == 0)
   })
+}
+
+// In each lapse Ann books today's van, and staff try to record it, or another, some days later.
+data Lapse { days: Few, meanwhile: Action, back: Back, load: Load }
+type Lapses = List<Lapse> where it.size <= 6
+
+test "the server agrees with a plain record as vans are recorded late" (
+  lapses: Lapses,
+  is_near_deadline: Bool,
+) {
+  set_time_limit(5m)
+  opening = plenty_for_ann.map(each => Action.pieces(each))
+    + List.filled(if is_near_deadline { 5 } else { 0 }, Action.skip(4))
+  actions = lapses.flat_map(lapse => [
+    Action.be_home(:ann, 0, 0),
+    :book(:ann, 0),
+    :skip(lapse.days),
+    lapse.meanwhile,
+    :ship_late(:ann, lapse.back, lapse.load),
+  ])
+
+  with_server(() => { _ = play(opening + actions) })
 }
 
 // Each couple have a set and part of another. Only Cy, who isn't married yet, is waiting for more.
