@@ -44,8 +44,12 @@ pub fn close(edit tx: Tx, delivery: Delivery, status: Status, today: Date) -> De
 }
 
 pub fn ship(edit tx: Tx, delivery: Delivery, shipment: Shipment, today: Date) -> Delivery {
+  earlier = row.required(tx.one<Int>("""
+    select count(*) from {access.deliveries_to_change()}
+    where registry_id = {delivery.registry_id} and status = 'shipped'
+    """))
   tx.must_change("""
-    update {open_ones()} set status = 'shipped', closed_on = {today},
+    update {open_ones()} set status = 'shipped', closed_on = {today}, shipment_number = {earlier + 1},
       piece_count = {shipment.piece_count}, short_sets = {json.AsText(shipment.short_sets)}
     where id = {delivery.id}
     """)

@@ -613,6 +613,58 @@ pub Migrations is db.Schema {
     db_rules.on_insert("finishing_adds_up", "finishing_fault", "new.adds_up"),
     db_rules.on_insert("finishing_leaves_no_debt", "finishing_fault", "new.leaves_no_debt"),
     db_rules.on_insert("finishing_leaves_whole_sets", "finishing_fault", "new.leaves_whole_sets"),
+
+    // A van that's recorded late can ship after a newer delivery, so an id doesn't say which of a
+    // registry's shipments is the one being made. Its number does. An older build's has none, and
+    // that build can't ship now.
+    db.step("add_shipment_number", "alter table delivery add shipment_number bigint")
+      .block_rollback(),
+    db_rules.on_update(
+      "shipment_takes_the_next_number",
+      "delivery",
+      """
+        new.status <> 'shipped' or new.shipment_number = (
+          select count(*) from delivery where registry_id = new.registry_id and status = 'shipped')
+        """,
+    ),
+    db_rules.on_update(
+      "short_set_needs_consent_or_deadline",
+      "item",
+      """
+        new.delivered_count = old.delivered_count
+          or new.delivered_count % old.set_size = 0
+          or new.delivered_count % old.set_size >= old.consent
+          or exists (
+            select 1 from registry join delivery on delivery.registry_id = registry.id
+            where registry.id = new.registry_id
+              and delivery.status = 'shipped' and delivery.day >= registry.deadline_on
+              and delivery.shipment_number = (
+                select count(*) from delivery shipped
+                where shipped.registry_id = new.registry_id and shipped.status = 'shipped'))
+        """,
+    ),
+    db_rules.drop("short_set_needs_consent"),
+    db_rules.on_update(
+      "short_set_is_on_its_shipment",
+      "item",
+      """
+        new.delivered_count = old.delivered_count
+          or new.delivered_count % old.set_size = 0
+          or exists (
+            select 1 from delivery
+            where delivery.registry_id = new.registry_id
+              and delivery.shipment_number = (
+                select count(*) from delivery shipped
+                where shipped.registry_id = new.registry_id and shipped.status = 'shipped')
+              and delivery.short_sets @> jsonb_build_array(
+                jsonb_build_object('item_id', new.id, 'set_size', old.set_size,
+                  'pieces', new.delivered_count % old.set_size)
+                || case when new.delivered_count % old.set_size >= old.consent
+                  then jsonb_build_object('allowed_by', 'consent', 'at_least', old.consent)
+                  else jsonb_build_object('allowed_by', 'deadline') end))
+        """,
+    ),
+    db_rules.drop("short_set_is_on_record"),
   ]
 }
 

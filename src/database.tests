@@ -151,7 +151,10 @@ fn add_to_item(count: Int) -> sql.Statement {
 fn ship(count: Int, delivery_id: Int = 1, short_sets: Str? = "[]") -> sql.Statement {
   """
     update delivery set status = 'shipped', closed_on = day, piece_count = {count},
-      short_sets = {short_sets}::text::jsonb
+      short_sets = {short_sets}::text::jsonb,
+      shipment_number = 1 + (
+        select count(*) from delivery
+        where registry_id = 1 and status = 'shipped' and id <> {delivery_id})
     where id = {delivery_id}
     """
 }
@@ -249,17 +252,23 @@ test "the database lets a delivery ship when the store's day isn't the one in UT
 test "the database only lets part of a set ship if the couple agreed to that much" {
   with_server(() => {
     (ann, _) = set_up_bookings()
-    for count in [1, 3, 5] { expect_refused("short_set_needs_consent", shipment(count)) }
+    for count in [1, 3, 5] {
+      expect_refused(
+        "short_set_needs_consent_or_deadline",
+        shipment(count, short_sets: one_at_deadline),
+      )
+    }
+
     expect_refused("item_counts_its_delivered", [deliver(1), ship(1)])
     expect_refused("item_counts_its_delivered", [deliver(1), add_to_item(4), ship(1)])
-    expect_refused("short_set_needs_consent", [
+    expect_refused("short_set_needs_consent_or_deadline", [
       deliver(1),
       "update item set delivered_count = 1, set_size = 1 where id = 1",
       ship(1),
     ])
 
     _ = ann.consent(1, 2)
-    expect_refused("short_set_needs_consent", shipment(5))
+    expect_refused("short_set_needs_consent_or_deadline", shipment(5, short_sets: one_at_deadline))
     expect_refused("consent_is_for_one_set", ["update item set set_size = 8"])
     expect_refused("consent_is_for_one_set", [
       deliver(2),
@@ -270,7 +279,10 @@ test "the database only lets part of a set ship if the couple agreed to that muc
 
     // The two at home count toward the next set, and the consent is used up.
     _ = ann.book("2027-03-01")
-    expect_refused("short_set_needs_consent", shipment(4, delivery_id: 3))
+    expect_refused(
+      "short_set_needs_consent_or_deadline",
+      shipment(4, delivery_id: 3, two_by_consent),
+    )
     expect outcome(shipment(2, delivery_id: 3)) == "saved"
   })
 }
@@ -285,7 +297,10 @@ test "the database lets part of a set ship from the day of the deadline" {
     if day == "2027-08-30" {
       expect outcome(shipment(1, delivery_id: 3, one_at_deadline)) == "saved"
     } else {
-      expect_refused("short_set_needs_consent", shipment(1, delivery_id: 3, one_at_deadline))
+      expect_refused(
+        "short_set_needs_consent_or_deadline",
+        shipment(1, delivery_id: 3, one_at_deadline),
+      )
     }
   })
 }
@@ -294,7 +309,7 @@ test "the database won't ship a short set without a true record, or let that cha
   with_server(() => {
     (ann, _) = set_up_bookings()
     _ = ann.consent(1, 2)
-    expect_refused("short_set_is_on_record", shipment(2))
+    expect_refused("shipment_lists_just_its_short_sets", shipment(2))
     for (right, wrong) in [
       (`"item_id":1`, `"item_id":2`),
       (`"set_size":4`, `"set_size":8`),
@@ -303,7 +318,7 @@ test "the database won't ship a short set without a true record, or let that cha
       (`"at_least":2`, `"at_least":1`),
     ] {
       expect_refused(
-        "short_set_is_on_record",
+        "short_set_is_on_its_shipment",
         shipment(2, short_sets: two_by_consent.replace(right, wrong)),
       )
     }
@@ -320,7 +335,28 @@ test "the database won't ship a short set without a true record, or let that cha
     // The first delivery's record doesn't stand in for the next one's.
     _ = ann.consent(1, 2)
     _ = ann.book("2027-03-01")
-    expect_refused("short_set_is_on_record", shipment(4, delivery_id: 3))
+    expect_refused("short_set_is_on_its_shipment", shipment(4, delivery_id: 3, one_at_deadline))
+  })
+}
+
+test "the database numbers each registry's shipments in the order that they're recorded" {
+  with_server(() => {
+    (ann, bo) = set_up_bookings()
+    expect bo.ship(2).status() == 200 and ann.ship_part(1, [(1, 4)]).status() == 200
+    _ = ann.book("2027-03-01")
+    for number in [none, some(1), some(3)] {
+      expect_refused("shipment_takes_the_next_number", [
+        deliver(4, delivery_id: 3),
+        add_to_item(4),
+        """
+          update delivery set status = 'shipped', closed_on = day, piece_count = 4, short_sets = '[]',
+            shipment_number = {number}
+          where id = 3
+          """,
+      ])
+    }
+
+    expect ann.ship(3).status() == 200
   })
 }
 
