@@ -22,6 +22,7 @@ None.
 13. The advice can always be paid for, and never trades a fuller set to finish an emptier one.
 14. What's marked as delivered is exactly what staff said was on the van.
 15. What's left behind is still ours, with its giver, and our credit doesn't change.
+16. A van that's recorded late delivers just what staff list, once, and only for a day that was booked.
 
 ## Other rules
 The store
@@ -101,6 +102,11 @@ Deliveries
 - A partial shipment gets the first refusal that applies to any item: 400 for empty `contents`, an item
   listed twice or a quantity below 1, then those about the booking and its day, and then 409 with
   `nothing_ready`, `contents_changed` (more than is ready, or not their item) or `incomplete_set`.
+- With `late: true`, staff record a booked or missed delivery whose day was 1 to 7 days ago. Any other
+  status gets `not_booked`, and then any other day `wrong_day`. Otherwise it's a partial shipment, by
+  today's pieces, set sizes and consent. The deadline, as it now stands, counts only if it's on or
+  before the van's day, and days at home don't count. The delivery keeps its day.
+- Recording a van late leaves any newer delivery to the usual rules.
 - What's left behind goes in a later delivery, by the usual rules. Shipping doesn't book one.
 - "All arrived" means that the wedding day has passed and nothing is on order.
 - The room is crowded past 80% of its capacity, which starts at 10,000. Deliveries in the next two

@@ -49,9 +49,10 @@ pub fn ship(edit tx: Tx, delivery: Delivery, shipment: Shipment, today: Date) ->
     where registry_id = {delivery.registry_id} and status = 'shipped'
     """))
   tx.must_change("""
-    update {open_ones()} set status = 'shipped', closed_on = {today}, shipment_number = {earlier + 1},
+    update {access.deliveries_to_change()}
+    set status = 'shipped', closed_on = {today}, shipment_number = {earlier + 1},
       piece_count = {shipment.piece_count}, short_sets = {json.AsText(shipment.short_sets)}
-    where id = {delivery.id}
+    where id = {delivery.id} and status in ('booked', 'missed')
     """)
   Delivery { ..delivery, status: :shipped }
 }

@@ -665,6 +665,46 @@ pub Migrations is db.Schema {
         """,
     ),
     db_rules.drop("short_set_is_on_record"),
+
+    // A booked or missed delivery can be recorded for a week after its day. Its `closed_on` is then
+    // the day that it was recorded, and the days at home that it was booked for may be gone.
+    db_rules.on_update(
+      "closed_delivery_is_final_unless_missed",
+      "delivery",
+      "old.closed_on is null or (old.status = 'missed' and new.status = 'shipped')",
+    ),
+    db_rules.drop("closed_delivery_is_final"),
+    db_rules.on_update(
+      "delivery_only_moves_in_order",
+      "delivery",
+      """
+        new.status in ('booked', 'declined', 'withdrawn')
+          or (old.status = 'proposed' and new.status = 'expired')
+          or (old.status = 'booked' and new.status in ('shipped', 'missed'))
+          or (old.status = 'missed' and new.status = 'shipped')
+        """,
+    ),
+    db_rules.drop("delivery_moves_in_order"),
+    db_rules.on_update(
+      "shipment_is_recorded_within_a_week",
+      "delivery",
+      """
+        new.status <> 'shipped' or (
+          new.day = old.day and new.closed_on - new.day between 0 and 7
+            and abs(new.closed_on - (now() at time zone 'UTC')::date) <= 1)
+        """,
+    ),
+    db_rules.drop("delivery_ships_on_its_day"),
+    db_rules.on_update(
+      "couple_expect_the_delivery_today",
+      "delivery",
+      """
+        new.status <> 'shipped' or new.closed_on > new.day or exists (
+          select 1 from registry where id = new.registry_id
+            and (new.day >= deadline_on or (new.reason <> 'deadline' and new.day = any(home_days))))
+        """,
+    ),
+    db_rules.drop("couple_expect_the_delivery"),
   ]
 }
 

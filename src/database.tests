@@ -183,7 +183,7 @@ test "the database only lets a piece go in its own registry's delivery, as that 
 
     expect outcome(shipment(4)) == "saved"
     expect_refused("delivery_has_just_its_pieces", [deliver(4), add_to_item(4)])
-    expect_refused("closed_delivery_is_final", [deliver(4), add_to_item(4), ship(8)])
+    expect_refused("closed_delivery_is_final_unless_missed", [deliver(4), add_to_item(4), ship(8)])
   })
 }
 
@@ -204,17 +204,17 @@ test "before the deadline, the database only lets a delivery ship on a booked da
     for reason in ["all_arrived", "crowded"] {
       expect_refused("proposal_starts_unbooked", reopen(reason, "booked"))
       expect_refused(
-        "delivery_moves_in_order",
+        "delivery_only_moves_in_order",
         reopen(reason, "proposed") + shipment(4, delivery_id: 3),
       )
     }
 
     expect_refused(
-      "couple_expect_the_delivery",
+      "couple_expect_the_delivery_today",
       reopen("deadline", "booked") + shipment(4, delivery_id: 3),
     )
     expect_refused(
-      "couple_expect_the_delivery",
+      "couple_expect_the_delivery_today",
       ["update registry set home_days = array[date '2027-03-02']"] + shipment(4),
     )
     expect_refused("delivery_keeps_its_day", ["update delivery set day = day + 1"])
@@ -227,7 +227,7 @@ test "the database won't let a delivery pretend that the deadline has come, or r
   with_server(() => {
     _ = set_up_bookings()
     expect outcome(reopen("deadline", "booked", day: "2027-08-30")) == "saved"
-    expect_refused("delivery_ships_on_its_day", shipment(4, delivery_id: 3))
+    expect_refused("shipment_is_recorded_within_a_week", shipment(4, delivery_id: 3))
     expect_refused("deadline_is_never_earlier", [
       "update registry set deadline_on = deadline_on - 1",
     ])
@@ -327,8 +327,8 @@ test "the database won't ship a short set without a true record, or let that cha
     expect_refused("shipment_lists_just_its_short_sets", shipment(4, short_sets: two_by_consent))
     expect_refused("only_a_shipment_has_short_sets", ["update delivery set short_sets = '[]'"])
     expect outcome(shipment(2, short_sets: two_by_consent)) == "saved"
-    expect_refused("closed_delivery_is_final", [
-      "update delivery set short_sets = '[]' where id = 1",
+    expect_refused("closed_delivery_is_final_unless_missed", [
+      "update delivery set short_sets = {one_at_deadline}::text::jsonb where id = 1",
     ])
     expect_refused("piece_delivery_id_fkey", ["delete from delivery where id = 1"])
 
@@ -357,6 +357,73 @@ test "the database numbers each registry's shipments in the order that they're r
     }
 
     expect ann.ship(3).status() == 200
+  })
+}
+
+// Records a delivery's van on that day of the test, with that many of Ann's pieces.
+fn late_shipment(
+  count: Int,
+  recorded_on: Int,
+  delivery_id: Int = 1,
+  short_sets: Str = "[]",
+) -> List<sql.Statement> {
+  [
+    deliver(count, delivery_id),
+    add_to_item(count),
+    """
+      update delivery set status = 'shipped', closed_on = {scene.on_day(recorded_on)}::text::date,
+        piece_count = {count}, short_sets = {short_sets}::text::jsonb,
+        shipment_number = 1 + (select count(*) from delivery where status = 'shipped')
+      where id = {delivery_id}
+      """,
+  ]
+}
+
+test "the database lets a missed delivery ship for a week, and change in no other way" {
+  with_server(() => {
+    days = each(7, 8)
+    (ann, _) = set_up_bookings()
+    skip_days(days)
+    _ = ann.be_home([])
+    expect ann.latest() == "requested missed 2027-03-01"
+    expect_refused("closed_delivery_is_final_unless_missed", [
+      "update delivery set status = 'booked', closed_on = null where id = 1",
+    ])
+    expect_refused("shipment_is_recorded_within_a_week", late_shipment(4, recorded_on: 5))
+    if days == 8 {
+      expect_refused("shipment_is_recorded_within_a_week", late_shipment(4, recorded_on: 8))
+    } else {
+      expect outcome(late_shipment(4, recorded_on: 7)) == "saved"
+    }
+  })
+}
+
+test "the database won't record a van late for a day that wasn't booked" {
+  with_server(() => {
+    status = each("withdrawn", "declined", "expired")
+    _ = set_up_bookings()
+    close: sql.Statement = "update delivery set status = {status}, closed_on = day where id = 3"
+    expect outcome(reopen("crowded", "proposed") + [close]) == "saved"
+    skip_days(1)
+    expect_refused(
+      "closed_delivery_is_final_unless_missed",
+      late_shipment(4, recorded_on: 1, delivery_id: 3),
+    )
+  })
+}
+
+test "the database won't let a newer delivery's deadline cover a van that's recorded late" {
+  with_server(() => {
+    ann = scene.set_up_plates(9, home_days: [0, 2], deadline: 1)
+    _ = ann.book("2027-03-01")
+    skip_days(1)
+    _ = scene.replan()
+    skip_days(1)
+    expect ann.ship_part(2, [(1, 8)]).status() == 200
+    expect_refused(
+      "short_set_needs_consent_or_deadline",
+      late_shipment(1, recorded_on: 2, short_sets: one_at_deadline.replace("4", "8")),
+    )
   })
 }
 

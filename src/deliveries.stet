@@ -132,31 +132,58 @@ fn find_open(edit tx: Tx, party: Party, delivery_id: Int, today: Date) -> Delive
   delivery
 }
 
-fn ship(clerk: Clerk, edit tx: Tx, delivery_id: Int, packed: Packed) -> Delivery {
+// With `late`, staff record a van that went on an earlier day, and its contents are read as a part.
+data Van is Json { contents: List<Parcel>, partial: Bool = false, late: Bool = false }
+
+fn ship(clerk: Clerk, edit tx: Tx, delivery_id: Int, van: Van) -> Delivery {
   // Pieces only leave in a delivery that's booked for today, and that somebody is home for unless
-  // the deadline has come.
+  // the deadline has come, or in one that was booked for a day of the last week. Either way, the
+  // load is judged by the van's own day.
   claim before pieces.deliver(_, by, id, _, day) {
     any find(_, party, _) returned delivery {
       party == by.party
-        and (delivery.id, delivery.status, delivery.day) == (id, :booked, day)
-        and (party.registry.home_days.has(day) or day >= party.registry.deadline_on)
+        and (delivery.id, delivery.day) == (id, day)
+        and if van.late {
+          delivery.status is :booked | :missed
+        } else {
+          delivery.status == :booked
+            and (party.registry.home_days.has(day) or day >= party.registry.deadline_on)
+        }
     }
   }
 
-  claim before pieces.deliver(_, _, _, _, day) { last calendar.today() returned day }
-  claim before pieces.deliver(_, _, _, sent, _) { sent == packed }
+  claim before pieces.deliver(_, _, _, _, day) {
+    if van.late {
+      any calendar.today() returned today { 1 <= time.days_between(day, today) <= 7 }
+    } else {
+      last calendar.today() returned day
+    }
+  }
 
+  claim before pieces.deliver(_, _, _, sent, _) {
+    sent.contents == van.contents and sent.partial == (van.partial or van.late)
+  }
+
+  packed = Packed { contents: van.contents, partial: van.partial or van.late }
   if packed.partial { check_listing(packed.contents) }
   (delivery, today) = (find(edit tx, clerk.party, delivery_id), calendar.today())
-  if schedule.refusal(delivery, clerk.party.registry, today) is some(refusal) {
-    fail match refusal {
+  refusal = if van.late {
+    schedule.late_refusal(delivery, today)
+  } else {
+    schedule.refusal(delivery, clerk.party.registry, today)
+  }
+
+  if refusal is some(reason) {
+    fail match reason {
       :not_booked => error.conflict("that delivery isn't booked", code: "not_booked")
+      :wrong_day if van.late =>
+        error.conflict("that delivery's day wasn't 1 to 7 days ago", code: "wrong_day")
       :wrong_day => error.conflict("that delivery isn't for today", code: "wrong_day")
       :not_home => error.conflict("the couple aren't home today", code: "not_home")
     }
   }
 
-  shipment = pieces.deliver(edit tx, clerk, delivery.id, packed, today)
+  shipment = pieces.deliver(edit tx, clerk, delivery.id, packed, delivery.day)
   bookings.ship(edit tx, delivery, shipment, today)
 }
 

@@ -360,13 +360,13 @@ spec fn is_welcome(item: ItemTally, quantity: Int) -> Bool {
   part == 0 or (item.consent is some(fewest) and part >= fewest)
 }
 
-fn pack(items: [ItemTally], registry: Registry, today: Date) -> List<Parcel> {
+fn pack(items: [ItemTally], registry: Registry, day: Date) -> List<Parcel> {
   // Part of a set is only packed with consent, or from the registry's deadline.
   claim every parcel in result {
     any item in items {
       item.id == parcel.item_id
         and 1 <= parcel.quantity <= item.tally.held
-        and (today >= registry.deadline_on or is_welcome(item, parcel.quantity))
+        and (day >= registry.deadline_on or is_welcome(item, parcel.quantity))
     }
   }
 
@@ -378,13 +378,13 @@ fn pack(items: [ItemTally], registry: Registry, today: Date) -> List<Parcel> {
   // Nothing that may ship is left behind.
   claim every item in items {
     every quantity in 1..=item.tally.held {
-      if today >= registry.deadline_on or is_welcome(item, quantity) {
+      if day >= registry.deadline_on or is_welcome(item, quantity) {
         any parcel in result { parcel.item_id == item.id and parcel.quantity >= quantity }
       }
     }
   }
 
-  is_due = registry.is_due(today)
+  is_due = registry.is_due(day)
   items
     .map(item => Parcel {
       item_id: item.id,
@@ -437,7 +437,7 @@ fn short_set(item: ItemTally, quantity: Int) -> ShortSet? {
 }
 
 // What staff say is on the van. Unless it's `partial`, that has to be all that's ready.
-pub data Packed is Json { contents: List<Parcel>, partial: Bool = false }
+pub data Packed { contents: List<Parcel>, partial: Bool }
 
 // Whether the list has some of at least one item, and has no item twice.
 pub spec fn is_listing(contents: [Parcel]) -> Bool {
@@ -449,10 +449,10 @@ pub spec fn is_listing(contents: [Parcel]) -> Bool {
 }
 
 // Whether the parcel's pieces are this item's and held, and the couple may be sent that many.
-spec fn may_take(item: ItemTally, parcel: Parcel, registry: Registry, today: Date) -> Bool {
+spec fn may_take(item: ItemTally, parcel: Parcel, registry: Registry, day: Date) -> Bool {
   item.id == parcel.item_id
     and 1 <= parcel.quantity <= item.tally.held
-    and (today >= registry.deadline_on or is_welcome(item, parcel.quantity))
+    and (day >= registry.deadline_on or is_welcome(item, parcel.quantity))
 }
 
 spec fn has_distinct_ids(items: [ItemTally]) -> Bool {
@@ -463,27 +463,27 @@ spec fn has_distinct_ids(items: [ItemTally]) -> Bool {
 
 pub data Shipment { piece_count: Int, short_sets: List<ShortSet> }
 
-// Returns the record of a shipment of what's packed, or fails if that may not go today.
-fn check_load(items: [ItemTally], packed: Packed, registry: Registry, today: Date) -> Shipment {
+// Returns the record of a shipment of what's packed, or fails if that may not go on that day.
+fn check_load(items: [ItemTally], packed: Packed, registry: Registry, day: Date) -> Shipment {
   proved require if packed.partial { is_listing(packed.contents) }
 
   // However full the van is, part of a set only goes with consent, or from the deadline.
   claim if succeeds {
     every parcel in packed.contents {
-      any item in items { may_take(item, parcel, registry, today) }
+      any item in items { may_take(item, parcel, registry, day) }
     }
   }
 
   // No other part is refused.
   claim if packed.partial and has_distinct_ids(items) {
     succeeds == every parcel in packed.contents {
-      any item in items { may_take(item, parcel, registry, today) }
+      any item in items { may_take(item, parcel, registry, day) }
     }
   }
 
   // Without `partial`, just the packing list can go.
   claim if not packed.partial and has_distinct_ids(items) {
-    ready = pack(items, registry, today)
+    ready = pack(items, registry, day)
     succeeds == (ready.size > 0 and packed.contents.sorted_by(parcel => parcel.item_id) == ready)
   }
 
@@ -500,10 +500,10 @@ fn check_load(items: [ItemTally], packed: Packed, registry: Registry, today: Dat
 
   // A couple are never told of a deadline that hadn't come.
   claim if succeeds {
-    every set in result.short_sets { set.allowed_by == :consent or today >= registry.deadline_on }
+    every set in result.short_sets { set.allowed_by == :consent or day >= registry.deadline_on }
   }
 
-  ready = pack(items, registry, today)
+  ready = pack(items, registry, day)
   if ready.is_empty() {
     fail error.conflict("no set is ready to ship", code: "nothing_ready")
   }
@@ -532,7 +532,7 @@ fn check_load(items: [ItemTally], packed: Packed, registry: Registry, today: Dat
   })
 
   // A full van is no reason to send part of a set (rule 4 in NOTES.md).
-  if not registry.is_due(today) and short_sets.any(set => set.allowed_by == :deadline) {
+  if not registry.is_due(day) and short_sets.any(set => set.allowed_by == :deadline) {
     fail error.conflict(
       "that would leave part of a set that the couple haven't agreed to",
       code: "incomplete_set",
@@ -542,27 +542,21 @@ fn check_load(items: [ItemTally], packed: Packed, registry: Registry, today: Dat
   Shipment { piece_count: packed.contents.sum(parcel => parcel.quantity), short_sets }
 }
 
-// Ships just what staff have packed, provided that it may go. Each item that ships uses up its
-// consent, so that the couple are asked again about its next set.
-pub fn deliver(
-  edit tx: Tx,
-  clerk: Clerk,
-  delivery_id: Int,
-  packed: Packed,
-  today: Date,
-) -> Shipment {
+// Ships just what staff have packed, provided that it may go on the van's day. Each item that ships
+// uses up its consent, so that the couple are asked again about its next set.
+pub fn deliver(edit tx: Tx, clerk: Clerk, delivery_id: Int, packed: Packed, day: Date) -> Shipment {
   proved require if packed.partial { is_listing(packed.contents) }
 
   // The pieces that are asked for are those that staff listed, once that has passed the check.
   claim before oldest(parcels, state) {
     parcels == packed.contents
       and state == :held
-      and any check_load(_, asked, registry, day) returned _ {
-        asked == packed and registry == clerk.party.registry and day == today
+      and any check_load(_, asked, registry, judged_on) returned _ {
+        asked == packed and registry == clerk.party.registry and judged_on == day
       }
   }
 
-  shipment = check_load(tally_items(edit tx, clerk.party), packed, clerk.party.registry, today)
+  shipment = check_load(tally_items(edit tx, clerk.party), packed, clerk.party.registry, day)
   leaving = oldest(packed.contents, :held)
   tx.execute("update {leaving} set state = 'delivered', delivery_id = {delivery_id}")
   tx.execute("""

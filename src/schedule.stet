@@ -14,6 +14,9 @@ const quiet_days = 7
 // How long a delivery at the holding deadline waits for the couple to be home.
 const grace_days = 7
 
+// How long after its day a van can still be recorded.
+const late_days = 7
+
 pub type Reason = requested | all_arrived | crowded | deadline
 pub Reason is Json
 pub Reason is Row
@@ -24,7 +27,7 @@ pub type Status =
   | shipped
   | declined   // The couple said no, or canceled it.
   | expired    // Its day passed while it was proposed.
-  | missed     // Its day passed while it was booked.
+  | missed     // Its day passed while it was booked, and no van has been recorded.
   | withdrawn  // It no longer fits, as when the couple won't be home.
 
 pub Status is Json
@@ -180,6 +183,18 @@ pub fn refusal(delivery: Delivery, registry: Registry, today: Date) -> Refusal? 
   if delivery.status != :booked { return :not_booked }
   if delivery.day != today { return :wrong_day }
   if registry.home_days.has(today) or registry.is_due(today) { none } else { :not_home }
+}
+
+// Returns why a van can't be recorded after its day, or none if it can. Days at home were checked
+// while it was booked, and later changes to them don't matter.
+pub fn late_refusal(delivery: Delivery, today: Date) -> Refusal? {
+  // Only a day that was booked can be recorded, and not once it has shipped.
+  claim (result == some(:not_booked)) == (delivery.status is not :booked | :missed)
+  claim (result is none)
+    == (delivery.status is :booked | :missed and 1 <= time.days_between(delivery.day, today) <= 7)
+
+  if delivery.status is not :booked | :missed { return :not_booked }
+  if 1 <= time.days_between(delivery.day, today) <= late_days { none } else { :wrong_day }
 }
 
 // ## Planning
