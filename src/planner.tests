@@ -2,7 +2,8 @@ import keys { KeyChecks }
 import tasks
 import server/scenarios { becomes_true, move_clock, wait }
 import ./scene {
-  Pair, arrive, is_conflict, new_couple, new_product, replan, skip_days, staff, with_server,
+  Pair, arrive, is_conflict, new_couple, new_product, on_day, replan, set_up_plates, skip_days,
+  staff, with_server,
 }
 
 with scenarios
@@ -122,6 +123,48 @@ test "a delivery at the deadline follows the couple's days at home, but only wit
     expect is_conflict(ann.book("2027-05-29"), "past_deadline")
     _ = ann.be_home(["2027-05-26"])
     expect ann.latest() == "deadline booked 2027-05-26"
+  })
+}
+
+// Ann and Al's deadline is day 2, and has come. They didn't answer the proposal for it.
+fn set_up_unanswered(home_days: [Int]) -> Pair {
+  ann = set_up_plates(8, home_days, deadline: 2)
+  expect replan() == 1 and ann.latest() == "all_arrived proposed {on_day(2)}"
+  skip_days(2)
+  _ = replan()
+  expect ann.get("/deliveries/1").text_at("status") == "withdrawn"
+  ann
+}
+
+test "a couple who are home on their deadline, and out all the next week, get the van that day" {
+  with_server(() => {
+    ann = set_up_unanswered(home_days: [2])
+    expect ann.latest() == "deadline booked {on_day(2)}"
+    if each(true, false) {
+      expect ann.ship(2).status() == 200
+    } else {
+      skip_days(1)
+      _ = replan()
+      expect ann.get("/deliveries/2").text_at("status") == "missed"
+      expect ann.latest() == "deadline booked {on_day(10)}"
+    }
+  })
+}
+
+test "a couple who are home on their deadline get a later day, if they're home that week" {
+  (other, booked) = each((5, 5), (9, 9), (10, 2))
+  with_server(() => {
+    expect set_up_unanswered(home_days: [2, other]).latest() == "deadline booked {on_day(booked)}"
+  })
+}
+
+test "a delivery at the deadline isn't moved to today, or brought forward from a day at home" {
+  with_server(() => {
+    ann = set_up_unanswered(home_days: [2, 5])
+    _ = ann.be_home([on_day(3), on_day(5)])
+    expect replan() == 0 and ann.latest() == "deadline booked {on_day(5)}"
+    _ = ann.be_home([on_day(2)])
+    expect replan() == 0 and ann.latest() == "deadline booked {on_day(9)}"
   })
 }
 
