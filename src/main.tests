@@ -518,7 +518,8 @@ fn Books.plan(edit self) {
     @review(who, has_ready: @ready_space(who) > 0)
     is_all_here = Ware.all.all(ware => @count(who, ware, "on_order") == 0)
     if @is_due(who) and @open_trip(who) is none and @ready_space(who) > 0 {
-      @add_trip(who, "deadline", "booked", @next_home_day(who, @today + 7) else (@today + 7))
+      last_resort = if @diaries[Int(who)].home_days.has(@today) { @today } else { @today + 7 }
+      @add_trip(who, "deadline", "booked", @next_home_day(who, @today + 7) else last_resort)
     } else if @today > who.wedding and is_all_here and @day_to_ask(who) is some(day) {
       @add_trip(who, "all_arrived", "proposed", day)
     }

@@ -285,6 +285,11 @@ pub fn next_delivery(holding: Holding, today: Date) -> (Reason, Date)? {
         and may_be_asked(holding, today))
   }
 
+  // A van is only booked for an empty house if they're out today and all of the next week.
+  claim if result is some((_, day)) and not holding.registry.home_days.has(day) {
+    every other in holding.registry.home_days { not (0 <= time.days_between(today, other) <= 7) }
+  }
+
   // It's for their next day at home, unless the deadline can't wait for that.
   claim if result is some((reason, day)) {
     if reason == :deadline and not is_home_within(holding.registry.home_days, today, 7) {
