@@ -118,10 +118,11 @@ Deliveries
 - A delivery is withdrawn if its day is no longer a day at home. One that isn't shipped on its day is
   missed, and is planned afresh.
 - From the deadline, a couple can't book, accept or decline. A booking they'd made stands. Without
-  one, the service books their first day at home in the coming week, or else its last day. Pieces that
-  arrive later are sent in the same way.
-- While they're out on the day that the service booked, it moves to their next day at home in the same
-  week, or else its last day. One on a day at home stays, even if they add an earlier day.
+  one, the service books their first day at home in the next seven. If there's none, it books today if
+  they're home, or else the seventh. Pieces that arrive later are sent in the same way.
+- While they're out on the day that the service booked, it moves to their first day at home after
+  today in the same week, or else its last day. One on a day at home stays, even if they add an earlier
+  day.
 - If a couple drop a booking of their own in the week after the deadline, the week begins again,
   once. So they can hold out for two, and then the goods are sent even if nobody is home.
 - Staff can put a deadline later, but never earlier. To postpone a wedding to within 90 days of the

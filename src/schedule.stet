@@ -254,13 +254,20 @@ pub fn day_to_propose(holding: Holding, today: Date) -> Date? {
   if is_in_time(holding.registry, day) { day } else { none }
 }
 
+// Returns the day that the service books at the deadline. Today gives the couple no notice, so it's
+// only better than an empty house.
+fn day_to_book(home_days: [Date], today: Date) -> Date {
+  first_home_day(home_days, today, grace_days)
+    else if home_days.has(today) { today } else { calendar.days_after(today, grace_days) }
+}
+
 // Returns the delivery that a registry calls for, however full the room is.
 pub fn next_delivery(holding: Holding, today: Date) -> (Reason, Date)? {
   // Whatever is held at the deadline has a delivery within a week, home or not.
   claim if today >= holding.registry.deadline_on
       and holding.ready_space > 0
       and holding.open is none {
-    result is some((:deadline, day)) and 1 <= time.days_between(today, day) <= 7
+    result is some((:deadline, day)) and 0 <= time.days_between(today, day) <= 7
   }
 
   claim if result is some((:all_arrived, day)) {
@@ -290,17 +297,17 @@ pub fn next_delivery(holding: Holding, today: Date) -> (Reason, Date)? {
     every other in holding.registry.home_days { not (0 <= time.days_between(today, other) <= 7) }
   }
 
-  // It's for their next day at home, unless the deadline can't wait for that.
+  // It's for their next day at home. If the deadline can't wait for that, today is the last chance.
   claim if result is some((reason, day)) {
     if reason == :deadline and not is_home_within(holding.registry.home_days, today, 7) {
-      time.days_between(today, day) == 7
+      time.days_between(today, day) == if holding.registry.home_days.has(today) { 0 } else { 7 }
     } else {
       is_next_home_day(day, holding.registry.home_days, today)
     }
   }
 
   if holding.registry.is_due(today) and holding.ready_space > 0 and holding.open is none {
-    return (:deadline, day_at_deadline(holding.registry.home_days, today, today))
+    return (:deadline, day_to_book(holding.registry.home_days, today))
   }
 
   if holding.is_more_coming or today <= holding.registry.wedding_on { return none }
