@@ -439,6 +439,38 @@ test "a van that takes just an item's whole sets still ends its consent" {
   })
 }
 
+test "a short set that didn't fit on the van is still ready, and follows by the same consent" {
+  with_server(() => {
+    ann = set_up_plates(14, home_days: [0, 1])
+    _ = ann.consent(plates, 6)
+    _ = ann.book(today)
+    expect ann.ship_part(1, [(plates, 8)]).status() == 200 and ann.short_sets(1) == "[]"
+    expect ann.counts(plates) == Counts { held: 6, ready: 6, consent: 6 }
+
+    expect replan() == 1 and ann.latest() == "all_arrived proposed {tomorrow}"
+    _ = ann.post("/deliveries/2/accept")
+    skip_days(1)
+    expect ann.ship(2).status() == 200
+    expect ann.short_sets(2)
+      == `[{"item_id":1,"set_size":8,"pieces":6,"allowed_by":"consent","at_least":6}]`
+    expect ann.counts(plates) == Counts { held: 0, ready: 0 }
+  })
+}
+
+test "consent lasts until a van takes all that's ready, even if more is held" {
+  (held, at_least, taken, left) = each(
+    (7, 3, 3, Counts { held: 4, ready: 4, consent: 3 }),
+    (10, 6, 8, Counts { held: 2, ready: 0 }),
+  )
+  with_server(() => {
+    ann = set_up_plates(held, home_days: [0])
+    _ = ann.consent(plates, at_least)
+    _ = ann.book(today)
+    expect ann.ship_part(1, [(plates, taken)]).status() == 200
+    expect ann.counts(plates) == left
+  })
+}
+
 test "from the deadline a full van can split any set, and that's on record" {
   with_server(() => {
     ann = set_up_at_deadline()
