@@ -69,7 +69,7 @@ data Piece {
   traded_in: Int? = none,
 }
 
-data Choice { set_size: Int = 3, consent: Int? = none }
+data Choice is Json { set_size: Int = 3, consent: Int? = none }
 
 data ShortSet is Json { item_id: Int, set_size: Int, pieces: Int, allowed_by: Text, at_least: Int? }
 
@@ -652,9 +652,13 @@ fn Books.ship(edit self, who: Who, couple: Pair, load: Load? = none, late: Int? 
   expect couple.contents(id) == packed
   var short_sets = List<ShortSet>()
   for ware in wares {
+    left_behind = @may_ship(who, ware, days_ago: @today - trips[at].day) - counts[Int(ware)]
+    still_ready = @may_ship(who, ware) - counts[Int(ware)]
+    expect couple.get("/items").int_at("items.{Int(ware)}.ready") == still_ready
+
     for _ in 0..counts[Int(ware)] { @move_oldest(who, ware, "held", to: "delivered") }
     if @short_set_at_home(who, ware) is some(short_set) { short_sets.push(short_set) }
-    @choices[item_at(who, ware)].consent = none
+    if left_behind == 0 { @choices[item_at(who, ware)].consent = none }
   }
 
   @diaries[Int(who)].trips[at] = Trip {
@@ -775,6 +779,7 @@ fn Books.compare(self, couples: [Pair]) {
     expect couples[Int(who)].credit() == @credit[Int(who)]
     items = couples[Int(who)].get("/items")
     for ware in Ware.all {
+      expect json.decode<Choice>(items.json_at("items.{Int(ware)}")) == @choices[item_at(who, ware)]
       expect items.int_at("items.{Int(ware)}.ready") == @may_ship(who, ware)
       expect items.int_at("items.{Int(ware)}.wanted") == @wanted[item_at(who, ware)]
     }
