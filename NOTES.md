@@ -23,6 +23,7 @@ None.
 14. What's marked as delivered is exactly what staff said was on the van.
 15. What's left behind is still ours, with its giver, and our credit doesn't change.
 16. A van that's recorded late delivers just what staff list, once, and only for a day that was booked.
+17. What was ready and didn't fit on the van is still ready.
 
 ## Other rules
 The store
@@ -59,9 +60,9 @@ Pieces
 Sets
 - A set is of one product, such as eight dinner plates. There are no mixed place settings.
 - Pieces that are already delivered count toward a set, so two more can finish a set of eight.
-- Consent ends when any of that item next ships, when its set size changes, or when a finishing names
-  it. So if a full van takes just an item's whole sets, the couple have to agree again to the short
-  one. An item that's left off the van keeps its consent.
+- Consent ends when a shipment takes all of that item that's ready, when its set size changes, or when
+  a finishing names it. A van that leaves some ready pieces behind keeps it. For a van that's recorded
+  late, a deadline after its day doesn't make a piece ready.
 - A shipped delivery's `short_sets` lists each of its items that it left with an incomplete set at
   home, in item order. One is put down to consent if that covered it, even after the deadline, and
   otherwise to the deadline. Deliveries that shipped before this was recorded have no `short_sets`.

@@ -705,6 +705,19 @@ pub Migrations is db.Schema {
         """,
     ),
     db_rules.drop("couple_expect_the_delivery"),
+
+    // A shipment that leaves some of an item ready keeps its consent, as it was.
+    db.step("check_kept_consent", check_kept_consent),
+    db_rules.on_insert("consent_is_for_what_was_ready", "consent_fault", "false"),
+    db_rules.on_update(
+      "consent_is_for_one_set_size",
+      "item",
+      """
+        new.consent is null or (new.set_size = old.set_size
+          and (new.delivered_count = old.delivered_count or new.consent = old.consent))
+        """,
+    ),
+    db_rules.drop("consent_is_for_one_set"),
   ]
 }
 
@@ -718,3 +731,4 @@ const order_takes_a_spare: Literal = """
 const balance_stock: Sql = embed "balance_stock.sql"
 const balance_miscounts: Sql = embed "balance_miscounts.sql"
 const check_finishing: Sql = embed "check_finishing.sql"
+const check_kept_consent: Sql = embed "check_kept_consent.sql"

@@ -269,12 +269,7 @@ test "the database only lets part of a set ship if the couple agreed to that muc
 
     _ = ann.consent(1, 2)
     expect_refused("short_set_needs_consent_or_deadline", shipment(5, short_sets: one_at_deadline))
-    expect_refused("consent_is_for_one_set", ["update item set set_size = 8"])
-    expect_refused("consent_is_for_one_set", [
-      deliver(2),
-      "update item set delivered_count = 2 where id = 1",
-      ship(2),
-    ])
+    expect_refused("consent_is_for_one_set_size", ["update item set set_size = 8"])
     expect outcome(shipment(2, short_sets: two_by_consent)) == "saved"
 
     // The two at home count toward the next set, and the consent is used up.
@@ -284,6 +279,31 @@ test "the database only lets part of a set ship if the couple agreed to that muc
       shipment(4, delivery_id: 3, two_by_consent),
     )
     expect outcome(shipment(2, delivery_id: 3)) == "saved"
+  })
+}
+
+test "the database only lets consent outlast a shipment that leaves some ready" {
+  (held, deadline, is_kept) = each(
+    (8, 80, false),
+    (13, 80, false),
+    (14, 80, true),
+    (17, 80, true),
+    (8, 1, false),
+    (9, 1, true),
+  )
+  with_server(() => {
+    ann = scene.set_up_plates(held, home_days: [1], deadline)
+    _ = ann.consent(1, 6)
+    _ = ann.book("2027-03-02")
+    skip_days(1)
+    (keep, lower): (sql.Statement, sql.Statement) =
+      ("update item set delivered_count = 8", "update item set delivered_count = 8, consent = 1")
+    if is_kept {
+      expect_refused("consent_is_for_one_set_size", [deliver(8), lower, ship(8)])
+      expect outcome([deliver(8), keep, ship(8)]) == "saved"
+    } else {
+      expect_refused("consent_is_for_what_was_ready", [deliver(8), keep, ship(8)])
+    }
   })
 }
 

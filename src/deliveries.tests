@@ -353,7 +353,7 @@ test "a part is refused for its list, then its day, then what's ready, and last 
   })
 }
 
-test "a part takes the lowest ids that are held, and ends the consent of what it takes" {
+test "a part takes the lowest ids that are held, and ends the consent of what it takes in full" {
   with_server(() => {
     ann = set_up_full_van()
     _ = ann.amend("breakages", [3])
@@ -421,21 +421,22 @@ test "a full van can split a set as far as the couple agreed, and the set at hom
     expect ann.ship_part(1, [(plates, 6)]).status() == 200
     expect ann.short_sets(1)
       == `[{"item_id":1,"set_size":8,"pieces":6,"allowed_by":"consent","at_least":5}]`
-    expect ann.counts(plates) == Counts { held: 10, ready: 10 }
+    expect ann.counts(plates) == Counts { held: 10, ready: 10, consent: 5 }
 
+    expect ann.client.delete("{ann.path}/items/{plates}/consent").status() == 204
     _ = ann.book(today)
     expect is_conflict(ann.ship_part(2, [(plates, 8)]), "incomplete_set")
     expect ann.ship_part(2, [(plates, 2)]).status() == 200 and ann.short_sets(2) == "[]"
   })
 }
 
-test "a van that takes just an item's whole sets still ends its consent" {
+test "a van that takes just an item's whole sets keeps its consent for the rest" {
   with_server(() => {
     ann = set_up_ann()
     _ = ann.consent(1, 2)
     _ = ann.book(today)
     expect ann.ship_part(1, [(1, 4)]).status() == 200 and ann.short_sets(1) == "[]"
-    expect ann.counts(1) == Counts { held: 2, ready: 0 }
+    expect ann.counts(1) == Counts { held: 2, ready: 2, consent: 2 }
   })
 }
 

@@ -542,8 +542,49 @@ fn check_load(items: [ItemTally], packed: Packed, registry: Registry, day: Date)
   Shipment { piece_count: packed.contents.sum(parcel => parcel.quantity), short_sets }
 }
 
-// Ships just what staff have packed, provided that it may go on the van's day. Each item that ships
-// uses up its consent, so that the couple are asked again about its next set.
+// Returns the ids of the items whose consent a shipment ends, so that the couple are asked again
+// about the next set.
+fn consents_used(
+  items: [ItemTally],
+  contents: [Parcel],
+  registry: Registry,
+  day: Date,
+) -> List<Int> {
+  // It ends just when the van takes all of the item that's ready.
+  claim if has_distinct_ids(items) and is_listing(contents) {
+    every item in items {
+      ready = sets.ready(item.tally, item.consent, day >= registry.deadline_on)
+      result.has(item.id) == contents.has(Parcel { item_id: item.id, quantity: ready })
+    }
+  }
+
+  // What was ready and didn't fit on the van is still ready.
+  claim if has_distinct_ids(items) and is_listing(contents) {
+    every item in items {
+      every parcel in contents {
+        every left: Tally {
+          if may_take(item, parcel, registry, day) and is_left(left, item.tally, parcel.quantity) {
+            is_due = day >= registry.deadline_on
+            sets.ready(left, if result.has(item.id) { none } else { item.consent }, is_due)
+              == sets.ready(item.tally, item.consent, is_due) - parcel.quantity
+          }
+        }
+      }
+    }
+  }
+
+  ready = pack(items, registry, day)
+  contents.filter(parcel => ready.has(parcel)).map(parcel => parcel.item_id)
+}
+
+// Whether `left` is what shipping that many makes of `tally`.
+spec fn is_left(left: Tally, tally: Tally, quantity: Int) -> Bool {
+  left.set_size == tally.set_size
+    and left.held == tally.held - quantity
+    and left.delivered == tally.delivered + quantity
+}
+
+// Ships just what staff have packed, provided that it may go on the van's day.
 pub fn deliver(edit tx: Tx, clerk: Clerk, delivery_id: Int, packed: Packed, day: Date) -> Shipment {
   proved require if packed.partial { is_listing(packed.contents) }
 
@@ -556,11 +597,14 @@ pub fn deliver(edit tx: Tx, clerk: Clerk, delivery_id: Int, packed: Packed, day:
       }
   }
 
-  shipment = check_load(tally_items(edit tx, clerk.party), packed, clerk.party.registry, day)
+  items = tally_items(edit tx, clerk.party)
+  shipment = check_load(items, packed, clerk.party.registry, day)
+  used = consents_used(items, packed.contents, clerk.party.registry, day)
   leaving = oldest(packed.contents, :held)
   tx.execute("update {leaving} set state = 'delivered', delivery_id = {delivery_id}")
   tx.execute("""
-    update {access.items_to_ship(clerk)} set consent = null, delivered_count = (
+    update {access.items_to_ship(clerk)}
+    set consent = case when id = any({used}) then null else consent end, delivered_count = (
       select count(*) from {access.all_pieces()}
       where piece.item_id = item.id and piece.state = 'delivered')
     where id = any({packed.contents.map(parcel => parcel.item_id)})
