@@ -3,7 +3,7 @@ import tasks
 import server/scenarios { becomes_true, move_clock, wait }
 import ./scene {
   Pair, arrive, is_conflict, new_couple, new_product, on_day, replan, set_up_plates, skip_days,
-  staff, with_server,
+  skip_days_unplanned, staff, with_server,
 }
 
 with scenarios
@@ -74,6 +74,64 @@ test "a delivery that the store misses is proposed again at once" {
     _ = replan()
     expect ann.get("/deliveries/1").text_at("status") == "missed"
     expect ann.latest() == "all_arrived proposed 2027-03-03"
+  })
+}
+
+// Ann and Al hold eight plates, with a ninth on order. Yesterday's van didn't go.
+fn set_up_missed_van() -> Pair {
+  ann = set_up_plates(8, home_days: List.filled_by(31, day => day))
+  _ = ann.buy(1, 1)
+  _ = ann.book(on_day(0))
+  skip_days(1)
+  _ = replan()
+  expect ann.get("/deliveries/1").text_at("status") == "missed"
+  expect ann.latest() == "rearranged proposed {on_day(2)}"
+  ann
+}
+
+test "a missed delivery is offered again while more is on order, until the couple say no" {
+  with_server(() => {
+    ann = set_up_missed_van()
+    _ = ann.be_home(List.filled_by(31, day => on_day(day)).filter(day => day != on_day(2)))
+    expect ann.latest() == "rearranged withdrawn {on_day(2)}"
+    expect replan() == 1 and ann.latest() == "rearranged proposed {on_day(3)}"
+
+    expect ann.post("/deliveries/3/decline").status() == 200
+    skip_days(8)
+    expect replan() == 0 and ann.latest() == "rearranged declined {on_day(3)}"
+  })
+}
+
+test "a missed delivery isn't offered again once its van is recorded" {
+  with_server(() => {
+    ann = set_up_missed_van()
+    expect ann.ship_late(1, [(1, 8)]).status() == 200
+    expect ann.latest() == "rearranged proposed {on_day(2)}"
+    expect replan() == 0 and ann.latest() == "rearranged withdrawn {on_day(2)}"
+
+    _ = ann.buy(1, 8)
+    _ = arrive(1, 8)
+    expect ann.count("ready") == 8 and replan() == 0
+  })
+}
+
+test "a missed delivery is offered again before the wedding, and counts toward a crowded room" {
+  with_server(() => {
+    (ann, bo, plate) = (new_couple("ann"), new_couple("bo"), new_product("plate"))
+    for (couple, held) in [(ann, 4), (bo, 8)] {
+      _ = couple.hold(plate, held, set_size: 4)
+      _ = couple.be_home([on_day(0), on_day(2)])
+    }
+
+    _ = ann.book(on_day(0))
+    skip_days_unplanned(1)
+    _ = staff().put("/room", `{"capacity":10}`)
+    _ = replan()
+    expect ann.latest() == "rearranged proposed {on_day(2)}" and bo.latest() == "none"
+
+    _ = ann.post("/deliveries/2/accept")
+    skip_days(1)
+    expect ann.ship(2).status() == 200
   })
 }
 
