@@ -507,6 +507,11 @@ fn Books.day_to_ask(self, who: Who) -> Int? {
   @next_home_day(who, min(@today + 14, @diaries[Int(who)].deadline + 7))
 }
 
+fn Books.was_let_down(self, who: Who) -> Bool {
+  latest = @diaries[Int(who)].trips.last_where(trip => trip.status != "withdrawn") else return false
+  latest.status == "missed"
+}
+
 // Whether the room will still be crowded after the next two weeks' deliveries.
 fn Books.stays_crowded(self) -> Bool {
   leaving = Who.all.filter(who => @open_trip(who) is some(trip) and trip.day <= @today + 14)
@@ -522,6 +527,8 @@ fn Books.plan(edit self) {
       @add_trip(who, "deadline", "booked", @next_home_day(who, @today + 7) else last_resort)
     } else if @today > who.wedding and is_all_here and @day_to_ask(who) is some(day) {
       @add_trip(who, "all_arrived", "proposed", day)
+    } else if @was_let_down(who) and @day_to_ask(who) is some(day) {
+      @add_trip(who, "rearranged", "proposed", day)
     }
   }
 
@@ -981,6 +988,18 @@ test "the server agrees with a plain record as the days pass" (actions: Actions)
   with_server(() => { _ = play(full_shelves + actions + closing) })
 }
 
+// Few random days have a van that doesn't go. Here Cy's doesn't, before the wedding and with more
+// on order, in a room that isn't crowded.
+type Sequel = List<Action> where it.size <= 10
+
+test "the server agrees with a plain record after a van is missed" (actions: Sequel) {
+  set_time_limit(5m)
+  missed: List<Action> = [:resize_room(40), :book(:cy, 0), :skip(1)]
+  with_server(() => {
+    _ = play(full_shelves + missed + actions.flat_map(action => [action, Action.plan]))
+  })
+}
+
 // Random actions might stop reaching some of these, and nobody would notice.
 test "the record follows a season with every kind of delivery, and every way for one to end" {
   season: List<Action> = [
@@ -1001,6 +1020,6 @@ test "the record follows a season with every kind of delivery, and every way for
     stories = books.diaries.map(diary => diary.trips.map(trip => "{trip.reason} {trip.status}"))
     expect stories[0] == ["all_arrived expired", "requested withdrawn", "all_arrived proposed"]
     expect stories[1] == ["crowded declined", "all_arrived withdrawn", "deadline shipped"]
-    expect stories[2] == ["crowded missed", "crowded shipped"]
+    expect stories[2] == ["crowded missed", "rearranged shipped"]
   })
 }
