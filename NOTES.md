@@ -117,7 +117,11 @@ Deliveries
 - A couple can book any of their days at home from today, if something is ready. No day is proposed
   or booked that's over a week after their deadline.
 - A delivery is withdrawn if its day is no longer a day at home. One that isn't shipped on its day is
-  missed, and is planned afresh.
+  missed.
+- While a couple's latest delivery, not counting withdrawn ones, is missed, they're proposed another,
+  even before the wedding or with pieces on order. It's `rearranged`, unless `all_arrived` applies, and
+  comes before any choice for a crowded room. The other rules for proposals hold, so this ends if they
+  decline it or let it expire.
 - From the deadline, a couple can't book, accept or decline. A booking they'd made stands. Without
   one, the service books their first day at home in the next seven. If there's none, it books today if
   they're home, or else the seventh. Pieces that arrive later are sent in the same way.

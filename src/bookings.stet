@@ -104,3 +104,14 @@ pub fn last_turned_down(edit tx: Tx, registry_ids: [Int]) -> Map<Int, Date> {
     """)
   Map.of(rows, each => (each.registry_id, each.day else panic("a closed delivery has closed_on")))
 }
+
+// Returns those of the registries whose latest delivery is missed, not counting withdrawn ones.
+pub fn last_was_missed(edit tx: Tx, registry_ids: [Int]) -> Set<Int> {
+  Set.of(tx.all<Int>("""
+    select registry_id from (
+      select distinct on (registry_id) registry_id, status from {access.deliveries_to_change()}
+      where registry_id = any({registry_ids}) and status <> 'withdrawn'
+      order by registry_id, id desc) latest
+    where status = 'missed'
+    """))
+}

@@ -718,6 +718,17 @@ pub Migrations is db.Schema {
         """,
     ),
     db_rules.drop("consent_is_for_one_set"),
+
+    // A missed delivery is proposed again, as `rearranged`. An older build couldn't read that.
+    db_rules.on_insert(
+      "only_a_proposal_starts_unbooked",
+      "delivery",
+      """
+        (new.reason in ('all_arrived', 'crowded', 'rearranged') and new.status = 'proposed')
+          or (new.reason in ('requested', 'deadline') and new.status = 'booked')
+        """,
+    ).block_rollback(),
+    db_rules.drop("proposal_starts_unbooked"),
   ]
 }
 

@@ -201,8 +201,8 @@ fn reopen(reason: Str, status: Str, day: Str = "2027-03-01") -> List<sql.Stateme
 test "before the deadline, the database only lets a delivery ship on a booked day at home" {
   with_server(() => {
     _ = set_up_bookings()
-    for reason in ["all_arrived", "crowded"] {
-      expect_refused("proposal_starts_unbooked", reopen(reason, "booked"))
+    for reason in ["all_arrived", "crowded", "rearranged"] {
+      expect_refused("only_a_proposal_starts_unbooked", reopen(reason, "booked"))
       expect_refused(
         "delivery_only_moves_in_order",
         reopen(reason, "proposed") + shipment(4, delivery_id: 3),

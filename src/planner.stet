@@ -37,11 +37,12 @@ const batch_size = 100
 fn plan(edit tx: Tx, today: Date) -> List<Delivery> {
   // Until a couple's deadline, the planner only proposes.
   claim before bookings.add(_, id, reason, _, _) {
-    reason is :all_arrived | :crowded or any schedule.next_delivery(holding, _) returned _ {
-      reason == :deadline
-        and holding.registry.id.value == id
-        and today >= holding.registry.deadline_on
-    }
+    reason is :all_arrived | :crowded | :rearranged
+      or any schedule.next_delivery(holding, _) returned _ {
+        reason == :deadline
+          and holding.registry.id.value == id
+          and today >= holding.registry.deadline_on
+      }
   }
 
   var added = List<Delivery>(), candidates = List<Candidate>()
@@ -104,10 +105,12 @@ fn review_holdings(edit tx: Tx, ids: [Int], today: Date) -> List<Holding> {
     holdings.push(holding)
   }
 
-  // This comes last, to count the proposals that have just expired.
+  // These come last, to count the deliveries that have just closed.
   turned_down = bookings.last_turned_down(edit tx, ids)
+  missed = bookings.last_was_missed(edit tx, ids)
   for edit holding in holdings {
     holding.turned_down_on = turned_down.get(holding.registry.id.value)
+    holding.was_missed = missed.has(holding.registry.id.value)
   }
 
   holdings

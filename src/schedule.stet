@@ -17,7 +17,7 @@ const grace_days = 7
 // How long after its day a van can still be recorded.
 const late_days = 7
 
-pub type Reason = requested | all_arrived | crowded | deadline
+pub type Reason = requested | all_arrived | crowded | deadline | rearranged
 pub Reason is Json
 pub Reason is Row
 
@@ -52,7 +52,7 @@ pub fn first_status(reason: Reason) -> Status {
 
   match reason {
     :requested | :deadline => :booked
-    :all_arrived | :crowded => :proposed
+    :all_arrived | :crowded | :rearranged => :proposed
   }
 }
 
@@ -206,6 +206,7 @@ pub data Holding {
   is_more_coming: Bool,
   open: Delivery? = none,
   turned_down_on: Date? = none,
+  was_missed: Bool = false,  // their latest delivery, not counting withdrawn ones
 }
 
 // Returns the shelf space that the open delivery will free, if it's as soon as a proposal could be.
@@ -270,27 +271,33 @@ pub fn next_delivery(holding: Holding, today: Date) -> (Reason, Date)? {
     result is some((:deadline, day)) and 0 <= time.days_between(today, day) <= 7
   }
 
-  claim if result is some((:all_arrived, day)) {
+  claim if result is some((:all_arrived | :rearranged, day)) {
     holding.registry.home_days.has(day) and 1 <= time.days_between(today, day) <= 14
   }
 
-  claim if result is some((:all_arrived, day)) { would_stand(holding.registry, day, today) }
+  claim if result is some((:all_arrived | :rearranged, day)) {
+    would_stand(holding.registry, day, today)
+  }
 
   // Only the deadline books a delivery without asking.
   claim if result is some((reason, _)) and today < holding.registry.deadline_on {
-    reason == :all_arrived
+    reason is :all_arrived | :rearranged
   }
 
-  claim result is none or result is some((:all_arrived | :deadline, _))
+  claim result is none or result is some((:all_arrived | :rearranged | :deadline, _))
   claim if result is not none { holding.open is none and holding.ready_space > 0 }
 
-  // Before the deadline, a couple are asked just when they're married and nothing more is coming.
+  // Before the deadline, a couple are asked just when they're married and nothing more is coming,
+  // or else when their van was missed.
   claim if today < holding.registry.deadline_on {
-    (result is not none)
-      == (today > holding.registry.wedding_on
-        and not holding.is_more_coming
-        and may_be_asked(holding, today))
+    is_complete = today > holding.registry.wedding_on and not holding.is_more_coming
+    (result is some((:all_arrived, _))) == (is_complete and may_be_asked(holding, today))
+      and (result is some((:rearranged, _)))
+        == (holding.was_missed and not is_complete and may_be_asked(holding, today))
   }
+
+  // A couple whose van was missed always hear from us, if they can be asked.
+  claim if holding.was_missed and may_be_asked(holding, today) { result is not none }
 
   // A van is only booked for an empty house if they're out today and all of the next week.
   claim if result is some((_, day)) and not holding.registry.home_days.has(day) {
@@ -310,6 +317,7 @@ pub fn next_delivery(holding: Holding, today: Date) -> (Reason, Date)? {
     return (:deadline, day_to_book(holding.registry.home_days, today))
   }
 
-  if holding.is_more_coming or today <= holding.registry.wedding_on { return none }
-  (:all_arrived, try day_to_propose(holding, today))
+  has_all_arrived = today > holding.registry.wedding_on and not holding.is_more_coming
+  if not has_all_arrived and not holding.was_missed { return none }
+  (if has_all_arrived { :all_arrived } else { :rearranged }, try day_to_propose(holding, today))
 }
