@@ -1,8 +1,9 @@
 import json { Json }
 import keys { KeyChecks }
+import tasks
 import time
 import server/scenarios { Reply, hour, wait }
-import ./scene { is_conflict, new_account, new_couple, staff, with_server }
+import ./scene { Pair, is_conflict, on_day, new_account, new_couple, staff, with_server }
 
 with scenarios
 with Keys, KeyChecks = scene.fake_keys()
@@ -51,6 +52,49 @@ fn date(day: Int) -> Text { "{time.Date.from_day_number(20_970 + day)}" }
 expect date(0) == "2027-06-01"
 
 data Dates is Json { wedding_on: Text?, deadline_on: Text? }
+
+fn Pair.redate(self, wedding: Int, deadline: Int) -> Reply {
+  dates = Dates { wedding_on: on_day(wedding), deadline_on: on_day(deadline) }
+  staff().patch(@path, json.encode(dates))
+}
+
+test "a mistyped deadline can be brought to 90 days after both today and the wedding" {
+  (booked, status) = each((98, "withdrawn"), (97, "booked"))
+  with_server(() => {
+    ann = new_couple("Ann and Al", wedding_on: on_day(16_000))
+    before = ann.get("").body
+    expect is_conflict(ann.redate(wedding: 10, deadline: 99), "deadline_earlier")
+    expect ann.get("").body == before
+    expect ann.redate(wedding: 10, deadline: 100).text_at("deadline_on") == on_day(100)
+
+    _ = ann.hold(scene.new_product("Plate"), 8, set_size: 8)
+    _ = ann.be_home([on_day(97), on_day(98)])
+    _ = ann.book(on_day(booked))
+    expect is_conflict(ann.redate(wedding: -30, deadline: 89), "deadline_earlier")
+    expect ann.latest() == "requested booked {on_day(booked)}"
+    expect ann.redate(wedding: -30, deadline: 90).text_at("deadline_on") == on_day(90)
+    expect ann.latest() == "requested {status} {on_day(booked)}"
+  })
+}
+
+test "a booking that races an earlier deadline never stands over a week after it" {
+  with_server(() => {
+    ann = scene.set_up_plates(8, home_days: [98], deadline: 100)
+    replies = simulate(only: [], () => tasks.map_index(2, i => if i == 0 {
+      ann.redate(wedding: -10, deadline: 90)
+    } else {
+      ann.book(on_day(98))
+    }))
+
+    expect replies[0].status() == 200
+    if replies[1].status() == 201 {
+      expect ann.latest() == "requested withdrawn {on_day(98)}"
+    } else {
+      expect is_conflict(replies[1], "too_late") and ann.latest() == "none"
+    }
+  })
+}
+
 data Redating { wedding: Offset?, deadline: Offset? }
 type Redatings = List<Redating> where it.size <= 6
 
