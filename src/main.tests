@@ -573,6 +573,20 @@ fn Books.book(edit self, who: Who, couple: Pair, day: Int) {
   @add_trip(who, "requested", "booked", day)
 }
 
+fn Books.set_deadline(edit self, who: Who, couple: Pair, day: Int) {
+  reply = staff().patch(couple.path, json.object().put("deadline_on", date(day)).finish())
+  is_too_soon = day < @diaries[Int(who)].deadline and (day < @today + 90 or day < who.wedding + 90)
+  expect verdict(reply) == if is_too_soon { "deadline_earlier" } else { "ok" }
+  if is_too_soon { return }
+
+  @diaries[Int(who)].deadline = day
+  if @open_trip(who) is some(trip) and trip.reason != "deadline" and trip.day > day + 7 {
+    @close_trip(who, "withdrawn")
+  }
+
+  @review(who)
+}
+
 fn Books.answer(edit self, who: Who, couple: Pair, is_yes: Bool) {
   if @diaries[Int(who)].trips.is_empty() { return }
   reply = couple.post("/deliveries/{latest_id(couple)}/{if is_yes { "accept" } else { "decline" }}")
@@ -687,6 +701,7 @@ fn Books.skip_to(edit self, day: Int) {
 }
 
 type Ahead = Int where 0 <= it <= 16
+type FarAhead = Int where 88 <= it <= 112
 type Capacity = Int where 1 <= it <= 40
 type Back = Int where 0 <= it <= 3
 
@@ -694,7 +709,8 @@ type Action =
   | pieces(PieceAction)
   | drop_shelf(Who)  // breaks all that's held for them
   | be_home(Who, Ahead, Ahead)
-  | book(Who, Ahead)  // the first day at home that's at least that far ahead
+  | book(Who, Ahead)               // the first day at home that's at least that far ahead
+  | book_far_ahead(Who, FarAhead)  // and makes that their only day at home
   | accept(Who)
   | decline(Who)
   | ship(Who)
@@ -704,6 +720,7 @@ type Action =
   | skip_past_delivery(Who)
   | skip_to_deadline(Who, is_day_before: Bool)
   | extend_deadline(Who, Ahead)
+  | correct_deadline(Who, FarAhead)
   | resize_room(Capacity)
   | plan
 
@@ -719,6 +736,10 @@ fn Books.act(edit self, couples: [Pair], action: Action) {
       day = @diaries[Int(who)].home_days.filter(day => day >= @today + ahead).min()
       @book(who, couples[Int(who)], day else (@today + ahead))
     }
+    :book_far_ahead(who, ahead) => {
+      @be_home(who, couples[Int(who)], [@today + ahead])
+      @book(who, couples[Int(who)], @today + ahead)
+    }
     :accept(who) => @answer(who, couples[Int(who)], is_yes: true)
     :decline(who) => @answer(who, couples[Int(who)], is_yes: false)
     :ship(who) => @ship(who, couples[Int(who)])
@@ -732,12 +753,9 @@ fn Books.act(edit self, couples: [Pair], action: Action) {
     :skip_past_delivery(who) => if @open_trip(who) is some(trip) { @skip_to(trip.day + 1) }
     :skip_to_deadline(who, is_early) =>
       @skip_to(@diaries[Int(who)].deadline - if is_early { 1 } else { 0 })
-    :extend_deadline(who, days) => {
-      @diaries[Int(who)].deadline += days
-      body = json.object().put("deadline_on", date(@diaries[Int(who)].deadline)).finish()
-      expect staff().patch(couples[Int(who)].path, body).status() == 200
-      @review(who)
-    }
+    :extend_deadline(who, days) =>
+      @set_deadline(who, couples[Int(who)], @diaries[Int(who)].deadline + days)
+    :correct_deadline(who, ahead) => @set_deadline(who, couples[Int(who)], @today + ahead)
     :resize_room(capacity) => {
       body = json.object().put("capacity", capacity).finish()
       expect staff().put("/room", body).status() == 200
@@ -998,6 +1016,22 @@ test "the server agrees with a plain record after a van is missed" (actions: Seq
   with_server(() => {
     _ = play(full_shelves + missed + actions.flat_map(action => [action, Action.plan]))
   })
+}
+
+// In each, a couple book a far-off day, and staff then move their deadline.
+data Correction { who: Who, booked: FarAhead, deadline: FarAhead, meanwhile: Action }
+type Corrections = List<Correction> where it.size <= 6
+
+test "the server agrees with a plain record as deadlines are corrected" (corrections: Corrections) {
+  set_time_limit(5m)
+  mistyped = Who.all.map(who => Action.correct_deadline(who, 112))
+  actions = corrections.flat_map(each => [
+    Action.book_far_ahead(each.who, each.booked),
+    each.meanwhile,
+    :correct_deadline(each.who, each.deadline),
+  ])
+
+  with_server(() => { _ = play(full_shelves + mistyped + actions) })
 }
 
 // Random actions might stop reaching some of these, and nobody would notice.

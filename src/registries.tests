@@ -46,10 +46,13 @@ test "staff who postpone a wedding have to say what becomes of the deadline" {
 }
 
 // Days count from 2027-06-01.
-type Offset = Int where -30 <= it <= 240
+type Offset = Int where -120 <= it <= 240
 
 fn date(day: Int) -> Text { "{time.Date.from_day_number(20_970 + day)}" }
 expect date(0) == "2027-06-01"
+
+const today = -92
+expect date(today) == on_day(0)
 
 data Dates is Json { wedding_on: Text?, deadline_on: Text? }
 
@@ -110,7 +113,8 @@ test "a couple only get less than the usual holding time if staff choose it" (ch
       })
 
       (new_wedding, new_deadline) = (change.wedding else wedding, change.deadline else deadline)
-      is_in_order = new_deadline >= deadline and new_deadline > new_wedding
+      has_notice = new_deadline >= max(today, new_wedding) + 90
+      is_in_order = (new_deadline >= deadline or has_notice) and new_deadline > new_wedding
       is_cut_short = new_deadline - new_wedding < min(90, deadline - wedding)
       is_saved = staff().patch(ann.path, body).status() == 200
       expect is_saved == (is_in_order and (change.deadline is not none or not is_cut_short))
