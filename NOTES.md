@@ -24,6 +24,7 @@ None.
 15. What's left behind is still ours, with its giver, and our credit doesn't change.
 16. A van that's recorded late delivers just what staff list, once, and only for a day that was booked.
 17. What was ready and didn't fit on the van is still ready.
+18. Our deadline is never brought forward with less than 90 days' notice.
 
 ## Other rules
 The store
@@ -130,8 +131,11 @@ Deliveries
   day.
 - If a couple drop a booking of their own in the week after the deadline, the week begins again,
   once. So they can hold out for two, and then the goods are sent even if nobody is home.
-- Staff can put a deadline later, but never earlier. To postpone a wedding to within 90 days of the
-  deadline, they have to give the deadline too, even if it's the same.
+- Staff can put a deadline later. They can bring it earlier, to a day at least 90 days after both today
+  and the wedding as that request leaves it. Anything sooner gets `deadline_earlier`. An open delivery
+  that's over a week after the earlier deadline is withdrawn at once.
+- To postpone a wedding to within 90 days of the deadline, staff have to give the deadline too, even if
+  it's the same.
 
 Limits
 - An address, a couple's names, an account's or a product's name, a SKU and a giver can't be blank,

@@ -729,6 +729,17 @@ pub Migrations is db.Schema {
         """,
     ).block_rollback(),
     db_rules.drop("proposal_starts_unbooked"),
+
+    // The store's day can be one behind the date in UTC.
+    db_rules.on_update(
+      "earlier_deadline_gives_notice",
+      "registry",
+      """
+        new.deadline_on >= old.deadline_on
+          or new.deadline_on >= greatest(new.wedding_on, (now() at time zone 'UTC')::date - 1) + 90
+        """,
+    ),
+    db_rules.drop("deadline_is_never_earlier"),
   ]
 }
 

@@ -228,11 +228,23 @@ test "the database won't let a delivery pretend that the deadline has come, or r
     _ = set_up_bookings()
     expect outcome(reopen("deadline", "booked", day: "2027-08-30")) == "saved"
     expect_refused("shipment_is_recorded_within_a_week", shipment(4, delivery_id: 3))
-    expect_refused("deadline_is_never_earlier", [
+    expect_refused("earlier_deadline_gives_notice", [
       "update registry set deadline_on = deadline_on - 1",
     ])
     expect_refused("delivery_keeps_its_day", ["update delivery set day = made_on + 8 where id = 3"])
     expect outcome(["update delivery set day = made_on + 7 where id = 3"]) == "saved"
+  })
+}
+
+test "the database only lets a deadline come forward with 90 days' notice" {
+  // It's 09:00 UTC on 2027-03-01, and still the day before in the store.
+  with_server(settings: ["STORE_TIME_ZONE=Pacific/Pago_Pago"], () => {
+    ann = new_couple("ann")
+    expect_refused("earlier_deadline_gives_notice", [
+      "update registry set wedding_on = '2027-01-01', deadline_on = '2027-05-28'",
+    ])
+    dates = `{"wedding_on":"2027-01-01","deadline_on":"2027-05-29"}`
+    expect staff().patch(ann.path, dates).status() == 200
   })
 }
 

@@ -242,7 +242,7 @@ test "a booking stands at the deadline only if it's within the week" {
   })
 }
 
-test "staff can put the deadline later, but not earlier" {
+test "staff can put the deadline later, but not earlier without notice" {
   with_server(() => {
     ann = set_up_ann([])
     skip_days(81)

@@ -10,6 +10,7 @@ import server/verbs { Verbs }
 import ./access { Clerk, Employee, Login, Party, Registry, Role, User }
 import ./bookings
 import ./calendar { Day }
+import ./schedule
 
 pub fn add_routes(edit router: http.Router<Login>) {
   router.change("POST /registries", open_registry)
@@ -19,6 +20,9 @@ pub fn add_routes(edit router: http.Router<Login>) {
 }
 
 const usual_holding_days = 90
+
+// A deadline that's brought forward has to be this long after both today and the wedding.
+const notice_days = 90
 
 type Names = Text
   where it.char_count() <= 200 and not it.is_blank(), "must have 1 to 200 characters"
@@ -65,21 +69,32 @@ data Changes { names: Names?, address: Address?, wedding_on: Day?, deadline_on: 
 Changes is Json { null_is_none = false }
 
 fn change_registry(clerk: Clerk, edit tx: Tx, changes: Changes) -> Registry {
-  was = clerk.party.registry
+  // A couple's deadline is never brought forward with less than 90 days' notice.
+  claim if succeeds and result.deadline_on < clerk.party.registry.deadline_on {
+    time.days_between(result.wedding_on, result.deadline_on) >= 90
+      and any calendar.today() returned today { time.days_between(today, result.deadline_on) >= 90 }
+  }
+
+  (was, today) = (clerk.party.registry, calendar.today())
   (names, address) = (changes.names else was.names, changes.address else was.address)
   wedding_on = changes.wedding_on else was.wedding_on
   deadline_on = changes.deadline_on else was.deadline_on
 
-  // An earlier deadline would let staff ship an incomplete set without the couple's consent.
-  if deadline_on < was.deadline_on {
-    fail error.conflict("the holding deadline can only be put later", code: "deadline_earlier")
+  // Without notice, staff could ship an incomplete set that the couple had no time to finish.
+  is_earlier = deadline_on < was.deadline_on
+  notice = min(time.days_between(today, deadline_on), time.days_between(wedding_on, deadline_on))
+  if is_earlier and notice < notice_days {
+    fail error.conflict(
+      "an earlier deadline must be at least 90 days after both today and the wedding",
+      code: "deadline_earlier",
+    )
   }
 
   if deadline_on <= wedding_on {
     fail error.bad_request("the holding deadline must be after the wedding")
   }
 
-  // The deadline doesn't follow by itself, since a mistyped wedding day would move it for good.
+  // The deadline doesn't follow by itself, since moving it back after a slip takes 90 days' notice.
   if changes.deadline_on is none
       and wedding_on > was.wedding_on
       and time.days_between(wedding_on, deadline_on) < usual_holding_days {
@@ -91,6 +106,10 @@ fn change_registry(clerk: Clerk, edit tx: Tx, changes: Changes) -> Registry {
 
   registry = Registry { ..was, names, address, wedding_on, deadline_on }
   tx.save(access.registries_for_staff(clerk.staff), was, registry)
-  _ = bookings.review_open(edit tx, registry, calendar.today())
+  open = bookings.review_open(edit tx, registry, today)
+  if is_earlier and open is some(delivery) and not schedule.is_in_time(registry, delivery.day) {
+    _ = bookings.close(edit tx, delivery, :withdrawn, today)
+  }
+
   registry
 }
