@@ -682,6 +682,18 @@ test "the first release's rows are counted, and can go on being broken and shipp
   })
 }
 
+test "an older build's booking can be recorded late, beside its shipments that have no number" {
+  with_upgraded_server(steps_run: 23, first_release_rows, () => {
+    ann = Pair { client: staff(), path: "/registries/1" }
+    expect outcome(["update item set consent = 1"]) == "saved"
+    scene.skip_days_unplanned(1)
+    expect ann.ship_late(2, [(1, 1)]).status() == 200
+    expect ann.short_sets(2)
+      == `[{"item_id":1,"set_size":2,"pieces":1,"allowed_by":"consent","at_least":1}]`
+    expect ann.count("ready") == 1 and ann.count("consent") == 1
+  })
+}
+
 test "the database keeps no token for the admin, even one that an older build issued" {
   issued: Sql = "update account set token_hash = sha256('a token that was issued') where id = 1"
   with_upgraded_server(steps_run: 23, issued, () => {
