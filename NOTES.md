@@ -1,7 +1,9 @@
 # Notes
 
 ## Open questions
-None.
+- What if the van has been, and the couple drop that day or cancel before staff record it? Until
+  midnight they still can. The booking is then withdrawn, declined or moved, so it can't be recorded,
+  even with `late`, and its pieces count as held. For now that stands, as the ticket's cases have it.
 
 ## Rules that must always hold
 1. No gift goes missing. Every piece that was bought is on order, held, delivered, exchanged or

@@ -1,4 +1,6 @@
 # Reviews
+The owner has since answered the findings below. 1, 9, 10, 11 and the deadline in 3 are put right, as
+NOTES.md says. The others stay as they are.
 
 ## 2027-01-09, after partial shipments (e525b2e)
 No bug was found.
