@@ -498,11 +498,14 @@ test "of two vans that are sent at once, just one's load is delivered" {
 }
 
 test "a part that races a change of set size is judged by the size that it meets" {
+  (van_delay, size_delay) = each((0ms, 0ms), (0ms, 1s), (1s, 0ms))
   with_server(() => {
     ann = set_up_full_van()
     replies = simulate(only: [], () => tasks.map_index(2, i => if i == 0 {
+      scenarios.wait(van_delay)
       ann.ship_part(1, [(plates, 8)])
     } else {
+      scenarios.wait(size_delay)
       ann.patch("/items/1", `{"set_size":16}`)
     }))
 

@@ -81,9 +81,11 @@ test "a mistyped deadline can be brought to 90 days after both today and the wed
 }
 
 test "a booking that races an earlier deadline never stands over a week after it" {
+  delay = each(0ms, 1s)
   with_server(() => {
     ann = scene.set_up_plates(8, home_days: [98], deadline: 100)
     replies = simulate(only: [], () => tasks.map_index(2, i => if i == 0 {
+      wait(delay)
       ann.redate(wedding: -10, deadline: 90)
     } else {
       ann.book(on_day(98))
