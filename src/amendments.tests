@@ -79,6 +79,23 @@ test "an exchange keeps the giver, and the couple pay or get the difference" {
   })
 }
 
+test "an exchange's shelving has the freed products in order, and then the new one" {
+  with_server(() => {
+    ann = new_couple("Ann and Al", scene.on_day(-10))
+    for name in ["plate", "bowl", "cup"] { _ = new_product(name) }
+    for product_id in [3, 2, 1] { _ = ann.want(product_id, 2, set_size: 2) }
+    for item_id in [1, 2] { _ = ann.buy(item_id, 1) }
+    for product_id in [1, 2, 3] { _ = arrive(product_id, 1) }
+
+    exchanged = ann.exchange([1, 2], 3)
+    expect exchanged.status() == 201 and exchanged.int_at("shelving.size") == 3
+    expect exchanged.json_at("shelving.0") == `{"product_id":2,"assigned":[],"spare":1}`
+    expect exchanged.json_at("shelving.1") == `{"product_id":3,"assigned":[],"spare":1}`
+    expect exchanged.json_at("shelving.2")
+      == `{"product_id":1,"assigned":[{"registry_id":1,"item_id":3,"quantity":1}],"spare":0}`
+  })
+}
+
 test "an exchange is refused whole unless the couple want that many of another item" {
   with_server(() => {
     ann = set_up_ann()

@@ -28,6 +28,16 @@ test "a couple's days at home are kept in order" {
   })
 }
 
+test "a couple can have 366 days at home, and no more" {
+  with_server(() => {
+    ann = set_up_plates(8, home_days: [])
+    saved = ann.be_home(List.filled_by(366, day => on_day(day)))
+    expect saved.status() == 200 and saved.int_at("home_days.size") == 366
+    expect ann.be_home(List.filled_by(367, day => on_day(day))).status() == 400
+    expect ann.get("").json_at("home_days") == saved.json_at("home_days")
+  })
+}
+
 test "a couple book a day when they're home, if a set is ready" {
   with_server(() => {
     ann = set_up_ann()
@@ -401,6 +411,22 @@ test "what a van leaves behind at the deadline is booked for the next day at hom
   })
 }
 
+test "what a van leaves behind at the deadline goes the same day, if that's their only one at home" {
+  with_server(() => {
+    ann = set_up_plates(16, home_days: [1], deadline: 1)
+    expect ann.book(tomorrow).int_at("id") == 1
+    skip_days_unplanned(1)
+    accepted = ann.post("/deliveries/1/accept")
+    expect accepted.status() == 200 and accepted.text_at("status") == "booked"
+
+    expect ann.ship_part(1, [(plates, 8)]).status() == 200
+    _ = replan()
+    expect ann.latest() == "deadline booked {tomorrow}"
+    expect ann.ship(2).status() == 200 and ann.contents(2) == `[{"item_id":1,"quantity":8}]`
+    expect ann.count("delivered") == 16
+  })
+}
+
 test "a full van can't split a set that the couple want whole" {
   with_server(() => {
     ann = set_up_full_van()
@@ -626,6 +652,29 @@ test "a deadline that came after the van's day doesn't cover its load" {
     _ = replan()
     expect ann.latest() == "deadline booked {on_day(8)}"
     expect ann.contents(2) == `[{"item_id":1,"quantity":3}]`
+  })
+}
+
+test "a late van that took all that was ready on its day ends the consent" {
+  with_server(() => {
+    ann = set_up_unrecorded_van(held: 11, deadline: 1)
+    _ = ann.consent(plates, 6)
+    skip_days(1)
+    expect ann.counts(plates) == Counts { held: 11, ready: 11, consent: 6 }
+    expect ann.ship_late(1, [(plates, 8)]).status() == 200
+    expect ann.counts(plates) == Counts { held: 3, ready: 3 }
+  })
+}
+
+test "a late van can only have taken the pieces that are still held" {
+  with_server(() => {
+    ann = set_up_unrecorded_van(held: 16)
+    skip_days(1)
+    expect ann.amend("refunds", [1]).status() == 201
+    expect is_conflict(ann.ship_late(1, [(plates, 16)]), "contents_changed")
+    expect ann.ship_late(1, [(plates, 8)]).status() == 200
+    expect ann.delivered_ids() == [2, 3, 4, 5, 6, 7, 8, 9]
+    expect ann.counts(plates) == Counts { held: 7, ready: 0 } and ann.credit() == 1000
   })
 }
 

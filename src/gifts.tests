@@ -25,6 +25,24 @@ test "the couple see who gave each piece" {
   })
 }
 
+test "a gift's message is empty unless it's given, and has at most 1,000 characters" {
+  with_server(() => {
+    ann = scene.set_up_plates(8, home_days: [])
+    for (letters, status) in [(1000, 201), (1001, 400)] {
+      body = json.object()
+        .put("item_id", 1)
+        .put("quantity", 1)
+        .put("giver", "Zoë")
+        .put("message", "é".repeat(letters))
+      expect ann.post_as_staff("/gifts", body.finish()).status() == status
+    }
+
+    gifts = ann.get("/gifts")
+    expect gifts.int_at("items.size") == 2 and gifts.text_at("items.0.message") == ""
+    expect gifts.text_at("items.1.message") == "é".repeat(1000)
+  })
+}
+
 test "only staff record a purchase, and only of the registry's own item" {
   with_server(() => {
     (ann, bo) = (new_couple("ann"), new_couple("bo"))

@@ -49,6 +49,22 @@ test "only the couple consent to a short set, until they withdraw that or change
   })
 }
 
+test "a registry can have 500 items, and no more" {
+  set_time_limit(5m)
+  with_server(() => {
+    ann = scene.set_up_plates(8, home_days: [])
+    for number in 2..=501 {
+      product_id = new_product("product {number}")
+      reply = ann.post("/items", "\{\"product_id\":{product_id},\"wanted\":1,\"set_size\":1}")
+      expect if number <= 500 {
+        reply.status() == 201
+      } else {
+        is_conflict(reply, "too_many_items")
+      }
+    }
+  })
+}
+
 test "a registry can want 20,000 pieces, and no more" {
   with_server(() => {
     ann = new_couple("ann")

@@ -64,3 +64,19 @@ test "a booking only counts as freeing space if it's soon" {
     expect ann.latest() == "crowded proposed 2027-03-03"
   })
 }
+
+test "a change to a product's shelf space counts for the pieces that are already held" {
+  with_server(() => {
+    ann = scene.set_up_plates(8, home_days: [1])
+    _ = ann.buy(1, 1)
+    resize(20)
+    expect replan() == 0
+
+    expect staff().patch("/products/1", `{"shelf_space":0}`).status() == 400
+    changed = staff().patch("/products/1", `{"shelf_space":3}`)
+    expect changed.status() == 200
+    expect changed.text_at("name") == "Plate" and changed.int_at("price_cents") == 1000
+    expect staff().get("/room").body == `{"capacity":20,"used":24,"excess":8}`
+    expect replan() == 1 and ann.latest() == "crowded proposed {scene.on_day(1)}"
+  })
+}
