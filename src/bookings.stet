@@ -6,7 +6,7 @@ import time { Date }
 import server/db { Tx }
 import server/row
 import ./access { Couple, Deliveries, Party, Registry }
-import ./pieces { Shipment, ShortSet }
+import ./loads { Shipment, ShortSet }
 import ./schedule { Delivery, Reason, Status }
 
 fn open_ones() -> sql.Writable<Deliveries, sql.Everyone> {

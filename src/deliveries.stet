@@ -11,7 +11,8 @@ import server/verbs { Verbs }
 import ./access { Clerk, Couple, Employee, Login, Party, Registry }
 import ./bookings
 import ./calendar { Day }
-import ./pieces { Packed, Parcel, ShortSet }
+import ./loads { Packed, Parcel, ShortSet }
+import ./pieces
 import ./schedule { Delivery, Status }
 
 pub fn add_routes(edit router: http.Router<Login>) {
@@ -188,7 +189,7 @@ fn ship(clerk: Clerk, edit tx: Tx, delivery_id: Int, van: Van) -> Delivery {
 }
 
 fn check_listing(contents: [Parcel]) {
-  claim succeeds == pieces.is_listing(contents)
+  claim succeeds == loads.is_listing(contents)
 
   if contents.is_empty() { fail error.bad_request("contents must list an item") }
   if Set.of(contents.map(parcel => parcel.item_id)).size != contents.size {

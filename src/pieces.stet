@@ -6,22 +6,15 @@ import sql { Row }
 import time { Date }
 import server/db { Tx }
 import server/row
-import ./access { Clerk, Couple, Employee, Items, Party, Pieces, Registry }
+import ./access { Clerk, Couple, Employee, Items, Party, Pieces }
 import ./assignment
+import ./loads { Packed, Parcel, Shipment }
 import ./offers { Deal, Line }
-import ./sets { SetSize, Tally }
+import ./sets { ItemTally }
 
 pub type State = on_order | held | delivered | exchanged | refunded
 pub State is Json
 pub State is Row
-
-pub data ItemTally is Row {
-  id: Int,
-  registry_id: Int,
-  product_id: Int,
-  tally: Tally,
-  consent: SetSize?,
-}
 
 pub fn tallies(items: sql.Rows<Items>) -> sql.Rows<ItemTally> {
   """
@@ -32,9 +25,6 @@ pub fn tallies(items: sql.Rows<Items>) -> sql.Rows<ItemTally> {
       from {access.all_pieces()} where item_id = item.id) counted
     """
 }
-
-// Some pieces of one item.
-pub data Parcel is Json, Row { item_id: Int, quantity: Int }
 
 // Returns that many of each item's pieces in `state`, the earliest ordered first.
 fn oldest(parcels: [Parcel], state: State) -> sql.Writable<Pieces, sql.Everyone> {
@@ -341,265 +331,34 @@ fn set_spare(edit tx: Tx, product_id: Int, spare: Int) {
 
 // Returns what would ship today, in the order of the items' ids.
 pub fn packing_list(edit tx: Tx, party: Party, today: Date) -> List<Parcel> {
-  claim before pack(_, registry, day) { registry == party.registry and day == today }
+  claim before loads.pack(_, registry, day) { registry == party.registry and day == today }
   claim if succeeds {
-    any pack(_, _, _) returned parcels { parcels == result }
+    any loads.pack(_, _, _) returned parcels { parcels == result }
   }
 
-  pack(tally_items(edit tx, party), party.registry, today)
+  loads.pack(tally_items(edit tx, party), party.registry, today)
 }
 
 fn tally_items(edit tx: Tx, party: Party) -> List<ItemTally> {
   tx.all<ItemTally>("select * from {tallies(access.items(party))} counted order by id")
 }
 
-// Whether sending that many more leaves the couple with whole sets, or a short one that they agreed
-// to.
-spec fn is_welcome(item: ItemTally, quantity: Int) -> Bool {
-  part = (item.tally.delivered + quantity) % item.tally.set_size
-  part == 0 or (item.consent is some(fewest) and part >= fewest)
-}
-
-fn pack(items: [ItemTally], registry: Registry, day: Date) -> List<Parcel> {
-  // Part of a set is only packed with consent, or from the registry's deadline.
-  claim every parcel in result {
-    any item in items {
-      item.id == parcel.item_id
-        and 1 <= parcel.quantity <= item.tally.held
-        and (day >= registry.deadline_on or is_welcome(item, parcel.quantity))
-    }
-  }
-
-  // No item is packed twice.
-  claim every id: Int {
-    result.count(parcel => parcel.item_id == id) <= items.count(item => item.id == id)
-  }
-
-  // Nothing that may ship is left behind.
-  claim every item in items {
-    every quantity in 1..=item.tally.held {
-      if day >= registry.deadline_on or is_welcome(item, quantity) {
-        any parcel in result { parcel.item_id == item.id and parcel.quantity >= quantity }
-      }
-    }
-  }
-
-  is_due = registry.is_due(day)
-  items
-    .map(item => Parcel {
-      item_id: item.id,
-      quantity: sets.ready(item.tally, item.consent, is_due),
-    })
-    .filter(parcel => parcel.quantity > 0)
-}
-
-pub type Allowance = consent | deadline
-
-// An incomplete set that a delivery left at home. `at_least` is from the consent that allowed it.
-pub data ShortSet is Json {
-  item_id: Int,
-  set_size: Int,
-  pieces: Int,
-  allowed_by: Allowance,
-  at_least: Int?,
-}
-
-// Returns the incomplete set that the couple will have, if that many of this item ship. One that
-// their consent doesn't cover can only be allowed by the deadline.
-fn short_set(item: ItemTally, quantity: Int) -> ShortSet? {
-  // There's one just when what's packed leaves part of a set, and it says how large that is.
-  claim (result is not none) == ((item.tally.delivered + quantity) % item.tally.set_size != 0)
-  claim if result is some(set) {
-    (set.item_id, set.set_size) == (item.id, item.tally.set_size)
-      and set.pieces == (item.tally.delivered + quantity) % item.tally.set_size
-      and (set.allowed_by == :consent) == is_welcome(item, quantity)
-  }
-
-  // A couple are never told of consent that they didn't give.
-  claim if result is some(set) {
-    match set.allowed_by {
-      :consent => item.consent is some(fewest)
-        and set.at_least is some(shown)
-        and shown == fewest
-        and fewest <= set.pieces
-      :deadline => set.at_least is none
-    }
-  }
-
-  (set_size, pieces) =
-    (item.tally.set_size, (item.tally.delivered + quantity) % item.tally.set_size)
-  if pieces == 0 { return none }
-  if item.consent is some(fewest) and pieces >= fewest {
-    return ShortSet { item_id: item.id, set_size, pieces, allowed_by: :consent, at_least: fewest }
-  }
-
-  ShortSet { item_id: item.id, set_size, pieces, allowed_by: :deadline, at_least: none }
-}
-
-// What staff say is on the van. Unless it's `partial`, that has to be all that's ready.
-pub data Packed { contents: List<Parcel>, partial: Bool }
-
-// Whether the list has some of at least one item, and has no item twice.
-pub spec fn is_listing(contents: [Parcel]) -> Bool {
-  contents.size > 0
-    and (every parcel in contents { parcel.quantity >= 1 })
-    and every i in 0..contents.size {
-      every j in 0..i { contents[i].item_id != contents[j].item_id }
-    }
-}
-
-// Whether the parcel's pieces are this item's and held, and the couple may be sent that many.
-spec fn may_take(item: ItemTally, parcel: Parcel, registry: Registry, day: Date) -> Bool {
-  item.id == parcel.item_id
-    and 1 <= parcel.quantity <= item.tally.held
-    and (day >= registry.deadline_on or is_welcome(item, parcel.quantity))
-}
-
-spec fn has_distinct_ids(items: [ItemTally]) -> Bool {
-  every i in 0..items.size {
-    every j in 0..i { items[i].id != items[j].id }
-  }
-}
-
-pub data Shipment { piece_count: Int, short_sets: List<ShortSet> }
-
-// Returns the record of a shipment of what's packed, or fails if that may not go on that day.
-fn check_load(items: [ItemTally], packed: Packed, registry: Registry, day: Date) -> Shipment {
-  proved require if packed.partial { is_listing(packed.contents) }
-
-  // However full the van is, part of a set only goes with consent, or from the deadline.
-  claim if succeeds {
-    every parcel in packed.contents {
-      any item in items { may_take(item, parcel, registry, day) }
-    }
-  }
-
-  // No other part is refused.
-  claim if packed.partial and has_distinct_ids(items) {
-    succeeds == every parcel in packed.contents {
-      any item in items { may_take(item, parcel, registry, day) }
-    }
-  }
-
-  // Without `partial`, just the packing list can go.
-  claim if not packed.partial and has_distinct_ids(items) {
-    ready = pack(items, registry, day)
-    succeeds == (ready.size > 0 and packed.contents.sorted_by(parcel => parcel.item_id) == ready)
-  }
-
-  // An item has a short set on record just when what's packed of it leaves one.
-  claim if succeeds and has_distinct_ids(items) {
-    every set: ShortSet {
-      result.short_sets.has(set) == any item in items {
-        any parcel in packed.contents {
-          parcel.item_id == item.id and short_set(item, parcel.quantity) == set
-        }
-      }
-    }
-  }
-
-  // A couple are never told of a deadline that hadn't come.
-  claim if succeeds {
-    every set in result.short_sets { set.allowed_by == :consent or day >= registry.deadline_on }
-  }
-
-  ready = pack(items, registry, day)
-  if ready.is_empty() {
-    fail error.conflict("no set is ready to ship", code: "nothing_ready")
-  }
-
-  is_ready = if packed.partial {
-    packed.contents.all(parcel => {
-      ready.any(most => most.item_id == parcel.item_id and parcel.quantity <= most.quantity)
-    })
-  } else {
-    packed.contents.sorted_by(parcel => parcel.item_id) == ready
-  }
-
-  if not is_ready {
-    fail error.conflict("that isn't what's ready to ship now", code: "contents_changed")
-  }
-
-  prove if has_distinct_ids(items) {
-    every one in packed.contents {
-      every other in packed.contents { one.item_id != other.item_id or one == other }
-    }
-  }
-
-  short_sets = items.filter_map(item => {
-    parcel = try packed.contents.first_where(parcel => parcel.item_id == item.id)
-    short_set(item, parcel.quantity)
-  })
-
-  // A full van is no reason to send part of a set (rule 4 in NOTES.md).
-  if not registry.is_due(day) and short_sets.any(set => set.allowed_by == :deadline) {
-    fail error.conflict(
-      "that would leave part of a set that the couple haven't agreed to",
-      code: "incomplete_set",
-    )
-  }
-
-  Shipment { piece_count: packed.contents.sum(parcel => parcel.quantity), short_sets }
-}
-
-// Returns the ids of the items whose consent a shipment ends, so that the couple are asked again
-// about the next set.
-fn consents_used(
-  items: [ItemTally],
-  contents: [Parcel],
-  registry: Registry,
-  day: Date,
-) -> List<Int> {
-  // It ends just when the van takes all of the item that's ready.
-  claim if has_distinct_ids(items) and is_listing(contents) {
-    every item in items {
-      ready = sets.ready(item.tally, item.consent, day >= registry.deadline_on)
-      result.has(item.id) == contents.has(Parcel { item_id: item.id, quantity: ready })
-    }
-  }
-
-  // What was ready and didn't fit on the van is still ready.
-  claim if has_distinct_ids(items) and is_listing(contents) {
-    every item in items {
-      every parcel in contents {
-        every left: Tally {
-          if may_take(item, parcel, registry, day) and is_left(left, item.tally, parcel.quantity) {
-            is_due = day >= registry.deadline_on
-            sets.ready(left, if result.has(item.id) { none } else { item.consent }, is_due)
-              == sets.ready(item.tally, item.consent, is_due) - parcel.quantity
-          }
-        }
-      }
-    }
-  }
-
-  ready = pack(items, registry, day)
-  contents.filter(parcel => ready.has(parcel)).map(parcel => parcel.item_id)
-}
-
-// Whether `left` is what shipping that many makes of `tally`.
-spec fn is_left(left: Tally, tally: Tally, quantity: Int) -> Bool {
-  left.set_size == tally.set_size
-    and left.held == tally.held - quantity
-    and left.delivered == tally.delivered + quantity
-}
-
 // Ships just what staff have packed, provided that it may go on the van's day.
 pub fn deliver(edit tx: Tx, clerk: Clerk, delivery_id: Int, packed: Packed, day: Date) -> Shipment {
-  proved require if packed.partial { is_listing(packed.contents) }
+  proved require if packed.partial { loads.is_listing(packed.contents) }
 
   // The pieces that are asked for are those that staff listed, once that has passed the check.
   claim before oldest(parcels, state) {
     parcels == packed.contents
       and state == :held
-      and any check_load(_, asked, registry, judged_on) returned _ {
+      and any loads.check_load(_, asked, registry, judged_on) returned _ {
         asked == packed and registry == clerk.party.registry and judged_on == day
       }
   }
 
   items = tally_items(edit tx, clerk.party)
-  shipment = check_load(items, packed, clerk.party.registry, day)
-  used = consents_used(items, packed.contents, clerk.party.registry, day)
+  shipment = loads.check_load(items, packed, clerk.party.registry, day)
+  used = loads.consents_used(items, packed.contents, clerk.party.registry, day)
   leaving = oldest(packed.contents, :held)
   tx.execute("update {leaving} set state = 'delivered', delivery_id = {delivery_id}")
   tx.execute("""

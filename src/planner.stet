@@ -9,10 +9,10 @@ import server/verbs { Verbs }
 import ./access { Employee, Login, Registry }
 import ./bookings
 import ./calendar
-import ./pieces { ItemTally }
+import ./pieces
 import ./room { Candidate }
 import ./schedule { Delivery, Holding }
-import ./sets
+import ./sets { ItemTally }
 
 pub fn add_routes(edit router: http.Router<Login>) {
   router.change("POST /plan", plan_now)

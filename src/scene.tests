@@ -9,8 +9,8 @@ import server/scenarios { Reply, TestClient, anonymous, as_user, kill, move_cloc
 import server/test_db
 
 import ./database
+import ./loads { Parcel }
 import ./main
-import ./pieces { Parcel }
 
 const admin_token: Str = "the admin's token for tests"
 

@@ -15,6 +15,14 @@ pub type Count = Int where 0 <= it <= max_wanted
 
 pub data Tally is Row { set_size: SetSize, on_order: Count, held: Count, delivered: Count }
 
+pub data ItemTally is Row {
+  id: Int,
+  registry_id: Int,
+  product_id: Int,
+  tally: Tally,
+  consent: SetSize?,
+}
+
 // Returns how many pieces the next set would still lack, if `extra` more had arrived. Pieces that
 // are already at the couple's home count toward it.
 pub fn Tally.lacking(self, extra: Count) -> SetSize {
