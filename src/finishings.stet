@@ -44,7 +44,7 @@ data Finished is Json { id: Int, credit_cents: Int }
 
 fn finish(couple: Couple, edit tx: Tx, request: Request) -> Created<Finished> {
   // Pieces only change for a deal that was allowed, with the couple's credit and today's date.
-  claim before pieces.finish_sets(_, by, _, deal) {
+  claim before pieces.carry_out_deal(_, by, _, deal) {
     any offers.refusal(asked, cents, registry, day) returned none {
       identical(asked, deal)
         and registry == by.party.registry
@@ -67,7 +67,7 @@ fn finish(couple: Couple, edit tx: Tx, request: Request) -> Created<Finished> {
   gifts.add_own(edit tx, couple, id, deal.finished)
 
   // The couple aren't sent this, since it names other registries.
-  shelving = pieces.finish_sets(edit tx, couple, id, deal)
+  shelving = pieces.carry_out_deal(edit tx, couple, id, deal)
   tx.must_change("""
     update {access.finishings_for_couple(couple)} set shelving = {json.AsText(shelving)}
     where id = {id}

@@ -30,7 +30,7 @@ import ./pieces
 claim never uses bookings.accept except [deliveries.accept]
 claim never uses bookings.add except [deliveries.request, planner.plan]
 claim never uses pieces.deliver except [deliveries.ship]
-claim never uses pieces.finish_sets except [finishings.finish]
+claim never uses pieces.carry_out_deal except [finishings.finish]
 
 fn add_routes(edit router: http.Router<Login>) {
   accounts.add_routes(edit router)

@@ -185,15 +185,20 @@ pub fn refund(edit tx: Tx, clerk: Clerk, ids: PieceIds) -> List<Shelving> {
   give_up(edit tx, ids, picked, :refunded)
 }
 
-// The pieces that were held can go to another couple.
 fn give_up(edit tx: Tx, ids: [Int], picked: [Picked], outcome: State) -> List<Shelving> {
   if picked.any(piece => piece.state is not :on_order | :held) {
     fail error.conflict("a piece is already delivered, exchanged or refunded", code: "settled")
   }
 
   tx.execute("update {access.pieces_to_change()} set state = {outcome} where id = any({ids})")
-  freed = picked.filter(piece => piece.state == :held)
-  products_of(freed).map(product_id => {
+  reshelve(edit tx, given_up: picked, ordered_products: [])
+}
+
+// Pieces that were held until they were given up can go to another couple. Shares out those, and
+// any spares of the products that were just ordered, in product order.
+fn reshelve(edit tx: Tx, given_up: [Picked], ordered_products: [Int]) -> List<Shelving> {
+  freed = given_up.filter(piece => piece.state == :held)
+  (products_of(freed) + ordered_products).sorted().map(product_id => {
     share_out(edit tx, product_id, added: freed.count(piece => piece.product_id == product_id))
   })
 }
@@ -227,9 +232,14 @@ pub fn offer_lines(edit tx: Tx, party: Party) -> List<Line> {
 
 // Refunds the traded pieces, and orders those of the finishing's gifts. Returns the shelving in
 // product order.
-pub fn finish_sets(edit tx: Tx, couple: Couple, finishing_id: Int, deal: Deal) -> List<Shelving> {
+pub fn carry_out_deal(
+  edit tx: Tx,
+  couple: Couple,
+  finishing_id: Int,
+  deal: Deal,
+) -> List<Shelving> {
   ids = deal.traded.flat_map(line => line.trade_ids)
-  freed = look_up(edit tx, couple.party, ids).filter(piece => piece.state == :held)
+  traded = look_up(edit tx, couple.party, ids)
   tx.execute("""
     update {access.pieces_to_change()} set state = 'refunded', traded_in = {finishing_id}
     where id = any({ids})
@@ -244,10 +254,7 @@ pub fn finish_sets(edit tx: Tx, couple: Couple, finishing_id: Int, deal: Deal) -
       """)
   }
 
-  products = products_of(freed) + deal.finished.map(line => line.product_id)
-  products.sorted().map(product_id => {
-    share_out(edit tx, product_id, added: freed.count(piece => piece.product_id == product_id))
-  })
+  reshelve(edit tx, given_up: traded, ordered_products: deal.finished.map(line => line.product_id))
 }
 
 // ## Sharing out
