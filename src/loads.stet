@@ -1,5 +1,5 @@
 // The rules for what a van may carry, and for what its load leaves on record. These only decide,
-// and src/pieces.stet acts on their answers.
+// and src/pieces/shipping.stet acts on their answers.
 import error
 import json { Json }
 import sql { Row }
