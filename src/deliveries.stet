@@ -11,9 +11,9 @@ import server/verbs { Verbs }
 import ./access { Clerk, Couple, Employee, Login, Party, Registry }
 import ./bookings
 import ./calendar { Day }
-import ./loads { Packed, Parcel, ShortSet }
+import ./loads { Parcel, ShortSet, Van }
 import ./pieces
-import ./schedule { Delivery, Status }
+import ./schedule { Delivery, Refusal, Status }
 
 pub fn add_routes(edit router: http.Router<Login>) {
   router.change("PUT /registries/:registry_id/home-days", set_home_days)
@@ -133,9 +133,6 @@ fn find_open(edit tx: Tx, party: Party, delivery_id: Int, today: Date) -> Delive
   delivery
 }
 
-// With `late`, staff record a van that went on an earlier day, and its contents are read as a part.
-data Van is Json { contents: List<Parcel>, partial: Bool = false, late: Bool = false }
-
 fn ship(clerk: Clerk, edit tx: Tx, delivery_id: Int, van: Van) -> Delivery {
   // Pieces only leave in a delivery that's booked for today, and that somebody is home for unless
   // the deadline has come, or in one that was booked for a day of the last week. Either way, the
@@ -161,12 +158,9 @@ fn ship(clerk: Clerk, edit tx: Tx, delivery_id: Int, van: Van) -> Delivery {
     }
   }
 
-  claim before pieces.deliver(_, _, _, sent, _) {
-    sent.contents == van.contents and sent.partial == (van.partial or van.late)
-  }
+  claim before pieces.deliver(_, _, _, sent, _) { sent == van }
 
-  packed = Packed { contents: van.contents, partial: van.partial or van.late }
-  if packed.partial { check_listing(packed.contents) }
+  if van.is_part() { loads.check_listing(van.contents) }
   (delivery, today) = (find(edit tx, clerk.party, delivery_id), calendar.today())
   refusal = if van.late {
     schedule.late_refusal(delivery, today)
@@ -174,30 +168,18 @@ fn ship(clerk: Clerk, edit tx: Tx, delivery_id: Int, van: Van) -> Delivery {
     schedule.refusal(delivery, clerk.party.registry, today)
   }
 
-  if refusal is some(reason) {
-    fail match reason {
-      :not_booked => error.conflict("that delivery isn't booked", code: "not_booked")
-      :wrong_day if van.late =>
-        error.conflict("that delivery's day wasn't 1 to 7 days ago", code: "wrong_day")
-      :wrong_day => error.conflict("that delivery isn't for today", code: "wrong_day")
-      :not_home => error.conflict("the couple aren't home today", code: "not_home")
-    }
-  }
-
-  shipment = pieces.deliver(edit tx, clerk, delivery.id, packed, delivery.day)
+  if refusal is some(reason) { fail explain(reason) }
+  shipment = pieces.deliver(edit tx, clerk, delivery.id, van, delivery.day)
   bookings.ship(edit tx, delivery, shipment, today)
 }
 
-fn check_listing(contents: [Parcel]) {
-  claim succeeds == loads.is_listing(contents)
-
-  if contents.is_empty() { fail error.bad_request("contents must list an item") }
-  if Set.of(contents.map(parcel => parcel.item_id)).size != contents.size {
-    fail error.bad_request("an item is listed twice")
-  }
-
-  if contents.any(parcel => parcel.quantity < 1) {
-    fail error.bad_request("a quantity must be at least 1")
+fn explain(refusal: Refusal) -> error.Error {
+  match refusal {
+    :not_booked => error.conflict("that delivery isn't booked", code: "not_booked")
+    :not_today => error.conflict("that delivery isn't for today", code: "wrong_day")
+    :not_in_last_week =>
+      error.conflict("that delivery's day wasn't 1 to 7 days ago", code: "wrong_day")
+    :not_home => error.conflict("the couple aren't home today", code: "not_home")
   }
 }
 

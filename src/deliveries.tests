@@ -596,9 +596,11 @@ test "only staff can record a van late, after its day, and with a list of what i
   with_server(() => {
     ann = set_up_unrecorded_van()
     before = ann.snapshot()
-    expect is_conflict(ann.ship_late(1, [(plates, 8)]), "wrong_day")
+    too_soon = ann.ship_late(1, [(plates, 8)])
+    expect is_conflict(too_soon, "wrong_day") and too_soon.contains("wasn't 1 to 7 days ago")
 
     skip_days_unplanned(1)
+    expect ann.ship(1).contains("isn't for today")
     expect ann.post("/deliveries/1/ship", "\{\"late\":true,{eight_plates}}").status() == 403
     expect ann.ship_late(1, []).status() == 400
     expect ann.ship_late(1, [(plates, 0)]).status() == 400

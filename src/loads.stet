@@ -94,8 +94,12 @@ fn short_set(item: ItemTally, quantity: Int) -> ShortSet? {
   ShortSet { item_id: item.id, set_size, pieces, allowed_by: :deadline, at_least: none }
 }
 
-// What staff say is on the van. Unless it's `partial`, that has to be all that's ready.
-pub data Packed { contents: List<Parcel>, partial: Bool }
+// What staff say is on a van. With `late`, it went on an earlier day.
+pub data Van is Json { contents: List<Parcel>, partial: Bool = false, late: Bool = false }
+
+// Whether it may have just some of what's ready. More may be ready by now than when a late one
+// went.
+pub fn Van.is_part(self) -> Bool { @partial or @late }
 
 // Whether the list has some of at least one item, and has no item twice.
 pub spec fn is_listing(contents: [Parcel]) -> Bool {
@@ -104,6 +108,19 @@ pub spec fn is_listing(contents: [Parcel]) -> Bool {
     and every i in 0..contents.size {
       every j in 0..i { contents[i].item_id != contents[j].item_id }
     }
+}
+
+pub fn check_listing(contents: [Parcel]) {
+  claim succeeds == is_listing(contents)
+
+  if contents.is_empty() { fail error.bad_request("contents must list an item") }
+  if Set.of(contents.map(parcel => parcel.item_id)).size != contents.size {
+    fail error.bad_request("an item is listed twice")
+  }
+
+  if contents.any(parcel => parcel.quantity < 1) {
+    fail error.bad_request("a quantity must be at least 1")
+  }
 }
 
 // Whether the parcel's pieces are this item's and held, and the couple may be sent that many.
@@ -121,35 +138,35 @@ spec fn has_distinct_ids(items: [ItemTally]) -> Bool {
 
 pub data Shipment { piece_count: Int, short_sets: List<ShortSet> }
 
-// Returns the record of a shipment of what's packed, or fails if that may not go on that day.
-pub fn check_load(items: [ItemTally], packed: Packed, registry: Registry, day: Date) -> Shipment {
-  proved require if packed.partial { is_listing(packed.contents) }
+// Returns the record of a shipment, or fails if the van's load may not go on that day.
+pub fn check_load(items: [ItemTally], van: Van, registry: Registry, day: Date) -> Shipment {
+  proved require if van.partial or van.late { is_listing(van.contents) }
 
   // However full the van is, part of a set only goes with consent, or from the deadline.
   claim if succeeds {
-    every parcel in packed.contents {
+    every parcel in van.contents {
       any item in items { may_take(item, parcel, registry, day) }
     }
   }
 
   // No other part is refused.
-  claim if packed.partial and has_distinct_ids(items) {
-    succeeds == every parcel in packed.contents {
+  claim if (van.partial or van.late) and has_distinct_ids(items) {
+    succeeds == every parcel in van.contents {
       any item in items { may_take(item, parcel, registry, day) }
     }
   }
 
-  // Without `partial`, just the packing list can go.
-  claim if not packed.partial and has_distinct_ids(items) {
+  // Without `partial` or `late`, just the packing list can go.
+  claim if not van.partial and not van.late and has_distinct_ids(items) {
     ready = pack(items, registry, day)
-    succeeds == (ready.size > 0 and packed.contents.sorted_by(parcel => parcel.item_id) == ready)
+    succeeds == (ready.size > 0 and van.contents.sorted_by(parcel => parcel.item_id) == ready)
   }
 
   // An item has a short set on record just when what's packed of it leaves one.
   claim if succeeds and has_distinct_ids(items) {
     every set: ShortSet {
       result.short_sets.has(set) == any item in items {
-        any parcel in packed.contents {
+        any parcel in van.contents {
           parcel.item_id == item.id and short_set(item, parcel.quantity) == set
         }
       }
@@ -166,12 +183,12 @@ pub fn check_load(items: [ItemTally], packed: Packed, registry: Registry, day: D
     fail error.conflict("no set is ready to ship", code: "nothing_ready")
   }
 
-  is_ready = if packed.partial {
-    packed.contents.all(parcel => {
+  is_ready = if van.is_part() {
+    van.contents.all(parcel => {
       ready.any(most => most.item_id == parcel.item_id and parcel.quantity <= most.quantity)
     })
   } else {
-    packed.contents.sorted_by(parcel => parcel.item_id) == ready
+    van.contents.sorted_by(parcel => parcel.item_id) == ready
   }
 
   if not is_ready {
@@ -179,13 +196,13 @@ pub fn check_load(items: [ItemTally], packed: Packed, registry: Registry, day: D
   }
 
   prove if has_distinct_ids(items) {
-    every one in packed.contents {
-      every other in packed.contents { one.item_id != other.item_id or one == other }
+    every one in van.contents {
+      every other in van.contents { one.item_id != other.item_id or one == other }
     }
   }
 
   short_sets = items.filter_map(item => {
-    parcel = try packed.contents.first_where(parcel => parcel.item_id == item.id)
+    parcel = try van.contents.first_where(parcel => parcel.item_id == item.id)
     short_set(item, parcel.quantity)
   })
 
@@ -197,7 +214,7 @@ pub fn check_load(items: [ItemTally], packed: Packed, registry: Registry, day: D
     )
   }
 
-  Shipment { piece_count: packed.contents.sum(parcel => parcel.quantity), short_sets }
+  Shipment { piece_count: van.contents.sum(parcel => parcel.quantity), short_sets }
 }
 
 // Returns the ids of the items whose consent a shipment ends, so that the couple are asked again

@@ -14,7 +14,7 @@ import server/db { Tx }
 import server/row
 import ./access { Clerk, Couple, Employee, Items, Party, Pieces }
 import ./assignment
-import ./loads { Packed, Parcel, Shipment }
+import ./loads { Parcel, Shipment, Van }
 import ./offers { Deal, Line }
 import ./sets { ItemTally }
 

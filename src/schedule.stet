@@ -164,7 +164,7 @@ pub spec fn would_stand(registry: Registry, day: Date, today: Date) -> Bool {
   }
 }
 
-pub type Refusal = not_booked | wrong_day | not_home
+pub type Refusal = not_booked | not_today | not_in_last_week | not_home
 
 // Returns why a delivery can't ship today, or none if it can.
 pub fn refusal(delivery: Delivery, registry: Registry, today: Date) -> Refusal? {
@@ -181,7 +181,7 @@ pub fn refusal(delivery: Delivery, registry: Registry, today: Date) -> Refusal? 
   }
 
   if delivery.status != :booked { return :not_booked }
-  if delivery.day != today { return :wrong_day }
+  if delivery.day != today { return :not_today }
   if registry.home_days.has(today) or registry.is_due(today) { none } else { :not_home }
 }
 
@@ -194,7 +194,7 @@ pub fn late_refusal(delivery: Delivery, today: Date) -> Refusal? {
     == (delivery.status is :booked | :missed and 1 <= time.days_between(delivery.day, today) <= 7)
 
   if delivery.status is not :booked | :missed { return :not_booked }
-  if 1 <= time.days_between(delivery.day, today) <= late_days { none } else { :wrong_day }
+  if 1 <= time.days_between(delivery.day, today) <= late_days { none } else { :not_in_last_week }
 }
 
 // ## Planning

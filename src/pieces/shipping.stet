@@ -16,29 +16,29 @@ fn tally_items(edit tx: Tx, party: Party) -> List<ItemTally> {
 }
 
 // Ships just what staff have packed, provided that it may go on the van's day.
-pub fn deliver(edit tx: Tx, clerk: Clerk, delivery_id: Int, packed: Packed, day: Date) -> Shipment {
-  proved require if packed.partial { loads.is_listing(packed.contents) }
+pub fn deliver(edit tx: Tx, clerk: Clerk, delivery_id: Int, van: Van, day: Date) -> Shipment {
+  proved require if van.partial or van.late { loads.is_listing(van.contents) }
 
   // The pieces that are asked for are those that staff listed, once that has passed the check.
   claim before oldest(parcels, state) {
-    parcels == packed.contents
+    parcels == van.contents
       and state == :held
       and any loads.check_load(_, asked, registry, judged_on) returned _ {
-        asked == packed and registry == clerk.party.registry and judged_on == day
+        asked == van and registry == clerk.party.registry and judged_on == day
       }
   }
 
   items = tally_items(edit tx, clerk.party)
-  shipment = loads.check_load(items, packed, clerk.party.registry, day)
-  used = loads.consents_used(items, packed.contents, clerk.party.registry, day)
-  leaving = oldest(packed.contents, :held)
+  shipment = loads.check_load(items, van, clerk.party.registry, day)
+  used = loads.consents_used(items, van.contents, clerk.party.registry, day)
+  leaving = oldest(van.contents, :held)
   tx.execute("update {leaving} set state = 'delivered', delivery_id = {delivery_id}")
   tx.execute("""
     update {access.items_to_ship(clerk)}
     set consent = case when id = any({used}) then null else consent end, delivered_count = (
       select count(*) from {access.all_pieces()}
       where piece.item_id = item.id and piece.state = 'delivered')
-    where id = any({packed.contents.map(parcel => parcel.item_id)})
+    where id = any({van.contents.map(parcel => parcel.item_id)})
     """)
   shipment
 }
