@@ -168,7 +168,7 @@ pub data Registry is Json, Row {
 }
 
 // From the holding deadline on, all that's held is due to ship.
-pub fn Registry.is_due(self, today: Date) -> Bool { today >= @deadline_on }
+pub fn Registry.is_due_on(self, day: Date) -> Bool { day >= @deadline_on }
 
 pub fn registries_for_staff(_: Employee) -> sql.Writable<Registries, sql.Everyone> {
   Registries.rows()

@@ -84,14 +84,14 @@ fn accept(couple: Couple, edit tx: Tx, delivery_id: Int) -> Delivery {
   }
 
   today = calendar.today()
-  delivery = find_open(edit tx, couple.party, delivery_id, today)
+  delivery = find_answerable(edit tx, couple.party, delivery_id, today)
   if delivery.status != :booked { check_booking(couple.party.registry, delivery.day, today) }
   bookings.accept(edit tx, couple, delivery)
 }
 
 fn decline(couple: Couple, edit tx: Tx, delivery_id: Int) -> Delivery {
   today = calendar.today()
-  delivery = find_open(edit tx, couple.party, delivery_id, today)
+  delivery = find_answerable(edit tx, couple.party, delivery_id, today)
   check_before_deadline(couple.party.registry, today)
   bookings.close(edit tx, delivery, :declined, today)
 }
@@ -115,7 +115,7 @@ fn check_booking(registry: Registry, day: Date, today: Date) {
 }
 
 fn check_before_deadline(registry: Registry, today: Date) {
-  if registry.is_due(today) {
+  if registry.is_due_on(today) {
     fail error.conflict(
       "the holding deadline has come, so the delivery follows your days at home",
       code: "past_deadline",
@@ -123,8 +123,9 @@ fn check_before_deadline(registry: Registry, today: Date) {
   }
 }
 
-// One whose day has passed counts as closed, even if the planner hasn't got to it yet.
-fn find_open(edit tx: Tx, party: Party, delivery_id: Int, today: Date) -> Delivery {
+// Returns the delivery, or fails unless it's open for the couple to accept or decline. One whose
+// day has passed counts as closed, even if the planner hasn't got to it yet.
+fn find_answerable(edit tx: Tx, party: Party, delivery_id: Int, today: Date) -> Delivery {
   delivery = find(edit tx, party, delivery_id)
   if not delivery.is_open() or delivery.day < today {
     fail error.conflict("that delivery isn't open", code: "not_open")

@@ -148,7 +148,7 @@ fn list_items(party: Party, edit tx: Tx) -> ItemList {
     order by item.id
     """)
 
-  is_due = party.registry.is_due(calendar.today())
+  is_due = party.registry.is_due_on(calendar.today())
   for edit item in items {
     tally = Tally {
       set_size: item.set_size,

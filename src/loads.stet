@@ -42,7 +42,7 @@ pub fn pack(items: [ItemTally], registry: Registry, day: Date) -> List<Parcel> {
     }
   }
 
-  is_due = registry.is_due(day)
+  is_due = registry.is_due_on(day)
   items
     .map(item => Parcel {
       item_id: item.id,
@@ -207,7 +207,7 @@ pub fn check_load(items: [ItemTally], van: Van, registry: Registry, day: Date) -
   })
 
   // A full van is no reason to send part of a set (rule 4 in NOTES.md).
-  if not registry.is_due(day) and short_sets.any(set => set.allowed_by == :deadline) {
+  if not registry.is_due_on(day) and short_sets.any(set => set.allowed_by == :deadline) {
     fail error.conflict(
       "that would leave part of a set that the couple haven't agreed to",
       code: "incomplete_set",

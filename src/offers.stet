@@ -238,7 +238,7 @@ pub fn refusal(deal: Deal, credit_cents: Int, registry: Registry, today: Date) -
   }
 
   if today <= registry.wedding_on { return :not_married }
-  if registry.is_due(today) { return :past_deadline }
+  if registry.is_due_on(today) { return :past_deadline }
   if deal.finished.any(line => line.odd() == 0) or deal.traded.any(line => line.odd() == 0) {
     return :no_short_set
   }

@@ -117,7 +117,7 @@ fn review_holdings(edit tx: Tx, ids: [Int], today: Date) -> List<Holding> {
 }
 
 fn summarize(registry: Registry, items: [Shelved], today: Date) -> Holding {
-  is_due = registry.is_due(today)
+  is_due = registry.is_due_on(today)
   Holding {
     registry,
     ready_space: items.sum(

@@ -123,7 +123,7 @@ pub fn review(delivery: Delivery, registry: Registry, has_ready: Bool, today: Da
   }
 
   is_home = registry.home_days.has(delivery.day)
-  is_due = registry.is_due(today)
+  is_due = registry.is_due_on(today)
   still_fits = if delivery.reason == :deadline {
     is_due and has_ready
   } else if delivery.status == :proposed {
@@ -182,7 +182,7 @@ pub fn refusal(delivery: Delivery, registry: Registry, today: Date) -> Refusal? 
 
   if delivery.status != :booked { return :not_booked }
   if delivery.day != today { return :not_today }
-  if registry.home_days.has(today) or registry.is_due(today) { none } else { :not_home }
+  if registry.home_days.has(today) or registry.is_due_on(today) { none } else { :not_home }
 }
 
 // Returns why a van can't be recorded after its day, or none if it can. Days at home were checked
@@ -313,7 +313,7 @@ pub fn next_delivery(holding: Holding, today: Date) -> (Reason, Date)? {
     }
   }
 
-  if holding.registry.is_due(today) and holding.ready_space > 0 and holding.open is none {
+  if holding.registry.is_due_on(today) and holding.ready_space > 0 and holding.open is none {
     return (:deadline, day_to_book(holding.registry.home_days, today))
   }
 
