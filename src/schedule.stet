@@ -237,11 +237,6 @@ spec fn may_be_asked(holding: Holding, today: Date) -> Bool {
 
 // Returns the day to propose, or none if this couple shouldn't be asked now.
 pub fn day_to_propose(holding: Holding, today: Date) -> Date? {
-  claim if result is some(day) {
-    holding.registry.home_days.has(day) and 1 <= time.days_between(today, day) <= 14
-  }
-
-  claim if result is not none { holding.open is none and holding.ready_space > 0 }
   claim (result is not none) == may_be_asked(holding, today)
   claim if result is some(day) { is_next_home_day(day, holding.registry.home_days, today) }
   claim if result is some(day) { would_stand(holding.registry, day, today) }
@@ -262,46 +257,24 @@ fn day_to_book(home_days: [Date], today: Date) -> Date {
     else if home_days.has(today) { today } else { calendar.days_after(today, grace_days) }
 }
 
+// From the deadline, whatever is held is booked. Before it a couple are only asked, and that's just
+// when they're married and nothing more is coming, or else when their van was missed.
+spec fn is_called_for(reason: Reason, holding: Holding, today: Date) -> Bool {
+  is_due = today >= holding.registry.deadline_on
+  is_complete = today > holding.registry.wedding_on and not holding.is_more_coming
+  match reason {
+    :deadline => is_due and holding.ready_space > 0 and holding.open is none
+    :all_arrived => not is_due and is_complete and may_be_asked(holding, today)
+    :rearranged =>
+      not is_due and not is_complete and holding.was_missed and may_be_asked(holding, today)
+    :requested | :crowded => false
+  }
+}
+
 // Returns the delivery that a registry calls for, however full the room is.
 pub fn next_delivery(holding: Holding, today: Date) -> (Reason, Date)? {
-  // Whatever is held at the deadline has a delivery within a week, home or not.
-  claim if today >= holding.registry.deadline_on
-      and holding.ready_space > 0
-      and holding.open is none {
-    result is some((:deadline, day)) and 0 <= time.days_between(today, day) <= 7
-  }
-
-  claim if result is some((:all_arrived | :rearranged, day)) {
-    holding.registry.home_days.has(day) and 1 <= time.days_between(today, day) <= 14
-  }
-
-  claim if result is some((:all_arrived | :rearranged, day)) {
-    would_stand(holding.registry, day, today)
-  }
-
-  // Only the deadline books a delivery without asking.
-  claim if result is some((reason, _)) and today < holding.registry.deadline_on {
-    reason is :all_arrived | :rearranged
-  }
-
-  claim result is none or result is some((:all_arrived | :rearranged | :deadline, _))
-  claim if result is not none { holding.open is none and holding.ready_space > 0 }
-
-  // Before the deadline, a couple are asked just when they're married and nothing more is coming,
-  // or else when their van was missed.
-  claim if today < holding.registry.deadline_on {
-    is_complete = today > holding.registry.wedding_on and not holding.is_more_coming
-    (result is some((:all_arrived, _))) == (is_complete and may_be_asked(holding, today))
-      and (result is some((:rearranged, _)))
-        == (holding.was_missed and not is_complete and may_be_asked(holding, today))
-  }
-
-  // A couple whose van was missed always hear from us, if they can be asked.
-  claim if holding.was_missed and may_be_asked(holding, today) { result is not none }
-
-  // A van is only booked for an empty house if they're out today and all of the next week.
-  claim if result is some((_, day)) and not holding.registry.home_days.has(day) {
-    every other in holding.registry.home_days { not (0 <= time.days_between(today, other) <= 7) }
+  claim every reason: Reason {
+    (result is some((given, _)) and given == reason) == is_called_for(reason, holding, today)
   }
 
   // It's for their next day at home. If the deadline can't wait for that, today is the last chance.
@@ -311,6 +284,21 @@ pub fn next_delivery(holding: Holding, today: Date) -> (Reason, Date)? {
     } else {
       is_next_home_day(day, holding.registry.home_days, today)
     }
+  }
+
+  // Those two are the whole rule. The rest are about harm, and don't rely on its wording.
+  // Goods don't wait over a week at the deadline, and no day is proposed only to be withdrawn.
+  claim if result is some((reason, day)) {
+    if reason == :deadline {
+      0 <= time.days_between(today, day) <= 7
+    } else {
+      would_stand(holding.registry, day, today)
+    }
+  }
+
+  // A van is only booked for an empty house if they're out today and all of the next week.
+  claim if result is some((_, day)) and not holding.registry.home_days.has(day) {
+    every other in holding.registry.home_days { not (0 <= time.days_between(today, other) <= 7) }
   }
 
   if holding.registry.is_due_on(today) and holding.ready_space > 0 and holding.open is none {
