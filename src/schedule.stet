@@ -56,6 +56,8 @@ pub fn first_status(reason: Reason) -> Status {
   }
 }
 
+// ## Choosing a day
+
 // Whether the couple are home on any of the `days` days after today.
 spec fn is_home_within(home_days: [Date], today: Date, days: Int) -> Bool {
   any day in home_days { 1 <= time.days_between(today, day) <= days }
@@ -64,6 +66,34 @@ spec fn is_home_within(home_days: [Date], today: Date, days: Int) -> Bool {
 spec fn is_next_home_day(day: Date, home_days: [Date], today: Date) -> Bool {
   home_days.has(day) and day > today and every other in home_days { other <= today or other >= day }
 }
+
+// Returns the couple's first day at home that's after today, and at most `days` ahead.
+fn first_home_day(home_days: [Date], today: Date, days: Int) -> Date? {
+  home_days
+    .filter(day => 1 <= time.days_between(today, day) <= days)
+    .min_by(day => day.day_number())
+}
+
+// The deadline overrules a booking for any later day.
+pub fn is_in_time(registry: Registry, day: Date) -> Bool {
+  time.days_between(registry.deadline_on, day) <= grace_days
+}
+
+// Returns the day that a booking at the deadline moves to, when the couple are out on its own.
+// That's their next day at home in the week from `made_on`, or else the last day of that week.
+fn day_for_moved_booking(home_days: [Date], made_on: Date, today: Date) -> Date {
+  last = calendar.days_after(made_on, grace_days)
+  first_home_day(home_days, today, time.days_between(today, last)) else last
+}
+
+// Returns the day that the service books at the deadline. It's chosen as a moved booking's is,
+// except that it can be today. That gives the couple no notice, so it only beats an empty house.
+fn day_for_new_booking(home_days: [Date], today: Date) -> Date {
+  later = day_for_moved_booking(home_days, made_on: today, today)
+  if not home_days.has(later) and home_days.has(today) { today } else { later }
+}
+
+// ## Reviewing an open delivery
 
 pub type Verdict = keep | move_to(Date) | close(Status)
 
@@ -135,19 +165,8 @@ pub fn review(delivery: Delivery, registry: Registry, has_ready: Bool, today: Da
 
   if not still_fits { return :close(:withdrawn) }
   if is_home { return :keep }
-  day = day_at_deadline(registry.home_days, delivery.made_on, today)
+  day = day_for_moved_booking(registry.home_days, delivery.made_on, today)
   if day == delivery.day { :keep } else { :move_to(day) }
-}
-
-// Returns the couple's next day at home within the week's grace, or else the last day of that week.
-fn day_at_deadline(home_days: [Date], made_on: Date, today: Date) -> Date {
-  last = calendar.days_after(made_on, grace_days)
-  first_home_day(home_days, today, time.days_between(today, last)) else last
-}
-
-// The deadline overrules a booking for any later day.
-pub fn is_in_time(registry: Registry, day: Date) -> Bool {
-  time.days_between(registry.deadline_on, day) <= grace_days
 }
 
 // Whether a booking for that day would stand until it comes, unless the couple change their plans.
@@ -163,6 +182,8 @@ pub spec fn would_stand(registry: Registry, day: Date, today: Date) -> Bool {
     }
   }
 }
+
+// ## Shipping
 
 pub type Refusal = not_booked | not_today | not_in_last_week | not_home
 
@@ -215,13 +236,6 @@ pub fn Holding.space_leaving(self, today: Date) -> Int {
   if time.days_between(today, delivery.day) <= proposal_days { @ready_space } else { 0 }
 }
 
-// Returns the couple's first day at home that's after today, and at most `days` ahead.
-fn first_home_day(home_days: [Date], today: Date, days: Int) -> Date? {
-  home_days
-    .filter(day => 1 <= time.days_between(today, day) <= days)
-    .min_by(day => day.day_number())
-}
-
 // The couple have goods ready and no delivery, haven't turned one down for a week, and are home in
 // the next two weeks, no later than a week after their deadline.
 spec fn may_be_asked(holding: Holding, today: Date) -> Bool {
@@ -248,13 +262,6 @@ pub fn day_to_propose(holding: Holding, today: Date) -> Date? {
 
   day = try first_home_day(holding.registry.home_days, today, proposal_days)
   if is_in_time(holding.registry, day) { day } else { none }
-}
-
-// Returns the day that the service books at the deadline. Today gives the couple no notice, so it's
-// only better than an empty house.
-fn day_to_book(home_days: [Date], today: Date) -> Date {
-  first_home_day(home_days, today, grace_days)
-    else if home_days.has(today) { today } else { calendar.days_after(today, grace_days) }
 }
 
 // From the deadline, whatever is held is booked. Before it a couple are only asked, and that's just
@@ -302,7 +309,7 @@ pub fn next_delivery(holding: Holding, today: Date) -> (Reason, Date)? {
   }
 
   if holding.registry.is_due_on(today) and holding.ready_space > 0 and holding.open is none {
-    return (:deadline, day_to_book(holding.registry.home_days, today))
+    return (:deadline, day_for_new_booking(holding.registry.home_days, today))
   }
 
   has_all_arrived = today > holding.registry.wedding_on and not holding.is_more_coming
