@@ -93,6 +93,18 @@ pub fn review_open(edit tx: Tx, registry: Registry, today: Date) -> Delivery? {
   review(edit tx, try find_open(edit tx, registry), registry, has_ready: true, today)
 }
 
+// Reviews the open delivery once staff have saved a registry's dates. If the deadline is earlier
+// than it was, that also withdraws one that's over a week after it, so the couple can book again.
+//
+// The review doesn't, since it can't tell that the deadline moved. An older build let a couple book
+// any later day, and such a booking stands until the deadline comes.
+pub fn follow_deadline(edit tx: Tx, registry: Registry, is_earlier: Bool, today: Date) {
+  delivery = review_open(edit tx, registry, today) else return
+  if is_earlier and not schedule.is_in_time(registry, delivery.day) {
+    _ = close(edit tx, delivery, :withdrawn, today)
+  }
+}
+
 data TurnedDown is Row { registry_id: Int, day: Date? }
 
 // Returns when each of these couples last declined a delivery, or let a proposal expire.

@@ -728,6 +728,9 @@ test "a later day that an older build offered can't be accepted, and ends at the
       """
     expect outcome([late]) == "saved"
     expect status == "booked" or scene.is_conflict(ann.post("/deliveries/3/accept"), "too_late")
+    expect staff().patch(ann.path, `{"address":"2 Elm Row"}`).status() == 200
+    _ = scene.replan()
+    expect ann.get("/deliveries/3").text_at("status") == status
 
     skip_days(182)
     _ = scene.replan()

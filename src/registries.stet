@@ -10,7 +10,6 @@ import server/verbs { Verbs }
 import ./access { Clerk, Employee, Login, Party, Registry, Role, User }
 import ./bookings
 import ./calendar { Day }
-import ./schedule
 
 pub fn add_routes(edit router: http.Router<Login>) {
   router.change("POST /registries", open_registry)
@@ -106,10 +105,6 @@ fn change_registry(clerk: Clerk, edit tx: Tx, changes: Changes) -> Registry {
 
   registry = Registry { ..was, names, address, wedding_on, deadline_on }
   tx.save(access.registries_for_staff(clerk.staff), was, registry)
-  open = bookings.review_open(edit tx, registry, today)
-  if is_earlier and open is some(delivery) and not schedule.is_in_time(registry, delivery.day) {
-    _ = bookings.close(edit tx, delivery, :withdrawn, today)
-  }
-
+  bookings.follow_deadline(edit tx, registry, is_earlier, today)
   registry
 }
