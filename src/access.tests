@@ -12,7 +12,7 @@ with Keys, KeyChecks = scene.fake_keys()
 // Takes a couple through a purchase, a breakage, an exchange, a refund, payments, a delivery and a
 // finishing. It leaves them with a short set to finish, and a proposal to answer.
 fn set_up_couple(name: Str) -> Customer {
-  couple = new_couple(name, wedding_on: "2027-02-20")
+  couple = new_couple(name, wedding: -9)
   number = staff().get("/products").int_at("items.size")
   (plate, cup) = (new_product("plate {number}"), new_product("cup {number}"))
   (plates, cups) = (couple.want(plate, 9, set_size: 2), couple.want(cup, 4, set_size: 2))
@@ -25,8 +25,8 @@ fn set_up_couple(name: Str) -> Customer {
   _ = couple.exchange([first + 6, first + 7], cups)
   _ = couple.amend("refunds", [first + 4, first + 5])
   for cents in [500, -200] { _ = couple.pay(cents) }
-  _ = couple.be_home(["2027-03-01", "2027-03-03"])
-  _ = couple.ship(couple.book("2027-03-01").int_at("id"))
+  _ = couple.be_home([0, 2])
+  _ = couple.ship(couple.book(0).int_at("id"))
 
   (bowl, mug) = (new_product("bowl {number}"), new_product("mug {number}"))
   (bowls, mugs) = (couple.want(bowl, 4, set_size: 2), couple.want(mug, 2, set_size: 2))
@@ -114,10 +114,10 @@ fn set_up_neighbors() -> (Pair, Pair) {
   (ann, bo, plate) = (new_couple("ann"), new_couple("bo"), new_product("plate"))
   for couple in [ann, bo] {
     _ = couple.hold(plate, 4, set_size: 4)
-    _ = couple.be_home(["2027-03-01", "2027-03-03"])
+    _ = couple.be_home([0, 2])
   }
 
-  _ = bo.book("2027-03-03")
+  _ = bo.book(2)
   (ann, bo)
 }
 
@@ -139,7 +139,7 @@ test "no reply to Bo depends on whether Ann has a delivery, except the id of his
     scene => with_server(scene),
     worlds => {
       (ann, bo) = set_up_neighbors()
-      _ = worlds.secretly(ann.client, [bo.client, anonymous()], () => ann.book("2027-03-01"))
+      _ = worlds.secretly(ann.client, [bo.client, anonymous()], () => ann.book(0))
       pry(bo)
     },
     except: ["POST /registries/:registry_id/deliveries"],
@@ -152,7 +152,7 @@ test "no reply to Bo depends on whether Ann's delivery shipped" {
     scene => with_server(scene),
     worlds => {
       (ann, bo) = set_up_neighbors()
-      _ = ann.book("2027-03-01")
+      _ = ann.book(0)
       _ = worlds.secretly(ann.client, [bo.client, anonymous()], () => ann.ship(2))
       pry(bo)
     },

@@ -81,7 +81,7 @@ test "an exchange keeps the giver, and the couple pay or get the difference" {
 
 test "an exchange's shelving has the freed products in order, and then the new one" {
   with_server(() => {
-    ann = new_couple("Ann and Al", scene.on_day(-10))
+    ann = new_couple("Ann and Al", wedding: -10)
     for name in ["plate", "bowl", "cup"] { _ = new_product(name) }
     for product_id in [3, 2, 1] { _ = ann.want(product_id, 2, set_size: 2) }
     for item_id in [1, 2] { _ = ann.buy(item_id, 1) }

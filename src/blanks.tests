@@ -71,10 +71,10 @@ test "blanks that are already stored stop no request, and can be put right" {
     ann = Pair { client: scene.with_token("ann", "the token of ann"), path: "/registries/1" }
     expect ann.get("").text_at("address") == "  "
     expect staff().patch("/products/1", `{"price_cents":1200}`).text_at("name") == " "
-    expect staff().patch(ann.path, `{"wedding_on":"2027-02-21"}`).text_at("address") == "  "
+    expect ann.redate(wedding: -8).text_at("address") == "  "
 
     _ = ann.hold(1, 4, set_size: 4)
-    expect ann.be_home(["2027-03-02"]).status() == 200
+    expect ann.be_home([1]).status() == 200
     expect replan() == 1 and ann.post("/deliveries/1/accept").status() == 200
     scenarios.move_clock(24h)
     expect ann.ship(1).status() == 200

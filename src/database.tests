@@ -4,7 +4,8 @@ import sql
 import server/scenarios
 import server/test_db
 import ./scene {
-  Pair, arrive, new_couple, new_product, skip_days, staff, with_server, with_upgraded_server,
+  Pair, arrive, new_couple, new_product, on_day, skip_days, staff, with_server,
+  with_upgraded_server,
 }
 
 with scenarios
@@ -70,7 +71,9 @@ test "the database only lets a gift's giver change, and keeps each earlier name"
 
     expect_refused("gift_keeps_its_former_givers", ["update gift set former_givers = array['Jo']"])
     expect_refused("gift_is_final_but_for_its_giver", ["update gift set message = 'Love'"])
-    expect_refused("gift_is_final_but_for_its_giver", ["update gift set bought_at = '2027-01-01'"])
+    expect_refused("gift_is_final_but_for_its_giver", [
+      "update gift set bought_at = bought_at - interval '59 days'",
+    ])
     expect_refused("gift_starts_uncorrected", [
       """
         insert into gift (id, registry_id, item_id, quantity, giver, message, former_givers)
@@ -124,13 +127,13 @@ test "the database won't add a piece that nobody bought, or put one on another r
 }
 
 // Ann has pieces 1 to 8 held, in sets of four, and delivery 1 booked for today. Bo has pieces 9 to
-// 12, and delivery 2. Their deadline is 2027-08-30.
+// 12, and delivery 2. Their deadline is day 182.
 fn set_up_bookings() -> (Pair, Pair) {
   (ann, bo, plate) = (new_couple("ann"), new_couple("bo"), new_product("plate"))
   for (couple, quantity) in [(ann, 8), (bo, 4)] {
     _ = couple.hold(plate, quantity, set_size: 4)
-    _ = couple.be_home(["2027-03-01"])
-    expect couple.book("2027-03-01").status() == 201
+    _ = couple.be_home([0])
+    expect couple.book(0).status() == 201
   }
 
   (ann, bo)
@@ -188,12 +191,12 @@ test "the database only lets a piece go in its own registry's delivery, as that 
 }
 
 // Makes delivery 3 the one that Ann has open.
-fn reopen(reason: Str, status: Str, day: Str = "2027-03-01") -> List<sql.Statement> {
+fn reopen(reason: Str, status: Str, day: Int = 0) -> List<sql.Statement> {
   [
     "update delivery set status = 'withdrawn', closed_on = made_on where id = 1",
     """
       insert into delivery (id, registry_id, reason, status, day, made_on)
-      values (3, 1, {reason}, {status}, {day}::text::date, '2027-03-01')
+      values (3, 1, {reason}, {status}, {on_day(day)}::text::date, {on_day(0)}::text::date)
       """,
   ]
 }
@@ -215,7 +218,7 @@ test "before the deadline, the database only lets a delivery ship on a booked da
     )
     expect_refused(
       "couple_expect_the_delivery_today",
-      ["update registry set home_days = array[date '2027-03-02']"] + shipment(4),
+      ["update registry set home_days = array[{on_day(1)}::text::date]"] + shipment(4),
     )
     expect_refused("delivery_keeps_its_day", ["update delivery set day = day + 1"])
     expect_refused("delivery_keeps_its_day", ["update delivery set reason = 'deadline'"])
@@ -226,7 +229,7 @@ test "before the deadline, the database only lets a delivery ship on a booked da
 test "the database won't let a delivery pretend that the deadline has come, or run past its week" {
   with_server(() => {
     _ = set_up_bookings()
-    expect outcome(reopen("deadline", "booked", day: "2027-08-30")) == "saved"
+    expect outcome(reopen("deadline", "booked", day: 182)) == "saved"
     expect_refused("shipment_is_recorded_within_a_week", shipment(4, delivery_id: 3))
     expect_refused("earlier_deadline_gives_notice", [
       "update registry set deadline_on = deadline_on - 1",
@@ -237,21 +240,22 @@ test "the database won't let a delivery pretend that the deadline has come, or r
 }
 
 test "the database only lets a deadline come forward with 90 days' notice" {
-  // It's 09:00 UTC on 2027-03-01, and still the day before in the store.
+  // It's 09:00 UTC on day 0, and still the day before in the store.
   with_server(settings: ["STORE_TIME_ZONE=Pacific/Pago_Pago"], () => {
     ann = new_couple("ann")
     expect_refused("earlier_deadline_gives_notice", [
-      "update registry set wedding_on = '2027-01-01', deadline_on = '2027-05-28'",
+      """
+        update registry
+        set wedding_on = {on_day(-59)}::text::date, deadline_on = {on_day(88)}::text::date
+        """,
     ])
-    dates = `{"wedding_on":"2027-01-01","deadline_on":"2027-05-29"}`
-    expect staff().patch(ann.path, dates).status() == 200
+    expect ann.redate(wedding: -59, deadline: 89).status() == 200
   })
 }
 
 test "the database lets a delivery ship when the store's day isn't the one in UTC" {
-  // It's 09:00 UTC, on 2027-03-01.
-  (zone, hours, today) =
-    each(("Pacific/Pago_Pago", 0, "2027-02-28"), ("Pacific/Kiritimati", 1, "2027-03-02"))
+  // It's 09:00 UTC, on day 0.
+  (zone, hours, today) = each(("Pacific/Pago_Pago", 0, -1), ("Pacific/Kiritimati", 1, 1))
   with_server(settings: ["STORE_TIME_ZONE={zone}"], () => {
     scenarios.move_clock(1h * hours)
     ann = new_couple("ann")
@@ -285,7 +289,7 @@ test "the database only lets part of a set ship if the couple agreed to that muc
     expect outcome(shipment(2, short_sets: two_by_consent)) == "saved"
 
     // The two at home count toward the next set, and the consent is used up.
-    _ = ann.book("2027-03-01")
+    _ = ann.book(0)
     expect_refused(
       "short_set_needs_consent_or_deadline",
       shipment(4, delivery_id: 3, two_by_consent),
@@ -306,7 +310,7 @@ test "the database only lets consent outlast a shipment that leaves some ready" 
   with_server(() => {
     ann = scene.set_up_plates(held, home_days: [1], deadline)
     _ = ann.consent(1, 6)
-    _ = ann.book("2027-03-02")
+    _ = ann.book(1)
     skip_days(1)
     (keep, lower): (sql.Statement, sql.Statement) =
       ("update item set delivered_count = 8", "update item set delivered_count = 8, consent = 1")
@@ -321,12 +325,12 @@ test "the database only lets consent outlast a shipment that leaves some ready" 
 
 test "the database lets part of a set ship from the day of the deadline" {
   with_server(() => {
-    (days, day) = each((181, "2027-08-29"), (182, "2027-08-30"))
+    day = each(181, 182)
     (ann, _) = set_up_bookings()
     _ = ann.be_home([day])
     expect ann.book(day).int_at("id") == 3
-    skip_days(days)
-    if day == "2027-08-30" {
+    skip_days(day)
+    if day == 182 {
       expect outcome(shipment(1, delivery_id: 3, one_at_deadline)) == "saved"
     } else {
       expect_refused(
@@ -366,7 +370,7 @@ test "the database won't ship a short set without a true record, or let that cha
 
     // The first delivery's record doesn't stand in for the next one's.
     _ = ann.consent(1, 2)
-    _ = ann.book("2027-03-01")
+    _ = ann.book(0)
     expect_refused("short_set_is_on_its_shipment", shipment(4, delivery_id: 3, one_at_deadline))
   })
 }
@@ -375,7 +379,7 @@ test "the database numbers each registry's shipments in the order that they're r
   with_server(() => {
     (ann, bo) = set_up_bookings()
     expect bo.ship(2).status() == 200 and ann.ship_part(1, [(1, 4)]).status() == 200
-    _ = ann.book("2027-03-01")
+    _ = ann.book(0)
     for number in [none, some(1), some(3)] {
       expect_refused("shipment_takes_the_next_number", [
         deliver(4, delivery_id: 3),
@@ -403,7 +407,7 @@ fn late_shipment(
     deliver(count, delivery_id),
     add_to_item(count),
     """
-      update delivery set status = 'shipped', closed_on = {scene.on_day(recorded_on)}::text::date,
+      update delivery set status = 'shipped', closed_on = {on_day(recorded_on)}::text::date,
         piece_count = {count}, short_sets = {short_sets}::text::jsonb,
         shipment_number = 1 + (select count(*) from delivery where status = 'shipped')
       where id = {delivery_id}
@@ -417,7 +421,7 @@ test "the database lets a missed delivery ship for a week, and change in no othe
     (ann, _) = set_up_bookings()
     skip_days(days)
     _ = ann.be_home([])
-    expect ann.latest() == "requested missed 2027-03-01"
+    expect ann.latest() == "requested missed, day 0"
     expect_refused("closed_delivery_is_final_unless_missed", [
       "update delivery set status = 'booked', closed_on = null where id = 1",
     ])
@@ -447,7 +451,7 @@ test "the database won't record a van late for a day that wasn't booked" {
 test "the database won't let a newer delivery's deadline cover a van that's recorded late" {
   with_server(() => {
     ann = scene.set_up_plates(9, home_days: [0, 2], deadline: 1)
-    _ = ann.book("2027-03-01")
+    _ = ann.book(0)
     skip_days(1)
     _ = scene.replan()
     skip_days(1)
@@ -721,10 +725,10 @@ test "a later day that an older build offered can't be accepted, and ends at the
   with_server(() => {
     (reason, status) = each(("crowded", "proposed"), ("requested", "booked"))
     (ann, _) = set_up_bookings()
-    _ = ann.be_home(["2027-09-07"])
+    _ = ann.be_home([190])
     late: sql.Statement = """
       insert into delivery (registry_id, reason, status, day, made_on)
-      values (1, {reason}, {status}, '2027-09-07', '2027-03-01')
+      values (1, {reason}, {status}, {on_day(190)}::text::date, {on_day(0)}::text::date)
       """
     expect outcome([late]) == "saved"
     expect status == "booked" or scene.is_conflict(ann.post("/deliveries/3/accept"), "too_late")
@@ -735,6 +739,6 @@ test "a later day that an older build offered can't be accepted, and ends at the
     skip_days(182)
     _ = scene.replan()
     expect ann.get("/deliveries/3").text_at("status") == "withdrawn"
-    expect ann.latest() == "deadline booked 2027-09-06"
+    expect ann.latest() == "deadline booked, day 189"
   })
 }

@@ -14,16 +14,16 @@ with Keys, KeyChecks = scene.fake_keys()
 fn set_up_ann() -> Pair {
   ann = new_couple("ann")
   _ = ann.hold(new_product("plate"), 6, set_size: 4)
-  _ = ann.be_home(["2027-03-01", "2027-03-04", "2027-03-05"])
+  _ = ann.be_home([0, 3, 4])
   ann
 }
 
 test "a couple's days at home are kept in order" {
   with_server(() => {
     ann = new_couple("ann")
-    _ = ann.be_home(["2027-03-05", "2027-03-02", "2027-03-05"])
-    expect ann.get("").json_at("home_days") == `["2027-03-02","2027-03-05"]`
-    expect ann.be_home(["0000-01-01"]).status() == 400
+    _ = ann.be_home([4, 1, 4])
+    expect ann.get("").json_at("home_days") == json.encode([on_day(1), on_day(4)])
+    expect ann.put("/home-days", `{"days":["0000-01-01"]}`).status() == 400
     expect ann.be_home([]).int_at("home_days.size") == 0
   })
 }
@@ -31,9 +31,9 @@ test "a couple's days at home are kept in order" {
 test "a couple can have 366 days at home, and no more" {
   with_server(() => {
     ann = set_up_plates(8, home_days: [])
-    saved = ann.be_home(List.filled_by(366, day => on_day(day)))
+    saved = ann.be_home(List.filled_by(366, day => day))
     expect saved.status() == 200 and saved.int_at("home_days.size") == 366
-    expect ann.be_home(List.filled_by(367, day => on_day(day))).status() == 400
+    expect ann.be_home(List.filled_by(367, day => day)).status() == 400
     expect ann.get("").json_at("home_days") == saved.json_at("home_days")
   })
 }
@@ -41,47 +41,47 @@ test "a couple can have 366 days at home, and no more" {
 test "a couple book a day when they're home, if a set is ready" {
   with_server(() => {
     ann = set_up_ann()
-    expect is_conflict(ann.book("2027-03-02"), "not_home")
-    expect ann.book("2027-02-28").status() == 400
-    expect ann.book("2027-03-04").text_at("status") == "booked"
-    expect staff().get("/deliveries?status=booked&day=2027-03-04").int_at("items.size") == 1
+    expect is_conflict(ann.book(1), "not_home")
+    expect ann.book(-1).status() == 400
+    expect ann.book(3).text_at("status") == "booked"
+    expect staff().get("/deliveries?status=booked&day={on_day(3)}").int_at("items.size") == 1
 
     expect ann.post("/deliveries/1/decline").text_at("status") == "declined"
     expect is_conflict(ann.post("/deliveries/1/decline"), "not_open")
     _ = ann.patch("/items/1", `{"set_size":8}`)
-    expect is_conflict(ann.book("2027-03-04"), "nothing_ready")
+    expect is_conflict(ann.book(3), "nothing_ready")
   })
 }
 
 test "a booking takes the place of the last, even if both are sent at once" {
   with_server(() => {
     ann = set_up_ann()
-    expect tasks.map(["2027-03-04", "2027-03-05"], day => ann.book(day).status()) == [201, 201]
+    expect tasks.map([3, 4], day => ann.book(day).status()) == [201, 201]
     expect staff().get("/deliveries?status=booked").int_at("items.size") == 1
     expect staff().get("/deliveries?status=withdrawn").int_at("items.size") == 1
 
-    for _ in 2..max_deliveries_a_day { expect ann.book("2027-03-04").status() == 201 }
-    expect ann.book("2027-03-04").status() == 429
+    for _ in 2..max_deliveries_a_day { expect ann.book(3).status() == 201 }
+    expect ann.book(3).status() == 429
   })
 }
 
 test "a booking is withdrawn when the couple won't be home after all" {
   with_server(() => {
     ann = set_up_ann()
-    _ = ann.book("2027-03-04")
-    _ = ann.be_home(["2027-03-04"])
-    expect ann.latest() == "requested booked 2027-03-04"
-    _ = ann.be_home(["2027-03-05"])
-    expect ann.latest() == "requested withdrawn 2027-03-04"
+    _ = ann.book(3)
+    _ = ann.be_home([3])
+    expect ann.latest() == "requested booked, day 3"
+    _ = ann.be_home([4])
+    expect ann.latest() == "requested withdrawn, day 3"
   })
 }
 
 test "a delivery takes the complete sets, on its day, once" {
   with_server(() => {
     ann = set_up_ann()
-    _ = ann.book("2027-03-04")
+    _ = ann.book(3)
     expect is_conflict(ann.ship(1), "wrong_day")
-    _ = ann.book("2027-03-01")
+    _ = ann.book(0)
     expect is_conflict(ann.ship(1), "not_booked")
 
     contents = ann.contents(2)
@@ -98,7 +98,7 @@ test "a breakage after the booking keeps that set back" {
   with_server(() => {
     ann = set_up_ann()
     _ = ann.hold(new_product("glass"), 2, set_size: 2)
-    _ = ann.book("2027-03-01")
+    _ = ann.book(0)
     packed = ann.contents(1)
     _ = ann.amend("breakages", [7])
     expect is_conflict(ann.ship_packed(1, packed), "contents_changed")
@@ -112,7 +112,7 @@ test "a breakage after the booking keeps that set back" {
 test "staff can't pack an incomplete set without consent" {
   with_server(() => {
     ann = set_up_ann()
-    _ = ann.book("2027-03-01")
+    _ = ann.book(0)
     expect is_conflict(ann.ship_packed(1, `[{"item_id":1,"quantity":6}]`), "contents_changed")
     expect ann.count("delivered") == 0
   })
@@ -122,7 +122,7 @@ test "consent is for one delivery, and the rest of the set follows together" {
   with_server(() => {
     ann = set_up_ann()
     _ = ann.consent(1, 2)
-    _ = ann.book("2027-03-01")
+    _ = ann.book(0)
     expect ann.ship(1).status() == 200 and ann.count("delivered") == 6
 
     _ = ann.buy(1, 2)
@@ -138,15 +138,15 @@ test "a delivery keeps a record of the consent that it used" {
     ann = scene.set_up_eight_plates()
     _ = arrive(1, 6)
     _ = ann.consent(1, 5)
-    _ = ann.be_home(["2027-03-01"])
-    _ = ann.book("2027-03-01")
+    _ = ann.be_home([0])
+    _ = ann.book(0)
     expect not ann.get("/deliveries/1").contains("short_sets")
     expect ann.ship(1).status() == 200
     six = `[{"item_id":1,"set_size":8,"pieces":6,"allowed_by":"consent","at_least":5}]`
     expect ann.short_sets(1) == six
 
     _ = arrive(1, 2)
-    expect ann.ship(ann.book("2027-03-01").int_at("id")).status() == 200
+    expect ann.ship(ann.book(0).int_at("id")).status() == 200
     expect ann.short_sets(2) == "[]"
 
     expect ann.patch("/items/1", `{"set_size":3}`).status() == 200
@@ -156,14 +156,14 @@ test "a delivery keeps a record of the consent that it used" {
 
 test "after the deadline, each short set is put down to consent or else to the deadline" {
   with_server(() => {
-    ann = new_couple("ann", wedding_on: "2027-02-01", deadline_on: "2027-03-02")
+    ann = new_couple("ann", wedding: -28, deadline: 1)
     for (name, held) in [("plate", 7), ("cup", 7), ("bowl", 8)] {
       _ = ann.hold(new_product(name), held, set_size: 4)
     }
 
     _ = ann.consent(2, 2)
-    _ = ann.be_home(["2027-03-03"])
-    _ = ann.book("2027-03-03")
+    _ = ann.be_home([2])
+    _ = ann.book(2)
     skip_days(2)
     expect ann.ship(1).status() == 200
     expect ann.get("/pieces?state=delivered").int_at("items.size") == 22
@@ -179,16 +179,16 @@ test "after the deadline, each short set is put down to consent or else to the d
 
 test "consent that a set falls short of isn't what allowed it" {
   with_server(() => {
-    ann = new_couple("ann", wedding_on: "2027-02-01", deadline_on: "2027-03-02")
+    ann = new_couple("ann", wedding: -28, deadline: 1)
     _ = ann.hold(new_product("plate"), 6, set_size: 4)
     _ = ann.consent(1, 3)
-    _ = ann.be_home(["2027-03-02"])
-    _ = ann.book("2027-03-02")
+    _ = ann.be_home([1])
+    _ = ann.book(1)
     skip_days(1)
     expect ann.ship(1).status() == 200
 
     // Nor does the record change when the deadline does.
-    expect staff().patch(ann.path, `{"deadline_on":"2027-09-01"}`).status() == 200
+    expect ann.redate(deadline: 184).status() == 200
     expect ann.short_sets(1) == `[{"item_id":1,"set_size":4,"pieces":2,"allowed_by":"deadline"}]`
   })
 }
@@ -196,7 +196,7 @@ test "consent that a set falls short of isn't what allowed it" {
 test "a shipment that races a breakage never takes the broken set" {
   with_server(() => {
     ann = set_up_ann()
-    _ = ann.book("2027-03-01")
+    _ = ann.book(0)
     packed = ann.contents(1)
     replies = tasks.map_index(2, i => if i == 0 {
       ann.ship_packed(1, packed)
@@ -213,10 +213,10 @@ test "whatever fails, a shipment is saved whole or not at all" {
   set_time_limit(5m)
   with_server(() => {
     ann = set_up_ann()
-    _ = ann.book("2027-03-01")
+    _ = ann.book(0)
     packed = ann.contents(1)
     reply = simulate(() => ann.ship_packed(1, packed))
-    is_shipped = ann.latest() == "requested shipped 2027-03-01"
+    is_shipped = ann.latest() == "requested shipped, day 0"
     expect is_shipped or reply.end is not :status(200)
     expect ann.count("delivered") == if is_shipped { 4 } else { 0 }
   })
@@ -225,7 +225,7 @@ test "whatever fails, a shipment is saved whole or not at all" {
 test "a couple can't reach another's delivery through their own registry" {
   with_server(() => {
     (ann, bo) = (set_up_ann(), new_couple("bo"))
-    _ = ann.book("2027-03-01")
+    _ = ann.book(0)
     expect bo.get("/deliveries/1").status() == 404
       and bo.get("/deliveries").int_at("items.size") == 0
     expect bo.post("/deliveries/1/decline").status() == 404
@@ -235,23 +235,21 @@ test "a couple can't reach another's delivery through their own registry" {
 
 // ## A van that takes part of what's ready
 
-const today = "2027-03-01"
-const tomorrow = "2027-03-02"
 const plates = 1
 const bowls = 2
 const cups = 3
 
 // Ann and Al have booked delivery 1 for today. Two sets of eight plates (pieces 1 to 16) are ready,
 // with a set of six bowls (17 to 22), and three of four cups (23 to 25) that they've agreed to.
-fn set_up_full_van(deadline_on: Str? = none) -> Pair {
-  ann = new_couple("Ann and Al", wedding_on: "2027-02-28", deadline_on)
+fn set_up_full_van(deadline: Int? = none) -> Pair {
+  ann = new_couple("Ann and Al", wedding: -1, deadline)
   for (name, held, set_size) in [("Plate", 16, 8), ("Bowl", 6, 6), ("Cup", 3, 4)] {
     _ = ann.hold(new_product(name), held, set_size)
   }
 
   expect ann.consent(cups, 3).status() == 200
-  _ = ann.be_home([today, tomorrow])
-  expect ann.book(today).int_at("id") == 1
+  _ = ann.be_home([0, 1])
+  expect ann.book(0).int_at("id") == 1
   ann
 }
 
@@ -287,13 +285,13 @@ test "a full van takes what staff list, and the rest follows in a later delivery
     expect ann.counts(cups) == Counts { held: 3, ready: 3, consent: 3 }
     expect ann.pieces_in("held").map(piece => piece.giver) == List.filled(11, Text("Aunt May"))
     expect staff().get("/room").int_at("used") == 11 and ann.credit() == 0
-    expect ann.latest() == "requested shipped {today}"
+    expect ann.latest() == "requested shipped, day 0"
     expect is_conflict(ann.ship_part(1, [(bowls, 6), (plates, 8)]), "not_booked")
 
     rest = `[{"item_id":1,"quantity":8},{"item_id":3,"quantity":3}]`
     _ = replan()
-    expect ann.latest() == "all_arrived proposed {tomorrow}" and ann.contents(2) == rest
-    expect ann.book(today).int_at("id") == 3
+    expect ann.latest() == "all_arrived proposed, day 1" and ann.contents(2) == rest
+    expect ann.book(0).int_at("id") == 3
     expect ann.ship_packed(3, rest).status() == 200 and ann.short_sets(3) == three_cups
   })
 }
@@ -315,7 +313,7 @@ test "only staff can ship a part, by asking to, on the delivery's day" {
     expect ann.post("/deliveries/1/ship", "\{\"partial\":true,{part}}").status() == 403
     expect ann.snapshot() == before
 
-    _ = ann.book(tomorrow)
+    _ = ann.book(1)
     rebooked = ann.snapshot()
     expect is_conflict(ann.ship_part(2, [(bowls, 6), (plates, 8)]), "wrong_day")
     expect ann.snapshot() == rebooked
@@ -354,9 +352,9 @@ test "a part is refused for its list, then its day, then what's ready, and last 
     ann = set_up_full_van()
     expect is_conflict(ann.ship_part(1, [(plates, 5), (bowls, 12)]), "contents_changed")
 
-    _ = ann.book(tomorrow)
+    _ = ann.book(1)
     expect ann.ship_part(1, []).status() == 400 and ann.ship_part(2, []).status() == 400
-    _ = ann.book(today)
+    _ = ann.book(0)
     _ = ann.amend("breakages", [1, 2, 3, 4, 5, 6, 7, 8, 9, 17, 23])
     expect is_conflict(ann.ship_part(2, [(plates, 24)]), "not_booked")
     expect is_conflict(ann.ship_part(3, [(plates, 24)]), "nothing_ready")
@@ -394,9 +392,9 @@ test "all that's ready ships the same way, with `partial` or without" {
 
 // A couple can't book on their deadline, so they book the day before.
 fn set_up_at_deadline() -> Pair {
-  ann = set_up_full_van(deadline_on: tomorrow)
-  _ = ann.be_home([tomorrow, "2027-03-03"])
-  expect ann.book(tomorrow).int_at("id") == 2
+  ann = set_up_full_van(deadline: 1)
+  _ = ann.be_home([1, 2])
+  expect ann.book(1).int_at("id") == 2
   skip_days(1)
   ann
 }
@@ -406,7 +404,7 @@ test "what a van leaves behind at the deadline is booked for the next day at hom
     ann = set_up_at_deadline()
     expect ann.ship_part(2, [(bowls, 6)]).status() == 200
     _ = replan()
-    expect ann.latest() == "deadline booked 2027-03-03"
+    expect ann.latest() == "deadline booked, day 2"
     expect ann.contents(3) == `[{"item_id":1,"quantity":16},{"item_id":3,"quantity":3}]`
   })
 }
@@ -414,14 +412,14 @@ test "what a van leaves behind at the deadline is booked for the next day at hom
 test "what a van leaves behind at the deadline goes the same day, if that's their only one at home" {
   with_server(() => {
     ann = set_up_plates(16, home_days: [1], deadline: 1)
-    expect ann.book(tomorrow).int_at("id") == 1
+    expect ann.book(1).int_at("id") == 1
     skip_days_unplanned(1)
     accepted = ann.post("/deliveries/1/accept")
     expect accepted.status() == 200 and accepted.text_at("status") == "booked"
 
     expect ann.ship_part(1, [(plates, 8)]).status() == 200
     _ = replan()
-    expect ann.latest() == "deadline booked {tomorrow}"
+    expect ann.latest() == "deadline booked, day 1"
     expect ann.ship(2).status() == 200 and ann.contents(2) == `[{"item_id":1,"quantity":8}]`
     expect ann.count("delivered") == 16
   })
@@ -450,7 +448,7 @@ test "a full van can split a set as far as the couple agreed, and the set at hom
     expect ann.counts(plates) == Counts { held: 10, ready: 10, consent: 5 }
 
     expect ann.client.delete("{ann.path}/items/{plates}/consent").status() == 204
-    _ = ann.book(today)
+    _ = ann.book(0)
     expect is_conflict(ann.ship_part(2, [(plates, 8)]), "incomplete_set")
     expect ann.ship_part(2, [(plates, 2)]).status() == 200 and ann.short_sets(2) == "[]"
   })
@@ -460,7 +458,7 @@ test "a van that takes just an item's whole sets keeps its consent for the rest"
   with_server(() => {
     ann = set_up_ann()
     _ = ann.consent(1, 2)
-    _ = ann.book(today)
+    _ = ann.book(0)
     expect ann.ship_part(1, [(1, 4)]).status() == 200 and ann.short_sets(1) == "[]"
     expect ann.counts(1) == Counts { held: 2, ready: 2, consent: 2 }
   })
@@ -470,11 +468,11 @@ test "a short set that didn't fit on the van is still ready, and follows by the 
   with_server(() => {
     ann = set_up_plates(14, home_days: [0, 1])
     _ = ann.consent(plates, 6)
-    _ = ann.book(today)
+    _ = ann.book(0)
     expect ann.ship_part(1, [(plates, 8)]).status() == 200 and ann.short_sets(1) == "[]"
     expect ann.counts(plates) == Counts { held: 6, ready: 6, consent: 6 }
 
-    expect replan() == 1 and ann.latest() == "all_arrived proposed {tomorrow}"
+    expect replan() == 1 and ann.latest() == "all_arrived proposed, day 1"
     _ = ann.post("/deliveries/2/accept")
     skip_days(1)
     expect ann.ship(2).status() == 200
@@ -492,7 +490,7 @@ test "consent lasts until a van takes all that's ready, even if more is held" {
   with_server(() => {
     ann = set_up_plates(held, home_days: [0])
     _ = ann.consent(plates, at_least)
-    _ = ann.book(today)
+    _ = ann.book(0)
     expect ann.ship_part(1, [(plates, taken)]).status() == 200
     expect ann.counts(plates) == left
   })
@@ -549,7 +547,7 @@ test "a part that races a change of set size is judged by the size that it meets
 // Ann and Al are home just today, and have booked delivery 1 for it.
 fn set_up_unrecorded_van(held: Int = 8, deadline: Int = 80) -> Pair {
   ann = set_up_plates(held, home_days: [0], deadline)
-  expect ann.book(today).int_at("id") == 1
+  expect ann.book(0).int_at("id") == 1
   ann
 }
 
@@ -565,10 +563,10 @@ test "a van that was marked as missed can be recorded late, once" {
 
     _ = replan()
     _ = ann.be_home([])
-    expect ann.latest() == "requested missed {today}"
+    expect ann.latest() == "requested missed, day 0"
     reply = ann.ship_late(1, [(plates, 8)])
     expect reply.status() == 200 and reply.body == ann.get("/deliveries").json_at("items.0")
-    expect ann.latest() == "requested shipped {today}" and ann.count("delivered") == 8
+    expect ann.latest() == "requested shipped, day 0" and ann.count("delivered") == 8
     expect staff().get("/room").int_at("used") == 0 and ann.credit() == 0
     expect is_conflict(ann.ship_late(1, [(plates, 8)]), "not_booked")
   })
@@ -580,12 +578,12 @@ test "a van can be recorded late for a week, whether or not it's been marked as 
     ann = set_up_unrecorded_van()
     skip_days_unplanned(days)
     if status == "missed" { _ = replan() }
-    expect ann.latest() == "requested {status} {today}"
+    expect ann.latest() == "requested {status}, day 0"
 
     before = ann.snapshot()
     reply = ann.ship_late(1, [(plates, 8)])
     if days <= 7 {
-      expect reply.status() == 200 and ann.latest() == "requested shipped {today}"
+      expect reply.status() == 200 and ann.latest() == "requested shipped, day 0"
     } else {
       expect is_conflict(reply, "wrong_day") and ann.snapshot() == before
     }
@@ -624,7 +622,7 @@ test "a van that wasn't booked can't be recorded late, whatever its day" {
     if status == "declined" { _ = ann.post("/deliveries/1/decline") }
     skip_days_unplanned(days)
     if status == "expired" { _ = replan() }
-    expect ann.latest() == "all_arrived {status} {tomorrow}"
+    expect ann.latest() == "all_arrived {status}, day 1"
 
     before = ann.snapshot()
     expect is_conflict(ann.ship_late(1, [(plates, 8)]), "not_booked") and ann.snapshot() == before
@@ -646,13 +644,13 @@ test "a deadline that came after the van's day doesn't cover its load" {
     ann = set_up_unrecorded_van(held: 11, deadline: 1)
     skip_days(1)
     _ = replan()
-    expect ann.latest() == "deadline booked {on_day(8)}"
+    expect ann.latest() == "deadline booked, day 8"
     expect is_conflict(ann.ship_late(1, [(plates, 11)]), "contents_changed")
     expect is_conflict(ann.ship_late(1, [(plates, 5)]), "incomplete_set")
     expect ann.ship_late(1, [(plates, 8)]).status() == 200 and ann.short_sets(1) == "[]"
 
     _ = replan()
-    expect ann.latest() == "deadline booked {on_day(8)}"
+    expect ann.latest() == "deadline booked, day 8"
     expect ann.contents(2) == `[{"item_id":1,"quantity":3}]`
   })
 }
@@ -691,7 +689,7 @@ test "a van at the deadline can be recorded late, with whole sets if that's sinc
       expect ann.ship_late(1, [(plates, 11)]).status() == 200
       expect ann.short_sets(1) == `[{"item_id":1,"set_size":8,"pieces":3,"allowed_by":"deadline"}]`
     } else {
-      expect staff().patch(ann.path, `{"deadline_on":"2027-09-01"}`).status() == 200
+      expect ann.redate(deadline: 184).status() == 200
       expect is_conflict(ann.ship_late(1, [(plates, 11)]), "contents_changed")
       expect ann.ship_late(1, [(plates, 8)]).status() == 200
     }
@@ -702,8 +700,8 @@ test "a late van's short set is on its own record, even if a newer delivery has 
   with_server(() => {
     ann = set_up_unrecorded_van(held: 14)
     skip_days(1)
-    _ = ann.be_home([tomorrow])
-    expect ann.ship(ann.book(tomorrow).int_at("id")).status() == 200
+    _ = ann.be_home([1])
+    expect ann.ship(ann.book(1).int_at("id")).status() == 200
     _ = ann.consent(plates, 6)
     expect ann.ship_late(1, [(plates, 6)]).status() == 200 and ann.short_sets(2) == "[]"
     expect ann.short_sets(1)
@@ -724,6 +722,6 @@ test "a van that two clerks record late at once, as the planner runs, is deliver
     expect replies[0].status() == 200
     expect replies[1..].count(reply => reply.status() == 200) == 1
     expect replies[1..].count(reply => is_conflict(reply, "not_booked")) == 1
-    expect ann.latest() == "requested shipped {today}" and ann.count("delivered") == 8
+    expect ann.latest() == "requested shipped, day 0" and ann.count("delivered") == 8
   })
 }

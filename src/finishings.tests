@@ -194,22 +194,22 @@ test "a set that's gone home can be finished, but not traded" {
   with_server(() => {
     ann = set_up_short_sets()
     _ = ann.consent(plates, 6)
-    _ = ann.be_home(["2027-03-01"])
-    expect ann.ship(ann.book("2027-03-01").int_at("id")).status() == 200
+    _ = ann.be_home([0])
+    expect ann.ship(ann.book(0).int_at("id")).status() == 200
     expect ann.get("/offer").json_at("items.0")
       == `{"item_id":1,"lacks":2,"cost_cents":3240,"advice":"finish"}`
     expect is_conflict(ann.finish([bowls], [plates], 0), "settled")
     expect swap_cups_for_plates(ann).status() == 201
 
     _ = arrive(plates, 2)
-    expect ann.ship(ann.book("2027-03-01").int_at("id")).status() == 200
+    expect ann.ship(ann.book(0).int_at("id")).status() == 200
     expect ann.count("delivered") == 8 and ann.short_sets(2) == "[]"
   })
 }
 
 test "a trade gives up a broken piece first, and leaves the whole sets" {
   with_server(() => {
-    ann = new_couple("ann", wedding_on: "2027-02-28")
+    ann = new_couple("ann", wedding: -1)
     (glasses, mugs) = (start_set(ann, 10, 4, 1000), start_set(ann, 6, 4, 500))
     expect arrive(1, 10).status() == 201 and arrive(2, 6).status() == 201
     _ = ann.amend("breakages", [2])
@@ -248,7 +248,7 @@ test "gifts are added in item order, and `trade` can be left out" {
 
 test "the shelving is in product order, leaves out a trade that freed nothing, and stays as it was" {
   with_server(() => {
-    ann = new_couple("ann", wedding_on: "2027-02-28")
+    ann = new_couple("ann", wedding: -1)
     for name in ["plate", "bowl", "cup"] { _ = new_product(name, price_cents: 0) }
     for product_id in [3, 2, 1] { _ = ann.buy(ann.want(product_id, 2, set_size: 2), 1) }
     _ = arrive(1, 1)
@@ -264,7 +264,7 @@ test "the shelving is in product order, leaves out a trade that freed nothing, a
 
 test "a couple can finish from the day after the wedding until the day before the deadline" {
   with_server(() => {
-    ann = set_up_short_sets(wedding_on: "2027-03-01", deadline_on: "2027-03-03")
+    ann = set_up_short_sets(wedding: 0, deadline: 2)
     (days, code) = each((0, "not_married"), (1, "ok"), (2, "past_deadline"))
     scenarios.move_clock(24h * days)
     expect advice(ann) == "finish keep trade"
@@ -276,7 +276,7 @@ test "a couple can finish from the day after the wedding until the day before th
 test "only the couple can finish, and each item has to be theirs and named once" {
   with_server(() => {
     // They aren't married, which would be the next refusal.
-    (ann, bo) = (set_up_short_sets(wedding_on: "2027-03-01"), new_couple("bo"))
+    (ann, bo) = (set_up_short_sets(wedding: 0), new_couple("bo"))
     bos = bo.want(plates, 8, set_size: 8)
     body = `{"finish":[1],"trade":[3],"net_cents":-360}`
     expect ann.post_as_staff("/finishings", body).status() == 403
@@ -296,7 +296,7 @@ test "only the couple can finish, and each item has to be theirs and named once"
 
 test "an item can't be finished past 1,000 pieces" {
   with_server(() => {
-    ann = new_couple("ann", wedding_on: "2027-02-28")
+    ann = new_couple("ann", wedding: -1)
     item_id = start_set(ann, 1000, 7, 100)
     _ = ann.pay(5000)
     expect advice(ann) == "finish"
@@ -308,7 +308,7 @@ test "an item can't be finished past 1,000 pieces" {
 
 test "a registry can't be finished past 20,000 pieces, counting what a trade takes off" {
   with_server(() => {
-    ann = new_couple("ann", wedding_on: "2027-02-28")
+    ann = new_couple("ann", wedding: -1)
     (lacks_one, lacks_two) = (start_set(ann, 1, 2, 0), start_set(ann, 1, 3, 0))
     odd = start_set(ann, 1, 2, 0)
     for number in 0..20 {
@@ -323,11 +323,11 @@ test "a registry can't be finished past 20,000 pieces, counting what a trade tak
 
 test "the first refusal that applies to any item is the one that's given" {
   with_server(() => {
-    ann = set_up_short_sets(deadline_on: "2027-03-02")
+    ann = set_up_short_sets(deadline: 1)
     (whole, large) = (start_set(ann, 2, 2, 100), start_set(ann, 1000, 7, 100))
     _ = ann.consent(plates, 6)
-    _ = ann.be_home(["2027-03-01"])
-    _ = ann.ship(ann.book("2027-03-01").int_at("id"))
+    _ = ann.be_home([0])
+    _ = ann.ship(ann.book(0).int_at("id"))
 
     expect is_conflict(ann.finish([large], [plates, whole], 0), "no_short_set")
     expect is_conflict(ann.finish([large], [plates], 0), "settled")

@@ -2,7 +2,6 @@
 // should have happened. The record calls none of the server's code, and has to stay that way.
 import json { Json }
 import keys { KeyChecks }
-import time
 import server/scenarios { Reply, move_clock, wait }
 import ./scene {
   Pair, arrive, miscount_spares, new_couple, new_product, replan, staff, stock_of, with_server,
@@ -11,15 +10,12 @@ import ./scene {
 with scenarios
 with Keys, KeyChecks = scene.fake_keys()
 
-// Days count from 2027-03-01. The deadlines aren't in the order of the ids, and two of them tie.
+// The deadlines aren't in the order of the ids, and two of them tie.
 table Who | wedding: Int | deadline: Int {
   ann     | -5           | 24
   bo      | 2            | 12
   cy      | 20           | 24
 }
-
-fn date(day: Int) -> Text { "{time.Date.from_day_number(20_878 + day)}" }
-expect date(0) == "2027-03-01"
 
 table Ware | cents: Int | space: Int {
   plate    | 700        | 2
@@ -547,7 +543,7 @@ fn verdict(reply: Reply) -> Text {
 fn latest_id(couple: Pair) -> Int { couple.get("/deliveries").int_at("items.0.id") }
 
 fn Books.be_home(edit self, who: Who, couple: Pair, days: List<Int>) {
-  expect couple.be_home(days.map(day => date(day))).status() == 200
+  expect couple.be_home(days).status() == 200
   @diaries[Int(who)].home_days = days
   @review(who)
 }
@@ -567,14 +563,14 @@ fn Books.book(edit self, who: Who, couple: Pair, day: Int) {
     "ok"
   }
 
-  expect verdict(couple.book(date(day))) == expected
+  expect verdict(couple.book(day)) == expected
   if expected != "ok" { return }
   @close_trip(who, "withdrawn")
   @add_trip(who, "requested", "booked", day)
 }
 
 fn Books.set_deadline(edit self, who: Who, couple: Pair, day: Int) {
-  reply = staff().patch(couple.path, json.object().put("deadline_on", date(day)).finish())
+  reply = couple.redate(deadline: day)
   is_too_soon = day < @diaries[Int(who)].deadline and (day < @today + 90 or day < who.wedding + 90)
   expect verdict(reply) == if is_too_soon { "deadline_earlier" } else { "ok" }
   if is_too_soon { return }
@@ -822,7 +818,7 @@ fn Books.compare(self, couples: [Pair]) {
     expect trips.reversed() == @diaries[Int(who)].trips.map(trip => Planned {
       reason: trip.reason,
       status: trip.status,
-      day: date(trip.day),
+      day: scene.on_day(trip.day),
     })
 
     for at, trip in json.decode<List<Numbered>>(deliveries).reversed() {
@@ -858,7 +854,7 @@ fn Books.compare(self, couples: [Pair]) {
 fn play(actions: [Action]) -> Books {
   wait(15s)  // The planner's first turn is over before anything happens.
   products = Ware.all.map(ware => new_product(ware.name, ware.cents, ware.space))
-  couples = Who.all.map(who => new_couple(who.name, date(who.wedding), date(who.deadline)))
+  couples = Who.all.map(who => new_couple(who.name, who.wedding, who.deadline))
   var books = Books {}
   for at, couple in couples {
     for product_id in products { _ = couple.want(product_id, 1000, set_size: 3) }

@@ -48,11 +48,11 @@ test "every paged list gives all of its rows, in order" {
   with_server(() => {
     ann = set_up_ann()
     _ = arrive(1, 5)
-    _ = ann.be_home(["2027-03-01"])
-    for _ in 1..=5 { expect ann.book("2027-03-01").status() == 201 }
+    _ = ann.be_home([0])
+    for _ in 1..=5 { expect ann.book(0).status() == 201 }
     for cents in 1..=5 { expect ann.pay(cents).status() == 201 }
     for number in 2..=5 { _ = new_product("Product {number}", price_cents: 0) }
-    bo = new_couple("bo", wedding_on: "2027-02-28")
+    bo = new_couple("bo", wedding: -1)
     for number in 4..=5 { _ = new_couple("Couple {number}") }
 
     // Bo finishes five sets of something that's free.
@@ -62,8 +62,12 @@ test "every paged list gives all of its rows, in order" {
     }
 
     // The admin's account is one of the five, so Ann has two of the five registries.
-    second = `{"couple_id":2,"names":"Ann","address":"Here","wedding_on":"2027-06-01"}`
-    expect staff().post("/registries", second).status() == 201
+    second = json.object()
+      .put("couple_id", 2)
+      .put("names", "Ann")
+      .put("address", "Here")
+      .put("wedding_on", scene.on_day(92))
+    expect staff().post("/registries", second.finish()).status() == 201
     expect pages(ann.client, "/registries?limit=1") == [[1], [5]]
 
     var lists = 0

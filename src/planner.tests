@@ -1,3 +1,4 @@
+import json
 import keys { KeyChecks }
 import tasks
 import server/scenarios { becomes_true, move_clock, wait }
@@ -9,9 +10,9 @@ import ./scene {
 with scenarios
 with Keys, KeyChecks = scene.fake_keys()
 
-// Ann is married, and has one set of four plates and half of another. Her deadline is 2027-05-21.
-fn set_up_ann(home_days: List<Text>) -> Pair {
-  ann = new_couple("ann", wedding_on: "2027-02-20")
+// Ann is married, and has one set of four plates and half of another. Her deadline is day 81.
+fn set_up_ann(home_days: [Int]) -> Pair {
+  ann = new_couple("ann", wedding: -9)
   _ = ann.hold(new_product("plate"), 6, set_size: 4)
   _ = ann.be_home(home_days)
   ann
@@ -19,11 +20,11 @@ fn set_up_ann(home_days: List<Text>) -> Pair {
 
 test "once everything has arrived, the next day at home is proposed, and ships if it's accepted" {
   with_server(() => {
-    ann = set_up_ann(["2027-03-01", "2027-03-03", "2027-03-04"])
+    ann = set_up_ann([0, 2, 3])
     _ = ann.buy(1, 1)
     expect replan() == 0
     _ = arrive(1, 1)
-    expect becomes_true(6m, () => ann.latest() == "all_arrived proposed 2027-03-03")
+    expect becomes_true(6m, () => ann.latest() == "all_arrived proposed, day 2")
 
     skip_days(2)
     expect is_conflict(ann.ship(1), "not_booked")
@@ -36,44 +37,44 @@ test "once everything has arrived, the next day at home is proposed, and ships i
 
 test "nothing is proposed before the wedding, or more than two weeks ahead" {
   with_server(() => {
-    ann = set_up_ann(["2027-03-16"])
-    bo = new_couple("bo", wedding_on: "2027-03-02")
+    ann = set_up_ann([15])
+    bo = new_couple("bo", wedding: 1)
     _ = bo.hold(1, 4, set_size: 4)
-    _ = bo.be_home(["2027-03-05"])
+    _ = bo.be_home([4])
     expect replan() == 0
 
     skip_days(1)
     _ = replan()
-    expect ann.latest() == "all_arrived proposed 2027-03-16" and bo.latest() == "none"
+    expect ann.latest() == "all_arrived proposed, day 15" and bo.latest() == "none"
   })
 }
 
 test "a couple who decline, or don't answer, are left alone for a week" {
   with_server(() => {
-    ann = set_up_ann(["2027-03-02", "2027-03-09", "2027-03-20"])
+    ann = set_up_ann([1, 8, 19])
     _ = replan()
     _ = ann.post("/deliveries/1/decline")
     expect is_conflict(ann.post("/deliveries/1/accept"), "not_open")
     skip_days(6)
-    expect replan() == 0 and ann.latest() == "all_arrived declined 2027-03-02"
+    expect replan() == 0 and ann.latest() == "all_arrived declined, day 1"
     skip_days(1)
     _ = replan()
-    expect ann.latest() == "all_arrived proposed 2027-03-09"
+    expect ann.latest() == "all_arrived proposed, day 8"
 
     skip_days(2)
     expect is_conflict(ann.post("/deliveries/2/accept"), "not_open")
-    expect replan() == 0 and ann.latest() == "all_arrived expired 2027-03-09"
+    expect replan() == 0 and ann.latest() == "all_arrived expired, day 8"
   })
 }
 
 test "a delivery that the store misses is proposed again at once" {
   with_server(() => {
-    ann = set_up_ann(["2027-03-01", "2027-03-03"])
-    _ = ann.book("2027-03-01")
+    ann = set_up_ann([0, 2])
+    _ = ann.book(0)
     skip_days(1)
     _ = replan()
     expect ann.get("/deliveries/1").text_at("status") == "missed"
-    expect ann.latest() == "all_arrived proposed 2027-03-03"
+    expect ann.latest() == "all_arrived proposed, day 2"
   })
 }
 
@@ -81,24 +82,24 @@ test "a delivery that the store misses is proposed again at once" {
 fn set_up_missed_van() -> Pair {
   ann = set_up_plates(8, home_days: List.filled_by(31, day => day))
   _ = ann.buy(1, 1)
-  _ = ann.book(on_day(0))
+  _ = ann.book(0)
   skip_days(1)
   _ = replan()
   expect ann.get("/deliveries/1").text_at("status") == "missed"
-  expect ann.latest() == "rearranged proposed {on_day(2)}"
+  expect ann.latest() == "rearranged proposed, day 2"
   ann
 }
 
 test "a missed delivery is offered again while more is on order, until the couple say no" {
   with_server(() => {
     ann = set_up_missed_van()
-    _ = ann.be_home(List.filled_by(31, day => on_day(day)).filter(day => day != on_day(2)))
-    expect ann.latest() == "rearranged withdrawn {on_day(2)}"
-    expect replan() == 1 and ann.latest() == "rearranged proposed {on_day(3)}"
+    _ = ann.be_home(List.filled_by(31, day => day).filter(day => day != 2))
+    expect ann.latest() == "rearranged withdrawn, day 2"
+    expect replan() == 1 and ann.latest() == "rearranged proposed, day 3"
 
     expect ann.post("/deliveries/3/decline").status() == 200
     skip_days(8)
-    expect replan() == 0 and ann.latest() == "rearranged declined {on_day(3)}"
+    expect replan() == 0 and ann.latest() == "rearranged declined, day 3"
   })
 }
 
@@ -106,8 +107,8 @@ test "a missed delivery isn't offered again once its van is recorded" {
   with_server(() => {
     ann = set_up_missed_van()
     expect ann.ship_late(1, [(1, 8)]).status() == 200
-    expect ann.latest() == "rearranged proposed {on_day(2)}"
-    expect replan() == 0 and ann.latest() == "rearranged withdrawn {on_day(2)}"
+    expect ann.latest() == "rearranged proposed, day 2"
+    expect replan() == 0 and ann.latest() == "rearranged withdrawn, day 2"
 
     _ = ann.buy(1, 8)
     _ = arrive(1, 8)
@@ -120,14 +121,14 @@ test "a missed delivery is offered again before the wedding, and counts toward a
     (ann, bo, plate) = (new_couple("ann"), new_couple("bo"), new_product("plate"))
     for (couple, held) in [(ann, 4), (bo, 8)] {
       _ = couple.hold(plate, held, set_size: 4)
-      _ = couple.be_home([on_day(0), on_day(2)])
+      _ = couple.be_home([0, 2])
     }
 
-    _ = ann.book(on_day(0))
+    _ = ann.book(0)
     skip_days_unplanned(1)
     _ = staff().put("/room", `{"capacity":10}`)
     _ = replan()
-    expect ann.latest() == "rearranged proposed {on_day(2)}" and bo.latest() == "none"
+    expect ann.latest() == "rearranged proposed, day 2" and bo.latest() == "none"
 
     _ = ann.post("/deliveries/2/accept")
     skip_days(1)
@@ -137,16 +138,16 @@ test "a missed delivery is offered again before the wedding, and counts toward a
 
 test "a proposal is withdrawn when its only set is broken" {
   with_server(() => {
-    ann = set_up_ann(["2027-03-03"])
+    ann = set_up_ann([2])
     _ = replan()
     _ = ann.amend("breakages", [1, 2, 3])
-    expect replan() == 0 and ann.latest() == "all_arrived withdrawn 2027-03-03"
+    expect replan() == 0 and ann.latest() == "all_arrived withdrawn, day 2"
   })
 }
 
 test "planners that run at once make one proposal" {
   with_server(() => {
-    ann = set_up_ann(["2027-03-03"])
+    ann = set_up_ann([2])
     _ = tasks.map_index(3, _ => replan())
     expect ann.get("/deliveries").int_at("items.size") == 1
   })
@@ -159,7 +160,7 @@ test "at the deadline everything held is booked, and ships after a week even if 
     expect replan() == 0 and ann.count("ready") == 4
     skip_days(1)
     _ = replan()
-    expect ann.latest() == "deadline booked 2027-05-28"
+    expect ann.latest() == "deadline booked, day 88"
     expect is_conflict(ann.post("/deliveries/1/decline"), "past_deadline")
 
     skip_days(7)
@@ -169,25 +170,25 @@ test "at the deadline everything held is booked, and ships after a week even if 
 
 test "a delivery at the deadline follows the couple's days at home, but only within its week" {
   with_server(() => {
-    ann = set_up_ann(["2027-05-24"])
+    ann = set_up_ann([84])
     _ = ann.buy(1, 1)
     skip_days(81)
     _ = replan()
-    expect ann.latest() == "deadline booked 2027-05-24"
+    expect ann.latest() == "deadline booked, day 84"
 
     skip_days(2)
-    _ = ann.be_home(["2027-05-29"])
-    expect ann.latest() == "deadline booked 2027-05-28"
-    expect is_conflict(ann.book("2027-05-29"), "past_deadline")
-    _ = ann.be_home(["2027-05-26"])
-    expect ann.latest() == "deadline booked 2027-05-26"
+    _ = ann.be_home([89])
+    expect ann.latest() == "deadline booked, day 88"
+    expect is_conflict(ann.book(89), "past_deadline")
+    _ = ann.be_home([86])
+    expect ann.latest() == "deadline booked, day 86"
   })
 }
 
 // Ann and Al's deadline is day 2, and has come. They didn't answer the proposal for it.
 fn set_up_unanswered(home_days: [Int]) -> Pair {
   ann = set_up_plates(8, home_days, deadline: 2)
-  expect replan() == 1 and ann.latest() == "all_arrived proposed {on_day(2)}"
+  expect replan() == 1 and ann.latest() == "all_arrived proposed, day 2"
   skip_days(2)
   _ = replan()
   expect ann.get("/deliveries/1").text_at("status") == "withdrawn"
@@ -197,14 +198,14 @@ fn set_up_unanswered(home_days: [Int]) -> Pair {
 test "a couple who are home on their deadline, and out all the next week, get the van that day" {
   with_server(() => {
     ann = set_up_unanswered(home_days: [2])
-    expect ann.latest() == "deadline booked {on_day(2)}"
+    expect ann.latest() == "deadline booked, day 2"
     if each(true, false) {
       expect ann.ship(2).status() == 200
     } else {
       skip_days(1)
       _ = replan()
       expect ann.get("/deliveries/2").text_at("status") == "missed"
-      expect ann.latest() == "deadline booked {on_day(10)}"
+      expect ann.latest() == "deadline booked, day 10"
     }
   })
 }
@@ -212,33 +213,33 @@ test "a couple who are home on their deadline, and out all the next week, get th
 test "a couple who are home on their deadline get a later day, if they're home that week" {
   (other, booked) = each((5, 5), (9, 9), (10, 2))
   with_server(() => {
-    expect set_up_unanswered(home_days: [2, other]).latest() == "deadline booked {on_day(booked)}"
+    expect set_up_unanswered(home_days: [2, other]).latest() == "deadline booked, day {booked}"
   })
 }
 
 test "a delivery at the deadline isn't moved to today, or brought forward from a day at home" {
   with_server(() => {
     ann = set_up_unanswered(home_days: [2, 5])
-    _ = ann.be_home([on_day(3), on_day(5)])
-    expect replan() == 0 and ann.latest() == "deadline booked {on_day(5)}"
-    _ = ann.be_home([on_day(2)])
-    expect replan() == 0 and ann.latest() == "deadline booked {on_day(9)}"
+    _ = ann.be_home([3, 5])
+    expect replan() == 0 and ann.latest() == "deadline booked, day 5"
+    _ = ann.be_home([2])
+    expect replan() == 0 and ann.latest() == "deadline booked, day 9"
   })
 }
 
 test "a booking stands at the deadline only if it's within the week" {
   with_server(() => {
-    ann = set_up_ann(["2027-05-28"])
-    bo = new_couple("bo", wedding_on: "2027-02-20")
+    ann = set_up_ann([88])
+    bo = new_couple("bo", wedding: -9)
     _ = bo.hold(1, 4, set_size: 4)
-    _ = bo.be_home(["2027-05-29"])
-    _ = ann.book("2027-05-28")
-    expect is_conflict(bo.book("2027-05-29"), "too_late")
+    _ = bo.be_home([89])
+    _ = ann.book(88)
+    expect is_conflict(bo.book(89), "too_late")
 
     skip_days(81)
     _ = replan()
-    expect ann.latest() == "requested booked 2027-05-28"
-    expect bo.latest() == "deadline booked 2027-05-28"
+    expect ann.latest() == "requested booked, day 88"
+    expect bo.latest() == "deadline booked, day 88"
   })
 }
 
@@ -247,49 +248,49 @@ test "staff can put the deadline later, but not earlier without notice" {
     ann = set_up_ann([])
     skip_days(81)
     _ = replan()
-    expect ann.patch("", `{"deadline_on":"2027-07-01"}`).status() == 403
-    expect staff().patch(ann.path, `{"deadline_on":"2027-07-01"}`).status() == 200
-    expect ann.latest() == "deadline withdrawn 2027-05-28" and ann.count("ready") == 4
-    expect is_conflict(staff().patch(ann.path, `{"deadline_on":"2027-06-30"}`), "deadline_earlier")
-    expect staff().patch(ann.path, `{"wedding_on":"2027-07-01"}`).status() == 400
+    expect ann.patch("", json.object().put("deadline_on", on_day(122)).finish()).status() == 403
+    expect ann.redate(deadline: 122).status() == 200
+    expect ann.latest() == "deadline withdrawn, day 88" and ann.count("ready") == 4
+    expect is_conflict(ann.redate(deadline: 121), "deadline_earlier")
+    expect ann.redate(wedding: 122).status() == 400
   })
 }
 
 test "a couple who drop a booking that stood at the deadline get one more week, and no more" {
   with_server(() => {
-    ann = set_up_ann(["2027-05-28"])
-    _ = ann.book("2027-05-28")
+    ann = set_up_ann([88])
+    _ = ann.book(88)
     skip_days(88)
     _ = ann.be_home([])
     _ = replan()
-    expect ann.latest() == "deadline booked 2027-06-04"
+    expect ann.latest() == "deadline booked, day 95"
 
-    _ = ann.be_home(["2027-06-04"])
+    _ = ann.be_home([95])
     skip_days(7)
-    _ = ann.be_home(["2027-06-05"])
-    expect replan() == 0 and ann.latest() == "deadline booked 2027-06-04"
+    _ = ann.be_home([96])
+    expect replan() == 0 and ann.latest() == "deadline booked, day 95"
   })
 }
 
 test "no day is proposed or booked that the deadline would overrule" {
   with_server(() => {
-    ann = set_up_ann(["2027-05-29"])
+    ann = set_up_ann([89])
     skip_days(78)
     expect replan() == 0 and ann.latest() == "none"
-    expect is_conflict(ann.book("2027-05-29"), "too_late")
+    expect is_conflict(ann.book(89), "too_late")
 
-    _ = ann.be_home(["2027-05-28"])
+    _ = ann.be_home([88])
     _ = replan()
-    expect ann.latest() == "all_arrived proposed 2027-05-28"
+    expect ann.latest() == "all_arrived proposed, day 88"
   })
 }
 
 test "a proposal can't be accepted from the deadline, even before the planner has withdrawn it" {
   with_server(() => {
-    ann = set_up_ann(["2027-05-28"])
+    ann = set_up_ann([88])
     skip_days(80)
     wait(15s)
-    expect ann.latest() == "all_arrived proposed 2027-05-28"
+    expect ann.latest() == "all_arrived proposed, day 88"
     move_clock(24h)
     expect ann.get("/deliveries/1").text_at("status") == "proposed"
     expect is_conflict(ann.post("/deliveries/1/accept"), "past_deadline")

@@ -10,7 +10,7 @@ fn resize(capacity: Int) {
 }
 
 // A couple who aren't married yet, with plates that each take 10 units, in sets of `set_size`.
-fn couple_holding(name: Str, plates: Int, set_size: Int, home_on: Text = "2027-03-03") -> Pair {
+fn couple_holding(name: Str, plates: Int, set_size: Int, home_on: Int = 2) -> Pair {
   couple = new_couple(name)
   _ = couple.hold(new_product("{name}'s plate", shelf_space: 10), plates, set_size)
   _ = couple.be_home([home_on])
@@ -25,7 +25,7 @@ test "the room is crowded past four fifths of its capacity" {
     expect replan() == 0
     resize(99)
     _ = replan()
-    expect ann.latest() == "crowded proposed 2027-03-03"
+    expect ann.latest() == "crowded proposed, day 2"
     expect ann.client.get("/room").status() == 403
   })
 }
@@ -35,15 +35,15 @@ test "a crowded room asks the couple whose sets take most space, and the next if
     ann = couple_holding("ann", 4, set_size: 4)
     bo = couple_holding("bo", 6, set_size: 6)
     incomplete = couple_holding("cy", 11, set_size: 12)
-    away = couple_holding("di", 9, set_size: 9, home_on: "2027-04-01")
+    away = couple_holding("di", 9, set_size: 9, home_on: 31)
     resize(330)  // 300 are used, and 264 may be.
     _ = replan()
-    expect bo.latest() == "crowded proposed 2027-03-03"
+    expect bo.latest() == "crowded proposed, day 2"
     expect replan() == 0 and ann.latest() == "none"
 
     _ = bo.post("/deliveries/1/decline")
     _ = replan()
-    expect ann.latest() == "crowded proposed 2027-03-03"
+    expect ann.latest() == "crowded proposed, day 2"
 
     resize(1)
     expect replan() == 0 and incomplete.latest() == "none" and away.latest() == "none"
@@ -53,15 +53,15 @@ test "a crowded room asks the couple whose sets take most space, and the next if
 test "a booking only counts as freeing space if it's soon" {
   with_server(() => {
     ann = couple_holding("ann", 4, set_size: 4)
-    bo = couple_holding("bo", 6, set_size: 6, home_on: "2027-03-15")
-    _ = bo.book("2027-03-15")
+    bo = couple_holding("bo", 6, set_size: 6, home_on: 14)
+    _ = bo.book(14)
     resize(100)
     expect replan() == 0
 
-    _ = bo.be_home(["2027-03-16"])
-    _ = bo.book("2027-03-16")
+    _ = bo.be_home([15])
+    _ = bo.book(15)
     _ = replan()
-    expect ann.latest() == "crowded proposed 2027-03-03"
+    expect ann.latest() == "crowded proposed, day 2"
   })
 }
 
@@ -77,6 +77,6 @@ test "a change to a product's shelf space counts for the pieces that are already
     expect changed.status() == 200
     expect changed.text_at("name") == "Plate" and changed.int_at("price_cents") == 1000
     expect staff().get("/room").body == `{"capacity":20,"used":24,"excess":8}`
-    expect replan() == 1 and ann.latest() == "crowded proposed {scene.on_day(1)}"
+    expect replan() == 1 and ann.latest() == "crowded proposed, day 1"
   })
 }

@@ -1,6 +1,6 @@
 // Helpers for tests that run the real server beside an empty database, on a simulated network. The
-// clock starts on 2027-03-01, at 09:00 UTC.
-import json
+// clock starts on 2027-03-01, at 09:00 UTC. That's day 0, and tests give every day by its number.
+import json { Json }
 import keys { FakeKeys }
 import sql
 import time
@@ -43,6 +43,16 @@ pub fn with_upgraded_server(steps_run: Size, rows: Sql, scene: fn()) {
   )
 }
 
+const day_zero = 20_878  // as days since 1970
+
+// Returns the date of a test's day, for a request or a statement that the test spells out.
+pub fn on_day(day: Int) -> Text { "{time.Date.from_day_number(day_zero + day)}" }
+expect on_day(0) == "2027-03-01"
+
+fn day_of(date: Str) -> Int {
+  (time.Date.parse(date) else panic("the service writes real dates")).day_number() - day_zero
+}
+
 pub fn with_token(name: Str, token: Str) -> TestClient {
   as_user(name).with_header("authorization", "Bearer {token}")
 }
@@ -79,14 +89,15 @@ pub fn is_conflict(reply: Reply, code: Str) -> Bool {
 // A couple and their registry. The paths that its methods take go on from the registry's own.
 pub data Pair { client: TestClient, path: Text }
 
-pub fn new_couple(name: Str, wedding_on: Str = "2027-06-01", deadline_on: Str? = none) -> Pair {
+// Unless it's given, their deadline is the service's usual one, 90 days after the wedding.
+pub fn new_couple(name: Str, wedding: Int = 92, deadline: Int? = none) -> Pair {
   account = new_account(name)
   body = json.object()
     .put("couple_id", account.id)
     .put("names", name)
     .put("address", "The house of {name}")
-    .put("wedding_on", wedding_on)
-    .put("deadline_on", deadline_on)
+    .put("wedding_on", on_day(wedding))
+    .put("deadline_on", deadline.map(day => on_day(day)))
   id = staff().post("/registries", body.finish()).int_at("id")
   Pair { client: account.client, path: "/registries/{id}" }
 }
@@ -94,6 +105,18 @@ pub fn new_couple(name: Str, wedding_on: Str = "2027-06-01", deadline_on: Str? =
 pub fn Pair.get(self, path: Str) -> Reply { @client.get("{@path}{path}") }
 pub fn Pair.post(self, path: Str, body: Str = "") -> Reply { @client.post("{@path}{path}", body) }
 pub fn Pair.patch(self, path: Str, body: Str) -> Reply { @client.patch("{@path}{path}", body) }
+
+data Dates is Json { wedding_on: Text?, deadline_on: Text? }
+
+// Staff change the days that are given, and leave out the other.
+pub fn Pair.redate(self, wedding: Int? = none, deadline: Int? = none) -> Reply {
+  dates = Dates {
+    wedding_on: wedding.map(day => on_day(day)),
+    deadline_on: deadline.map(day => on_day(day)),
+  }
+
+  staff().patch(@path, json.encode(dates))
+}
 
 // Returns the new item's id.
 pub fn Pair.want(self, product_id: Int, wanted: Int, set_size: Int) -> Int {
@@ -137,8 +160,8 @@ pub fn set_up_eight_plates() -> Pair {
 // A couple want one set each of plates, bowls and cups, which are products and items 1 to 3. They
 // have six of eight plates (pieces 1 to 6), three of six bowls (7 to 9) and three of eight cups (10
 // to 12). Piece 12 is on order, and the others are held.
-pub fn set_up_short_sets(wedding_on: Str = "2027-02-28", deadline_on: Str? = none) -> Pair {
-  ann = new_couple("Ann and Al", wedding_on, deadline_on)
+pub fn set_up_short_sets(wedding: Int = -1, deadline: Int? = none) -> Pair {
+  ann = new_couple("Ann and Al", wedding, deadline)
   for (name, price_cents, set_size, giver, bought, held) in [
     ("Plate", 1800, 8, "Aunt May", 6, 6),
     ("Bowl", 1255, 6, "Uncle Joe", 3, 3),
@@ -152,17 +175,13 @@ pub fn set_up_short_sets(wedding_on: Str = "2027-02-28", deadline_on: Str? = non
   ann
 }
 
-// Days count from the one on which a test starts.
-pub fn on_day(number: Int) -> Text { "{time.Date.from_day_number(20_878 + number)}" }
-expect on_day(0) == "2027-03-01"
-
 // Ann and Al married ten days ago. They hold that many plates, which are item 1, in sets of eight.
 // The planner's first turn is over, and its next is five minutes away.
 pub fn set_up_plates(held: Int, home_days: [Int], deadline: Int = 80) -> Pair {
   wait(15s)
-  ann = new_couple("Ann and Al", on_day(-10), on_day(deadline))
+  ann = new_couple("Ann and Al", wedding: -10, deadline)
   _ = ann.hold(new_product("Plate"), held, set_size: 8)
-  expect ann.be_home(home_days.map(number => on_day(number))).status() == 200
+  expect ann.be_home(home_days).status() == 200
   ann
 }
 
@@ -201,19 +220,20 @@ pub fn Pair.hold(self, product_id: Int, quantity: Int, set_size: Int) -> Int {
   item_id
 }
 
-pub fn Pair.be_home(self, days: List<Text>) -> Reply {
-  @put("/home-days", json.object().put("days", days).finish())
+pub fn Pair.be_home(self, days: [Int]) -> Reply {
+  @put("/home-days", json.object().put("days", days.map(day => on_day(day))).finish())
 }
 
-pub fn Pair.book(self, day: Str) -> Reply {
-  @post("/deliveries", json.object().put("day", day).finish())
+pub fn Pair.book(self, day: Int) -> Reply {
+  @post("/deliveries", json.object().put("day", on_day(day)).finish())
 }
 
-// Returns the reason, the status and the day of the latest delivery, or "none".
+// Describes the latest delivery, as in "requested booked, day 3", or returns "none".
 pub fn Pair.latest(self) -> Text {
   listed = @get("/deliveries")
   if listed.int_at("items.size") == 0 { return "none" }
-  "{listed.text_at("items.0.reason")} {listed.text_at("items.0.status")} {listed.text_at("items.0.day")}"
+  day = day_of(listed.text_at("items.0.day"))
+  "{listed.text_at("items.0.reason")} {listed.text_at("items.0.status")}, day {day}"
 }
 
 pub fn Pair.contents(self, delivery_id: Int) -> Text {

@@ -22,7 +22,7 @@ test "an arrival finishes a set before it starts another" {
 test "in a tie, the earlier deadline goes first, and then the earlier gift" {
   with_server(() => {
     (ann, plate) = (new_couple("ann"), new_product("plate"))
-    bo = new_couple("bo", wedding_on: "2027-04-01")
+    bo = new_couple("bo", wedding: 31)
     _ = ann.buy(ann.want(plate, 2, set_size: 2), 2)
     bos = bo.want(plate, 2, set_size: 2)
     for giver in ["May", "Ben"] { _ = bo.buy(bos, 1, giver) }
