@@ -2,7 +2,8 @@ import keys { KeyChecks }
 import tasks
 import server/scenarios
 import ./scene {
-  Pair, arrive, is_conflict, miscount_spares, new_couple, new_product, staff, stock_of, with_server,
+  arrive, is_conflict, miscount_spares, new_couple, new_product, set_up_plates, staff, stock_of,
+  with_server,
 }
 
 with scenarios
@@ -10,17 +11,9 @@ with Keys, KeyChecks = scene.fake_keys()
 
 const plate = 1
 
-// Ann has four plates from Aunt May. Pieces 1 and 2 are held, and 3 and 4 are on order.
-fn set_up_ann() -> Pair {
-  ann = new_couple("ann")
-  _ = ann.buy(ann.want(new_product("plate", price_cents: 1000), 4, set_size: 4), 4)
-  _ = arrive(plate, 2)
-  ann
-}
-
 test "a broken piece is ordered again, from the same giver" {
   with_server(() => {
-    ann = set_up_ann()
+    ann = set_up_plates(2, on_order: 2, wanted: 4, set_size: 4)
     expect ann.amend("breakages", [2]).status() == 201
     expect ann.count("held") == 1 and ann.count("on_order") == 3
 
@@ -35,7 +28,7 @@ test "a broken piece is ordered again, from the same giver" {
 
 test "a spare replaces a broken piece at once" {
   with_server(() => {
-    ann = set_up_ann()
+    ann = set_up_plates(2, on_order: 2, wanted: 4, set_size: 4)
     _ = arrive(plate, 3)
     expect ann.amend("breakages", [1]).int_at("shelving.0.assigned.0.quantity") == 1
     expect ann.count("held") == 4 and stock_of(plate).int_at("spare") == 0
@@ -44,7 +37,7 @@ test "a spare replaces a broken piece at once" {
 
 test "a breakage is refused whole unless each piece is held for that couple" {
   with_server(() => {
-    ann = set_up_ann()
+    ann = set_up_plates(2, on_order: 2, wanted: 4, set_size: 4)
     expect is_conflict(ann.amend("breakages", [1, 3]), "not_held")
     expect ann.amend("breakages", [1, 1]).status() == 400
     expect ann.amend("breakages", []).status() == 400
@@ -65,7 +58,7 @@ test "a spare can be broken too" {
 
 test "an exchange keeps the giver, and the couple pay or get the difference" {
   with_server(() => {
-    ann = set_up_ann()
+    ann = set_up_plates(2, on_order: 2, wanted: 4, set_size: 4)
     bowls = ann.want(new_product("bowl", price_cents: 1500), 2, set_size: 2)
     cups = ann.want(new_product("cup", price_cents: 200), 2, set_size: 2)
     expect ann.exchange([2, 3], bowls).status() == 201
@@ -98,7 +91,7 @@ test "an exchange's shelving has the freed products in order, and then the new o
 
 test "an exchange is refused whole unless the couple want that many of another item" {
   with_server(() => {
-    ann = set_up_ann()
+    ann = set_up_plates(2, on_order: 2, wanted: 4, set_size: 4)
     bowl = new_product("bowl")
     bowls = ann.want(bowl, 1, set_size: 1)
     expect is_conflict(ann.exchange([1, 2], bowls), "not_wanted")
@@ -110,7 +103,7 @@ test "an exchange is refused whole unless the couple want that many of another i
 
 test "a refunded piece goes to a couple who are waiting for one" {
   with_server(() => {
-    (ann, bo) = (set_up_ann(), new_couple("bo"))
+    (ann, bo) = (set_up_plates(2, on_order: 2, wanted: 4, set_size: 4), new_couple("bo"))
     _ = bo.buy(bo.want(plate, 1, set_size: 1), 1)
     expect ann.amend("refunds", [1, 3]).status() == 201
     expect bo.count("held") == 1 and ann.count("refunded") == 2 and ann.credit() == 2000
@@ -120,7 +113,7 @@ test "a refunded piece goes to a couple who are waiting for one" {
 
 test "a piece that two tills refund and exchange at once is only settled once" {
   with_server(() => {
-    ann = set_up_ann()
+    ann = set_up_plates(2, on_order: 2, wanted: 4, set_size: 4)
     bowls = ann.want(new_product("bowl", price_cents: 0), 2, set_size: 2)
     replies = tasks.map_index(2, i => if i == 0 {
       ann.amend("refunds", [1])
@@ -135,7 +128,7 @@ test "a piece that two tills refund and exchange at once is only settled once" {
 
 test "a rise in the price changes neither a replacement nor a refund" {
   with_server(() => {
-    ann = set_up_ann()
+    ann = set_up_plates(2, on_order: 2, wanted: 4, set_size: 4)
     expect staff().patch("/products/1", `{"price_cents":5000}`).int_at("price_cents") == 5000
     _ = ann.amend("breakages", [1])
     expect ann.credit() == 0
@@ -148,7 +141,7 @@ test "a rise in the price changes neither a replacement nor a refund" {
 
 test "an arrival of 60 that should have been 6 can be put right" {
   with_server(() => {
-    ann = scene.set_up_eight_plates()
+    ann = set_up_plates(0, on_order: 8, wanted: 8)
     _ = arrive(plate, 60)
     expect is_conflict(miscount_spares(plate, 53), "not_spare")
     spares = miscount_spares(plate, 52)
@@ -160,7 +153,7 @@ test "an arrival of 60 that should have been 6 can be put right" {
     pieces = ann.get("/pieces")
     for at in [6, 7] {
       expect pieces.text_at("items.{at}.state") == "on_order"
-      expect pieces.text_at("items.{at}.giver") == "Aunt Mya"
+      expect pieces.text_at("items.{at}.giver") == "Aunt May"
       expect pieces.int_at("items.{at}.times_broken") == 0
     }
 
@@ -172,7 +165,7 @@ test "an arrival of 60 that should have been 6 can be put right" {
 
 test "a piece that never came takes a spare at once, and only staff can say so" {
   with_server(() => {
-    ann = scene.set_up_eight_plates()
+    ann = set_up_plates(0, on_order: 8, wanted: 8)
     _ = arrive(plate, 10)
     expect ann.amend("miscounts", [8]).json_at("shelving")
       == `[{"product_id":1,"assigned":[{"registry_id":1,"item_id":1,"quantity":1}],"spare":1}]`
@@ -186,7 +179,7 @@ test "a piece that never came takes a spare at once, and only staff can say so" 
 
 test "a miscount is refused just as a breakage is" {
   with_server(() => {
-    (ann, bo) = (set_up_ann(), new_couple("bo"))
+    (ann, bo) = (set_up_plates(2, on_order: 2, wanted: 4, set_size: 4), new_couple("bo"))
     for (couple, ids) in [(ann, [1, 1]), (ann, [1, 99]), (bo, [1, 2])] {
       expect couple.amend("miscounts", ids).body == couple.amend("breakages", ids).body
     }
@@ -200,7 +193,7 @@ test "a miscount is refused just as a breakage is" {
 
 test "tills that put the same slip right at once only take it off once" {
   with_server(() => {
-    ann = scene.set_up_eight_plates()
+    ann = set_up_plates(0, on_order: 8, wanted: 8)
     _ = arrive(plate, 60)
     expect tasks.map_index(3, _ => miscount_spares(plate, 52).status()).sorted() == [201, 409, 409]
     expect tasks.map_index(3, _ => ann.amend("miscounts", [7, 8]).status()).sorted()

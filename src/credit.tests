@@ -8,8 +8,8 @@ with Keys, KeyChecks = scene.fake_keys()
 
 test "a payment settles a debt, and a negative one can leave another" {
   with_server(() => {
-    (ann, bo) = (scene.set_up_eight_plates(), new_couple("bo"))
-    _ = ann.exchange([1], ann.want(new_product("bowl", price_cents: 2000), 1, set_size: 1))
+    (ann, bo) = (scene.set_up_plates(0, on_order: 8), new_couple("bo"))
+    _ = ann.exchange([1], ann.want(new_product("bowl", price_cents: 1200), 1, set_size: 1))
     expect ann.credit() == -200
 
     paid = ann.pay(200)

@@ -61,7 +61,7 @@ test "the database won't lose a piece or its giver" {
 
 test "the database only lets a gift's giver change, and keeps each earlier name" {
   with_server(() => {
-    _ = scene.set_up_eight_plates()
+    _ = scene.set_up_plates(0, on_order: 8, giver: "Aunt Mya")
     expect outcome(["update gift set giver = 'May', former_givers = array['Aunt Mya']"]) == "saved"
     for names in [`{}`, `{May}`, `{May,"Aunt Mya"}`, `{"Aunt Mya"}`] {
       expect_refused("gift_keeps_its_former_givers", [
@@ -258,9 +258,7 @@ test "the database lets a delivery ship when the store's day isn't the one in UT
   (zone, hours, today) = each(("Pacific/Pago_Pago", 0, -1), ("Pacific/Kiritimati", 1, 1))
   with_server(settings: ["STORE_TIME_ZONE={zone}"], () => {
     scenarios.move_clock(1h * hours)
-    ann = new_couple("ann")
-    _ = ann.hold(new_product("plate"), 4, set_size: 4)
-    _ = ann.be_home([today])
+    ann = scene.set_up_plates(4, set_size: 4, home_days: [today])
     expect ann.ship(ann.book(today).int_at("id")).status() == 200
   })
 }
@@ -308,7 +306,7 @@ test "the database only lets consent outlast a shipment that leaves some ready" 
     (9, 1, true),
   )
   with_server(() => {
-    ann = scene.set_up_plates(held, home_days: [1], deadline)
+    ann = scene.set_up_plates(held, home_days: [1], deadline: deadline)
     _ = ann.consent(1, 6)
     _ = ann.book(1)
     skip_days(1)

@@ -10,14 +10,6 @@ import ./scene {
 with scenarios
 with Keys, KeyChecks = scene.fake_keys()
 
-// Ann has one set of four plates and half of another, and is home today and on two other days.
-fn set_up_ann() -> Pair {
-  ann = new_couple("ann")
-  _ = ann.hold(new_product("plate"), 6, set_size: 4)
-  _ = ann.be_home([0, 3, 4])
-  ann
-}
-
 test "a couple's days at home are kept in order" {
   with_server(() => {
     ann = new_couple("ann")
@@ -30,7 +22,7 @@ test "a couple's days at home are kept in order" {
 
 test "a couple can have 366 days at home, and no more" {
   with_server(() => {
-    ann = set_up_plates(8, home_days: [])
+    ann = set_up_plates(8)
     saved = ann.be_home(List.filled_by(366, day => day))
     expect saved.status() == 200 and saved.int_at("home_days.size") == 366
     expect ann.be_home(List.filled_by(367, day => day)).status() == 400
@@ -40,7 +32,7 @@ test "a couple can have 366 days at home, and no more" {
 
 test "a couple book a day when they're home, if a set is ready" {
   with_server(() => {
-    ann = set_up_ann()
+    ann = set_up_plates(6, set_size: 4, home_days: [0, 3, 4])
     expect is_conflict(ann.book(1), "not_home")
     expect ann.book(-1).status() == 400
     expect ann.book(3).text_at("status") == "booked"
@@ -55,7 +47,7 @@ test "a couple book a day when they're home, if a set is ready" {
 
 test "a booking takes the place of the last, even if both are sent at once" {
   with_server(() => {
-    ann = set_up_ann()
+    ann = set_up_plates(6, set_size: 4, home_days: [0, 3, 4])
     expect tasks.map([3, 4], day => ann.book(day).status()) == [201, 201]
     expect staff().get("/deliveries?status=booked").int_at("items.size") == 1
     expect staff().get("/deliveries?status=withdrawn").int_at("items.size") == 1
@@ -67,7 +59,7 @@ test "a booking takes the place of the last, even if both are sent at once" {
 
 test "a booking is withdrawn when the couple won't be home after all" {
   with_server(() => {
-    ann = set_up_ann()
+    ann = set_up_plates(6, set_size: 4, home_days: [0, 3, 4])
     _ = ann.book(3)
     _ = ann.be_home([3])
     expect ann.latest() == "requested booked, day 3"
@@ -78,7 +70,7 @@ test "a booking is withdrawn when the couple won't be home after all" {
 
 test "a delivery takes the complete sets, on its day, once" {
   with_server(() => {
-    ann = set_up_ann()
+    ann = set_up_plates(6, set_size: 4, home_days: [0, 3, 4])
     _ = ann.book(3)
     expect is_conflict(ann.ship(1), "wrong_day")
     _ = ann.book(0)
@@ -96,7 +88,7 @@ test "a delivery takes the complete sets, on its day, once" {
 
 test "a breakage after the booking keeps that set back" {
   with_server(() => {
-    ann = set_up_ann()
+    ann = set_up_plates(6, set_size: 4, home_days: [0, 3, 4])
     _ = ann.hold(new_product("glass"), 2, set_size: 2)
     _ = ann.book(0)
     packed = ann.contents(1)
@@ -111,7 +103,7 @@ test "a breakage after the booking keeps that set back" {
 
 test "staff can't pack an incomplete set without consent" {
   with_server(() => {
-    ann = set_up_ann()
+    ann = set_up_plates(6, set_size: 4, home_days: [0, 3, 4])
     _ = ann.book(0)
     expect is_conflict(ann.ship_packed(1, `[{"item_id":1,"quantity":6}]`), "contents_changed")
     expect ann.count("delivered") == 0
@@ -120,7 +112,7 @@ test "staff can't pack an incomplete set without consent" {
 
 test "consent is for one delivery, and the rest of the set follows together" {
   with_server(() => {
-    ann = set_up_ann()
+    ann = set_up_plates(6, set_size: 4, home_days: [0, 3, 4])
     _ = ann.consent(1, 2)
     _ = ann.book(0)
     expect ann.ship(1).status() == 200 and ann.count("delivered") == 6
@@ -135,10 +127,8 @@ test "consent is for one delivery, and the rest of the set follows together" {
 
 test "a delivery keeps a record of the consent that it used" {
   with_server(() => {
-    ann = scene.set_up_eight_plates()
-    _ = arrive(1, 6)
+    ann = set_up_plates(6, on_order: 2, wanted: 8, home_days: [0])
     _ = ann.consent(1, 5)
-    _ = ann.be_home([0])
     _ = ann.book(0)
     expect not ann.get("/deliveries/1").contains("short_sets")
     expect ann.ship(1).status() == 200
@@ -179,10 +169,8 @@ test "after the deadline, each short set is put down to consent or else to the d
 
 test "consent that a set falls short of isn't what allowed it" {
   with_server(() => {
-    ann = new_couple("ann", wedding: -28, deadline: 1)
-    _ = ann.hold(new_product("plate"), 6, set_size: 4)
+    ann = set_up_plates(6, set_size: 4, home_days: [1], deadline: 1)
     _ = ann.consent(1, 3)
-    _ = ann.be_home([1])
     _ = ann.book(1)
     skip_days(1)
     expect ann.ship(1).status() == 200
@@ -195,7 +183,7 @@ test "consent that a set falls short of isn't what allowed it" {
 
 test "a shipment that races a breakage never takes the broken set" {
   with_server(() => {
-    ann = set_up_ann()
+    ann = set_up_plates(6, set_size: 4, home_days: [0, 3, 4])
     _ = ann.book(0)
     packed = ann.contents(1)
     replies = tasks.map_index(2, i => if i == 0 {
@@ -212,7 +200,7 @@ test "a shipment that races a breakage never takes the broken set" {
 test "whatever fails, a shipment is saved whole or not at all" {
   set_time_limit(5m)
   with_server(() => {
-    ann = set_up_ann()
+    ann = set_up_plates(6, set_size: 4, home_days: [0, 3, 4])
     _ = ann.book(0)
     packed = ann.contents(1)
     reply = simulate(() => ann.ship_packed(1, packed))
@@ -224,7 +212,7 @@ test "whatever fails, a shipment is saved whole or not at all" {
 
 test "a couple can't reach another's delivery through their own registry" {
   with_server(() => {
-    (ann, bo) = (set_up_ann(), new_couple("bo"))
+    (ann, bo) = (set_up_plates(6, set_size: 4, home_days: [0, 3, 4]), new_couple("bo"))
     _ = ann.book(0)
     expect bo.get("/deliveries/1").status() == 404
       and bo.get("/deliveries").int_at("items.size") == 0
@@ -456,7 +444,7 @@ test "a full van can split a set as far as the couple agreed, and the set at hom
 
 test "a van that takes just an item's whole sets keeps its consent for the rest" {
   with_server(() => {
-    ann = set_up_ann()
+    ann = set_up_plates(6, set_size: 4, home_days: [0, 3, 4])
     _ = ann.consent(1, 2)
     _ = ann.book(0)
     expect ann.ship_part(1, [(1, 4)]).status() == 200 and ann.short_sets(1) == "[]"
@@ -546,7 +534,7 @@ test "a part that races a change of set size is judged by the size that it meets
 
 // Ann and Al are home just today, and have booked delivery 1 for it.
 fn set_up_unrecorded_van(held: Int = 8, deadline: Int = 80) -> Pair {
-  ann = set_up_plates(held, home_days: [0], deadline)
+  ann = set_up_plates(held, home_days: [0], deadline: deadline)
   expect ann.book(0).int_at("id") == 1
   ann
 }
@@ -680,7 +668,7 @@ test "a late van can only have taken the pieces that are still held" {
 
 test "a van at the deadline can be recorded late, with whole sets if that's since been put later" {
   with_server(() => {
-    ann = set_up_plates(11, home_days: [], deadline: 1)
+    ann = set_up_plates(11, deadline: 1)
     skip_days(1)
     _ = replan()
     skip_days(8)

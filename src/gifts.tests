@@ -2,7 +2,7 @@ import json
 import keys { KeyChecks }
 import tasks
 import server/scenarios
-import ./scene { is_conflict, new_couple, new_product, staff, with_server }
+import ./scene { is_conflict, new_couple, new_product, set_up_plates, staff, with_server }
 
 with scenarios
 with Keys, KeyChecks = scene.fake_keys()
@@ -27,7 +27,7 @@ test "the couple see who gave each piece" {
 
 test "a gift's message is empty unless it's given, and has at most 1,000 characters" {
   with_server(() => {
-    ann = scene.set_up_plates(8, home_days: [])
+    ann = set_up_plates(8)
     for (letters, status) in [(1000, 201), (1001, 400)] {
       body = json.object()
         .put("item_id", 1)
@@ -66,7 +66,7 @@ test "guests can't buy more than is wanted, even at two tills at once" {
 
 test "staff correct a giver on all of a gift's pieces, and the earlier names are kept" {
   with_server(() => {
-    ann = scene.set_up_eight_plates()
+    ann = set_up_plates(0, on_order: 8, giver: "Aunt Mya")
     expect ann.exchange([8], ann.want(new_product("cup"), 1, set_size: 1)).status() == 201
     for giver in ["Aunt May", "Aunt May", "May Lee"] {
       corrected = ann.correct_giver(1, giver)
@@ -86,7 +86,7 @@ test "staff correct a giver on all of a gift's pieces, and the earlier names are
 
 test "nothing else about a gift can change" {
   with_server(() => {
-    ann = scene.set_up_eight_plates()
+    ann = set_up_plates(0, on_order: 8, giver: "Aunt Mya")
     before = ann.get("/gifts").json_at("items.0")
     for body in [`{"giver":null}`, `{"giver":"Jo","quantity":1}`, `{"former_givers":["Jo"]}`] {
       expect staff().patch("{ann.path}/gifts/1", body).status() == 400
@@ -99,7 +99,7 @@ test "nothing else about a gift can change" {
 
 test "no name is lost when several tills correct a giver at once, however it's spelled" {
   with_server(() => {
-    ann = scene.set_up_eight_plates()
+    ann = set_up_plates(0, on_order: 8, giver: "Aunt Mya")
     givers: List<Text> = ["NULL", `"May", {Al} \ Jo`, " Zoë "]
     expect tasks.map(givers, giver => ann.correct_giver(1, giver).status()) == [200, 200, 200]
 

@@ -52,7 +52,7 @@ test "only the couple consent to a short set, until they withdraw that or change
 test "a registry can have 500 items, and no more" {
   set_time_limit(5m)
   with_server(() => {
-    ann = scene.set_up_plates(8, home_days: [])
+    ann = scene.set_up_plates(8)
     for number in 2..=501 {
       product_id = new_product("product {number}")
       reply = ann.post("/items", "\{\"product_id\":{product_id},\"wanted\":1,\"set_size\":1}")

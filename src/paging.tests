@@ -21,12 +21,11 @@ fn pages(client: TestClient, target: Str) -> List<List<Int>> {
   }
 }
 
-// Ann has five gifts of one piece each.
-fn set_up_ann() -> Pair {
-  ann = new_couple("ann")
-  plates = ann.want(new_product("plate"), 5, set_size: 1)
+// Each is of one plate, which is on order.
+fn set_up_five_gifts() -> Pair {
+  ann = scene.set_up_plates(0, wanted: 5, set_size: 1)
   for number in 1..=5 {
-    expect ann.buy(plates, 1, giver: "Guest {number}").status() == 201
+    expect ann.buy(1, 1, giver: "Guest {number}").status() == 201
   }
 
   ann
@@ -34,7 +33,7 @@ fn set_up_ann() -> Pair {
 
 test "a couple can page through all of their gifts and pieces" {
   with_server(() => {
-    ann = set_up_ann()
+    ann = set_up_five_gifts()
     expect pages(ann.client, "{ann.path}/gifts?limit=2") == [[1, 2], [3, 4], [5]]
     expect pages(ann.client, "{ann.path}/pieces?limit=2") == [[1, 2], [3, 4], [5]]
 
@@ -46,7 +45,7 @@ test "a couple can page through all of their gifts and pieces" {
 // This finds each paged list by itself, including any that are added later.
 test "every paged list gives all of its rows, in order" {
   with_server(() => {
-    ann = set_up_ann()
+    ann = set_up_five_gifts()
     _ = arrive(1, 5)
     _ = ann.be_home([0])
     for _ in 1..=5 { expect ann.book(0).status() == 201 }

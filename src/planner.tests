@@ -10,17 +10,9 @@ import ./scene {
 with scenarios
 with Keys, KeyChecks = scene.fake_keys()
 
-// Ann is married, and has one set of four plates and half of another. Her deadline is day 81.
-fn set_up_ann(home_days: [Int]) -> Pair {
-  ann = new_couple("ann", wedding: -9)
-  _ = ann.hold(new_product("plate"), 6, set_size: 4)
-  _ = ann.be_home(home_days)
-  ann
-}
-
 test "once everything has arrived, the next day at home is proposed, and ships if it's accepted" {
   with_server(() => {
-    ann = set_up_ann([0, 2, 3])
+    ann = set_up_plates(6, set_size: 4, home_days: [0, 2, 3])
     _ = ann.buy(1, 1)
     expect replan() == 0
     _ = arrive(1, 1)
@@ -37,7 +29,7 @@ test "once everything has arrived, the next day at home is proposed, and ships i
 
 test "nothing is proposed before the wedding, or more than two weeks ahead" {
   with_server(() => {
-    ann = set_up_ann([15])
+    ann = set_up_plates(6, set_size: 4, home_days: [15])
     bo = new_couple("bo", wedding: 1)
     _ = bo.hold(1, 4, set_size: 4)
     _ = bo.be_home([4])
@@ -51,7 +43,7 @@ test "nothing is proposed before the wedding, or more than two weeks ahead" {
 
 test "a couple who decline, or don't answer, are left alone for a week" {
   with_server(() => {
-    ann = set_up_ann([1, 8, 19])
+    ann = set_up_plates(6, set_size: 4, home_days: [1, 8, 19])
     _ = replan()
     _ = ann.post("/deliveries/1/decline")
     expect is_conflict(ann.post("/deliveries/1/accept"), "not_open")
@@ -69,7 +61,7 @@ test "a couple who decline, or don't answer, are left alone for a week" {
 
 test "a delivery that the store misses is proposed again at once" {
   with_server(() => {
-    ann = set_up_ann([0, 2])
+    ann = set_up_plates(6, set_size: 4, home_days: [0, 2])
     _ = ann.book(0)
     skip_days(1)
     _ = replan()
@@ -138,7 +130,7 @@ test "a missed delivery is offered again before the wedding, and counts toward a
 
 test "a proposal is withdrawn when its only set is broken" {
   with_server(() => {
-    ann = set_up_ann([2])
+    ann = set_up_plates(6, set_size: 4, home_days: [2])
     _ = replan()
     _ = ann.amend("breakages", [1, 2, 3])
     expect replan() == 0 and ann.latest() == "all_arrived withdrawn, day 2"
@@ -147,7 +139,7 @@ test "a proposal is withdrawn when its only set is broken" {
 
 test "planners that run at once make one proposal" {
   with_server(() => {
-    ann = set_up_ann([2])
+    ann = set_up_plates(6, set_size: 4, home_days: [2])
     _ = tasks.map_index(3, _ => replan())
     expect ann.get("/deliveries").int_at("items.size") == 1
   })
@@ -155,12 +147,12 @@ test "planners that run at once make one proposal" {
 
 test "at the deadline everything held is booked, and ships after a week even if nobody is home" {
   with_server(() => {
-    ann = set_up_ann([])
-    skip_days(80)
+    ann = set_up_plates(6, set_size: 4)
+    skip_days(79)
     expect replan() == 0 and ann.count("ready") == 4
     skip_days(1)
     _ = replan()
-    expect ann.latest() == "deadline booked, day 88"
+    expect ann.latest() == "deadline booked, day 87"
     expect is_conflict(ann.post("/deliveries/1/decline"), "past_deadline")
 
     skip_days(7)
@@ -170,24 +162,24 @@ test "at the deadline everything held is booked, and ships after a week even if 
 
 test "a delivery at the deadline follows the couple's days at home, but only within its week" {
   with_server(() => {
-    ann = set_up_ann([84])
+    ann = set_up_plates(6, set_size: 4, home_days: [83])
     _ = ann.buy(1, 1)
-    skip_days(81)
+    skip_days(80)
     _ = replan()
-    expect ann.latest() == "deadline booked, day 84"
+    expect ann.latest() == "deadline booked, day 83"
 
     skip_days(2)
-    _ = ann.be_home([89])
-    expect ann.latest() == "deadline booked, day 88"
-    expect is_conflict(ann.book(89), "past_deadline")
-    _ = ann.be_home([86])
-    expect ann.latest() == "deadline booked, day 86"
+    _ = ann.be_home([88])
+    expect ann.latest() == "deadline booked, day 87"
+    expect is_conflict(ann.book(88), "past_deadline")
+    _ = ann.be_home([85])
+    expect ann.latest() == "deadline booked, day 85"
   })
 }
 
 // Ann and Al's deadline is day 2, and has come. They didn't answer the proposal for it.
 fn set_up_unanswered(home_days: [Int]) -> Pair {
-  ann = set_up_plates(8, home_days, deadline: 2)
+  ann = set_up_plates(8, home_days: home_days, deadline: 2)
   expect replan() == 1 and ann.latest() == "all_arrived proposed, day 2"
   skip_days(2)
   _ = replan()
@@ -229,68 +221,68 @@ test "a delivery at the deadline isn't moved to today, or brought forward from a
 
 test "a booking stands at the deadline only if it's within the week" {
   with_server(() => {
-    ann = set_up_ann([88])
-    bo = new_couple("bo", wedding: -9)
+    ann = set_up_plates(6, set_size: 4, home_days: [87])
+    bo = new_couple("bo", wedding: -10)
     _ = bo.hold(1, 4, set_size: 4)
-    _ = bo.be_home([89])
-    _ = ann.book(88)
-    expect is_conflict(bo.book(89), "too_late")
+    _ = bo.be_home([88])
+    _ = ann.book(87)
+    expect is_conflict(bo.book(88), "too_late")
 
-    skip_days(81)
+    skip_days(80)
     _ = replan()
-    expect ann.latest() == "requested booked, day 88"
-    expect bo.latest() == "deadline booked, day 88"
+    expect ann.latest() == "requested booked, day 87"
+    expect bo.latest() == "deadline booked, day 87"
   })
 }
 
 test "staff can put the deadline later, but not earlier without notice" {
   with_server(() => {
-    ann = set_up_ann([])
-    skip_days(81)
+    ann = set_up_plates(6, set_size: 4)
+    skip_days(80)
     _ = replan()
-    expect ann.patch("", json.object().put("deadline_on", on_day(122)).finish()).status() == 403
-    expect ann.redate(deadline: 122).status() == 200
-    expect ann.latest() == "deadline withdrawn, day 88" and ann.count("ready") == 4
-    expect is_conflict(ann.redate(deadline: 121), "deadline_earlier")
-    expect ann.redate(wedding: 122).status() == 400
+    expect ann.patch("", json.object().put("deadline_on", on_day(121)).finish()).status() == 403
+    expect ann.redate(deadline: 121).status() == 200
+    expect ann.latest() == "deadline withdrawn, day 87" and ann.count("ready") == 4
+    expect is_conflict(ann.redate(deadline: 120), "deadline_earlier")
+    expect ann.redate(wedding: 121).status() == 400
   })
 }
 
 test "a couple who drop a booking that stood at the deadline get one more week, and no more" {
   with_server(() => {
-    ann = set_up_ann([88])
-    _ = ann.book(88)
-    skip_days(88)
+    ann = set_up_plates(6, set_size: 4, home_days: [87])
+    _ = ann.book(87)
+    skip_days(87)
     _ = ann.be_home([])
     _ = replan()
-    expect ann.latest() == "deadline booked, day 95"
+    expect ann.latest() == "deadline booked, day 94"
 
-    _ = ann.be_home([95])
+    _ = ann.be_home([94])
     skip_days(7)
-    _ = ann.be_home([96])
-    expect replan() == 0 and ann.latest() == "deadline booked, day 95"
+    _ = ann.be_home([95])
+    expect replan() == 0 and ann.latest() == "deadline booked, day 94"
   })
 }
 
 test "no day is proposed or booked that the deadline would overrule" {
   with_server(() => {
-    ann = set_up_ann([89])
-    skip_days(78)
+    ann = set_up_plates(6, set_size: 4, home_days: [88])
+    skip_days(77)
     expect replan() == 0 and ann.latest() == "none"
-    expect is_conflict(ann.book(89), "too_late")
+    expect is_conflict(ann.book(88), "too_late")
 
-    _ = ann.be_home([88])
+    _ = ann.be_home([87])
     _ = replan()
-    expect ann.latest() == "all_arrived proposed, day 88"
+    expect ann.latest() == "all_arrived proposed, day 87"
   })
 }
 
 test "a proposal can't be accepted from the deadline, even before the planner has withdrawn it" {
   with_server(() => {
-    ann = set_up_ann([88])
-    skip_days(80)
+    ann = set_up_plates(6, set_size: 4, home_days: [87])
+    skip_days(79)
     wait(15s)
-    expect ann.latest() == "all_arrived proposed, day 88"
+    expect ann.latest() == "all_arrived proposed, day 87"
     move_clock(24h)
     expect ann.get("/deliveries/1").text_at("status") == "proposed"
     expect is_conflict(ann.post("/deliveries/1/accept"), "past_deadline")

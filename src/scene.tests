@@ -148,12 +148,29 @@ pub fn miscount_spares(product_id: Int, quantity: Int) -> Reply {
   staff().post("/products/{product_id}/miscounts", json.object().put("quantity", quantity).finish())
 }
 
-// A couple want one set of eight plates, which are product 1 and item 1. "Aunt Mya" has bought them
-// all, as gift 1 and pieces 1 to 8.
-pub fn set_up_eight_plates() -> Pair {
-  ann = new_couple("ann")
-  plates = ann.want(new_product("plate", price_cents: 1800), 8, set_size: 8)
-  expect ann.buy(plates, 8, giver: "Aunt Mya").status() == 201
+// The usual scene. Ann and Al married ten days ago, so their usual deadline is day 80. Plates are
+// product 1, at 1,000 cents, and their item 1. Any that are held or on order are gift 1, and the
+// held ones have the lowest ids. The planner's first turn is over, and its next is five minutes
+// away.
+pub fn set_up_plates(
+  held: Int,
+  on_order: Int = 0,
+  wanted: Int = 100,
+  set_size: Int = 8,
+  giver: Str = "Aunt May",
+  home_days: [Int] = [],
+  deadline: Int? = none,
+) -> Pair {
+  wait(15s)
+  ann = new_couple("Ann and Al", wedding: -10, deadline)
+  plate = new_product("Plate")
+  plates = ann.want(plate, wanted, set_size)
+  if held + on_order > 0 {
+    expect ann.buy(plates, held + on_order, giver).status() == 201
+  }
+
+  if held > 0 { expect arrive(plate, held).status() == 201 }
+  expect ann.be_home(home_days).status() == 200
   ann
 }
 
@@ -172,16 +189,6 @@ pub fn set_up_short_sets(wedding: Int = -1, deadline: Int? = none) -> Pair {
     expect arrive(product_id, held).status() == 201
   }
 
-  ann
-}
-
-// Ann and Al married ten days ago. They hold that many plates, which are item 1, in sets of eight.
-// The planner's first turn is over, and its next is five minutes away.
-pub fn set_up_plates(held: Int, home_days: [Int], deadline: Int = 80) -> Pair {
-  wait(15s)
-  ann = new_couple("Ann and Al", wedding: -10, deadline)
-  _ = ann.hold(new_product("Plate"), held, set_size: 8)
-  expect ann.be_home(home_days).status() == 200
   ann
 }
 
