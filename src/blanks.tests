@@ -3,7 +3,7 @@ import json
 import keys { KeyChecks }
 import sql
 import server/scenarios
-import ./scene { Pair, arrive, new_couple, replan, staff, with_server, with_upgraded_server }
+import ./scene { Pair, new_couple, replan, staff, with_server, with_upgraded_server }
 
 with scenarios
 with Keys, KeyChecks = scene.fake_keys()
@@ -67,7 +67,7 @@ const blank_rows: Sql = """
   """
 
 test "blanks that are already stored stop no request, and can be put right" {
-  with_upgraded_server(scene.second_release_steps, blank_rows, () => {
+  with_upgraded_server(from: :second, blank_rows, () => {
     ann = Pair { client: scene.with_token("ann", "the token of ann"), path: "/registries/1" }
     expect ann.get("").text_at("address") == "  "
     expect staff().patch("/products/1", `{"price_cents":1200}`).text_at("name") == " "

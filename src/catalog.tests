@@ -1,5 +1,5 @@
 import keys { KeyChecks }
-import server/scenarios { anonymous }
+import server/scenarios
 import ./scene { new_account, is_conflict, staff, with_server }
 
 with scenarios

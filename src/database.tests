@@ -151,10 +151,15 @@ fn add_to_item(count: Int) -> sql.Statement {
   "update item set delivered_count = delivered_count + {count}, consent = null where id = 1"
 }
 
-fn ship(count: Int, delivery_id: Int = 1, short_sets: Str? = "[]") -> sql.Statement {
+fn ship(
+  count: Int,
+  delivery_id: Int = 1,
+  short_sets: Str? = "[]",
+  days_late: Int = 0,
+) -> sql.Statement {
   """
-    update delivery set status = 'shipped', closed_on = day, piece_count = {count},
-      short_sets = {short_sets}::text::jsonb,
+    update delivery set status = 'shipped', closed_on = day + {days_late}::int8::int,
+      piece_count = {count}, short_sets = {short_sets}::text::jsonb,
       shipment_number = 1 + (
         select count(*) from delivery
         where registry_id = 1 and status = 'shipped' and id <> {delivery_id})
@@ -162,8 +167,14 @@ fn ship(count: Int, delivery_id: Int = 1, short_sets: Str? = "[]") -> sql.Statem
     """
 }
 
-fn shipment(count: Int, delivery_id: Int = 1, short_sets: Str? = "[]") -> List<sql.Statement> {
-  [deliver(count, delivery_id), add_to_item(count), ship(count, delivery_id, short_sets)]
+// Records a van with that many of Ann's pieces, `days_late` days after the delivery's own.
+fn shipment(
+  count: Int,
+  delivery_id: Int = 1,
+  short_sets: Str? = "[]",
+  days_late: Int = 0,
+) -> List<sql.Statement> {
+  [deliver(count, delivery_id), add_to_item(count), ship(count, delivery_id, short_sets, days_late)]
 }
 
 const two_by_consent: Str =
@@ -394,25 +405,6 @@ test "the database numbers each registry's shipments in the order that they're r
   })
 }
 
-// Records a delivery's van on that day of the test, with that many of Ann's pieces.
-fn late_shipment(
-  count: Int,
-  recorded_on: Int,
-  delivery_id: Int = 1,
-  short_sets: Str = "[]",
-) -> List<sql.Statement> {
-  [
-    deliver(count, delivery_id),
-    add_to_item(count),
-    """
-      update delivery set status = 'shipped', closed_on = {on_day(recorded_on)}::text::date,
-        piece_count = {count}, short_sets = {short_sets}::text::jsonb,
-        shipment_number = 1 + (select count(*) from delivery where status = 'shipped')
-      where id = {delivery_id}
-      """,
-  ]
-}
-
 test "the database lets a missed delivery ship for a week, and change in no other way" {
   with_server(() => {
     days = each(7, 8)
@@ -423,11 +415,11 @@ test "the database lets a missed delivery ship for a week, and change in no othe
     expect_refused("closed_delivery_is_final_unless_missed", [
       "update delivery set status = 'booked', closed_on = null where id = 1",
     ])
-    expect_refused("shipment_is_recorded_within_a_week", late_shipment(4, recorded_on: 5))
+    expect_refused("shipment_is_recorded_within_a_week", shipment(4, days_late: 5))
     if days == 8 {
-      expect_refused("shipment_is_recorded_within_a_week", late_shipment(4, recorded_on: 8))
+      expect_refused("shipment_is_recorded_within_a_week", shipment(4, days_late: 8))
     } else {
-      expect outcome(late_shipment(4, recorded_on: 7)) == "saved"
+      expect outcome(shipment(4, days_late: 7)) == "saved"
     }
   })
 }
@@ -441,7 +433,7 @@ test "the database won't record a van late for a day that wasn't booked" {
     skip_days(1)
     expect_refused(
       "closed_delivery_is_final_unless_missed",
-      late_shipment(4, recorded_on: 1, delivery_id: 3),
+      shipment(4, delivery_id: 3, days_late: 1),
     )
   })
 }
@@ -456,7 +448,7 @@ test "the database won't let a newer delivery's deadline cover a van that's reco
     expect ann.ship_part(2, [(1, 8)]).status() == 200
     expect_refused(
       "short_set_needs_consent_or_deadline",
-      late_shipment(1, recorded_on: 2, short_sets: one_at_deadline.replace("4", "8")),
+      shipment(1, short_sets: one_at_deadline.replace("4", "8"), days_late: 2),
     )
   })
 }
@@ -673,7 +665,7 @@ const first_release_rows: Sql = """
   """
 
 test "the first release's rows are counted, and can go on being broken and shipped" {
-  with_upgraded_server(steps_run: 23, first_release_rows, () => {
+  with_upgraded_server(from: :first, first_release_rows, () => {
     ann = Pair { client: staff(), path: "/registries/1" }
     expect ann.amend("breakages", [3]).status() == 201
     expect ann.get("/pieces").int_at("items.2.times_broken") == 3
@@ -685,7 +677,7 @@ test "the first release's rows are counted, and can go on being broken and shipp
 }
 
 test "an older build's booking can be recorded late, beside its shipments that have no number" {
-  with_upgraded_server(steps_run: 23, first_release_rows, () => {
+  with_upgraded_server(from: :first, first_release_rows, () => {
     ann = Pair { client: staff(), path: "/registries/1" }
     expect outcome(["update item set consent = 1"]) == "saved"
     scene.skip_days_unplanned(1)
@@ -698,7 +690,7 @@ test "an older build's booking can be recorded late, beside its shipments that h
 
 test "the database keeps no token for the admin, even one that an older build issued" {
   issued: Sql = "update account set token_hash = sha256('a token that was issued') where id = 1"
-  with_upgraded_server(steps_run: 23, issued, () => {
+  with_upgraded_server(from: :first, issued, () => {
     expect scene.with_token("sam", "a token that was issued").get("/room").status() == 401
     expect_refused("admin_has_no_stored_token", ["update account set token_hash = sha256('again')"])
   })
@@ -706,7 +698,7 @@ test "the database keeps no token for the admin, even one that an older build is
 
 test "the database keeps who added an account, and makes up nobody for an older one" {
   eve: Sql = "insert into account (name, role, token_hash) values ('Eve', 'staff', sha256('old'))"
-  with_upgraded_server(steps_run: scene.second_release_steps, eve, () => {
+  with_upgraded_server(from: :second, eve, () => {
     expect staff().get("/accounts").json_at("items.1") == `{"id":2,"name":"Eve","role":"staff"}`
     expect staff().post("/accounts/2/token", "").status() == 201
     expect staff().get("/accounts").json_at("items.1")

@@ -1,8 +1,8 @@
 import json
 import keys { KeyChecks }
 import tasks
-import server/scenarios { Reply, hour, wait }
-import ./scene { Pair, is_conflict, on_day, new_account, new_couple, staff, with_server }
+import server/scenarios { Reply, wait }
+import ./scene { is_conflict, on_day, new_account, new_couple, staff, with_server }
 
 with scenarios
 with Keys, KeyChecks = scene.fake_keys()

@@ -4,7 +4,6 @@ import json { Json }
 import keys { FakeKeys }
 import sql
 import time
-import server/db { Schema }
 import server/scenarios { Reply, TestClient, anonymous, as_user, kill, move_clock, start, wait }
 import server/test_db
 
@@ -23,14 +22,17 @@ pub fn with_server(settings: [Str] = [], inserts: [Sql] = [], scene: fn()) {
   test_db.run(main.main, database.Migrations.steps, settings: settings, inserts: inserts, scene)
 }
 
-// How many migrations the build had that came before miscounts.
-pub const second_release_steps = 63
+// An older build, and how many of the migrations it had. The second came just before miscounts.
+pub table Release | steps: Size {
+  first           | 23
+  second          | 63
+}
 
 // The database starts as an older build left it, and the server runs the rest of the migrations.
-pub fn with_upgraded_server(steps_run: Size, rows: Sql, scene: fn()) {
+pub fn with_upgraded_server(from: Release, rows: Sql, scene: fn()) {
   test_db.run(
     main.main,
-    database.Migrations.steps[..steps_run],
+    database.Migrations.steps[..from.steps],
     autostart: false,
     inserts: [rows],
     () => {
@@ -255,18 +257,19 @@ pub fn Pair.ship_packed(self, delivery_id: Int, contents: Str) -> Reply {
   @post_as_staff("/deliveries/{delivery_id}/ship", "\{\"contents\":{contents}}")
 }
 
-// Ships with `partial: true`. Each parcel is an item's id and a quantity.
-pub fn Pair.ship_part(self, delivery_id: Int, parcels: [(Int, Int)]) -> Reply {
+// Ships with `flag` set to true. Each parcel is an item's id and a quantity.
+fn Pair.ship_flagged(self, flag: Str, delivery_id: Int, parcels: [(Int, Int)]) -> Reply {
   contents = parcels.map(((item_id, quantity)) => Parcel { item_id, quantity })
-  body = json.object().put("partial", true).put("contents", contents)
+  body = json.object().put(flag, true).put("contents", contents)
   @post_as_staff("/deliveries/{delivery_id}/ship", body.finish())
 }
 
-// Like `ship_part`, with `late: true` in place of `partial`.
+pub fn Pair.ship_part(self, delivery_id: Int, parcels: [(Int, Int)]) -> Reply {
+  @ship_flagged("partial", delivery_id, parcels)
+}
+
 pub fn Pair.ship_late(self, delivery_id: Int, parcels: [(Int, Int)]) -> Reply {
-  contents = parcels.map(((item_id, quantity)) => Parcel { item_id, quantity })
-  body = json.object().put("late", true).put("contents", contents)
-  @post_as_staff("/deliveries/{delivery_id}/ship", body.finish())
+  @ship_flagged("late", delivery_id, parcels)
 }
 
 // Packs what the delivery shows, and ships that.
