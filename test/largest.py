@@ -1,21 +1,12 @@
 #!/usr/bin/env python3
 # Takes the largest registry that the limits allow from its purchases to one delivery, which leaves
 # an incomplete set of every item. Then it takes in the largest arrival.
-from service import call, day, new_couple, new_product, server
-
-ITEMS, EACH = 500, 40
+from service import EACH, ITEMS, call, day, fill_largest_registry, new_couple, new_product, server
 
 with server():
     path, token = new_couple("Ann and Al")
     call("PUT", f"{path}/home-days", {"days": [day(n) for n in range(366)]}, token)
-    for number in range(ITEMS):
-        product = new_product(f"Product {number}")
-        wish = {"product_id": product, "wanted": EACH, "set_size": 5}
-        item = call("POST", f"{path}/items", wish, token)["id"]
-        call("PATCH", f"{path}/items/{item}", {"set_size": 10}, token)
-        call("PUT", f"{path}/items/{item}/consent", {"at_least": 8}, token)
-        call("POST", f"{path}/gifts", {"item_id": item, "quantity": EACH, "giver": "Aunt May"})
-        call("POST", f"/products/{product}/arrivals", {"quantity": 10_000})
+    fill_largest_registry(path, token, arriving=10_000)
 
     spread = list(range(1, ITEMS * EACH, EACH // 2))
     call("POST", f"{path}/breakages", {"piece_ids": spread})

@@ -2,22 +2,12 @@
 # Records the van of the largest registry that the limits allow, after its day. It left one piece of
 # every item behind. The day passes by starting the service again, 26 hours further east.
 import datetime, os
-from service import call, new_couple, new_product, server
-
-ITEMS, EACH = 500, 40
+from service import EACH, ITEMS, call, fill_largest_registry, new_couple, server
 
 os.environ["STORE_TIME_ZONE"] = "Etc/GMT+12"
 with server():
     path, token = new_couple("Ann and Al")
-    contents = []
-    for number in range(ITEMS):
-        product = new_product(f"Product {number}")
-        wish = {"product_id": product, "wanted": EACH, "set_size": 10}
-        item = call("POST", f"{path}/items", wish, token)["id"]
-        call("PUT", f"{path}/items/{item}/consent", {"at_least": 8}, token)
-        call("POST", f"{path}/gifts", {"item_id": item, "quantity": EACH, "giver": "Aunt May"})
-        call("POST", f"/products/{product}/arrivals", {"quantity": EACH})
-        contents.append({"item_id": item, "quantity": EACH - 1})
+    contents = [{"item_id": item, "quantity": EACH - 1} for item in fill_largest_registry(path, token)]
 
     van_day = str(datetime.datetime.now(datetime.timezone(datetime.timedelta(hours=-12))).date())
     call("PUT", f"{path}/home-days", {"days": [van_day]}, token)

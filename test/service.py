@@ -4,6 +4,9 @@ import contextlib, datetime, json, os, subprocess, sys, time, urllib.error, urll
 ADMIN = "a token for the scripts in test"
 PORT = int(os.environ["PORT"])
 
+# The largest registry that the limits allow has this many items, and wants this many of each.
+ITEMS, EACH = 500, 40
+
 
 def day(days_ahead):
     today = datetime.datetime.now(datetime.timezone.utc).date()
@@ -56,3 +59,21 @@ def new_couple(name):
     registry = {"couple_id": account, "names": name, "address": "1 Elm Row", "wedding_on": day(-1)}
     path = f"/registries/{call('POST', '/registries', registry)['id']}"
     return path, call("POST", f"/accounts/{account}/token")["token"]
+
+
+def fill_largest_registry(path, token, arriving=EACH):
+    """Lists ITEMS new products, and has EACH of each bought and held. Returns the items' ids.
+
+    The couple resize every item to sets of 10, and agree to at least 8. That's the most writes that
+    they need at one sitting. Any more than EACH of a product that arrive are left spare."""
+    items = []
+    for number in range(ITEMS):
+        product = new_product(f"Product {number}")
+        wish = {"product_id": product, "wanted": EACH, "set_size": 5}
+        item = call("POST", f"{path}/items", wish, token)["id"]
+        call("PATCH", f"{path}/items/{item}", {"set_size": 10}, token)
+        call("PUT", f"{path}/items/{item}/consent", {"at_least": 8}, token)
+        call("POST", f"{path}/gifts", {"item_id": item, "quantity": EACH, "giver": "Aunt May"})
+        call("POST", f"/products/{product}/arrivals", {"quantity": arriving})
+        items.append(item)
+    return items
