@@ -39,8 +39,8 @@ type PieceAction =
   | correct_giver(Who, u8, Few)  // of the gift that a piece is from
   | choose_size(Who, Ware, Few)
   | consent(Who, Ware, Few)
-  | ship(Who)
-  | ship_part(Who, Load)
+  | book_and_ship(Who)  // for today
+  | book_and_ship_part(Who, Load)
   | reprice(Ware, Few)
   | pay(Who, Few, is_out: Bool)
   | want_more(Who, Ware, Few)
@@ -293,13 +293,13 @@ fn Books.act_on_pieces(edit self, couples: [Pair], action: PieceAction) {
       expect couples[Int(who)].consent(at + 1, fewest).status() == if is_short { 200 } else { 400 }
       if is_short { @choices[at].consent = fewest }
     }
-    :ship(who) => {
+    :book_and_ship(who) => {
       @book(who, couples[Int(who)], @today)
-      @ship(who, couples[Int(who)])
+      @ship_all(who, couples[Int(who)])
     }
-    :ship_part(who, load) => {
+    :book_and_ship_part(who, load) => {
       @book(who, couples[Int(who)], @today)
-      @ship(who, couples[Int(who)], load)
+      @ship_part(who, couples[Int(who)], load)
     }
     :reprice(ware, number) => {
       @prices[Int(ware)] = 219 * number
@@ -615,8 +615,6 @@ fn Books.short_set_at_home(self, who: Who, ware: Ware) -> ShortSet? {
   }
 }
 
-data Packed is Json { item_id: Int, quantity: Int }
-
 // Returns the code that a van with those counts of each ware is refused with, or "ok".
 fn Books.judge_van(self, who: Who, trip: Trip, counts: [Int], is_late: Bool) -> Text {
   days_ago = @today - trip.day
@@ -632,58 +630,90 @@ fn Books.judge_van(self, who: Who, trip: Trip, counts: [Int], is_late: Bool) -> 
   if splits_a_set and not @is_due(who, days_ago) { "incomplete_set" } else { "ok" }
 }
 
-// Staff pack the load, or else what the record says is ready, and try to send the latest delivery.
-// With `late`, they try to record the one that many before it.
-fn Books.ship(edit self, who: Who, couple: Pair, load: Load? = none, late: Int? = none) {
-  trips = copy @diaries[Int(who)].trips
-  if trips.is_empty() { return }
-  back = (late else 0) % trips.size
-  at = trips.size - 1 - back
-  counts = Ware.all.map(ware => if load is some(taken) {
-    Int(taken[Int(ware)])
-  } else {
-    @may_ship(who, ware)
-  })
-
-  wares = Ware.all.filter(ware => counts[Int(ware)] > 0)
-  id = couple.get("/deliveries").int_at("items.{back}.id")
-  parcels = wares.map(ware => (item_at(who, ware) + 1, counts[Int(ware)]))
-  packed = json.encode(parcels.map(((item_id, quantity)) => Packed { item_id, quantity }))
-  reply = if late is not none {
-    couple.ship_late(id, parcels.reversed())
-  } else if load is not none {
-    couple.ship_part(id, parcels.reversed())
-  } else {
-    couple.ship_packed(id, packed)
-  }
-
-  if load is not none and wares.is_empty() {
-    expect reply.status() == 400
-    return
-  }
-
-  expected = @judge_van(who, trips[at], counts, is_late: late is not none)
-  expect verdict(reply) == expected
-  if expected != "ok" { return }
-
-  expect couple.contents(id) == packed
+// Ships the delivery at that position in the couple's diary, with those counts of each ware.
+fn Books.deliver(edit self, who: Who, at: Int, counts: [Int]) {
+  trip = copy @diaries[Int(who)].trips[at]
   var short_sets = List<ShortSet>()
-  for ware in wares {
-    left_behind = @may_ship(who, ware, days_ago: @today - trips[at].day) - counts[Int(ware)]
-    still_ready = @may_ship(who, ware) - counts[Int(ware)]
-    expect couple.get("/items").int_at("items.{Int(ware)}.ready") == still_ready
-
+  for ware in Ware.all.filter(ware => counts[Int(ware)] > 0) {
+    left_behind = @may_ship(who, ware, days_ago: @today - trip.day) - counts[Int(ware)]
     for _ in 0..counts[Int(ware)] { @move_oldest(who, ware, "held", to: "delivered") }
     if @short_set_at_home(who, ware) is some(short_set) { short_sets.push(short_set) }
     if left_behind == 0 { @choices[item_at(who, ware)].consent = none }
   }
 
-  @diaries[Int(who)].trips[at] = Trip {
-    ..trips[at],
-    status: "shipped",
-    closed_on: @today,
-    short_sets,
+  @diaries[Int(who)].trips[at] = Trip { ..trip, status: "shipped", closed_on: @today, short_sets }
+}
+
+data Packed is Json { item_id: Int, quantity: Int }
+
+// A van that staff try to record, with how many it has of each ware. `at` is its delivery's
+// position in the couple's diary.
+data Van { who: Who, at: Int, delivery_id: Int, counts: List<Int> }
+
+fn Van.wares(self) -> List<Ware> { Ware.all.filter(ware => @counts[Int(ware)] > 0) }
+
+fn Van.packed(self) -> List<Packed> {
+  @wares().map(ware => Packed { item_id: item_at(@who, ware) + 1, quantity: @counts[Int(ware)] })
+}
+
+// Staff needn't list the items in order, so they list the last first.
+fn Van.parcels(self) -> List<(Int, Int)> {
+  @packed().reversed().map(each => (each.item_id, each.quantity))
+}
+
+// Returns a van for the delivery that's that many before the latest, counting round again after the
+// oldest. Returns none if the couple have never had one.
+fn Books.pack(self, who: Who, couple: Pair, counts: List<Int>, deliveries_back: Int) -> Van? {
+  trips = @diaries[Int(who)].trips.size
+  if trips == 0 { return none }
+  back = deliveries_back % trips
+  delivery_id = couple.get("/deliveries").int_at("items.{back}.id")
+  Van { who, at: trips - 1 - back, delivery_id, counts }
+}
+
+// Staff try to send the latest delivery, with what the record says is ready.
+fn Books.ship_all(edit self, who: Who, couple: Pair) {
+  ready = Ware.all.map(ware => @may_ship(who, ware))
+  van = @pack(who, couple, ready, deliveries_back: 0) else return
+  reply = couple.ship_packed(van.delivery_id, json.encode(van.packed()))
+  @follow_van(couple, van, reply, is_late: false)
+}
+
+// Staff try to send the latest delivery, with just that load.
+fn Books.ship_part(edit self, who: Who, couple: Pair, load: Load) {
+  van = @pack(who, couple, load.map(count => Int(count)), deliveries_back: 0) else return
+  reply = couple.ship_part(van.delivery_id, van.parcels())
+  if van.wares().is_empty() {
+    expect reply.status() == 400
+  } else {
+    @follow_van(couple, van, reply, is_late: false)
   }
+}
+
+// Staff try to record that a van took that load on its own day, which should have passed.
+fn Books.ship_late(edit self, who: Who, couple: Pair, load: Load, deliveries_back: Int) {
+  van = @pack(who, couple, load.map(count => Int(count)), deliveries_back) else return
+  reply = couple.ship_late(van.delivery_id, van.parcels())
+  if van.wares().is_empty() {
+    expect reply.status() == 400
+  } else {
+    @follow_van(couple, van, reply, is_late: true)
+  }
+}
+
+// Expects the reply that the record gives that van, and has the record deliver it if it may go.
+fn Books.follow_van(edit self, couple: Pair, van: Van, reply: Reply, is_late: Bool) {
+  expected = @judge_van(van.who, @diaries[Int(van.who)].trips[van.at], van.counts, is_late)
+  expect verdict(reply) == expected
+  if expected != "ok" { return }
+
+  expect couple.contents(van.delivery_id) == json.encode(van.packed())
+  for ware in van.wares() {
+    still_ready = @may_ship(van.who, ware) - van.counts[Int(ware)]
+    expect couple.get("/items").int_at("items.{Int(ware)}.ready") == still_ready
+  }
+
+  @deliver(van.who, van.at, van.counts)
 }
 
 // The server's own planner runs as soon as the date has changed. It takes a turn every five
@@ -699,7 +729,7 @@ fn Books.skip_to(edit self, day: Int) {
 type Ahead = Int where 0 <= it <= 16
 type FarAhead = Int where 88 <= it <= 112
 type Capacity = Int where 1 <= it <= 40
-type Back = Int where 0 <= it <= 3
+type DeliveriesBack = Int where 0 <= it <= 3
 
 type Action =
   | pieces(PieceAction)
@@ -709,8 +739,8 @@ type Action =
   | book_far_ahead(Who, FarAhead)  // and makes that their only day at home
   | accept(Who)
   | decline(Who)
-  | ship(Who)
-  | ship_late(Who, Back, Load)
+  | ship_latest(Who)
+  | ship_late(Who, DeliveriesBack, Load)
   | see_through(Who)  // accepts the open delivery, and ships it on its day
   | skip(Few)
   | skip_past_delivery(Who)
@@ -738,12 +768,13 @@ fn Books.act(edit self, couples: [Pair], action: Action) {
     }
     :accept(who) => @answer(who, couples[Int(who)], is_yes: true)
     :decline(who) => @answer(who, couples[Int(who)], is_yes: false)
-    :ship(who) => @ship(who, couples[Int(who)])
-    :ship_late(who, back, load) => @ship(who, couples[Int(who)], load, late: back)
+    :ship_latest(who) => @ship_all(who, couples[Int(who)])
+    :ship_late(who, deliveries_back, load) =>
+      @ship_late(who, couples[Int(who)], load, deliveries_back)
     :see_through(who) => {
       @answer(who, couples[Int(who)], is_yes: true)
       if @open_trip(who) is some(trip) { @skip_to(trip.day) }
-      @ship(who, couples[Int(who)])
+      @ship_all(who, couples[Int(who)])
     }
     :skip(days) => @skip_to(@today + days)
     :skip_past_delivery(who) => if @open_trip(who) is some(trip) { @skip_to(trip.day + 1) }
@@ -880,7 +911,12 @@ test "the server agrees with a plain record of the pieces" (actions: PieceAction
     :arrive(:plate, 4),
     :arrive(:glass, 1),
   ]
-  closing: List<PieceAction> = [:arrive(:plate, 3), :ship(:ann), :ship(:bo), :ship(:cy)]
+  closing: List<PieceAction> = [
+    :arrive(:plate, 3),
+    :book_and_ship(:ann),
+    :book_and_ship(:bo),
+    :book_and_ship(:cy),
+  ]
   with_server(() => {
     _ = play((opening + actions + closing).map(each => Action.pieces(each)))
   })
@@ -937,14 +973,14 @@ test "the server agrees with a plain record as full vans take part of what's rea
   last: Load,
 ) {
   set_time_limit(5m)
-  actions =
-    plenty_for_ann + runs.flat_map(run => [run.action, PieceAction.ship_part(:ann, run.load)])
+  actions = plenty_for_ann
+    + runs.flat_map(run => [run.action, PieceAction.book_and_ship_part(:ann, run.load)])
 
   // The deadline books a delivery for her next day at home, which is day 28.
   closing: List<Action> = [
     :skip_to_deadline(:ann, false),
     :skip(4),
-    :pieces(:ship_part(:ann, last)),
+    :pieces(:book_and_ship_part(:ann, last)),
     :plan,
     :see_through(:ann),
   ]
@@ -955,7 +991,7 @@ test "the server agrees with a plain record as full vans take part of what's rea
 }
 
 // In each lapse Ann books today's van, and staff try to record it, or another, some days later.
-data Lapse { days: Few, meanwhile: Action, back: Back, load: Load }
+data Lapse { days: Few, meanwhile: Action, back: DeliveriesBack, load: Load }
 type Lapses = List<Lapse> where it.size <= 6
 
 test "the server agrees with a plain record as vans are recorded late" (
