@@ -1,14 +1,19 @@
 // The tables, and the rules that the database keeps about them.
+//
+// Every rule that's written out here is in force. One that a later step drops is only named, as
+// `dropped_rules.NAME`, and src/dropped_rules.stet has its text and what took its place.
 import sql
 import server/db
 import server/db_rules
 import server/idempotency_sql
 import server/jobs_sql
+import ./dropped_rules
 
 pub type Migrations {}
 
 // At startup the server runs any of these that it hasn't run before. To change a table, add a step
-// at the end, and never edit one that has run.
+// at the end, and never edit one that has run. When you drop a rule, move the step that made it to
+// src/dropped_rules.stet, word for word, and name it in its place.
 pub Migrations is db.Schema {
   steps = [
     // Another app has another id, so neither starts on the other's database. Only change it if you
@@ -90,7 +95,7 @@ pub Migrations is db.Schema {
         create index piece_by_gift on piece (gift_id)
         """,
     ),
-    db_rules.on_update("gift_is_final", "gift", "false"),
+    dropped_rules.gift_is_final,
     db_rules.on_delete("piece_is_kept", "piece", "false"),
     db_rules.on_insert(
       "gift_has_its_pieces",
@@ -107,14 +112,7 @@ pub Migrations is db.Schema {
           is not distinct from (old.gift_id, old.item_id, old.price_cents, old.exchanged_from)
         """,
     ),
-    db_rules.on_update(
-      "piece_moves_in_order",
-      "piece",
-      """
-        (old.state = 'on_order' and new.state in ('held', 'exchanged', 'refunded'))
-          or (old.state = 'held' and new.state in ('on_order', 'delivered', 'exchanged', 'refunded'))
-        """,
-    ),
+    dropped_rules.piece_moves_in_order,
     db.step(
       "create_arrival",
       """
@@ -191,11 +189,7 @@ pub Migrations is db.Schema {
       "index_held_pieces",
       "create index piece_held on piece (registry_id) where state = 'held'",
     ),
-    db_rules.on_update(
-      "deadline_is_never_earlier",
-      "registry",
-      "new.deadline_on >= old.deadline_on",
-    ),
+    dropped_rules.deadline_is_never_earlier,
     db.step(
       "create_room",
       """
@@ -266,26 +260,11 @@ pub Migrations is db.Schema {
       "delivery",
       "piece_count = (select count(*) from piece where delivery_id = delivery.id)",
     ),
-    db_rules.on_update("closed_delivery_is_final", "delivery", "old.closed_on is null"),
+    dropped_rules.closed_delivery_is_final,
+    dropped_rules.proposal_starts_unbooked,
+    dropped_rules.delivery_moves_in_order,
 
-    // Before the deadline, a delivery only comes on a day at home that was booked.
-    db_rules.on_insert(
-      "proposal_starts_unbooked",
-      "delivery",
-      """
-        (new.reason in ('all_arrived', 'crowded') and new.status = 'proposed')
-          or (new.reason in ('requested', 'deadline') and new.status = 'booked')
-        """,
-    ),
-    db_rules.on_update(
-      "delivery_moves_in_order",
-      "delivery",
-      """
-        new.status in ('booked', 'declined', 'withdrawn')
-          or (old.status = 'proposed' and new.status = 'expired')
-          or (old.status = 'booked' and new.status in ('shipped', 'missed'))
-        """,
-    ),
+    // Only a booking at the deadline is moved, and only within its week.
     db_rules.on_update(
       "delivery_keeps_its_day",
       "delivery",
@@ -294,27 +273,11 @@ pub Migrations is db.Schema {
           and (new.day = old.day or (new.reason = 'deadline' and new.day <= new.made_on + 7))
         """,
     ),
-    // The database doesn't know the store's time zone, so it allows a day either way.
-    db_rules.on_update(
-      "delivery_ships_on_its_day",
-      "delivery",
-      """
-        new.status <> 'shipped'
-          or (new.closed_on = new.day and abs(new.day - (now() at time zone 'UTC')::date) <= 1)
-        """,
-    ),
-    db_rules.on_update(
-      "couple_expect_the_delivery",
-      "delivery",
-      """
-        new.status <> 'shipped' or exists (
-          select 1 from registry where id = new.registry_id
-            and (new.day >= deadline_on or (new.reason <> 'deadline' and new.day = any(home_days))))
-        """,
-    ),
+    dropped_rules.delivery_ships_on_its_day,
+    dropped_rules.couple_expect_the_delivery,
 
-    // An incomplete set only ships with consent, or from the deadline. A shipment uses up the
-    // consent, so only the item's own update can show what it was. The count makes sure of one.
+    // A shipment can end an item's consent, so only the item's own update can show what that was.
+    // This count makes sure that there is one, for the rules about short sets to check.
     db.step(
       "count_delivered_pieces",
       """
@@ -333,30 +296,11 @@ pub Migrations is db.Schema {
           = (select count(*) from piece where item_id = item.id and delivery_id is not null)
         """,
     ),
-    db_rules.on_update(
-      "short_set_needs_consent",
-      "item",
-      """
-        new.delivered_count = old.delivered_count
-          or new.delivered_count % old.set_size = 0
-          or new.delivered_count % old.set_size >= old.consent
-          or exists (
-            select 1 from registry join delivery on delivery.registry_id = registry.id
-            where registry.id = new.registry_id
-              and delivery.status = 'shipped' and delivery.day >= registry.deadline_on)
-        """,
-    ),
-    db_rules.on_update(
-      "consent_is_for_one_set",
-      "item",
-      """
-        new.consent is null
-          or (new.delivered_count, new.set_size) = (old.delivered_count, old.set_size)
-        """,
-    ),
+    dropped_rules.short_set_needs_consent,
+    dropped_rules.consent_is_for_one_set,
 
-    // A held piece goes back on order if, and only if, its breakage is recorded. The count ties the
-    // two together. The rule on a piece's moves would refuse filling it in, so that's made anew.
+    // This count ties a piece's going back on order to the record of its breakage. The rule on a
+    // piece's moves would refuse filling it in, so that's made anew.
     db.step("add_times_broken", "alter table piece add times_broken bigint not null default 0")
       .block_rollback(),
     db_rules.drop("piece_moves_in_order"),
@@ -380,11 +324,7 @@ pub Migrations is db.Schema {
       "piece",
       "times_broken = (select count(*) from breakage where piece_id = piece.id)",
     ),
-    db_rules.on_update(
-      "broken_piece_is_reordered",
-      "piece",
-      "new.times_broken = old.times_broken + (old.state = 'held' and new.state = 'on_order')::int",
-    ),
+    dropped_rules.broken_piece_is_reordered,
     db_rules.on_insert("piece_starts_unbroken", "piece", "new.times_broken = 0"),
     db_rules.on_insert(
       "breakage_is_of_its_product",
@@ -398,22 +338,9 @@ pub Migrations is db.Schema {
     db_rules.on_update("breakage_is_final", "breakage", "false"),
 
     // Each piece that arrived is spare, broken, held or delivered, and none is spare while somebody
-    // waits. Counting at each commit is too slow for a popular product, so this rule only vouches
-    // for the stock until the ones below take over. They check just what a transaction changes.
-    db_rules.always(
-      "stock_added_up",
-      "product",
-      """
-        (select coalesce(sum(quantity), 0) from arrival where product_id = product.id)
-          = spare
-            + (select count(*) from breakage where product_id = product.id)
-            + (select count(*) from item join piece on piece.item_id = item.id
-              where item.product_id = product.id and piece.state in ('held', 'delivered'))
-          and (spare = 0 or not exists (
-            select 1 from item join piece on piece.item_id = item.id
-            where item.product_id = product.id and piece.state = 'on_order'))
-        """,
-    ),
+    // waits. Counting at each commit is too slow for a popular product, so the stock is counted
+    // once, by a rule that's then dropped. The others check just what a transaction changes.
+    dropped_rules.stock_added_up,
     // `balance_stock` relies on these, and on a piece starting on order and keeping its item.
     db_rules.on_update("arrival_is_final", "arrival", "false"),
     db_rules.on_delete("arrival_is_kept", "arrival", "false"),
@@ -517,7 +444,8 @@ pub Migrations is db.Schema {
     ),
 
     // A shipment lists just the incomplete sets that it leaves, with what allowed each, and
-    // `closed_delivery_is_final` keeps that. It's null for an older build's, which can't ship now.
+    // `closed_delivery_is_final_unless_missed` keeps that. It's null for an older build's, which
+    // can't ship now.
     db.step(
       "add_short_sets",
       """
@@ -525,26 +453,7 @@ pub Migrations is db.Schema {
           add constraint only_a_shipment_has_short_sets check (short_sets is null or status = 'shipped')
         """,
     ).block_rollback(),
-    db_rules.on_update(
-      "short_set_is_on_record",
-      "item",
-      """
-        new.delivered_count = old.delivered_count
-          or new.delivered_count % old.set_size = 0
-          or exists (
-            select 1 from delivery
-            where delivery.registry_id = new.registry_id
-              and delivery.id = (
-                select max(id) from delivery latest
-                where latest.registry_id = new.registry_id and latest.status = 'shipped')
-              and delivery.short_sets @> jsonb_build_array(
-                jsonb_build_object('item_id', new.id, 'set_size', old.set_size,
-                  'pieces', new.delivered_count % old.set_size)
-                || case when new.delivered_count % old.set_size >= old.consent
-                  then jsonb_build_object('allowed_by', 'consent', 'at_least', old.consent)
-                  else jsonb_build_object('allowed_by', 'deadline') end))
-        """,
-    ),
+    dropped_rules.short_set_is_on_record,
     db_rules.on_update(
       "shipment_lists_just_its_short_sets",
       "delivery",
@@ -627,6 +536,7 @@ pub Migrations is db.Schema {
           select count(*) from delivery where registry_id = new.registry_id and status = 'shipped')
         """,
     ),
+    // An incomplete set only ships with consent, or from the deadline.
     db_rules.on_update(
       "short_set_needs_consent_or_deadline",
       "item",
@@ -685,6 +595,7 @@ pub Migrations is db.Schema {
         """,
     ),
     db_rules.drop("delivery_moves_in_order"),
+    // The database doesn't know the store's time zone, so it allows a day either way.
     db_rules.on_update(
       "shipment_is_recorded_within_a_week",
       "delivery",
@@ -695,6 +606,7 @@ pub Migrations is db.Schema {
         """,
     ),
     db_rules.drop("delivery_ships_on_its_day"),
+    // Before the deadline, a van that's recorded on its day only goes to a couple who are home.
     db_rules.on_update(
       "couple_expect_the_delivery_today",
       "delivery",
