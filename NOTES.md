@@ -90,19 +90,21 @@ Arranging a delivery
   choice for a crowded room.
 - The room is crowded past 80% of its capacity, which starts at 10,000. Deliveries in the next two
   weeks count as freeing space. An arrival is never refused for lack of room.
-- A delivery is withdrawn if its day is no longer a day at home, and a proposal if nothing is ready.
-  Once its day has passed, a proposal expires and a booking is missed.
+- A proposal, or a booking that the couple made or accepted, is withdrawn if its day is no longer a day
+  at home. The planner withdraws a proposal, or a booking of its own, if nothing is ready. Once its day
+  has passed, a proposal expires and a booking is missed.
 
 The holding deadline
 - It's 90 days after the wedding, unless staff give another day. To postpone a wedding to within 90
   days of it, they have to give the deadline too, even if it's the same.
 - The notice for an earlier deadline counts from the wedding as that request leaves it, and too little
   gets `deadline_earlier`. An open delivery that's over a week after the new deadline is withdrawn at
-  once. Putting the deadline later withdraws a delivery that was booked for it.
-- From the deadline, a couple can't book, decline or accept a proposal. A booking they'd made stands,
-  and accepting one that's already booked changes nothing. Without one, the service books their first
-  day at home in the next seven. If there's none, it books today if they're home, or else the seventh.
-  Pieces that arrive later, or that a van left behind, are sent in the same way.
+  once. Putting a deadline off until after today withdraws the delivery that the service booked for it.
+- From the deadline, a couple can't book or decline, and a proposal is withdrawn and can't be accepted.
+  A booking they'd made stands, and accepting one that's already booked changes nothing. Without one,
+  the service books their first day at home in the next seven. If there's none, it books today if
+  they're home, or else the seventh. Pieces that arrive later, or that a van left behind, are sent in
+  the same way.
 - While they're out on the day that the service booked, it moves to their first day at home after
   today in the same week, or else its last day. One on a day at home stays, even if they add an earlier
   day.
